@@ -1,0 +1,15 @@
+# Notes
+
+## Open questions about the spec
+- **Is an unknown size a multiple of its alignment?** SPEC.md doesn't say which sizes are permitted. It is in C and Rust, and it isn't in Swift. Here it is, unless the parameter is declared `unpadded`. A size that breaks the rule is refused, and never laid out wrongly.
+- **What is a direct layout?** Here it's C's: fields stay in order, each starts at the next multiple of its alignment, and the size is rounded up to the record's alignment. An empty field is aligned like any other, and an empty record has size 0 and alignment 1.
+- **Where does overflow begin?** Here a size can be at most 2^63 - 1, as on a 64-bit target, and an alignment at most 2^62. There's no option for a 32-bit target.
+
+## Rules that must always hold
+1. For any sizes and alignments that I'm permitted to give, the formulas give exactly the offsets, size and alignment of a direct layout.
+2. A rounding is only left out if it can never change a result.
+3. An offset that's marked constant is the same for every type that I can give, and each such offset is marked.
+4. Empty types take no room, and are laid out by the same rules as any other.
+5. If a record is too large, I'm told so, and never get a number that has wrapped. If it fits, I get its layout.
+6. A calculation never does the same step twice, or a step that no result needs.
+7. Sizes and alignments that the formulas weren't made for are refused.
