@@ -1,0 +1,58 @@
+// Numbers of bytes, and the arithmetic that layouts do on them.
+
+pub const max_size: u64 = (1 << 63) - 1
+pub const max_alignment: u64 = 1 << 62
+
+// Stands for every number above `max_size`. No operation makes a number smaller, so an overflow
+// stays an overflow until the end of a calculation.
+pub const too_large: u64 = 1 << 63
+
+pub type ByteCount = u64 where it <= max_size
+pub type Alignment = u64 where it <= max_alignment and it.is_power_of_two()
+
+// A number of bytes, or `too_large`.
+pub type Amount = u64 where it <= too_large
+
+// The Amount that stands for an exact number.
+pub spec fn capped(n: Int) -> Int { min(n, too_large) }
+
+pub spec fn is_alignment(n: Int) -> Bool { 1 <= n <= max_alignment and n.is_power_of_two() }
+
+pub spec fn is_multiple(n: Int, factor: Int) -> Bool {
+  opaque
+  n >= 0 and factor > 0 and n % factor == 0
+}
+
+// The first multiple of `step` at or after `n`.
+pub spec fn rounded(n: Int, step: Int) -> Int {
+  opaque
+
+  claim result >= n
+  claim if n >= 0 and step > 0 { is_multiple(result, step) and result < n + step }
+
+  if n < 0 or step <= 0 or n % step == 0 { n } else { n - n % step + step }
+}
+
+pub fn add(a: Amount, b: Amount) -> Amount {
+  claim result == capped(a + b)
+
+  if a > too_large - b { too_large } else { a + b }
+}
+
+pub fn round(n: Amount, alignment: Alignment) -> Amount {
+  claim result == rounded(n, alignment)
+
+  (n + (alignment - 1)) & ~(alignment - 1)
+}
+
+pub fn divides(alignment: Alignment, n: u64) -> Bool {
+  claim result == is_multiple(n, alignment)
+
+  n & (alignment - 1) == 0
+}
+
+// `rounded` skips no multiple, so it never adds more padding than it has to.
+pub proof fn rounded_is_least(n: Int, step: Int, multiple: Int) {
+  require 0 <= n <= multiple, is_multiple(multiple, step)
+  claim rounded(n, step) <= multiple
+}
