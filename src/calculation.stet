@@ -1,0 +1,94 @@
+// A record's layout as a list of steps, which can be run once its parameters are known.
+import ./amounts { Alignment, Amount, ByteCount, capped, max_size, rounded }
+import ./shapes { ExactShape, Shape, exact }
+
+// A constant, something about the parameter at a position, or the result of an earlier step.
+pub type Term = constant(ByteCount) | size_of(Size) | align_of(Size) | step(Size)
+
+// `round` takes its left term up to a multiple of its right one, which is an alignment.
+pub type Operation = add | max | round
+
+pub data Step { operation: Operation, left: Term, right: Term }
+
+pub data Calculation { steps: List<Step>, offsets: List<Term>, size: Term, align: Term }
+
+pub data Layout { offsets: List<ByteCount>, shape: Shape }
+
+pub data Overflow {}
+
+pub spec fn applied(operation: Operation, left: Int, right: Int) -> Int {
+  match operation {
+    :add => left + right
+    :max => max(left, right)
+    :round => rounded(left, right)
+  }
+}
+
+// What a term means, in arithmetic that can't overflow. A step only sees the steps before it.
+pub spec fn value(term: Term, steps: [Step], arguments: [ExactShape]) -> Int {
+  claim result >= 0
+  decreases steps.size
+
+  match term {
+    :constant(n) => n
+    :size_of(at) if at < arguments.size => max(arguments[at].size, 0)
+    :align_of(at) if at < arguments.size => max(arguments[at].align, 0)
+    :step(at) if at < steps.size => applied(
+      steps[at].operation,
+      value(steps[at].left, steps[..at], arguments),
+      value(steps[at].right, steps[..at], arguments),
+    )
+    else => 0
+  }
+}
+
+pub fn Operation.apply(self, left: Amount, right: Amount) -> Amount {
+  match self {
+    :add => amounts.add(left, right)
+    :max => max(left, right)
+    :round => amounts.round(left, Alignment.of(right) else panic("only alignments round"))
+  }
+}
+
+pub fn Calculation.run(self, arguments: [Shape]) -> Layout fails Overflow {
+  // It gives the exact numbers if they fit, and reports an overflow if they don't.
+  claim fails
+    == (value(@size, @steps, exact(arguments)) > max_size
+      or any offset in @offsets { value(offset, @steps, exact(arguments)) > max_size })
+  claim if succeeds {
+    result.shape.size == value(@size, @steps, exact(arguments))
+      and result.shape.align == value(@align, @steps, exact(arguments))
+      and result.offsets.size == @offsets.size
+      and every i in 0..@offsets.size {
+        result.offsets[i] == value(@offsets[i], @steps, exact(arguments))
+      }
+  }
+
+  var results = List<Amount>()
+  for at, step in @steps {
+    invariant results.size == at
+    invariant every i in 0..at {
+      results[i] == capped(value(:step(i), @steps, exact(arguments)))
+    }
+
+    left = look_up(step.left, results, arguments)
+    right = look_up(step.right, results, arguments)
+    results.push(step.operation.apply(left, right))
+  }
+
+  size = fitting(look_up(@size, results, arguments))
+  align = Alignment.of(look_up(@align, results, arguments)) else panic("not an alignment")
+  offsets = @offsets.map(offset => fitting(look_up(offset, results, arguments)))
+  Layout { offsets, shape: Shape { size, align } }
+}
+
+fn look_up(term: Term, results: [Amount], arguments: [Shape]) -> Amount {
+  match term {
+    :constant(n) => n
+    :size_of(at) => arguments[at].size
+    :align_of(at) => arguments[at].align
+    :step(at) => results[at]
+  }
+}
+
+fn fitting(amount: Amount) -> ByteCount { ByteCount.of(amount) else fail Overflow {} }

@@ -1,0 +1,45 @@
+// The sizes and alignments of types, and what's known about those of a generic record's parameters.
+import ./amounts { Alignment, ByteCount, is_alignment, is_multiple, max_alignment }
+
+pub data Shape { size: ByteCount, align: Alignment }
+
+// What a declaration promises about a type that isn't known yet.
+pub data Bounds {
+  min_align: Alignment = 1,
+  max_align: Alignment = max_alignment,
+  size_factor: Alignment = 1,  // The size is a multiple of this.
+  is_padded: Bool = true,      // The size is a multiple of the alignment.
+} where min_align <= max_align
+
+// A Shape whose size has no limit, so that claims can speak of layouts that overflow.
+pub spec data ExactShape { size: Int, align: Int }
+
+pub spec fn exact(shapes: [Shape]) -> [ExactShape] {
+  shapes.map(shape => ExactShape { size: shape.size, align: shape.align })
+}
+
+pub spec fn is_within(shape: ExactShape, bounds: Bounds) -> Bool {
+  is_alignment(shape.align)
+    and bounds.min_align <= shape.align <= bounds.max_align
+    and is_multiple(shape.size, bounds.size_factor)
+    and (not bounds.is_padded or is_multiple(shape.size, shape.align))
+}
+
+// Whether a record with these parameters may be given these arguments.
+pub spec fn are_permitted(arguments: [ExactShape], parameters: [Bounds]) -> Bool {
+  arguments.size == parameters.size
+    and every i in 0..parameters.size { is_within(arguments[i], parameters[i]) }
+}
+
+// The bound that a type doesn't meet.
+pub type Breach = min_align | max_align | size_factor | padding
+
+pub fn Bounds.breach(self, shape: Shape) -> Breach? {
+  claim (result is none) == is_within(ExactShape { size: shape.size, align: shape.align }, self)
+
+  if shape.align < @min_align { return :min_align }
+  if shape.align > @max_align { return :max_align }
+  if not amounts.divides(@size_factor, shape.size) { return :size_factor }
+  if @is_padded and not amounts.divides(shape.align, shape.size) { return :padding }
+  none
+}
