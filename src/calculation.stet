@@ -92,3 +92,70 @@ fn look_up(term: Term, results: [Amount], arguments: [Shape]) -> Amount {
 }
 
 fn fitting(amount: Amount) -> ByteCount { ByteCount.of(amount) else fail Overflow {} }
+
+// Returns the same calculation, without the steps that no result depends on.
+pub fn Calculation.pruned(self) -> Calculation {
+  claim result.offsets.size == @offsets.size
+  claim every arguments: [ExactShape] {
+    value(result.size, result.steps, arguments) == value(@size, @steps, arguments)
+      and value(result.align, result.steps, arguments) == value(@align, @steps, arguments)
+      and every i in 0..@offsets.size {
+        value(result.offsets[i], result.steps, arguments) == value(@offsets[i], @steps, arguments)
+      }
+  }
+
+  uses = @use_counts()
+  var steps = List<Step>(), moved_to = List<Size?>()
+  for at, step in @steps {
+    invariant moved_to.size == at
+    invariant every i in 0..at {
+      if moved_to[i] is some(to) { to < steps.size }
+    }
+
+    invariant every arguments: [ExactShape] {
+      every i in 0..at {
+        if moved_to[i] is some(to) {
+          value(:step(to), steps, arguments) == value(:step(i), @steps, arguments)
+        }
+      }
+    }
+
+    if uses[at] == 0 {
+      moved_to.push(none)
+      continue
+    }
+
+    moved = Step { ..step, left: step.left.moved(moved_to), right: step.right.moved(moved_to) }
+    moved_to.push(steps.size)
+    steps.push(moved)
+  }
+
+  Calculation {
+    steps,
+    offsets: @offsets.map(offset => offset.moved(moved_to)),
+    size: @size.moved(moved_to),
+    align: @align.moved(moved_to),
+  }
+}
+
+// Counts how often each step is used, as a result or by a step that a result depends on.
+pub fn Calculation.use_counts(self) -> List<Int> {
+  var uses = List.filled(@steps.size, 0)
+  for term in @offsets + [@size, @align] { count_use(edit uses, term) }
+  for at, step in reverse @steps {
+    if uses[at] == 0 { continue }
+    count_use(edit uses, step.left)
+    count_use(edit uses, step.right)
+  }
+
+  uses
+}
+
+fn count_use(edit uses: [Int], term: Term) {
+  if term is :step(at) { uses[at] += 1 }
+}
+
+fn Term.moved(self, moved_to: [Size?]) -> Term {
+  :step(at) = self else return self
+  :step(moved_to[at] else panic("a step that's used is kept"))
+}

@@ -28,3 +28,20 @@ test "padding alone can overflow" {
   expect pair()
     .run([Shape { size: max_size, align: 1 }, Shape { size: 0, align: 2 }]) fails Overflow {}
 }
+
+test "pruning drops the steps that no result needs, and renumbers the rest" {
+  only_align = Calculation { ..pair(), offsets: [], size: :constant(0) }
+  expect only_align.pruned() == Calculation {
+    steps: [Step { operation: :max, left: :align_of(0), right: :align_of(1) }],
+    offsets: [],
+    size: :constant(0),
+    align: :step(0),
+  }
+
+  expect pair().pruned() == pair()
+}
+
+test "a step's uses are counted only where they matter" {
+  expect pair().use_counts() == [2, 1, 2, 1]
+  expect Calculation { ..pair(), size: :constant(0) }.use_counts() == [1, 0, 1, 0]
+}
