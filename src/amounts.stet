@@ -56,3 +56,58 @@ pub proof fn rounded_is_least(n: Int, step: Int, multiple: Int) {
   require 0 <= n <= multiple, is_multiple(multiple, step)
   claim rounded(n, step) <= multiple
 }
+
+pub proof fn smaller_alignment_divides(small: Int, large: Int) {
+  require is_alignment(small), is_alignment(large), small <= large
+  claim is_multiple(large, small)
+}
+
+pub proof fn multiples_add(a: Int, b: Int, factor: Int) {
+  claim if is_multiple(a, factor) and is_multiple(b, factor) { is_multiple(a + b, factor) }
+}
+
+pub proof fn multiple_of_smaller_alignment(n: Int, small: Int, large: Int) {
+  require is_alignment(small), is_alignment(large), small <= large, is_multiple(n, large)
+  claim is_multiple(n, small)
+
+  smaller_alignment_divides(small, large)
+}
+
+pub proof fn rounding_keeps_multiples(n: Int, step: Int, factor: Int) {
+  require is_alignment(step), is_alignment(factor), n >= 0
+  claim if is_multiple(n, factor) or is_multiple(step, factor) {
+    is_multiple(rounded(n, step), factor)
+  }
+
+  if factor <= step {
+    multiple_of_smaller_alignment(rounded(n, step), factor, step)
+  } else if is_multiple(n, factor) {
+    multiple_of_smaller_alignment(n, step, factor)
+  }
+}
+
+pub proof fn rounding_grows(n: Int, step: Int, larger_n: Int, larger_step: Int) {
+  require 0 <= n <= larger_n, is_alignment(step), is_alignment(larger_step), step <= larger_step
+  claim rounded(n, step) <= rounded(larger_n, larger_step)
+
+  multiple_of_smaller_alignment(rounded(larger_n, larger_step), step, larger_step)
+  rounded_is_least(n, step, rounded(larger_n, larger_step))
+}
+
+pub proof fn rounded_alignment_is_max(a: Int, b: Int) {
+  require is_alignment(a), is_alignment(b)
+  claim rounded(a, b) == max(a, b)
+
+  smaller_alignment_divides(min(a, b), max(a, b))
+}
+
+pub proof fn rounding_keeps_cap(n: Int, step: Int) {
+  require n >= 0, is_alignment(step)
+  claim rounded(capped(n), step) == capped(rounded(n, step))
+}
+
+pub proof fn residues_add(x: Int, x_residue: Int, y: Int, y_residue: Int, modulus: Int) {
+  require x_residue >= 0, y_residue >= 0
+  require is_multiple(x - x_residue, modulus), is_multiple(y - y_residue, modulus)
+  claim is_multiple(x + y - (x_residue + y_residue) % modulus, modulus)
+}

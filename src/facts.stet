@@ -1,0 +1,221 @@
+// What's known about a number that depends on a record's parameters, whatever they turn out to be.
+import bitset { BitSet }
+import ./amounts {
+  Alignment, Amount, ByteCount, capped, is_alignment, is_multiple, max_alignment, rounded,
+  too_large,
+}
+import ./shapes { Bounds, ExactShape, are_permitted }
+
+pub type Facts {
+  // The number is in this range. Adding and rounding never give less for larger inputs, so these
+  // are its values for the smallest and the largest arguments.
+  pub readonly least: Amount,
+  pub readonly most: Amount,
+
+  // The number is `residue` more than a multiple of `modulus`.
+  modulus: Alignment,
+  residue: ByteCount,
+
+  // The number is a multiple of the alignment of each of these parameters.
+  aligned_to: BitSet,
+
+  // The number is exactly the largest of those alignments and `least`.
+  pub readonly is_alignment: Bool,
+}
+  claim @residue < @modulus
+
+// Whether the facts are true of n, for a record that's given these arguments.
+pub spec fn Facts.describe(self, n: Int, arguments: [ExactShape]) -> Bool {
+  @least <= capped(n) <= @most
+    and is_multiple(n - @residue, @modulus)
+    and (every p in 0..arguments.size {
+      if @aligned_to.has(p) { is_multiple(n, arguments[p].align) }
+    })
+    and (not @is_alignment or @describe_alignment(n, arguments))
+}
+
+spec fn Facts.describe_alignment(self, n: Int, arguments: [ExactShape]) -> Bool {
+  is_alignment(n)
+    and is_alignment(@least)
+    and is_alignment(@most)
+    and (n == @least
+      or any p in 0..arguments.size { @aligned_to.has(p) and n == arguments[p].align })
+}
+
+pub fn of_constant(n: ByteCount) -> Facts {
+  claim every arguments: [ExactShape] { result.describe(n, arguments) }
+
+  Facts {
+    least: n,
+    most: n,
+    modulus: max_alignment,
+    residue: n % max_alignment,
+    aligned_to: BitSet.new(),
+    is_alignment: n.is_power_of_two(),
+  }
+}
+
+pub fn of_size(at: Size, parameters: [Bounds]) -> Facts {
+  claim every arguments: [ExactShape] {
+    if are_permitted(arguments, parameters) { result.describe(arguments[at].size, arguments) }
+  }
+
+  bounds = parameters[at]
+  Facts {
+    least: 0,
+    most: too_large,
+    modulus: if bounds.is_padded {
+      max(bounds.size_factor, bounds.min_align)
+    } else {
+      bounds.size_factor
+    },
+    residue: 0,
+    aligned_to: if bounds.is_padded { BitSet.of([at]) } else { BitSet.new() },
+    is_alignment: false,
+  }
+}
+
+pub fn of_align(at: Size, parameters: [Bounds]) -> Facts {
+  claim every arguments: [ExactShape] {
+    if are_permitted(arguments, parameters) { result.describe(arguments[at].align, arguments) }
+  }
+
+  bounds = parameters[at]
+  Facts {
+    least: bounds.min_align,
+    most: bounds.max_align,
+    modulus: bounds.min_align,
+    residue: 0,
+    aligned_to: BitSet.of([at]),
+    is_alignment: true,
+  }
+}
+
+pub fn of_sum(a: Facts, b: Facts, parameters: [Bounds]) -> Facts {
+  claim every arguments: [ExactShape], x: Int, y: Int {
+    if are_permitted(arguments, parameters)
+        and a.describe(x, arguments)
+        and b.describe(y, arguments) {
+      result.describe(x + y, arguments)
+    }
+  }
+
+  var aligned_to = BitSet.new()
+  for p in 0..parameters.size {
+    invariant every q: Size {
+      if aligned_to.has(q) {
+        q < p and a.is_aligned_to(q, parameters) and b.is_aligned_to(q, parameters)
+      }
+    }
+
+    if a.is_aligned_to(p, parameters) and b.is_aligned_to(p, parameters) { aligned_to.add(p) }
+  }
+
+  modulus = min(a.modulus, b.modulus)
+  prove every arguments: [ExactShape], x: Int, y: Int {
+    if a.describe(x, arguments) and b.describe(y, arguments) {
+      is_multiple(x + y - (a.residue + b.residue) % modulus, modulus)
+    }
+  } by {
+    amounts.multiple_of_smaller_alignment(x - a.residue, modulus, a.modulus)
+    amounts.multiple_of_smaller_alignment(y - b.residue, modulus, b.modulus)
+    amounts.residues_add(x, a.residue, y, b.residue, modulus)
+  }
+
+  prove every x: Int, y: Int, factor: Int {
+    if is_multiple(x, factor) and is_multiple(y, factor) { is_multiple(x + y, factor) }
+  } by {
+    amounts.multiples_add(x, y, factor)
+  }
+
+  Facts {
+    least: amounts.add(a.least, b.least),
+    most: amounts.add(a.most, b.most),
+    modulus,
+    residue: (a.residue + b.residue) % modulus,
+    aligned_to,
+    is_alignment: false,
+  }
+}
+
+// Rounding to one power of two keeps a number a multiple of any other. Rounding an alignment gives
+// the larger of the two, so these are also the facts of a maximum.
+pub fn of_rounding(a: Facts, step: Facts, parameters: [Bounds]) -> Facts {
+  require step.is_alignment
+  claim every arguments: [ExactShape], x: Int, y: Int {
+    if are_permitted(arguments, parameters)
+        and a.describe(x, arguments)
+        and step.describe(y, arguments) {
+      result.describe(rounded(x, y), arguments)
+    }
+  } by {
+    amounts.rounding_keeps_cap(x, y)
+    amounts.rounding_grows(a.least, step.least, capped(x), y)
+    amounts.rounding_grows(capped(x), y, a.most, step.most)
+    amounts.rounding_keeps_multiples(x, y, a.factor())
+    amounts.multiple_of_smaller_alignment(rounded(x, y), step.least, y)
+    prove every p in 0..arguments.size {
+      if result.aligned_to.has(p) { is_multiple(rounded(x, y), arguments[p].align) }
+    } by {
+      amounts.rounding_keeps_multiples(x, y, arguments[p].align)
+    }
+
+    if a.is_alignment {
+      amounts.rounded_alignment_is_max(x, y)
+      amounts.rounded_alignment_is_max(a.least, step.least)
+      amounts.rounded_alignment_is_max(a.most, step.most)
+    }
+  }
+
+  var aligned_to = a.aligned_to
+  aligned_to.add_all(step.aligned_to)
+  Facts {
+    least: amounts.round(a.least, step.least),
+    most: amounts.round(a.most, step.most),
+    modulus: max(a.factor(), step.least),
+    residue: 0,
+    aligned_to,
+    is_alignment: a.is_alignment,
+  }
+}
+
+pub fn Facts.constant(self) -> ByteCount? {
+  if @least == @most { ByteCount.of(@least) } else { none }
+}
+
+// Returns true only if rounding this number to the alignment can never change it.
+pub fn Facts.is_multiple_of(self, step: Facts, parameters: [Bounds]) -> Bool {
+  require step.is_alignment
+  claim every arguments: [ExactShape], x: Int, y: Int {
+    if result
+        and are_permitted(arguments, parameters)
+        and @describe(x, arguments)
+        and step.describe(y, arguments) {
+      is_multiple(x, y)
+    }
+  }
+
+  step.least <= @factor() and step.aligned_to.list().all(p => @is_aligned_to(p, parameters))
+}
+
+fn Facts.is_aligned_to(self, at: Size, parameters: [Bounds]) -> Bool {
+  claim every arguments: [ExactShape], n: Int {
+    if result
+        and at < parameters.size
+        and are_permitted(arguments, parameters)
+        and @describe(n, arguments) {
+      is_multiple(n, arguments[at].align)
+    }
+  }
+
+  @aligned_to.has(at) or parameters[at].max_align <= @factor()
+}
+
+// The largest power of two that's known to divide the number.
+pub fn Facts.factor(self) -> Alignment {
+  claim every n: Int {
+    if is_multiple(n - @residue, @modulus) { is_multiple(n, result) }
+  }
+
+  if @residue == 0 { @modulus } else { u64(1) << @residue.trailing_zeros() }
+}
