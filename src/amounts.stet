@@ -14,7 +14,9 @@ pub type Alignment = u64 where it <= max_alignment and it.is_power_of_two()
 pub type Amount = u64 where it <= too_large
 
 // The Amount that stands for an exact number.
-pub spec fn capped(n: Int) -> Int { min(n, too_large) }
+pub spec fn capped(n: Int) -> Int {
+  if n > too_large { too_large } else { n }
+}
 
 pub spec fn is_alignment(n: Int) -> Bool { 1 <= n <= max_alignment and n.is_power_of_two() }
 

@@ -42,7 +42,16 @@ pub spec fn value(term: Term, steps: [Step], arguments: [ExactShape]) -> Int {
   }
 }
 
-pub fn Operation.apply(self, left: Amount, right: Amount) -> Amount {
+// Whether the term can be used where there are this many steps and parameters.
+pub fn Term.is_defined(self, step_count: Int, parameter_count: Int) -> Bool {
+  match self {
+    :constant(_) => true
+    :size_of(at) | :align_of(at) => at < parameter_count
+    :step(at) => at < step_count
+  }
+}
+
+fn Operation.apply(self, left: Amount, right: Amount) -> Amount {
   match self {
     :add => amounts.add(left, right)
     :max => max(left, right)

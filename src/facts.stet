@@ -1,9 +1,13 @@
 // What's known about a number that depends on a record's parameters, whatever they turn out to be.
+// soundness.stet proves that what's concluded here is true.
+part soundness
+
 import bitset { BitSet }
 import ./amounts {
   Alignment, Amount, ByteCount, capped, is_alignment, is_multiple, max_alignment, rounded,
   too_large,
 }
+import ./calculation { Operation, applied }
 import ./shapes { Bounds, ExactShape, are_permitted }
 
 pub type Facts {
@@ -26,6 +30,7 @@ pub type Facts {
 
 // Whether the facts are true of n, for a record that's given these arguments.
 pub spec fn Facts.describe(self, n: Int, arguments: [ExactShape]) -> Bool {
+  opaque
   @least <= capped(n) <= @most
     and is_multiple(n - @residue, @modulus)
     and (every p in 0..arguments.size {
@@ -91,82 +96,51 @@ pub fn of_align(at: Size, parameters: [Bounds]) -> Facts {
   }
 }
 
-pub fn of_sum(a: Facts, b: Facts, parameters: [Bounds]) -> Facts {
-  claim every arguments: [ExactShape], x: Int, y: Int {
-    if are_permitted(arguments, parameters)
-        and a.describe(x, arguments)
-        and b.describe(y, arguments) {
-      result.describe(x + y, arguments)
-    }
+pub fn of_operation(operation: Operation, a: Facts, b: Facts, parameters: [Bounds]) -> Facts {
+  require suits(operation, a, b)
+
+  if operation == :add { of_sum(a, b, parameters) } else { of_rounding(a, b) }
+}
+
+// Maximums are only taken of alignments, and numbers are only rounded to alignments.
+pub fn suits(operation: Operation, a: Facts, b: Facts) -> Bool {
+  match operation {
+    :add => true
+    :max => a.is_alignment and b.is_alignment
+    :round => b.is_alignment
   }
+}
 
-  var aligned_to = BitSet.new()
-  for p in 0..parameters.size {
-    invariant every q: Size {
-      if aligned_to.has(q) {
-        q < p and a.is_aligned_to(q, parameters) and b.is_aligned_to(q, parameters)
-      }
-    }
-
-    if a.is_aligned_to(p, parameters) and b.is_aligned_to(p, parameters) { aligned_to.add(p) }
-  }
-
+fn of_sum(a: Facts, b: Facts, parameters: [Bounds]) -> Facts {
   modulus = min(a.modulus, b.modulus)
-  prove every arguments: [ExactShape], x: Int, y: Int {
-    if a.describe(x, arguments) and b.describe(y, arguments) {
-      is_multiple(x + y - (a.residue + b.residue) % modulus, modulus)
-    }
-  } by {
-    amounts.multiple_of_smaller_alignment(x - a.residue, modulus, a.modulus)
-    amounts.multiple_of_smaller_alignment(y - b.residue, modulus, b.modulus)
-    amounts.residues_add(x, a.residue, y, b.residue, modulus)
-  }
-
-  prove every x: Int, y: Int, factor: Int {
-    if is_multiple(x, factor) and is_multiple(y, factor) { is_multiple(x + y, factor) }
-  } by {
-    amounts.multiples_add(x, y, factor)
-  }
-
   Facts {
     least: amounts.add(a.least, b.least),
     most: amounts.add(a.most, b.most),
     modulus,
     residue: (a.residue + b.residue) % modulus,
-    aligned_to,
+    aligned_to: shared_alignments(a, b, parameters),
     is_alignment: false,
   }
 }
 
-// Rounding to one power of two keeps a number a multiple of any other. Rounding an alignment gives
-// the larger of the two, so these are also the facts of a maximum.
-pub fn of_rounding(a: Facts, step: Facts, parameters: [Bounds]) -> Facts {
-  require step.is_alignment
-  claim every arguments: [ExactShape], x: Int, y: Int {
-    if are_permitted(arguments, parameters)
-        and a.describe(x, arguments)
-        and step.describe(y, arguments) {
-      result.describe(rounded(x, y), arguments)
-    }
-  } by {
-    amounts.rounding_keeps_cap(x, y)
-    amounts.rounding_grows(a.least, step.least, capped(x), y)
-    amounts.rounding_grows(capped(x), y, a.most, step.most)
-    amounts.rounding_keeps_multiples(x, y, a.factor())
-    amounts.multiple_of_smaller_alignment(rounded(x, y), step.least, y)
-    prove every p in 0..arguments.size {
-      if result.aligned_to.has(p) { is_multiple(rounded(x, y), arguments[p].align) }
-    } by {
-      amounts.rounding_keeps_multiples(x, y, arguments[p].align)
-    }
-
-    if a.is_alignment {
-      amounts.rounded_alignment_is_max(x, y)
-      amounts.rounded_alignment_is_max(a.least, step.least)
-      amounts.rounded_alignment_is_max(a.most, step.most)
+fn shared_alignments(a: Facts, b: Facts, parameters: [Bounds]) -> BitSet {
+  claim every p in 0..parameters.size {
+    if result.has(p) {
+      a.is_aligned_to(p, parameters) and b.is_aligned_to(p, parameters)
     }
   }
 
+  var shared = BitSet.new()
+  for p in 0..parameters.size {
+    if a.is_aligned_to(p, parameters) and b.is_aligned_to(p, parameters) { shared.add(p) }
+  }
+
+  shared
+}
+
+// Rounding to one power of two keeps a number a multiple of any other. Rounding an alignment gives
+// the larger of the two, so these are also the facts of a maximum.
+fn of_rounding(a: Facts, step: Facts) -> Facts {
   var aligned_to = a.aligned_to
   aligned_to.add_all(step.aligned_to)
   Facts {
@@ -186,36 +160,17 @@ pub fn Facts.constant(self) -> ByteCount? {
 // Returns true only if rounding this number to the alignment can never change it.
 pub fn Facts.is_multiple_of(self, step: Facts, parameters: [Bounds]) -> Bool {
   require step.is_alignment
-  claim every arguments: [ExactShape], x: Int, y: Int {
-    if result
-        and are_permitted(arguments, parameters)
-        and @describe(x, arguments)
-        and step.describe(y, arguments) {
-      is_multiple(x, y)
-    }
-  }
 
   step.least <= @factor() and step.aligned_to.list().all(p => @is_aligned_to(p, parameters))
 }
 
 fn Facts.is_aligned_to(self, at: Size, parameters: [Bounds]) -> Bool {
-  claim every arguments: [ExactShape], n: Int {
-    if result
-        and at < parameters.size
-        and are_permitted(arguments, parameters)
-        and @describe(n, arguments) {
-      is_multiple(n, arguments[at].align)
-    }
-  }
-
   @aligned_to.has(at) or parameters[at].max_align <= @factor()
 }
 
 // The largest power of two that's known to divide the number.
-pub fn Facts.factor(self) -> Alignment {
-  claim every n: Int {
-    if is_multiple(n - @residue, @modulus) { is_multiple(n, result) }
-  }
+fn Facts.factor(self) -> Alignment {
+  claim result <= @modulus and is_multiple(@residue, result)
 
   if @residue == 0 { @modulus } else { u64(1) << @residue.trailing_zeros() }
 }

@@ -29,13 +29,13 @@ test "a sum keeps what both of its parts are multiples of" {
 }
 
 test "a rounding keeps what its input was a multiple of" {
-  both = of_rounding(size(0), align(2), parameters)
+  both = of_rounding(size(0), align(2))
   expect divides(align(0), both) and divides(align(2), both) and not divides(align(3), both)
-  expect divides(of_constant(4), of_rounding(of_constant(12), align(0), parameters))
+  expect divides(of_constant(4), of_rounding(of_constant(12), align(0)))
 }
 
 test "a number whose range is one value is a constant, unless it's too large" {
-  expect of_rounding(plus(align(1), 1), of_constant(16), parameters).constant() == 16
-  expect of_rounding(plus(align(1), 1), of_constant(8), parameters).constant() is none
+  expect of_rounding(plus(align(1), 1), of_constant(16)).constant() == 16
+  expect of_rounding(plus(align(1), 1), of_constant(8)).constant() is none
   expect plus(of_constant(amounts.max_size), 1).constant() is none
 }

@@ -1,0 +1,185 @@
+// Builds the steps of a calculation, leaving out those that would do nothing or repeat another.
+import ./amounts { rounded }
+import ./calculation { Operation, Step, Term, applied, value }
+import ./facts { Facts }
+import ./shapes { Bounds, ExactShape, are_permitted }
+
+pub type Builder {
+  pub readonly parameters: List<Bounds>,
+  pub readonly steps: List<Step> = [],
+  step_facts: List<Facts> = [],
+  positions: Map<Step, Size> = Map(),
+}
+  claim @step_facts.size == @steps.size
+  claim every step, at in @positions { at < @steps.size and @steps[at] == step }
+  claim every at, step in @steps {
+    step.left.is_defined(at, @parameters.size) and step.right.is_defined(at, @parameters.size)
+  }
+  claim every arguments: [ExactShape] {
+    if are_permitted(arguments, @parameters) {
+      every at in 0..@steps.size {
+        @step_facts[at].describe(value(:step(at), @steps, arguments), arguments)
+      }
+    }
+  }
+
+pub fn Builder.new(take parameters: List<Bounds>) -> Builder { Builder { parameters } }
+
+pub fn Builder.has(self, term: Term) -> Bool { term.is_defined(@steps.size, @parameters.size) }
+
+pub spec fn Builder.value(self, term: Term, arguments: [ExactShape]) -> Int {
+  value(term, @steps, arguments)
+}
+
+// Whether every term of an earlier builder still means the same in this one.
+pub spec fn Builder.extends(self, earlier: Builder) -> Bool {
+  @parameters == earlier.parameters
+    and @steps.size >= earlier.steps.size
+    and every term: Term, arguments: [ExactShape] {
+      if earlier.has(term) { @value(term, arguments) == earlier.value(term, arguments) }
+    }
+}
+
+// Whether `term` equals the operation on `left` and `right`, for all permitted arguments.
+pub spec fn Builder.computes(
+  self,
+  term: Term,
+  operation: Operation,
+  left: Term,
+  right: Term,
+) -> Bool {
+  @has(term) and @has(left) and @has(right) and every arguments: [ExactShape] {
+    if are_permitted(arguments, @parameters) {
+      @value(term, arguments)
+        == applied(operation, @value(left, arguments), @value(right, arguments))
+    }
+  }
+}
+
+pub fn Builder.add(edit self, a: Term, b: Term) -> Term {
+  require @has(a), @has(b)
+  claim @extends(old self) and @computes(result, :add, a, b)
+
+  if a == :constant(0) { return b }
+  if b == :constant(0) { return a }
+  @emit(in_order(:add, a, b))
+}
+
+// Returns the larger of two alignments.
+pub fn Builder.max(edit self, a: Term, b: Term) -> Term {
+  require @has(a), @has(b), @facts(a).is_alignment, @facts(b).is_alignment
+  claim @extends(old self) and @computes(result, :max, a, b)
+
+  if @is_multiple(a, b) { return a }
+  if @is_multiple(b, a) { return b }
+  @emit(in_order(:max, a, b))
+}
+
+pub fn Builder.round(edit self, n: Term, alignment: Term) -> Term {
+  require @has(n), @has(alignment), @facts(alignment).is_alignment
+  claim @extends(old self) and @computes(result, :round, n, alignment)
+
+  if @is_multiple(n, alignment) { return n }
+  @emit(Step { operation: :round, left: n, right: alignment })
+}
+
+pub fn Builder.facts(self, term: Term) -> Facts {
+  require @has(term)
+  claim every arguments: [ExactShape] {
+    if are_permitted(arguments, @parameters) { result.describe(@value(term, arguments), arguments) }
+  }
+
+  match term {
+    :constant(n) => facts.of_constant(n)
+    :size_of(at) => facts.of_size(at, @parameters)
+    :align_of(at) => facts.of_align(at, @parameters)
+    :step(at) => @step_facts[at]
+  }
+}
+
+// Returns true only if n is a multiple of the alignment for all permitted arguments.
+pub fn Builder.is_multiple(self, n: Term, alignment: Term) -> Bool {
+  require @has(n), @has(alignment), @facts(alignment).is_alignment
+  claim every arguments: [ExactShape] {
+    if result and are_permitted(arguments, @parameters) {
+      amounts.is_multiple(@value(n, arguments), @value(alignment, arguments))
+    }
+  } by {
+    facts.multiple_is_sound(
+      @facts(n),
+      @facts(alignment),
+      @parameters,
+      arguments,
+      @value(n, arguments),
+      @value(alignment, arguments),
+    )
+  }
+
+  @facts(n).is_multiple_of(@facts(alignment), @parameters)
+}
+
+// Adds a step, unless it's already there or its result is always the same.
+fn Builder.emit(edit self, step: Step) -> Term {
+  require @has(step.left), @has(step.right)
+  claim @extends(old self) and @computes(result, step.operation, step.left, step.right)
+
+  if @positions.get(step) is some(at) { return :step(at) }
+
+  known = @facts_of_step(step)
+  prove every arguments: [ExactShape] {
+    if are_permitted(arguments, @parameters) and known.constant() is some(n) {
+      n == @outcome(step, arguments)
+    }
+  } by {
+    facts.constant_is_sound(known, arguments, @outcome(step, arguments))
+  }
+
+  if known.constant() is some(n) { return :constant(n) }
+
+  at = @steps.size
+  @steps.push(step)
+  @step_facts.push(known)
+  @positions[step] = at
+  :step(at)
+}
+
+fn Builder.facts_of_step(self, step: Step) -> Facts {
+  require @has(step.left), @has(step.right)
+  require facts.suits(step.operation, @facts(step.left), @facts(step.right))
+  claim every arguments: [ExactShape] {
+    if are_permitted(arguments, @parameters) {
+      result.describe(@outcome(step, arguments), arguments)
+    }
+  } by {
+    left = @facts(step.left)
+    right = @facts(step.right)
+    x = @value(step.left, arguments)
+    y = @value(step.right, arguments)
+    facts.operation_is_sound(step.operation, left, right, @parameters, arguments, x, y)
+  }
+
+  facts.of_operation(step.operation, @facts(step.left), @facts(step.right), @parameters)
+}
+
+spec fn Builder.outcome(self, step: Step, arguments: [ExactShape]) -> Int {
+  applied(step.operation, @value(step.left, arguments), @value(step.right, arguments))
+}
+
+// Puts the terms of a sum or a maximum in one order, so that `b + a` is found to repeat `a + b`.
+fn in_order(operation: Operation, a: Term, b: Term) -> Step {
+  if rank(a) <= rank(b) {
+    Step { operation, left: a, right: b }
+  } else {
+    Step { operation, left: b, right: a }
+  }
+}
+
+// Constants come last.
+fn rank(term: Term) -> (Int, Int) {
+  match term {
+    :step(at) => (0, at)
+    :align_of(at) => (1, at)
+    :size_of(at) => (2, at)
+    :constant(n) => (3, Int(n))
+  }
+}

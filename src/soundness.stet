@@ -1,0 +1,118 @@
+// Whatever is concluded from true facts is true. These are lemmas, and not claims on the functions,
+// because a lemma's numbers have no limit, and so it also covers layouts that overflow.
+part of facts
+
+pub proof fn operation_is_sound(
+  operation: Operation,
+  a: Facts,
+  b: Facts,
+  parameters: [Bounds],
+  arguments: [ExactShape],
+  x: Int,
+  y: Int,
+) {
+  require are_permitted(arguments, parameters), suits(operation, a, b)
+  require a.describe(x, arguments), b.describe(y, arguments)
+  claim of_operation(operation, a, b, parameters).describe(applied(operation, x, y), arguments)
+
+  if operation == :add {
+    sum_is_sound(a, b, parameters, arguments, x, y)
+  } else {
+    rounding_is_sound(a, b, parameters, arguments, x, y)
+  }
+
+  if operation == :max { amounts.rounded_alignment_is_max(x, y) }
+}
+
+pub proof fn constant_is_sound(known: Facts, arguments: [ExactShape], n: Int) {
+  require known.describe(n, arguments)
+  claim if known.constant() is some(constant) { n == constant }
+}
+
+pub proof fn multiple_is_sound(
+  known: Facts,
+  step: Facts,
+  parameters: [Bounds],
+  arguments: [ExactShape],
+  n: Int,
+  alignment: Int,
+) {
+  require are_permitted(arguments, parameters), step.is_alignment
+  require known.describe(n, arguments), step.describe(alignment, arguments)
+  claim if known.is_multiple_of(step, parameters) { is_multiple(n, alignment) }
+
+  factor_is_sound(known, parameters, arguments, n)
+  if step.least <= known.factor() {
+    amounts.multiple_of_smaller_alignment(n, step.least, known.factor())
+  }
+}
+
+proof fn factor_is_sound(known: Facts, parameters: [Bounds], arguments: [ExactShape], n: Int) {
+  require are_permitted(arguments, parameters), known.describe(n, arguments)
+  claim is_multiple(n, known.factor())
+  claim every p in 0..parameters.size {
+    if known.is_aligned_to(p, parameters) { is_multiple(n, arguments[p].align) }
+  } by {
+    if arguments[p].align <= known.factor() {
+      amounts.multiple_of_smaller_alignment(n, arguments[p].align, known.factor())
+    }
+  }
+
+  amounts.multiple_of_smaller_alignment(n - known.residue, known.factor(), known.modulus)
+  amounts.multiples_add(n - known.residue, known.residue, known.factor())
+}
+
+proof fn sum_is_sound(
+  a: Facts,
+  b: Facts,
+  parameters: [Bounds],
+  arguments: [ExactShape],
+  x: Int,
+  y: Int,
+) {
+  require are_permitted(arguments, parameters), a.describe(x, arguments), b.describe(y, arguments)
+  claim of_sum(a, b, parameters).describe(x + y, arguments)
+
+  modulus = min(a.modulus, b.modulus)
+  amounts.multiple_of_smaller_alignment(x - a.residue, modulus, a.modulus)
+  amounts.multiple_of_smaller_alignment(y - b.residue, modulus, b.modulus)
+  amounts.residues_add(x, a.residue, y, b.residue, modulus)
+  factor_is_sound(a, parameters, arguments, x)
+  factor_is_sound(b, parameters, arguments, y)
+  prove every p in 0..arguments.size {
+    if shared_alignments(a, b, parameters).has(p) { is_multiple(x + y, arguments[p].align) }
+  } by {
+    amounts.multiples_add(x, y, arguments[p].align)
+  }
+}
+
+proof fn rounding_is_sound(
+  a: Facts,
+  step: Facts,
+  parameters: [Bounds],
+  arguments: [ExactShape],
+  x: Int,
+  y: Int,
+) {
+  require are_permitted(arguments, parameters), step.is_alignment
+  require a.describe(x, arguments), step.describe(y, arguments)
+  claim of_rounding(a, step).describe(rounded(x, y), arguments)
+
+  amounts.rounding_keeps_cap(x, y)
+  amounts.rounding_grows(a.least, step.least, capped(x), y)
+  amounts.rounding_grows(capped(x), y, a.most, step.most)
+  factor_is_sound(a, parameters, arguments, x)
+  amounts.rounding_keeps_multiples(x, y, a.factor())
+  amounts.multiple_of_smaller_alignment(rounded(x, y), step.least, y)
+  prove every p in 0..arguments.size {
+    if of_rounding(a, step).aligned_to.has(p) { is_multiple(rounded(x, y), arguments[p].align) }
+  } by {
+    amounts.rounding_keeps_multiples(x, y, arguments[p].align)
+  }
+
+  if a.is_alignment {
+    amounts.rounded_alignment_is_max(x, y)
+    amounts.rounded_alignment_is_max(a.least, step.least)
+    amounts.rounded_alignment_is_max(a.most, step.most)
+  }
+}
