@@ -67,16 +67,18 @@ pub fn Builder.add(edit self, a: Term, b: Term) -> Term {
 
 // Returns the larger of two alignments.
 pub fn Builder.max(edit self, a: Term, b: Term) -> Term {
-  require @has(a), @has(b), @facts(a).is_alignment, @facts(b).is_alignment
+  require @has(a), @has(b)
   claim @extends(old self) and @computes(result, :max, a, b)
 
-  if @is_multiple(a, b) { return a }
-  if @is_multiple(b, a) { return b }
-  @emit(in_order(:max, a, b))
+  match (@is_multiple(a, b), @is_multiple(b, a)) {
+    (true, _) => a
+    (_, true) => b
+    else => @emit(in_order(:max, a, b))
+  }
 }
 
 pub fn Builder.round(edit self, n: Term, alignment: Term) -> Term {
-  require @has(n), @has(alignment), @facts(alignment).is_alignment
+  require @has(n), @has(alignment)
   claim @extends(old self) and @computes(result, :round, n, alignment)
 
   if @is_multiple(n, alignment) { return n }
@@ -99,20 +101,16 @@ pub fn Builder.facts(self, term: Term) -> Facts {
 
 // Returns true only if n is a multiple of the alignment for all permitted arguments.
 pub fn Builder.is_multiple(self, n: Term, alignment: Term) -> Bool {
-  require @has(n), @has(alignment), @facts(alignment).is_alignment
+  require @has(n), @has(alignment)
   claim every arguments: [ExactShape] {
-    if result and are_permitted(arguments, @parameters) {
-      amounts.is_multiple(@value(n, arguments), @value(alignment, arguments))
+    if are_permitted(arguments, @parameters) {
+      amounts.is_alignment(@value(alignment, arguments))
+        and (not result or amounts.is_multiple(@value(n, arguments), @value(alignment, arguments)))
     }
   } by {
-    facts.multiple_is_sound(
-      @facts(n),
-      @facts(alignment),
-      @parameters,
-      arguments,
-      @value(n, arguments),
-      @value(alignment, arguments),
-    )
+    x = @value(n, arguments)
+    y = @value(alignment, arguments)
+    facts.multiple_is_sound(@facts(n), @facts(alignment), @parameters, arguments, x, y)
   }
 
   @facts(n).is_multiple_of(@facts(alignment), @parameters)
@@ -145,7 +143,6 @@ fn Builder.emit(edit self, step: Step) -> Term {
 
 fn Builder.facts_of_step(self, step: Step) -> Facts {
   require @has(step.left), @has(step.right)
-  require facts.suits(step.operation, @facts(step.left), @facts(step.right))
   claim every arguments: [ExactShape] {
     if are_permitted(arguments, @parameters) {
       result.describe(@outcome(step, arguments), arguments)

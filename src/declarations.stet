@@ -1,0 +1,83 @@
+// Records as they're declared, and the direct layout that their formulas have to agree with.
+import ./amounts { is_alignment, is_multiple, rounded }
+import ./shapes { Bounds, ExactShape, Shape }
+
+pub type Type = known(Shape) | parameter(Size)
+
+pub data Field { name: Text, type: Type }
+
+pub data Record {
+  name: Text,
+  parameter_names: List<Text>,
+  parameters: List<Bounds>,
+  fields: List<Field>,
+  position: Size,  // where it's declared, in bytes from the start of the input
+}
+
+// Each field starts at the first multiple of its alignment after the field before it.
+pub spec fn direct_offset(members: [ExactShape], at: Int) -> Int {
+  require 0 <= at < members.size
+
+  rounded(direct_end(members[..at]), members[at].align)
+}
+
+pub spec fn direct_end(members: [ExactShape]) -> Int {
+  last = members.last() else return 0
+  rounded(direct_end(members[..members.size - 1]), last.align) + last.size
+}
+
+pub spec fn direct_align(members: [ExactShape]) -> Int {
+  last = members.last() else return 1
+  max(direct_align(members[..members.size - 1]), last.align)
+}
+
+pub spec fn direct_shape(members: [ExactShape]) -> ExactShape {
+  align = direct_align(members)
+  ExactShape { size: rounded(direct_end(members), align), align }
+}
+
+// The harm that a layout mustn't do: wherever the record is placed, at a multiple of its alignment,
+// no field is misaligned, overlaps a later one or sticks out of the record.
+pub proof fn direct_layout_is_safe(members: [ExactShape], at: Int, later: Int) {
+  require every member in members { member.size >= 0 and is_alignment(member.align) }
+  require 0 <= at < members.size
+  claim is_multiple(direct_offset(members, at), members[at].align)
+  claim is_multiple(direct_shape(members).align, members[at].align)
+  claim direct_offset(members, at) + members[at].size <= direct_shape(members).size
+  claim if at < later < members.size {
+    direct_offset(members, at) + members[at].size <= direct_offset(members, later)
+  }
+
+  end_grows(members[..at], 0)
+  end_grows(members, at + 1)
+  if at < later < members.size { end_grows(members[..later], at + 1) }
+  align_covers(members)
+  amounts.smaller_alignment_divides(members[at].align, direct_align(members))
+}
+
+proof fn end_grows(members: [ExactShape], count: Int) {
+  require 0 <= count <= members.size, every member in members { member.size >= 0 }
+  claim direct_end(members[..count]) <= direct_end(members)
+
+  if count < members.size { end_grows(members[..members.size - 1], count) }
+}
+
+proof fn align_covers(members: [ExactShape]) {
+  require every member in members { is_alignment(member.align) }
+  claim is_alignment(direct_align(members))
+  claim every member in members { member.align <= direct_align(members) }
+
+  if members.size > 0 { align_covers(members[..members.size - 1]) }
+}
+
+// The shapes of a record's fields, when it's given these arguments.
+pub spec fn members_of(record: Record, arguments: [ExactShape]) -> [ExactShape] {
+  record.fields.map(field => shape_of(field.type, arguments))
+}
+
+pub spec fn shape_of(type: Type, arguments: [ExactShape]) -> ExactShape {
+  match type {
+    :known(shape) => ExactShape { size: shape.size, align: shape.align }
+    :parameter(at) => arguments.get(at) else direct_shape([])
+  }
+}
