@@ -1,0 +1,174 @@
+// Reads declarations. README.md has the syntax.
+import scan { ParseError }
+import ./amounts { Alignment, ByteCount, max_alignment, max_size }
+import ./declarations { Field, Record, Type }
+import ./shapes { Bounds, Shape }
+
+const word_bytes = ascii_set_where(c => c is 'a'..='z' | 'A'..='Z' | '0'..='9' | '_')
+
+// As on the usual 64-bit targets, each of these is aligned to its size.
+const built_in_sizes: List<(Text, Alignment)> = [
+  ("bool", 1),
+  ("u8", 1),
+  ("i8", 1),
+  ("u16", 2),
+  ("i16", 2),
+  ("u32", 4),
+  ("i32", 4),
+  ("f32", 4),
+  ("u64", 8),
+  ("i64", 8),
+  ("f64", 8),
+  ("ptr", 8),
+  ("u128", 16),
+  ("i128", 16),
+]
+
+type Parser { input: scan.Scanner, types: Map<Text, Type>, records: List<Record> }
+
+// The parameters of the record that's being read, with the position of each in their list.
+type Scope { positions: Map<Text, Size>, bounds: List<Bounds> }
+
+pub fn parse(text: Str) -> List<Record> fails ParseError {
+  var parser = Parser {
+    input: scan.new(text, scan.Comments { line: "//" }),
+    types: Map.of(
+      built_in_sizes,
+      ((name, size)) => (name, Type.known(Shape { size, align: size })),
+    ),
+    records: [],
+  }
+
+  while parser.input.skip_to_token() is not none {
+    if parser.eat_keyword("record") {
+      parser.read_record()
+    } else if parser.eat_keyword("type") {
+      parser.read_known_type()
+    } else {
+      fail parser.input.error("expected `record` or `type`")
+    }
+  }
+
+  take parser.records
+}
+
+// Vec3: size 12, align 4
+fn Parser.read_known_type(edit self) {
+  name = @read_new_type_name()
+  @input.expect_token(":")
+  @expect_keyword("size")
+  size = @read_count()
+  @input.expect_token(",")
+  @expect_keyword("align")
+  @types[name] = :known(Shape { size, align: @read_power_of_two() })
+}
+
+// Pair<A, B> { first: A, second: B }
+fn Parser.read_record(edit self) {
+  position = @next_position()
+  name = @read_new_type_name()
+  scope = @read_parameters()
+  fields = @read_fields(scope)
+  @records.push(Record {
+    name,
+    parameter_names: scope.positions.keys(),
+    parameters: scope.bounds,
+    fields,
+    position,
+  })
+}
+
+fn Parser.read_parameters(edit self) -> Scope {
+  var scope = Scope { positions: Map(), bounds: [] }
+  if not @input.eat_token("<") { return scope }
+
+  while not @input.eat_token(">") {
+    start = @next_position()
+    name = @read_name("a parameter's name")
+    if scope.positions.has(name) {
+      fail @input.error_at(start, "there's already a parameter {name}")
+    }
+
+    scope.positions[name] = scope.bounds.size
+    scope.bounds.push(Bounds {})
+    @end_item('>')
+  }
+
+  scope
+}
+
+fn Parser.read_fields(edit self, scope: Scope) -> List<Field> {
+  var fields = List<Field>(), names = Set<Text>()
+  @input.expect_token("\{")
+  while not @input.eat_token("}") {
+    start = @next_position()
+    name = @read_name("a field's name")
+    if not names.add(name) {
+      fail @input.error_at(start, "there's already a field {name}")
+    }
+
+    @input.expect_token(":")
+    fields.push(Field { name, type: @read_type(scope) })
+    @end_item('}')
+  }
+
+  fields
+}
+
+fn Parser.read_type(edit self, scope: Scope) -> Type {
+  start = @next_position()
+  name = @read_name("a type")
+  if scope.positions.get(name) is some(at) { return :parameter(at) }
+
+  @types.get(name) else fail @input.error_at(start, "no type {name} is declared above")
+}
+
+fn Parser.read_new_type_name(edit self) -> Text {
+  start = @next_position()
+  name = @read_name("a name")
+  if @types.has(name) { fail @input.error_at(start, "there's already a type {name}") }
+
+  name
+}
+
+fn Parser.read_name(edit self, what: Str) -> Text {
+  start = @next_position()
+  name = @input.eat_word(word_bytes)
+  if name.is_empty() or name[0].is_digit() { fail @input.error_at(start, "expected {what}") }
+
+  name
+}
+
+fn Parser.read_count(edit self) -> ByteCount {
+  start = @next_position()
+  if @input.eat_word(word_bytes).to_u64() is some(n) and n <= max_size { return n }
+
+  fail @input.error_at(start, "expected a number from 0 to 2^63 - 1")
+}
+
+fn Parser.read_power_of_two(edit self) -> Alignment {
+  start = @next_position()
+  if @input.eat_word(word_bytes).to_u64() is some(n) and Alignment.of(n) is some(power) {
+    return power
+  }
+
+  fail @input.error_at(start, "expected a power of two from 1 to 2^62")
+}
+
+// Reads the comma after a list's item. It's optional after the last.
+fn Parser.end_item(edit self, closer: Ascii) {
+  if not @input.eat_token(",") and @input.skip_to_token() != closer {
+    fail @input.error("expected `,` or `{Char(closer)}`")
+  }
+}
+
+fn Parser.eat_keyword(edit self, keyword: Str) -> Bool { @input.eat_keyword(keyword, word_bytes) }
+
+fn Parser.expect_keyword(edit self, keyword: Str) {
+  if not @eat_keyword(keyword) { fail @input.error("expected `{keyword}`") }
+}
+
+fn Parser.next_position(edit self) -> Size {
+  _ = @input.skip_to_token()
+  @input.offset()
+}

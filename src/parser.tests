@@ -1,0 +1,43 @@
+fn problem(text: Str) -> Text {
+  _ = parse(text) catch e { return "{e.line}:{e.column}: {e.message}" }
+  "none"
+}
+
+test "a record is read with its parameters and fields" {
+  text = `
+    type Vec3: size 12, align 4  // three floats
+    record Tagged<A, B> { tag: u16, at: Vec3, value: B, }
+    `
+  [record] = parse(text) else panic("expected one record")
+  expect record.name == "Tagged" and record.parameter_names == ["A", "B"]
+  expect record.fields == [
+    Field { name: "tag", type: :known(Shape { size: 2, align: 2 }) },
+    Field { name: "at", type: :known(Shape { size: 12, align: 4 }) },
+    Field { name: "value", type: :parameter(1) },
+  ]
+}
+
+test "there needn't be any declarations" { expect parse(" // nothing\n").is_empty() }
+
+test "a mistake is reported where it is" {
+  expect problem(`struct R {}`) == "1:1: expected `record` or `type`"
+  expect problem(`record 2R {}`) == "1:8: expected a name"
+  expect problem(`record R { a: u8 b: u8 }`) == "1:18: expected `,` or `}`"
+  expect problem(`record R { a: u8,`) == "1:18: expected a field's name"
+  expect problem("record R \{\n  a: T }") == "2:6: no type T is declared above"
+  expect problem("type T: align 4") == "1:9: expected `size`"
+}
+
+test "a name can't be declared twice" {
+  expect problem(`record R<T, T> {}`) == "1:13: there's already a parameter T"
+  expect problem(`record R { a: u8, a: u8 }`) == "1:19: there's already a field a"
+  expect problem("type u8: size 1, align 1") == "1:6: there's already a type u8"
+}
+
+test "sizes and alignments are checked as they're read" {
+  expect problem("type T: size 9223372036854775807, align 4611686018427387904") == "none"
+  size = each("9223372036854775808", "99999999999999999999", "-1", "4k")
+  expect problem("type T: size {size}, align 1") == "1:14: expected a number from 0 to 2^63 - 1"
+  align = each("0", "3", "9223372036854775808")
+  expect problem("type T: size 0, align {align}") == "1:23: expected a power of two from 1 to 2^62"
+}
