@@ -1,0 +1,103 @@
+// Writes a calculation as lines of formulas, each of which only uses the lines above it.
+import ./calculation { Calculation, Step, Term }
+import ./declarations { Record }
+
+// A step that's only used once is written where it's used, unless it's longer than this.
+const max_inline_bytes = 40
+
+type Writer {
+  record: read Record,
+  steps: [Step],
+  uses: List<Int>,
+  spellings: List<Text?>,  // for each step that's been reached, its name or its formula
+  temporary_count: Int = 0,
+  output: Text,
+}
+
+pub fn write(record: Record, found: Calculation) -> Text {
+  var writer = Writer {
+    record,
+    steps: found.steps,
+    uses: found.use_counts(),
+    spellings: List.filled(found.steps.size, none),
+    output: "{heading(record)}\n",
+  }
+
+  writer.define("align", found.align)
+  for at, field in record.fields { writer.define(".{field.name}", found.offsets[at]) }
+  writer.define("size", found.size)
+  take writer.output
+}
+
+fn heading(record: Record) -> Text {
+  if record.parameters.is_empty() { return "record {record.name}" }
+
+  "record {record.name}<{record.parameter_names.join(", ")}>"
+}
+
+fn Writer.define(edit self, name: Str, term: Term) {
+  match term {
+    :constant(n) => @output.add("  {name} = {n}  // constant\n")
+    :step(at) if @spellings[at] is none => {
+      @reach_inputs(at)
+      @name_step(at, name)
+    }
+    else => @output.add("  {name} = {@spell(term)}\n")
+  }
+}
+
+// Gives a spelling to each step that this one depends on. A chain of steps can be as long as a
+// record, so this keeps its own stack.
+fn Writer.reach_inputs(edit self, target: Size) {
+  var waiting: List<Size> = [], at = target
+  loop {
+    if @unreached_input(@steps[at]) is some(input) {
+      waiting.push(at)
+      at = input
+      continue
+    }
+
+    user = waiting.pop() else return
+    formula = @formula(@steps[at])
+    if @uses[at] == 1 and formula.size <= max_inline_bytes {
+      @spellings[at] = formula
+    } else {
+      @temporary_count += 1
+      @name_step(at, "t{@temporary_count}")
+    }
+
+    at = user
+  }
+}
+
+fn Writer.unreached_input(self, step: Step) -> Size? {
+  for term in [step.left, step.right] {
+    if term is :step(at) and @spellings[at] is none { return at }
+  }
+
+  none
+}
+
+fn Writer.name_step(edit self, at: Size, name: Str) {
+  @output.add("  {name} = {@formula(@steps[at])}\n")
+  @spellings[at] = name
+}
+
+fn Writer.formula(self, step: Step) -> Text {
+  left = @spell(step.left)
+  right = @spell(step.right)
+  match step.operation {
+    :add => "{left} + {right}"
+    :max => "max({left}, {right})"
+    :round => "round({left}, {right})"
+  }
+}
+
+fn Writer.spell(self, term: Term) -> Text {
+  match term {
+    :constant(n) => "{n}"
+    :size_of(at) => "size({@record.parameter_names[at]})"
+    :align_of(at) => "align({@record.parameter_names[at]})"
+    :step(at) => @spellings[at] else panic("a step is spelled before it's used")
+  }
+}
