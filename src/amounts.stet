@@ -35,6 +35,10 @@ pub spec fn rounded(n: Int, step: Int) -> Int {
   if n < 0 or step <= 0 or n % step == 0 { n } else { n - n % step + step }
 }
 
+pub fn read_count(digits: Str) -> ByteCount? { ByteCount.of(try digits.to_u64()) }
+
+pub fn read_alignment(digits: Str) -> Alignment? { Alignment.of(try digits.to_u64()) }
+
 pub fn add(a: Amount, b: Amount) -> Amount {
   claim result == capped(a + b)
 

@@ -1,6 +1,7 @@
-// Writes a calculation as lines of formulas, each of which only uses the lines above it.
-import ./calculation { Calculation, Step, Term }
+// Writes calculations and layouts as text.
+import ./calculation { Calculation, Layout, Step, Term }
 import ./declarations { Record }
+import ./shapes { Breach }
 
 // A step that's only used once is written where it's used, unless it's longer than this.
 const max_inline_bytes = 40
@@ -14,6 +15,7 @@ type Writer {
   output: Text,
 }
 
+// Writes a calculation as lines of formulas, each of which only uses the lines above it.
 pub fn write(record: Record, found: Calculation) -> Text {
   var writer = Writer {
     record,
@@ -27,6 +29,25 @@ pub fn write(record: Record, found: Calculation) -> Text {
   for at, field in record.fields { writer.define(".{field.name}", found.offsets[at]) }
   writer.define("size", found.size)
   take writer.output
+}
+
+pub fn write_layout(record: Record, layout: Layout) -> Text {
+  var output = "{heading(record)}\n  align = {layout.shape.align}\n"
+  for at, field in record.fields { output.add("  .{field.name} = {layout.offsets[at]}\n") }
+  output.add("  size = {layout.shape.size}\n")
+  output
+}
+
+// Writes one of the bounds on the record's parameter at a position.
+pub fn write_bound(record: Record, at: Size, bound: Breach) -> Text {
+  name = record.parameter_names[at]
+  bounds = record.parameters[at]
+  match bound {
+    :min_align => "align({name}) >= {bounds.min_align}"
+    :max_align => "align({name}) <= {bounds.max_align}"
+    :size_factor => "size({name}) % {bounds.size_factor} == 0"
+    :padding => "size({name}) % align({name}) == 0"
+  }
 }
 
 fn heading(record: Record) -> Text {

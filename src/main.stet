@@ -1,4 +1,5 @@
 // offsets derive [FILE]
+// offsets eval FILE RECORD [SIZE:ALIGN...]
 import cli
 import io
 import system
@@ -7,6 +8,8 @@ import ./commands
 // Derives formulas for the offsets in generic records.
 type Command =
   | derive(file: cli.FileOrDash?)  // print each record's calculation
+  // run one, given a SIZE:ALIGN for each parameter
+  | eval(file: cli.FileOrDash, record: Text, shapes: List<Text>)
 
 Command is cli.Cli
 
@@ -20,6 +23,8 @@ table Failure     | exit_code: u8 {
 fn run(command: Command) -> Text {
   match command {
     :derive(file) => commands.list_formulas(read_declarations(file?.path()))
+    :eval(file, record, shapes) =>
+      commands.list_layout(read_declarations(file.path()), record, shapes)
   }
 }
 
@@ -36,6 +41,7 @@ fn main() -> u8 {
     return match e {
       io.Error(reason) => report(:bad_command, "{reason}")
       commands.Refusal(:bad_declaration(message)) => report(:bad_declaration, message)
+      commands.Refusal(:bad_argument(message)) => report(:bad_command, message)
       commands.Refusal(:overflow(message)) => report(:overflow, message)
     }
   }

@@ -29,6 +29,44 @@ test "derive reads a file or standard input" with scenarios {
   })
 }
 
+test "eval runs a record's calculation" with scenarios {
+  layout = """
+    record Pair<A, B>
+      align = 8
+      .first = 0
+      .second = 16
+      size = 24
+
+    """
+  with_tool(() => {
+    expect run_command("eval pair Pair 12:4 8:8") == CommandResult { stdout: layout }
+    expect run_command("eval - Pair 12:4 8:8", input: pair) == CommandResult { stdout: layout }
+  })
+}
+
+test "eval reports an overflow, and only then" with scenarios {
+  with_tool(() => {
+    expect run_command("eval pair Pair 9223372036854775806:1 1:1").stdout
+      .ends_with("size = 9223372036854775807\n")
+    expect run_command("eval pair Pair 9223372036854775807:1 {each("1:1", "0:2")}")
+      == refused(3, "overflow: Pair would need more than 2^63 - 1 bytes")
+  })
+}
+
+table BadEval | arguments: Str                   | message: Str {
+  no_record   | "Trio 1:1"                       | "there's no record Trio"
+  too_few     | "Pair 1:1"                       | "Pair takes 2 arguments, and got 1"
+  no_colon    | "Pair 1:1 4"                     | "4: expected SIZE:ALIGN, such as 12:4"
+  bad_size    | "Pair 1:1 9223372036854775808:1" | "9223372036854775808:1: a size is a number from 0 to 2^63 - 1"
+  bad_align   | "Pair 1:1 6:3"                   | "6:3: an alignment is a power of two from 1 to 2^62"
+  unpadded    | "Pair 1:1 6:4"                   | "6:4: Pair needs size(B) % align(B) == 0"
+}
+
+test "eval refuses arguments that the formulas weren't made for" with scenarios {
+  case = each(BadEval.all)
+  with_tool(() => expect run_command("eval pair {case.arguments}") == refused(2, case.message))
+}
+
 test "each kind of failure has its own exit code" with scenarios {
   with_tool(() => {
     expect run_command("derive", input: "record") == refused(1, "line 1, column 7: expected a name")

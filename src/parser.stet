@@ -1,6 +1,6 @@
 // Reads declarations. README.md has the syntax.
 import scan { ParseError }
-import ./amounts { Alignment, ByteCount, max_alignment, max_size }
+import ./amounts { Alignment, ByteCount }
 import ./declarations { Field, Record, Type }
 import ./shapes { Bounds, Shape }
 
@@ -141,18 +141,14 @@ fn Parser.read_name(edit self, what: Str) -> Text {
 
 fn Parser.read_count(edit self) -> ByteCount {
   start = @next_position()
-  if @input.eat_word(word_bytes).to_u64() is some(n) and n <= max_size { return n }
-
-  fail @input.error_at(start, "expected a number from 0 to 2^63 - 1")
+  amounts.read_count(@input.eat_word(word_bytes))
+    else fail @input.error_at(start, "expected a number from 0 to 2^63 - 1")
 }
 
 fn Parser.read_power_of_two(edit self) -> Alignment {
   start = @next_position()
-  if @input.eat_word(word_bytes).to_u64() is some(n) and Alignment.of(n) is some(power) {
-    return power
-  }
-
-  fail @input.error_at(start, "expected a power of two from 1 to 2^62")
+  amounts.read_alignment(@input.eat_word(word_bytes))
+    else fail @input.error_at(start, "expected a power of two from 1 to 2^62")
 }
 
 // Reads the comma after a list's item. It's optional after the last.
