@@ -56,6 +56,17 @@ pub spec fn Builder.computes(
   }
 }
 
+pub fn Builder.apply(edit self, operation: Operation, left: Term, right: Term) -> Term {
+  require @has(left), @has(right)
+  claim @extends(old self) and @computes(result, operation, left, right)
+
+  match operation {
+    :add => @add(left, right)
+    :max => @max(left, right)
+    :round => @round(left, right)
+  }
+}
+
 pub fn Builder.add(edit self, a: Term, b: Term) -> Term {
   require @has(a), @has(b)
   claim @extends(old self) and @computes(result, :add, a, b)

@@ -42,6 +42,10 @@ pub spec fn value(term: Term, steps: [Step], arguments: [ExactShape]) -> Int {
   }
 }
 
+pub spec fn Calculation.shape(self, arguments: [ExactShape]) -> ExactShape {
+  ExactShape { size: value(@size, @steps, arguments), align: value(@align, @steps, arguments) }
+}
+
 // Whether the term can be used where there are this many steps and parameters.
 pub fn Term.is_defined(self, step_count: Int, parameter_count: Int) -> Bool {
   match self {

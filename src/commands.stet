@@ -44,11 +44,7 @@ fn read_shape(argument: Str) -> Shape fails Refusal {
 fn check_arguments(record: Record, arguments: [Shape]) fails Refusal {
   claim succeeds == are_permitted(exact(arguments), record.parameters)
 
-  if arguments.size != record.parameters.size {
-    fail Refusal.bad_argument(
-      "{record.name} takes {record.parameters.size.with_noun("argument")}, and got {arguments.size}"
-    )
-  }
+  if record.wrong_count(arguments.size) is some(message) { fail Refusal.bad_argument(message) }
 
   for at, shape in arguments {
     breach = record.parameters[at].breach(shape) else continue
@@ -63,13 +59,26 @@ fn load(text: Str) -> (List<Record>, List<Calculation>) fails Refusal {
     fail Refusal.bad_declaration(located(text, e.offset, e.message))
   }
 
-  calculations = records.map(record => derive.calculate(record)) catch e {
-    fail Refusal.overflow(
-      located(text, e.position, "overflow: {e.record} always needs more than 2^63 - 1 bytes")
-    )
+  calculations = derive.calculate_all(records) catch problem {
+    fail explain(problem, text, records)
   }
 
   (records, calculations)
+}
+
+fn explain(problem: derive.Problem, text: Str, records: [Record]) -> Refusal {
+  match problem {
+    :too_large(at) => {
+      message = "overflow: {records[at].name} always needs more than 2^63 - 1 bytes"
+      :overflow(located(text, records[at].position, message))
+    }
+    :unmet_bound(unmet) => {
+      record = records[unmet.record_at]
+      bound = listing.write_bound(record, unmet.parameter_at, unmet.bound)
+      message = "{record.name} needs {bound}, which isn't known of this argument"
+      :bad_declaration(located(text, unmet.position, message))
+    }
+  }
 }
 
 fn located(text: Str, offset: Size, message: Str) -> Text {

@@ -2,7 +2,10 @@
 import ./amounts { is_alignment, is_multiple, rounded }
 import ./shapes { Bounds, ExactShape, Shape }
 
-pub type Type = known(Shape) | parameter(Size)
+pub type Type = known(Shape) | parameter(Size) | record(Instance)
+
+// A use of an earlier record, such as `Pair<T, u8>`.
+pub data Instance { record_at: Size, arguments: List<Type>, position: Size }
 
 pub data Field { name: Text, type: Type }
 
@@ -12,6 +15,13 @@ pub data Record {
   parameters: List<Bounds>,
   fields: List<Field>,
   position: Size,  // where it's declared, in bytes from the start of the input
+}
+
+// Returns a message if the record doesn't take this many arguments.
+pub fn Record.wrong_count(self, count: Size) -> Text? {
+  if count == @parameters.size { return none }
+
+  "{@name} takes {@parameters.size.with_noun("argument")}, and got {count}"
 }
 
 // Each field starts at the first multiple of its alignment after the field before it.
@@ -70,14 +80,53 @@ proof fn align_covers(members: [ExactShape]) {
   if members.size > 0 { align_covers(members[..members.size - 1]) }
 }
 
-// The shapes of a record's fields, when it's given these arguments.
-pub spec fn members_of(record: Record, arguments: [ExactShape]) -> [ExactShape] {
-  record.fields.map(field => shape_of(field.type, arguments))
+// The shapes of a record's fields, when it's given these arguments. `earlier` is the records that
+// are declared before it.
+pub spec fn members_of(record: Record, earlier: [Record], arguments: [ExactShape]) -> [ExactShape] {
+  decreases (earlier.size, 1, 0)
+
+  record.fields.map(field => shape_of(field.type, earlier, arguments))
 }
 
-pub spec fn shape_of(type: Type, arguments: [ExactShape]) -> ExactShape {
+// A type that names something undeclared has no shape. The parser refuses those.
+pub spec fn shape_of(type: Type, earlier: [Record], arguments: [ExactShape]) -> ExactShape {
+  decreases (earlier.size, 0, 2 * part_count(type))
+
   match type {
     :known(shape) => ExactShape { size: shape.size, align: shape.align }
-    :parameter(at) => arguments.get(at) else direct_shape([])
+    :parameter(at) if at < arguments.size => arguments[at]
+    :record(used) if used.record_at < earlier.size => {
+      given = shapes_of(used.arguments, earlier, arguments)
+      direct_shape(members_of(earlier[used.record_at], earlier[..used.record_at], given))
+    }
+    else => direct_shape([])
+  }
+}
+
+pub spec fn shapes_of(types: [Type], earlier: [Record], arguments: [ExactShape]) -> [ExactShape] {
+  claim result.size == types.size
+  decreases (earlier.size, 0, 2 * types.sum(type => part_count(type)) + 1)
+
+  last = types.last() else return []
+  shapes_of(types[..types.size - 1], earlier, arguments) + [shape_of(last, earlier, arguments)]
+}
+
+pub proof fn shapes_are_in_order(types: [Type], earlier: [Record], arguments: [ExactShape]) {
+  claim every i in 0..types.size {
+    shapes_of(types, earlier, arguments)[i] == shape_of(types[i], earlier, arguments)
+  }
+
+  if types.size > 0 {
+    shapes_are_in_order(types[..types.size - 1], earlier, arguments)
+  }
+}
+
+// Shows that the recursion above ends.
+spec fn part_count(type: Type) -> Int {
+  claim result >= 1
+
+  match type {
+    :known(_) | :parameter(_) => 1
+    :record(used) => 1 + used.arguments.sum(argument => part_count(argument))
   }
 }

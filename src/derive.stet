@@ -3,34 +3,67 @@ import ./amounts { too_large }
 import ./builder { Builder }
 import ./calculation { Calculation, Term, value }
 import ./declarations {
-  Record, Type, direct_align, direct_end, direct_offset, direct_shape, members_of, shape_of,
+  Instance, Record, Type, direct_align, direct_end, direct_offset, direct_shape, members_of,
+  shape_of,
 }
-import ./shapes { ExactShape, are_permitted }
+import ./members { Member, have_shapes }
+import ./shapes { Breach, ExactShape, are_permitted }
 
-// The record overflows, whatever its arguments are.
-pub data TooLarge { record: Text, position: Size }
+pub type Problem =
+  | too_large(record_at: Size)  // The record overflows, whatever its arguments are.
+  | unmet_bound(UnmetBound)
 
-// The size and the alignment of a type.
-data Member { size: Term, align: Term }
+pub data UnmetBound { record_at: Size, parameter_at: Size, bound: Breach, position: Size }
 
-// Whether the calculation gives the direct layout of fields that have these shapes.
-pub spec fn lays_out(found: Calculation, arguments: [ExactShape], members: [ExactShape]) -> Bool {
-  value(found.size, found.steps, arguments) == direct_shape(members).size
-    and value(found.align, found.steps, arguments) == direct_shape(members).align
-    and found.offsets.size == members.size
-    and every i in 0..members.size {
-      value(found.offsets[i], found.steps, arguments) == direct_offset(members, i)
-    }
-}
-
-pub fn calculate(record: Record) -> Calculation fails TooLarge {
-  claim if succeeds {
-    every arguments: [ExactShape] {
+// Whether the calculation gives the record's direct layout, for all permitted arguments.
+pub spec fn is_exact(found: Calculation, record: Record, earlier: [Record]) -> Bool {
+  gives_shape(found, record, earlier)
+    and found.offsets.size == record.fields.size
+    and every arguments: [ExactShape] {
       if are_permitted(arguments, record.parameters) {
-        lays_out(result, arguments, members_of(record, arguments))
+        every i in 0..record.fields.size {
+          value(found.offsets[i], found.steps, arguments)
+            == direct_offset(members_of(record, earlier, arguments), i)
+        }
       }
     }
+}
+
+pub spec fn gives_shape(found: Calculation, record: Record, earlier: [Record]) -> Bool {
+  every arguments: [ExactShape] {
+    if are_permitted(arguments, record.parameters) {
+      found.shape(arguments) == direct_shape(members_of(record, earlier, arguments))
+    }
   }
+}
+
+// The records that a field can use. An outline is a calculation of just the size and the alignment.
+type Earlier { records: [Record], outlines: [Calculation] }
+  claim @outlines.size == @records.size
+  claim every i in 0..@records.size { gives_shape(@outlines[i], @records[i], @records[..i]) }
+
+pub fn calculate_all(records: [Record]) -> List<Calculation> fails Problem {
+  claim if succeeds {
+    result.size == records.size
+      and every i in 0..records.size { is_exact(result[i], records[i], records[..i]) }
+  }
+
+  var calculations = List<Calculation>(), outlines = List<Calculation>()
+  for at, record in records {
+    invariant calculations.size == at and outlines.size == at
+    invariant every i in 0..at { is_exact(calculations[i], records[i], records[..i]) }
+    invariant every i in 0..at { gives_shape(outlines[i], records[i], records[..i]) }
+
+    found = calculate(record, Earlier { records: records[..at], outlines })
+    outlines.push(Calculation { ..found, offsets: [] }.pruned())
+    calculations.push(found)
+  }
+
+  calculations
+}
+
+fn calculate(record: Record, earlier: Earlier) -> Calculation fails Problem {
+  claim if succeeds { is_exact(result, record, earlier.records) }
 
   var work = Builder.new(record.parameters)
   var offsets = List<Term>(), end = Term.constant(0), align = Term.constant(1)
@@ -39,15 +72,16 @@ pub fn calculate(record: Record) -> Calculation fails TooLarge {
     invariant work.has(end) and work.has(align) and every offset in offsets { work.has(offset) }
     invariant every arguments: [ExactShape] {
       if are_permitted(arguments, record.parameters) {
-        work.value(end, arguments) == direct_end(members_of(record, arguments)[..at])
-          and work.value(align, arguments) == direct_align(members_of(record, arguments)[..at])
+        shapes = members_of(record, earlier.records, arguments)
+        work.value(end, arguments) == direct_end(shapes[..at])
+          and work.value(align, arguments) == direct_align(shapes[..at])
           and every i in 0..at {
-            work.value(offsets[i], arguments) == direct_offset(members_of(record, arguments), i)
+            work.value(offsets[i], arguments) == direct_offset(shapes, i)
           }
       }
     }
 
-    member = member_for(work, field.type)
+    member = member_for(edit work, field.type, earlier)
     offset = work.round(end, member.align)
     offsets.push(offset)
     end = work.add(offset, member.size)
@@ -55,19 +89,14 @@ pub fn calculate(record: Record) -> Calculation fails TooLarge {
   }
 
   size = work.round(end, align)
-  if work.facts(size).least == too_large {
-    fail TooLarge { record: record.name, position: record.position }
-  }
+  if work.facts(size).least == too_large { fail Problem.too_large(earlier.records.size) }
 
   Calculation { steps: work.steps, offsets, size, align }.pruned()
 }
 
-fn member_for(work: Builder, type: Type) -> Member {
-  claim work.has(result.size) and work.has(result.align)
-  claim every arguments: [ExactShape] {
-    if are_permitted(arguments, work.parameters) {
-      result.shape(work, arguments) == shape_of(type, arguments)
-    }
+fn member_for(edit work: Builder, type: Type, earlier: Earlier) -> Member fails Problem {
+  claim if succeeds {
+    work.extends(old work) and stands_for(result, type, work, earlier.records)
   }
 
   match type {
@@ -77,9 +106,64 @@ fn member_for(work: Builder, type: Type) -> Member {
       align: :align_of(at),
     }
     :parameter(_) => panic("a field only names its own record's parameters")
+    :record(used) => member_for_instance(edit work, used, earlier)
   }
 }
 
-spec fn Member.shape(self, work: Builder, arguments: [ExactShape]) -> ExactShape {
-  ExactShape { size: work.value(@size, arguments), align: work.value(@align, arguments) }
+fn member_for_instance(edit work: Builder, used: Instance, earlier: Earlier) -> Member
+    fails Problem {
+  require used.record_at < earlier.records.size
+  require used.arguments.size == earlier.records[used.record_at].parameters.size
+  claim if succeeds {
+    work.extends(old work) and stands_for(result, :record(used), work, earlier.records)
+  }
+
+  parameters = earlier.records[used.record_at].parameters
+  var given = List<Member>()
+  for at, argument in used.arguments {
+    invariant work.extends(old work) and given.size == at
+    invariant every i in 0..at {
+      stands_for(given[i], used.arguments[i], work, earlier.records)
+    }
+
+    invariant every arguments: [ExactShape] {
+      if are_permitted(arguments, work.parameters) {
+        every i in 0..at {
+          shapes.is_within(shape_of(used.arguments[i], earlier.records, arguments), parameters[i])
+        }
+      }
+    }
+
+    // The inner calculation was simplified by trusting its bounds, so they have to hold.
+    member = member_for(edit work, argument, earlier)
+    if member.breach(work, parameters[at]) is some(bound) {
+      fail Problem.unmet_bound(UnmetBound {
+        record_at: used.record_at,
+        parameter_at: at,
+        bound,
+        position: used.position,
+      })
+    }
+
+    given.push(member)
+  }
+
+  prove every arguments: [ExactShape] {
+    if are_permitted(arguments, work.parameters) {
+      inner = declarations.shapes_of(used.arguments, earlier.records, arguments)
+      have_shapes(given, inner, work, arguments) and are_permitted(inner, parameters)
+    }
+  } by {
+    declarations.shapes_are_in_order(used.arguments, earlier.records, arguments)
+  }
+
+  members.of_instance(edit work, earlier.outlines[used.record_at], given)
+}
+
+spec fn stands_for(member: Member, type: Type, work: Builder, earlier: [Record]) -> Bool {
+  member.is_in(work) and every arguments: [ExactShape] {
+    if are_permitted(arguments, work.parameters) {
+      member.shape(work, arguments) == shape_of(type, earlier, arguments)
+    }
+  }
 }

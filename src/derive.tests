@@ -12,22 +12,24 @@ fn record_of(types: [Type]) -> Record {
   }
 }
 
+fn calculate_one(types: [Type]) -> Calculation { calculate_all([record_of(types)])[0] }
+
 const byte = Type.known(Shape { size: 1, align: 1 })
 
 test "a record's calculation lays out its fields" {
-  found = calculate(record_of([byte, :parameter(0), byte]))
+  found = calculate_one([byte, :parameter(0), byte])
   expect found.offsets[0] == :constant(0)
   expect found.run([Shape { size: 12, align: 4 }])
     == Layout { offsets: [0, 4, 16], shape: Shape { size: 20, align: 4 } }
 }
 
 test "an empty record has no size" {
-  expect calculate(record_of([]))
+  expect calculate_one([])
     == Calculation { steps: [], offsets: [], size: :constant(0), align: :constant(1) }
 }
 
 test "a record is refused only if it overflows for all arguments" {
   largest = Type.known(Shape { size: amounts.max_size, align: 1 })
-  expect calculate(record_of([largest, :parameter(0)])) succeeds
-  expect calculate(record_of([largest, :parameter(0), byte])) fails TooLarge { .. }
+  expect calculate_one([largest, :parameter(0)]) succeeds
+  expect calculate_one([largest, :parameter(0), byte]) fails :too_large(0)
 }

@@ -1,7 +1,7 @@
 // Reads declarations. README.md has the syntax.
 import scan { ParseError }
 import ./amounts { Alignment, ByteCount }
-import ./declarations { Field, Record, Type }
+import ./declarations { Field, Instance, Record, Type }
 import ./shapes { Bounds, Shape }
 
 const word_bytes = ascii_set_where(c => c is 'a'..='z' | 'A'..='Z' | '0'..='9' | '_')
@@ -24,7 +24,12 @@ const built_in_sizes: List<(Text, Alignment)> = [
   ("i128", 16),
 ]
 
-type Parser { input: scan.Scanner, types: Map<Text, Type>, records: List<Record> }
+// Types are read by recursion, so deeper input is refused before it can use up the stack.
+const max_nesting = 1000
+
+type Meaning = known(Shape) | record(at: Size)
+
+type Parser { input: scan.Scanner, types: Map<Text, Meaning>, records: List<Record> }
 
 // The parameters of the record that's being read, with the position of each in their list.
 type Scope { positions: Map<Text, Size>, bounds: List<Bounds> }
@@ -34,14 +39,16 @@ pub fn parse(text: Str) -> List<Record> fails ParseError {
     input: scan.new(text, scan.Comments { line: "//" }),
     types: Map.of(
       built_in_sizes,
-      ((name, size)) => (name, Type.known(Shape { size, align: size })),
+      ((name, size)) => (name, Meaning.known(Shape { size, align: size })),
     ),
     records: [],
   }
 
   while parser.input.skip_to_token() is not none {
     if parser.eat_keyword("record") {
-      parser.read_record()
+      parser.read_record() catch TooDeep(_) {
+        fail parser.input.error("types are nested more than {max_nesting} deep")
+      }
     } else if parser.eat_keyword("type") {
       parser.read_known_type()
     } else {
@@ -69,6 +76,7 @@ fn Parser.read_record(edit self) {
   name = @read_new_type_name()
   scope = @read_parameters()
   fields = @read_fields(scope)
+  @types[name] = :record(@records.size)
   @records.push(Record {
     name,
     parameter_names: scope.positions.keys(),
@@ -116,11 +124,35 @@ fn Parser.read_fields(edit self, scope: Scope) -> List<Field> {
 }
 
 fn Parser.read_type(edit self, scope: Scope) -> Type {
-  start = @next_position()
+  max_depth max_nesting
+
+  position = @next_position()
   name = @read_name("a type")
   if scope.positions.get(name) is some(at) { return :parameter(at) }
 
-  @types.get(name) else fail @input.error_at(start, "no type {name} is declared above")
+  // A record is only known after its last field, so it can't contain itself.
+  meaning = @types.get(name) else fail @input.error_at(position, "no type {name} is declared above")
+  match meaning {
+    :known(shape) => :known(shape)
+    :record(at) => :record(@read_instance(at, position, scope))
+  }
+}
+
+// Reads what follows the name in `Pair<T, u8>`.
+fn Parser.read_instance(edit self, record_at: Size, position: Size, scope: Scope) -> Instance {
+  var arguments = List<Type>()
+  if @input.eat_token("<") {
+    while not @input.eat_token(">") {
+      arguments.push(@read_type(scope))
+      @end_item('>')
+    }
+  }
+
+  if @records[record_at].wrong_count(arguments.size) is some(message) {
+    fail @input.error_at(position, message)
+  }
+
+  Instance { record_at, arguments, position }
 }
 
 fn Parser.read_new_type_name(edit self) -> Text {

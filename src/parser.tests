@@ -41,3 +41,19 @@ test "sizes and alignments are checked as they're read" {
   align = each("0", "3", "9223372036854775808")
   expect problem("type T: size 0, align {align}") == "1:23: expected a power of two from 1 to 2^62"
 }
+
+test "a record can use the records above it, but not itself" {
+  expect problem(`record Box<T> { a: T } record R<T> { a: Box<Box<T>> }`) == "none"
+  expect problem(`record R { a: R }`) == "1:15: no type R is declared above"
+  expect problem(`record E {} record R { a: E<u8> }`) == "1:27: E takes 0 arguments, and got 1"
+  expect problem(`record B<T> {} record R { a: B }`) == "1:30: B takes 1 argument, and got 0"
+}
+
+fn nested(depth: Size) -> Text {
+  "record B<T> \{} record R \{ a: {"B<".repeat(depth)}u8{">".repeat(depth)} }"
+}
+
+test "types that nest too deeply are refused" {
+  expect problem(nested(999)) == "none"
+  expect problem(nested(1000)) == "1:2030: types are nested more than 1000 deep"
+}

@@ -1,0 +1,84 @@
+// The size and the alignment of a field's type, as terms of the record that's being laid out.
+import ./builder { Builder }
+import ./calculation { Calculation, Term, value }
+import ./shapes { Bounds, Breach, ExactShape, are_permitted, is_within }
+
+pub data Member { size: Term, align: Term }
+
+pub fn Member.is_in(self, work: Builder) -> Bool { work.has(@size) and work.has(@align) }
+
+pub spec fn Member.shape(self, work: Builder, arguments: [ExactShape]) -> ExactShape {
+  ExactShape { size: work.value(@size, arguments), align: work.value(@align, arguments) }
+}
+
+// Whether the members have these shapes.
+pub spec fn have_shapes(
+  members: [Member],
+  shapes: [ExactShape],
+  work: Builder,
+  arguments: [ExactShape],
+) -> Bool {
+  members.size == shapes.size
+    and every i in 0..members.size { members[i].shape(work, arguments) == shapes[i] }
+}
+
+// Returns a bound that the member can't be shown to meet, if there is one.
+pub fn Member.breach(self, work: Builder, bounds: Bounds) -> Breach? {
+  require @is_in(work)
+  claim every arguments: [ExactShape] {
+    if result is none and are_permitted(arguments, work.parameters) {
+      is_within(@shape(work, arguments), bounds)
+    }
+  }
+
+  if not work.is_multiple(@align, :constant(bounds.min_align)) { return :min_align }
+  if not work.is_multiple(:constant(bounds.max_align), @align) { return :max_align }
+  if not work.is_multiple(@size, :constant(bounds.size_factor)) { return :size_factor }
+  if bounds.is_padded and not work.is_multiple(@size, @align) { return :padding }
+  none
+}
+
+// Takes the steps of another record's calculation, with `given` in place of its parameters. They're
+// simplified again, since more may be known here.
+pub fn of_instance(edit work: Builder, inner: Calculation, given: [Member]) -> Member {
+  proved require every member in given { member.is_in(work) }
+  claim work.extends(old work) and result.is_in(work)
+  claim every arguments: [ExactShape], shapes: [ExactShape] {
+    if are_permitted(arguments, work.parameters)
+        and have_shapes(given, shapes, old work, arguments) {
+      result.shape(work, arguments) == inner.shape(shapes)
+    }
+  }
+
+  var results = List<Term>()
+  for at, step in inner.steps {
+    invariant work.extends(old work) and results.size == at
+    invariant every term in results { work.has(term) }
+    invariant every arguments: [ExactShape], shapes: [ExactShape] {
+      if are_permitted(arguments, work.parameters)
+          and have_shapes(given, shapes, old work, arguments) {
+        every i in 0..at {
+          work.value(results[i], arguments) == value(:step(i), inner.steps, shapes)
+        }
+      }
+    }
+
+    left = substitute(step.left, given, results)
+    right = substitute(step.right, given, results)
+    results.push(work.apply(step.operation, left, right))
+  }
+
+  Member {
+    size: substitute(inner.size, given, results),
+    align: substitute(inner.align, given, results),
+  }
+}
+
+fn substitute(term: Term, given: [Member], results: [Term]) -> Term {
+  match term {
+    :constant(_) => term
+    :size_of(at) => given[at].size
+    :align_of(at) => given[at].align
+    :step(at) => results[at]
+  }
+}
