@@ -75,3 +75,38 @@ test "an argument has to meet its parameter's bounds" {
     "line 3, column 15: Pair needs size(B) % align(B) == 0, which isn't known of this argument"
   )
 }
+
+test "an upper bound on an alignment can make an offset constant" {
+  expect formulas(`record R<T> where align(T) <= 8 { count: u64, item: T }`) == [
+    "align = 8  // constant",
+    ".count = 0  // constant",
+    ".item = 8  // constant",
+    "size = round(size(T) + 8, 8)",
+  ]
+}
+
+test "a bound that makes a size a multiple removes a rounding" {
+  bound = each("align(T) >= 4", "size(T) % 4 == 0")
+  expect formulas("record R<T> where {bound} \{ a: T, b: u32 }")[2] == ".b = size(T)"
+}
+
+test "an unpadded type is rounded, even to its own alignment" {
+  expect formulas(`record R<T> where unpadded(T) { a: T, b: T }`)[2]
+    == ".b = round(size(T), align(T))"
+}
+
+test "a listing repeats the bounds that it depends on" {
+  heading = "record R<A, B> where align(A) >= 2, align(A) <= 8, size(B) % 4 == 0, unpadded(B)"
+  expect list_formulas("{heading} \{}").lines()[0] == heading
+}
+
+test "bounds are passed on, and checked for every argument" {
+  small = `record Small<T> where align(T) <= 8 { a: T }`
+  expect list_formulas("{small} record R<T> where align(T) <= 4 \{ a: Small<Small<T>> }") succeeds
+  expect list_formulas("{small}\nrecord R<T> \{ a: Small<T> }") fails :bad_declaration(
+    "line 2, column 18: Small needs align(T) <= 8, which isn't known of this argument"
+  )
+  expect list_layout(small, "Small", ["16:16"]) fails :bad_argument(
+    "16:16: Small needs align(T) <= 8"
+  )
+}

@@ -1,4 +1,5 @@
 // Writes calculations and layouts as text.
+import ./amounts { max_alignment }
 import ./calculation { Calculation, Layout, Step, Term }
 import ./declarations { Record }
 import ./shapes { Breach }
@@ -53,7 +54,16 @@ pub fn write_bound(record: Record, at: Size, bound: Breach) -> Text {
 fn heading(record: Record) -> Text {
   if record.parameters.is_empty() { return "record {record.name}" }
 
-  "record {record.name}<{record.parameter_names.join(", ")}>"
+  var clauses = List<Text>()
+  for at, bounds in record.parameters {
+    if bounds.min_align > 1 { clauses.push(write_bound(record, at, :min_align)) }
+    if bounds.max_align < max_alignment { clauses.push(write_bound(record, at, :max_align)) }
+    if bounds.size_factor > 1 { clauses.push(write_bound(record, at, :size_factor)) }
+    if not bounds.is_padded { clauses.push("unpadded({record.parameter_names[at]})") }
+  }
+
+  generic = "record {record.name}<{record.parameter_names.join(", ")}>"
+  if clauses.is_empty() { generic } else { "{generic} where {clauses.join(", ")}" }
 }
 
 fn Writer.define(edit self, name: Str, term: Term) {

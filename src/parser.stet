@@ -5,6 +5,7 @@ import ./declarations { Field, Instance, Record, Type }
 import ./shapes { Bounds, Shape }
 
 const word_bytes = ascii_set_where(c => c is 'a'..='z' | 'A'..='Z' | '0'..='9' | '_')
+const comparison_bytes = ascii_set("<=>")
 
 // As on the usual 64-bit targets, each of these is aligned to its size.
 const built_in_sizes: List<(Text, Alignment)> = [
@@ -70,11 +71,16 @@ fn Parser.read_known_type(edit self) {
   @types[name] = :known(Shape { size, align: @read_power_of_two() })
 }
 
-// Pair<A, B> { first: A, second: B }
+// Pair<A, B> where align(A) <= 8 { first: A, second: B }
 fn Parser.read_record(edit self) {
   position = @next_position()
   name = @read_new_type_name()
-  scope = @read_parameters()
+  var scope = @read_parameters()
+  if @eat_keyword("where") {
+    @read_bound(edit scope)
+    while @input.eat_token(",") { @read_bound(edit scope) }
+  }
+
   fields = @read_fields(scope)
   @types[name] = :record(@records.size)
   @records.push(Record {
@@ -103,6 +109,54 @@ fn Parser.read_parameters(edit self) -> Scope {
   }
 
   scope
+}
+
+// Reads `align(T) <= 8`, the same with `>=` or `==`, `size(T) % 4 == 0` or `unpadded(T)`.
+fn Parser.read_bound(edit self, edit scope: Scope) {
+  if @eat_keyword("align") {
+    edit bounds = scope.bounds[@read_subject(scope)]
+    @read_align_bound(edit bounds)
+  } else if @eat_keyword("size") {
+    edit bounds = scope.bounds[@read_subject(scope)]
+    @input.expect_token("%")
+    bounds.size_factor = max(bounds.size_factor, @read_power_of_two())
+    @input.expect_token("==")
+    @expect_keyword("0")
+  } else if @eat_keyword("unpadded") {
+    at = @read_subject(scope)
+    scope.bounds[at].is_padded = false
+  } else {
+    fail @input.error("expected `align`, `size` or `unpadded`")
+  }
+}
+
+fn Parser.read_align_bound(edit self, edit bounds: Bounds) {
+  start = @next_position()
+  (sets_min, sets_max) = match @input.eat_while(comparison_bytes) {
+    ">=" => (true, false)
+    "<=" => (false, true)
+    "==" => (true, true)
+    else => fail @input.error_at(start, "expected `<=`, `>=` or `==`")
+  }
+
+  limit = @read_power_of_two()
+  min_align = if sets_min { max(bounds.min_align, limit) } else { bounds.min_align }
+  max_align = if sets_max { min(bounds.max_align, limit) } else { bounds.max_align }
+  if min_align > max_align {
+    fail @input.error_at(start, "no alignment meets all these bounds")
+  }
+
+  bounds = Bounds { ..bounds, min_align, max_align }
+}
+
+// Reads the `(T)` in a bound, and returns the position of that parameter.
+fn Parser.read_subject(edit self, scope: Scope) -> Size {
+  @input.expect_token("(")
+  start = @next_position()
+  name = @read_name("a parameter's name")
+  at = scope.positions.get(name) else fail @input.error_at(start, "there's no parameter {name}")
+  @input.expect_token(")")
+  at
 }
 
 fn Parser.read_fields(edit self, scope: Scope) -> List<Field> {

@@ -57,3 +57,23 @@ test "types that nest too deeply are refused" {
   expect problem(nested(999)) == "none"
   expect problem(nested(1000)) == "1:2030: types are nested more than 1000 deep"
 }
+
+test "bounds on one parameter add up" {
+  text = `record R<A, B> where align(B) >= 2, align(B) <= 8, align(B) <= 16, align(B) >= 1, `
+    + `align(A) == 4, size(A) % 8 == 0, size(A) % 2 == 0, unpadded(B) {}`
+  expect parse(text)[0].parameters == [
+    Bounds { min_align: 4, max_align: 4, size_factor: 8 },
+    Bounds { min_align: 2, max_align: 8, is_padded: false },
+  ]
+}
+
+test "a bound that makes no sense is refused" {
+  start = "record R<T> where"
+  expect problem("{start} align(T) >= 8, align(T) <= 4")
+    == "1:43: no alignment meets all these bounds"
+  expect problem("{start} align(T) < 8") == "1:28: expected `<=`, `>=` or `==`"
+  expect problem("{start} align(U) <= 8") == "1:25: there's no parameter U"
+  expect problem("{start} size(T) % 4 == 1") == "1:34: expected `0`"
+  expect problem("{start} size(T) % 6 == 0") == "1:29: expected a power of two from 1 to 2^62"
+  expect problem("{start} \{}") == "1:19: expected `align`, `size` or `unpadded`"
+}
