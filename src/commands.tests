@@ -110,3 +110,31 @@ test "bounds are passed on, and checked for every argument" {
     "16:16: Small needs align(T) <= 8"
   )
 }
+
+test "an array's size is found by doubling" {
+  expect formulas(`record R<T> { a: [T; 5], b: T }`) == [
+    "align = align(T)",
+    ".a = 0  // constant",
+    "t1 = size(T) + size(T)",
+    ".b = t1 + t1 + size(T)",
+    "size = .b + size(T)",
+  ]
+}
+
+test "an array of nothing is empty, and keeps its element's alignment" {
+  expect formulas(`record R<T> { a: [T; 0] }`)
+    == ["align = align(T)", ".a = 0  // constant", "size = 0  // constant"]
+}
+
+test "an array pads each of its elements" {
+  expect formulas(`type Odd: size 3, align 2 record R { a: [Odd; 3], b: u8 }`)[2]
+    == ".b = 12  // constant"
+}
+
+test "the longest array fits only if its elements are small enough" {
+  text = `record R<T> { a: [T; 9223372036854775807] }`
+  expect list_layout(text, "R", ["0:8"]).ends_with("size = 0\n")
+  expect list_layout(text, "R", ["1:1"]).ends_with("size = 9223372036854775807\n")
+  expect list_layout(text, "R", ["2:1"]) fails :overflow(_)
+  expect list_formulas(`record R { a: [[u8; 4294967296]; 4294967296] }`) fails :overflow(_)
+}

@@ -1,8 +1,8 @@
 // Records as they're declared, and the direct layout that their formulas have to agree with.
-import ./amounts { is_alignment, is_multiple, rounded }
+import ./amounts { ByteCount, is_alignment, is_multiple, rounded }
 import ./shapes { Bounds, ExactShape, Shape }
 
-pub type Type = known(Shape) | parameter(Size) | record(Instance)
+pub type Type = known(Shape) | parameter(Size) | record(Instance) | array(Type, ByteCount)
 
 // A use of an earlier record, such as `Pair<T, u8>`.
 pub data Instance { record_at: Size, arguments: List<Type>, position: Size }
@@ -44,6 +44,11 @@ pub spec fn direct_align(members: [ExactShape]) -> Int {
 pub spec fn direct_shape(members: [ExactShape]) -> ExactShape {
   align = direct_align(members)
   ExactShape { size: rounded(direct_end(members), align), align }
+}
+
+// Each element is padded to its alignment, even the last.
+pub spec fn direct_array(element: ExactShape, count: Int) -> ExactShape {
+  ExactShape { size: count * rounded(element.size, element.align), align: element.align }
 }
 
 // The harm that a layout mustn't do: wherever the record is placed, at a multiple of its alignment,
@@ -99,6 +104,7 @@ pub spec fn shape_of(type: Type, earlier: [Record], arguments: [ExactShape]) -> 
       given = shapes_of(used.arguments, earlier, arguments)
       direct_shape(members_of(earlier[used.record_at], earlier[..used.record_at], given))
     }
+    :array(element, count) => direct_array(shape_of(element, earlier, arguments), count)
     else => direct_shape([])
   }
 }
@@ -127,6 +133,7 @@ spec fn part_count(type: Type) -> Int {
 
   match type {
     :known(_) | :parameter(_) => 1
+    :array(element, _) => 1 + part_count(element)
     :record(used) => 1 + used.arguments.sum(argument => part_count(argument))
   }
 }

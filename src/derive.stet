@@ -107,6 +107,10 @@ fn member_for(edit work: Builder, type: Type, earlier: Earlier) -> Member fails 
     }
     :parameter(_) => panic("a field only names its own record's parameters")
     :record(used) => member_for_instance(edit work, used, earlier)
+    :array(element, count) => {
+      member = member_for(edit work, element, earlier)
+      members.of_array(edit work, member, count)
+    }
   }
 }
 

@@ -1,6 +1,8 @@
 // The size and the alignment of a field's type, as terms of the record that's being laid out.
+import ./amounts { ByteCount }
 import ./builder { Builder }
 import ./calculation { Calculation, Term, value }
+import ./declarations { direct_array }
 import ./shapes { Bounds, Breach, ExactShape, are_permitted, is_within }
 
 pub data Member { size: Term, align: Term }
@@ -81,4 +83,34 @@ fn substitute(term: Term, given: [Member], results: [Term]) -> Term {
     :align_of(at) => given[at].align
     :step(at) => results[at]
   }
+}
+
+pub fn of_array(edit work: Builder, element: Member, count: ByteCount) -> Member {
+  require element.is_in(work)
+  claim work.extends(old work) and result.is_in(work)
+  claim every arguments: [ExactShape] {
+    if are_permitted(arguments, work.parameters) {
+      result.shape(work, arguments) == direct_array(element.shape(old work, arguments), count)
+    }
+  }
+
+  stride = work.round(element.size, element.align)
+  Member { size: repeat(edit work, stride, count), align: element.align }
+}
+
+// Multiplies by doubling, which takes at most two additions for each bit of the count.
+fn repeat(edit work: Builder, term: Term, count: ByteCount) -> Term {
+  require work.has(term)
+  claim work.extends(old work) and work.has(result)
+  claim every arguments: [ExactShape] {
+    if are_permitted(arguments, work.parameters) {
+      work.value(result, arguments) == count * work.value(term, arguments)
+    }
+  }
+
+  if count == 0 { return :constant(0) }
+
+  half = repeat(edit work, term, count / 2)
+  even = work.add(half, half)
+  if count % 2 == 0 { even } else { work.add(even, term) }
 }

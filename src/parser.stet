@@ -180,6 +180,14 @@ fn Parser.read_fields(edit self, scope: Scope) -> List<Field> {
 fn Parser.read_type(edit self, scope: Scope) -> Type {
   max_depth max_nesting
 
+  if @input.eat_token("[") {
+    element = @read_type(scope)
+    @input.expect_token(";")
+    count = @read_count()
+    @input.expect_token("]")
+    return :array(element, count)
+  }
+
   position = @next_position()
   name = @read_name("a type")
   if scope.positions.get(name) is some(at) { return :parameter(at) }
