@@ -138,3 +138,11 @@ test "the longest array fits only if its elements are small enough" {
   expect list_layout(text, "R", ["2:1"]) fails :overflow(_)
   expect list_formulas(`record R { a: [[u8; 4294967296]; 4294967296] }`) fails :overflow(_)
 }
+
+test "a record that's written in place has a calculation of its own" {
+  text = `record R<T> where unpadded(T) { head: u64, rest: { item: T, flag: u8 }, tail: u8 }`
+  expect list_layout(text, "R.rest", ["3:2"]).lines()[1..]
+    == ["  align = 2", "  .item = 0", "  .flag = 3", "  size = 4"]
+  expect list_layout(text, "R", ["3:2"]).lines()[1..]
+    == ["  align = 8", "  .head = 0", "  .rest = 8", "  .tail = 12", "  size = 16"]
+}

@@ -81,8 +81,12 @@ fn Parser.read_record(edit self) {
     while @input.eat_token(",") { @read_bound(edit scope) }
   }
 
-  fields = @read_fields(scope)
-  @types[name] = :record(@records.size)
+  @types[name] = :record(@read_body(name, position, scope))
+}
+
+// Reads the fields in braces, and returns the new record's place in the list.
+fn Parser.read_body(edit self, name: Str, position: Size, scope: Scope) -> Size {
+  fields = @read_fields(name, scope)
   @records.push(Record {
     name,
     parameter_names: scope.positions.keys(),
@@ -90,6 +94,8 @@ fn Parser.read_record(edit self) {
     fields,
     position,
   })
+
+  @records.size - 1
 }
 
 fn Parser.read_parameters(edit self) -> Scope {
@@ -159,7 +165,7 @@ fn Parser.read_subject(edit self, scope: Scope) -> Size {
   at
 }
 
-fn Parser.read_fields(edit self, scope: Scope) -> List<Field> {
+fn Parser.read_fields(edit self, record_name: Str, scope: Scope) -> List<Field> {
   var fields = List<Field>(), names = Set<Text>()
   @input.expect_token("\{")
   while not @input.eat_token("}") {
@@ -170,18 +176,20 @@ fn Parser.read_fields(edit self, scope: Scope) -> List<Field> {
     }
 
     @input.expect_token(":")
-    fields.push(Field { name, type: @read_type(scope) })
+    fields.push(Field { name, type: @read_type(scope, "{record_name}.{name}") })
     @end_item('}')
   }
 
   fields
 }
 
-fn Parser.read_type(edit self, scope: Scope) -> Type {
+// A record that's written in place is named after its field, and has the parameters of the record
+// around it. An argument has no field, so it can't be one.
+fn Parser.read_type(edit self, scope: Scope, field_path: Str?) -> Type {
   max_depth max_nesting
 
   if @input.eat_token("[") {
-    element = @read_type(scope)
+    element = @read_type(scope, field_path)
     @input.expect_token(";")
     count = @read_count()
     @input.expect_token("]")
@@ -189,6 +197,12 @@ fn Parser.read_type(edit self, scope: Scope) -> Type {
   }
 
   position = @next_position()
+  if field_path is some(path) and @input.peek_byte() == '{' {
+    record_at = @read_body(path, position, scope)
+    arguments = List.filled_by(scope.bounds.size, at => Type.parameter(at))
+    return :record(Instance { record_at, arguments, position })
+  }
+
   name = @read_name("a type")
   if scope.positions.get(name) is some(at) { return :parameter(at) }
 
@@ -205,7 +219,7 @@ fn Parser.read_instance(edit self, record_at: Size, position: Size, scope: Scope
   var arguments = List<Type>()
   if @input.eat_token("<") {
     while not @input.eat_token(">") {
-      arguments.push(@read_type(scope))
+      arguments.push(@read_type(scope, none))
       @end_item('>')
     }
   }

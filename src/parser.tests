@@ -77,3 +77,10 @@ test "a bound that makes no sense is refused" {
   expect problem("{start} size(T) % 6 == 0") == "1:29: expected a power of two from 1 to 2^62"
   expect problem("{start} \{}") == "1:19: expected `align`, `size` or `unpadded`"
 }
+
+test "a record that's written in place is named after its field" {
+  records = parse(`record R<T> where align(T) <= 8 { a: { b: [{ c: T }; 2] }, d: {} }`)
+  expect records.map(record => record.name) == ["R.a.b", "R.a", "R.d", "R"]
+  expect records.all(record => record.parameters == [Bounds { max_align: 8 }])
+  expect problem(`record B<T> {} record R { a: B<{}> }`) == "1:32: expected a type"
+}
