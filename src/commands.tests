@@ -146,3 +146,8 @@ test "a record that's written in place has a calculation of its own" {
   expect list_layout(text, "R", ["3:2"]).lines()[1..]
     == ["  align = 8", "  .head = 0", "  .rest = 8", "  .tail = 12", "  size = 16"]
 }
+
+test "an alignment that its bounds fix is a constant" {
+  expect formulas(`record R<T> where align(T) == 8 { a: T }`)
+    == ["align = 8  // constant", ".a = 0  // constant", "size = size(T)"]
+}

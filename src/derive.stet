@@ -101,11 +101,7 @@ fn member_for(edit work: Builder, type: Type, earlier: Earlier) -> Member fails 
 
   match type {
     :known(shape) => Member { size: :constant(shape.size), align: :constant(shape.align) }
-    :parameter(at) if at < work.parameters.size => Member {
-      size: :size_of(at),
-      align: :align_of(at),
-    }
-    :parameter(_) => panic("a field only names its own record's parameters")
+    :parameter(at) => members.of_parameter(work, at)
     :record(used) => member_for_instance(edit work, used, earlier)
     :array(element, count) => {
       member = member_for(edit work, element, earlier)

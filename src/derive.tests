@@ -1,5 +1,8 @@
+import random
 import ./calculation { Layout }
 import ./declarations { Field }
+import ./model
+import ./parser
 import ./shapes { Bounds, Shape }
 
 fn record_of(types: [Type]) -> Record {
@@ -32,4 +35,21 @@ test "a record is refused only if it overflows for all arguments" {
   largest = Type.known(Shape { size: amounts.max_size, align: 1 })
   expect calculate_one([largest, :parameter(0)]) succeeds
   expect calculate_one([largest, :parameter(0), byte]) fails :too_large(0)
+}
+
+test "no calculation repeats a step, or has one that nothing uses" (seed: u64) {
+  var rng = random.new(seed)
+  for found in calculate_all(parser.parse(model.declare(model.random_samples(edit rng)))) {
+    used = Set.of(
+      found.offsets
+        + [found.size, found.align]
+        + found.steps.flat_map(step => [step.left, step.right])
+    )
+    for at, step in found.steps {
+      expect used.has(:step(at))
+      expect not found.steps[..at].has(step)
+      swapped = calculation.Step { ..step, left: step.right, right: step.left }
+      expect step.operation == :round or not found.steps[..at].has(swapped)
+    }
+  }
 }

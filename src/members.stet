@@ -40,6 +40,21 @@ pub fn Member.breach(self, work: Builder, bounds: Bounds) -> Breach? {
   none
 }
 
+pub fn of_parameter(work: Builder, at: Size) -> Member {
+  require at < work.parameters.size
+  claim result.is_in(work)
+  claim every arguments: [ExactShape] {
+    if are_permitted(arguments, work.parameters) { result.shape(work, arguments) == arguments[at] }
+  }
+
+  bounds = work.parameters[at]
+  is_fixed = bounds.min_align == bounds.max_align
+  Member {
+    size: :size_of(at),
+    align: if is_fixed { :constant(bounds.min_align) } else { :align_of(at) },
+  }
+}
+
 // Takes the steps of another record's calculation, with `given` in place of its parameters. They're
 // simplified again, since more may be known here.
 pub fn of_instance(edit work: Builder, inner: Calculation, given: [Member]) -> Member {
