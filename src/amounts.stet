@@ -117,3 +117,13 @@ pub proof fn residues_add(x: Int, x_residue: Int, y: Int, y_residue: Int, modulu
   require is_multiple(x - x_residue, modulus), is_multiple(y - y_residue, modulus)
   claim is_multiple(x + y - (x_residue + y_residue) % modulus, modulus)
 }
+
+pub proof fn multiples_double(n: Int, factor: Int) {
+  require is_multiple(n, factor)
+  claim is_multiple(2 * n, 2 * factor)
+}
+
+pub proof fn rounding_skips_multiples(base: Int, rest: Int, step: Int) {
+  require is_multiple(base, step), rest >= 0
+  claim rounded(base + rest, step) == base + rounded(rest, step)
+}

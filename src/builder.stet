@@ -1,5 +1,5 @@
 // Builds the steps of a calculation, leaving out those that would do nothing or repeat another.
-import ./amounts { rounded }
+import ./amounts { ByteCount, rounded }
 import ./calculation { Operation, Step, Term, applied, value }
 import ./facts { Facts }
 import ./shapes { Bounds, ExactShape, are_permitted }
@@ -73,7 +73,16 @@ pub fn Builder.add(edit self, a: Term, b: Term) -> Term {
 
   if a == :constant(0) { return b }
   if b == :constant(0) { return a }
-  @emit(in_order(:add, a, b))
+
+  // (x + 1) + 2 is x + 3.
+  sum = in_order(:add, a, b)
+  if sum.right is :constant(second)
+      and @step_of(sum.left) is some(Step { operation: :add, left, right: :constant(first) })
+      and ByteCount.of(first + second) is some(total) {
+    return @emit(Step { operation: :add, left, right: :constant(total) })
+  }
+
+  @emit(sum)
 }
 
 // Returns the larger of two alignments.
@@ -93,6 +102,8 @@ pub fn Builder.round(edit self, n: Term, alignment: Term) -> Term {
   claim @extends(old self) and @computes(result, :round, n, alignment)
 
   if @is_multiple(n, alignment) { return n }
+  if @padding(n, alignment) is some(padding) { return @add(n, :constant(padding)) }
+
   @emit(Step { operation: :round, left: n, right: alignment })
 }
 
@@ -125,6 +136,30 @@ pub fn Builder.is_multiple(self, n: Term, alignment: Term) -> Bool {
   }
 
   @facts(n).is_multiple_of(@facts(alignment), @parameters)
+}
+
+// Returns how much the rounding adds, if that's the same for all permitted arguments.
+fn Builder.padding(self, n: Term, alignment: Term) -> ByteCount? {
+  require @has(n), @has(alignment)
+  claim every arguments: [ExactShape] {
+    if result is some(padding) and are_permitted(arguments, @parameters) {
+      rounded(@value(n, arguments), @value(alignment, arguments)) == @value(n, arguments) + padding
+    }
+  } by {
+    x = @value(n, arguments)
+    y = @value(alignment, arguments)
+    facts.padding_is_sound(@facts(n), @facts(alignment), arguments, x, y)
+  }
+
+  @facts(n).padding(@facts(alignment))
+}
+
+// Returns the step that works a term out, if it has one.
+fn Builder.step_of(self, term: Term) -> Step? {
+  require @has(term)
+  claim if result is some(step) { @computes(term, step.operation, step.left, step.right) }
+
+  if term is :step(at) { @steps[at] } else { none }
 }
 
 // Adds a step, unless it's already there or its result is always the same.
@@ -164,6 +199,11 @@ fn Builder.facts_of_step(self, step: Step) -> Facts {
     x = @value(step.left, arguments)
     y = @value(step.right, arguments)
     facts.operation_is_sound(step.operation, left, right, @parameters, arguments, x, y)
+    facts.double_is_sound(left, @parameters, arguments, x)
+  }
+
+  if step.operation == :add and step.left == step.right {
+    return facts.of_double(@facts(step.left), @parameters)
   }
 
   facts.of_operation(step.operation, @facts(step.left), @facts(step.right), @parameters)

@@ -151,3 +151,18 @@ test "an alignment that its bounds fix is a constant" {
   expect formulas(`record R<T> where align(T) == 8 { a: T }`)
     == ["align = 8  // constant", ".a = 0  // constant", "size = size(T)"]
 }
+
+test "padding that's always the same is added, and constants are gathered" {
+  expect formulas(`record R<T> where align(T) == 4 { a: T, b: u8, c: u16, d: u8 }`)[2..] == [
+    ".b = size(T)",
+    ".c = size(T) + 2",
+    ".d = size(T) + 4",
+    "size = size(T) + 8",
+  ]
+}
+
+test "twice a size is even" {
+  expect formulas(`record R<T> { a: T, b: T, c: u16 }`)[3] == ".c = size(T) + size(T)"
+  expect formulas(`record R<T> { a: [T; 4], b: u32 }`)[3] == ".b = t1 + t1"
+  expect formulas(`record R<T> { a: [T; 4], b: u64 }`)[3] == ".b = round(t1 + t1, 8)"
+}

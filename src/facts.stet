@@ -102,6 +102,14 @@ pub fn of_operation(operation: Operation, a: Facts, b: Facts, parameters: [Bound
   if operation == :add { of_sum(a, b, parameters) } else { of_rounding(a, b) }
 }
 
+// Twice a number has one more factor of two than a sum of two such numbers is known to have.
+pub fn of_double(a: Facts, parameters: [Bounds]) -> Facts {
+  sum = of_sum(a, a, parameters)
+  if a.modulus == max_alignment { return sum }
+
+  Facts { ..sum, modulus: 2 * a.modulus, residue: 2 * a.residue }
+}
+
 // Maximums are only taken of alignments, and numbers are only rounded to alignments.
 pub fn suits(operation: Operation, a: Facts, b: Facts) -> Bool {
   match operation {
@@ -162,6 +170,16 @@ pub fn Facts.is_multiple_of(self, step: Facts, parameters: [Bounds]) -> Bool {
   require step.is_alignment
 
   step.least <= @factor() and step.aligned_to.list().all(p => @is_aligned_to(p, parameters))
+}
+
+// Returns how much rounding to the alignment adds to this number, if that's always the same.
+pub fn Facts.padding(self, step: Facts) -> ByteCount? {
+  require step.is_alignment
+
+  if step.most > @modulus { return none }
+
+  padded = amounts.round(@residue, step.least)
+  if padded == amounts.round(@residue, step.most) { padded - @residue } else { none }
 }
 
 fn Facts.is_aligned_to(self, at: Size, parameters: [Bounds]) -> Bool {

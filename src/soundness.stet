@@ -24,6 +24,32 @@ pub proof fn operation_is_sound(
   if operation == :max { amounts.rounded_alignment_is_max(x, y) }
 }
 
+pub proof fn double_is_sound(a: Facts, parameters: [Bounds], arguments: [ExactShape], x: Int) {
+  require are_permitted(arguments, parameters), a.describe(x, arguments)
+  claim of_double(a, parameters).describe(x + x, arguments)
+
+  sum_is_sound(a, a, parameters, arguments, x, x)
+  amounts.multiples_double(x - a.residue, a.modulus)
+}
+
+pub proof fn padding_is_sound(
+  known: Facts,
+  step: Facts,
+  arguments: [ExactShape],
+  n: Int,
+  alignment: Int,
+) {
+  require step.is_alignment, known.describe(n, arguments), step.describe(alignment, arguments)
+  claim if known.padding(step) is some(padding) { rounded(n, alignment) == n + padding }
+
+  if step.most <= known.modulus {
+    amounts.multiple_of_smaller_alignment(n - known.residue, alignment, known.modulus)
+    amounts.rounding_skips_multiples(n - known.residue, known.residue, alignment)
+    amounts.rounding_grows(known.residue, step.least, known.residue, alignment)
+    amounts.rounding_grows(known.residue, alignment, known.residue, step.most)
+  }
+}
+
 pub proof fn constant_is_sound(known: Facts, arguments: [ExactShape], n: Int) {
   require known.describe(n, arguments)
   claim if known.constant() is some(constant) { n == constant }
