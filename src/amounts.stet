@@ -127,3 +127,16 @@ pub proof fn rounding_skips_multiples(base: Int, rest: Int, step: Int) {
   require is_multiple(base, step), rest >= 0
   claim rounded(base + rest, step) == base + rounded(rest, step)
 }
+
+pub proof fn roundings_merge(n: Int, first: Int, second: Int) {
+  require n >= 0, is_alignment(first), is_alignment(second)
+  claim rounded(rounded(n, first), second) == rounded(n, max(first, second))
+
+  if second <= first {
+    multiple_of_smaller_alignment(rounded(n, first), second, first)
+  } else {
+    rounding_grows(n, first, n, second)
+    rounding_grows(n, second, rounded(n, first), second)
+    rounded_is_least(rounded(n, first), second, rounded(n, second))
+  }
+}

@@ -1,4 +1,6 @@
 // Builds the steps of a calculation, leaving out those that would do nothing or repeat another.
+part roundings
+
 import ./amounts { ByteCount, rounded }
 import ./calculation { Operation, Step, Term, applied, value }
 import ./facts { Facts }
@@ -97,16 +99,6 @@ pub fn Builder.max(edit self, a: Term, b: Term) -> Term {
   }
 }
 
-pub fn Builder.round(edit self, n: Term, alignment: Term) -> Term {
-  require @has(n), @has(alignment)
-  claim @extends(old self) and @computes(result, :round, n, alignment)
-
-  if @is_multiple(n, alignment) { return n }
-  if @padding(n, alignment) is some(padding) { return @add(n, :constant(padding)) }
-
-  @emit(Step { operation: :round, left: n, right: alignment })
-}
-
 pub fn Builder.facts(self, term: Term) -> Facts {
   require @has(term)
   claim every arguments: [ExactShape] {
@@ -136,22 +128,6 @@ pub fn Builder.is_multiple(self, n: Term, alignment: Term) -> Bool {
   }
 
   @facts(n).is_multiple_of(@facts(alignment), @parameters)
-}
-
-// Returns how much the rounding adds, if that's the same for all permitted arguments.
-fn Builder.padding(self, n: Term, alignment: Term) -> ByteCount? {
-  require @has(n), @has(alignment)
-  claim every arguments: [ExactShape] {
-    if result is some(padding) and are_permitted(arguments, @parameters) {
-      rounded(@value(n, arguments), @value(alignment, arguments)) == @value(n, arguments) + padding
-    }
-  } by {
-    x = @value(n, arguments)
-    y = @value(alignment, arguments)
-    facts.padding_is_sound(@facts(n), @facts(alignment), arguments, x, y)
-  }
-
-  @facts(n).padding(@facts(alignment))
 }
 
 // Returns the step that works a term out, if it has one.

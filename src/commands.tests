@@ -166,3 +166,24 @@ test "twice a size is even" {
   expect formulas(`record R<T> { a: [T; 4], b: u32 }`)[3] == ".b = t1 + t1"
   expect formulas(`record R<T> { a: [T; 4], b: u64 }`)[3] == ".b = round(t1 + t1, 8)"
 }
+
+test "a power of two is rounded by a maximum, which the alignment may share" {
+  expect formulas(`record R<T> { tag: u8, item: T }`)[2..]
+    == [".item = align(T)", "size = align(T) + size(T)"]
+  expect formulas(`record R<T> { count: u64, item: T }`)[2] == ".item = align"
+  expect formulas(`record R<T> where align(T) >= 4 { a: [u8; 3], item: T }`)[2]
+    == ".item = align(T)"
+  expect formulas(`record R<T> { a: [u8; 3], item: T }`)[2] == ".item = round(3, align(T))"
+}
+
+test "only the part of a sum that isn't aligned is rounded" {
+  expect formulas(`record R<T> { a: T, flag: u8, b: T }`)[3..]
+    == [".b = align(T) + size(T)", "size = .b + size(T)"]
+  expect formulas(`record R<T> { a: T, n: u32 }`)[2..]
+    == [".n = round(size(T), 4)", "size = .n + align"]
+}
+
+test "two roundings in a row become one" {
+  expect formulas("{pair} record R<A, B, C> \{ a: Pair<A, B>, b: C }")[2..3]
+    == [".b = round(round(size(A), align(B)) + size(B), align)"]
+}

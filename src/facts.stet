@@ -182,6 +182,13 @@ pub fn Facts.padding(self, step: Facts) -> ByteCount? {
   if padded == amounts.round(@residue, step.most) { padded - @residue } else { none }
 }
 
+// If this is a constant that the least the alignment can be rounds to a power of two, returns that.
+pub fn Facts.next_power(self, step: Facts) -> Alignment? {
+  require step.is_alignment
+
+  Alignment.of(amounts.round(try @constant(), step.least))
+}
+
 fn Facts.is_aligned_to(self, at: Size, parameters: [Bounds]) -> Bool {
   @aligned_to.has(at) or parameters[at].max_align <= @factor()
 }

@@ -50,6 +50,26 @@ pub proof fn padding_is_sound(
   }
 }
 
+pub proof fn alignment_is_sound(
+  known: Facts,
+  step: Facts,
+  arguments: [ExactShape],
+  n: Int,
+  alignment: Int,
+) {
+  require step.is_alignment, known.describe(n, arguments), step.describe(alignment, arguments)
+  claim if known.is_alignment { rounded(n, alignment) == max(n, alignment) }
+  claim if known.next_power(step) is some(power) {
+    rounded(n, alignment) == max(Int(power), alignment)
+  }
+
+  if known.is_alignment { amounts.rounded_alignment_is_max(n, alignment) }
+  if known.next_power(step) is some(power) {
+    amounts.roundings_merge(n, step.least, alignment)
+    amounts.rounded_alignment_is_max(power, alignment)
+  }
+}
+
 pub proof fn constant_is_sound(known: Facts, arguments: [ExactShape], n: Int) {
   require known.describe(n, arguments)
   claim if known.constant() is some(constant) { n == constant }
