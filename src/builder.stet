@@ -10,13 +10,15 @@ pub type Builder {
   pub readonly parameters: List<Bounds>,
   pub readonly steps: List<Step> = [],
   step_facts: List<Facts> = [],
+  regrouped: List<Step> = [],  // for each step, an equal one that its facts come from
   positions: Map<Step, Size> = Map(),
 }
-  claim @step_facts.size == @steps.size
+  claim @step_facts.size == @steps.size and @regrouped.size == @steps.size
   claim every step, at in @positions { at < @steps.size and @steps[at] == step }
   claim every at, step in @steps {
     step.left.is_defined(at, @parameters.size) and step.right.is_defined(at, @parameters.size)
   }
+  claim every at, step in @regrouped { @computes(:step(at), step.operation, step.left, step.right) }
   claim every arguments: [ExactShape] {
     if are_permitted(arguments, @parameters) {
       every at in 0..@steps.size {
@@ -84,7 +86,32 @@ pub fn Builder.add(edit self, a: Term, b: Term) -> Term {
     return @emit(Step { operation: :add, left, right: :constant(total) })
   }
 
-  @emit(sum)
+  // The later of two steps is the one that may contain the other.
+  regrouped = if sum.right is :step(_) {
+    @regroup(sum.right, sum.left)
+  } else {
+    @regroup(sum.left, sum.right)
+  }
+
+  @emit_as(sum, regrouped)
+}
+
+// Gathers equal addends in pairs, as a binary counter carries. (x + y) + y takes fewer steps than
+// x + (y + y), but only the second shows that an even number was added to x.
+fn Builder.regroup(edit self, sum: Term, addend: Term) -> Step {
+  require @has(sum), @has(addend)
+  claim @extends(old self)
+    and @are_equal(result, Step { operation: :add, left: sum, right: addend })
+
+  if sum is :step(at)
+      and @regrouped[at] is Step { operation: :add, left, right }
+      and (left == addend or right == addend) {
+    rest = if right == addend { left } else { right }
+    twice = @emit(Step { operation: :add, left: addend, right: addend })
+    return @regroup(rest, twice)
+  }
+
+  Step { operation: :add, left: sum, right: addend }
 }
 
 // Returns the larger of two alignments.
@@ -138,14 +165,21 @@ fn Builder.step_of(self, term: Term) -> Step? {
   if term is :step(at) { @steps[at] } else { none }
 }
 
-// Adds a step, unless it's already there or its result is always the same.
 fn Builder.emit(edit self, step: Step) -> Term {
   require @has(step.left), @has(step.right)
   claim @extends(old self) and @computes(result, step.operation, step.left, step.right)
 
+  @emit_as(step, step)
+}
+
+// Adds a step, unless it's already there or its result is always the same.
+fn Builder.emit_as(edit self, step: Step, regrouped: Step) -> Term {
+  proved require @are_equal(step, regrouped)
+  claim @extends(old self) and @computes(result, step.operation, step.left, step.right)
+
   if @positions.get(step) is some(at) { return :step(at) }
 
-  known = @facts_of_step(step)
+  known = @facts_of_step(regrouped)
   prove every arguments: [ExactShape] {
     if are_permitted(arguments, @parameters) and known.constant() is some(n) {
       n == @outcome(step, arguments)
@@ -159,6 +193,7 @@ fn Builder.emit(edit self, step: Step) -> Term {
   at = @steps.size
   @steps.push(step)
   @step_facts.push(known)
+  @regrouped.push(regrouped)
   @positions[step] = at
   :step(at)
 }
@@ -187,6 +222,16 @@ fn Builder.facts_of_step(self, step: Step) -> Facts {
 
 spec fn Builder.outcome(self, step: Step, arguments: [ExactShape]) -> Int {
   applied(step.operation, @value(step.left, arguments), @value(step.right, arguments))
+}
+
+spec fn Builder.are_equal(self, a: Step, b: Step) -> Bool {
+  @has(a.left)
+    and @has(a.right)
+    and @has(b.left)
+    and @has(b.right)
+    and every arguments: [ExactShape] {
+      if are_permitted(arguments, @parameters) { @outcome(a, arguments) == @outcome(b, arguments) }
+    }
 }
 
 // Puts the terms of a sum or a maximum in one order, so that `b + a` is found to repeat `a + b`.

@@ -187,3 +187,9 @@ test "two roundings in a row become one" {
   expect formulas("{pair} record R<A, B, C> \{ a: Pair<A, B>, b: C }")[2..3]
     == [".b = round(round(size(A), align(B)) + size(B), align)"]
 }
+
+test "a run of fields of one type is known to be a multiple of its length" {
+  expect formulas(`record R<T> { x: T, y: T, z: T, w: T, n: u32 }`)[5] == ".n = .w + size(T)"
+  expect formulas(`record R<T> { x: T, y: T, z: T, n: u16 }`)[4] == ".n = round(.z + size(T), 2)"
+  expect formulas(`record R<T> { n: u16, x: T, y: T }`)[4] == "size = .y + size(T)"
+}
