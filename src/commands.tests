@@ -193,3 +193,14 @@ test "a run of fields of one type is known to be a multiple of its length" {
   expect formulas(`record R<T> { x: T, y: T, z: T, n: u16 }`)[4] == ".n = round(.z + size(T), 2)"
   expect formulas(`record R<T> { n: u16, x: T, y: T }`)[4] == "size = .y + size(T)"
 }
+
+test "a record counts as padded, even if its simplified formula doesn't show it" {
+  text = `
+    record A<T> { a: u16, b: u16, c: T, d: T }
+    record B<T> { a: u32, b: A<A<T>> }
+    record C<T> { a: A<u16>, b: u32, c: A<A<T>>, d: T }
+    record Needs<T, U> { a: T, b: U }
+    record R<T> where align(T) <= 2 { a: Needs<B<T>, C<T>> }
+    `
+  expect list_formulas(text) succeeds
+}

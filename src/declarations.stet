@@ -24,6 +24,9 @@ pub fn Record.wrong_count(self, count: Size) -> Text? {
   "{@name} takes {@parameters.size.with_noun("argument")}, and got {count}"
 }
 
+// A record's or an array's size is a multiple of its alignment, though its formula may not show it.
+pub fn Type.is_always_padded(self) -> Bool { self is :record(_) | :array(_, _) }
+
 // Each field starts at the first multiple of its alignment after the field before it.
 pub spec fn direct_offset(members: [ExactShape], at: Int) -> Int {
   require 0 <= at < members.size
@@ -124,6 +127,13 @@ pub proof fn shapes_are_in_order(types: [Type], earlier: [Record], arguments: [E
 
   if types.size > 0 {
     shapes_are_in_order(types[..types.size - 1], earlier, arguments)
+  }
+}
+
+pub proof fn padding_is_certain(type: Type, earlier: [Record], arguments: [ExactShape]) {
+  spec shape = shape_of(type, earlier, arguments)
+  claim if type.is_always_padded() and shape.size >= 0 and shape.align > 0 {
+    is_multiple(shape.size, shape.align)
   }
 }
 

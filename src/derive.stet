@@ -7,7 +7,7 @@ import ./declarations {
   shape_of,
 }
 import ./members { Member, have_shapes }
-import ./shapes { Breach, ExactShape, are_permitted }
+import ./shapes { Bounds, Breach, ExactShape, are_permitted }
 
 pub type Problem =
   | too_large(record_at: Size)  // The record overflows, whatever its arguments are.
@@ -136,7 +136,19 @@ fn member_for_instance(edit work: Builder, used: Instance, earlier: Earlier) -> 
 
     // The inner calculation was simplified by trusting its bounds, so they have to hold.
     member = member_for(edit work, argument, earlier)
-    if member.breach(work, parameters[at]) is some(bound) {
+    to_show = Bounds {
+      ..parameters[at],
+      is_padded: parameters[at].is_padded and not argument.is_always_padded(),
+    }
+
+    prove every arguments: [ExactShape] {
+      shape = shape_of(argument, earlier.records, arguments)
+      if shapes.is_within(shape, to_show) { shapes.is_within(shape, parameters[at]) }
+    } by {
+      declarations.padding_is_certain(argument, earlier.records, arguments)
+    }
+
+    if member.breach(work, to_show) is some(bound) {
       fail Problem.unmet_bound(UnmetBound {
         record_at: used.record_at,
         parameter_at: at,

@@ -3,7 +3,7 @@ import ./calculation { Layout }
 import ./declarations { Field }
 import ./model
 import ./parser
-import ./shapes { Bounds, Shape }
+import ./shapes { Shape }
 
 fn record_of(types: [Type]) -> Record {
   Record {
