@@ -1,8 +1,8 @@
 // What each command prints, given the text of the declarations.
 import scan
-import ./amounts
-import ./calculation { Calculation }
-import ./declarations { Record }
+import ./amounts { max_size }
+import ./calculation { Calculation, Layout }
+import ./declarations { Record, direct_offset, direct_shape, members_of }
 import ./derive
 import ./listing
 import ./parser
@@ -21,14 +21,37 @@ pub fn list_layout(text: Str, name: Str, arguments: [Text]) -> Text fails Refusa
   (records, calculations) = load(text)
   at = records.find_where(record => record.name == name)
     else fail Refusal.bad_argument("there's no record {name}")
-  record = records[at]
   shapes = arguments.map(argument => read_shape(argument))
-  check_arguments(record, shapes)
-  layout = calculations[at].run(shapes) catch _ {
-    fail Refusal.overflow("overflow: {name} would need more than 2^63 - 1 bytes")
+  listing.write_layout(records[at], evaluate(records, calculations, at, shapes))
+}
+
+fn evaluate(records: [Record], calculations: [Calculation], at: Size, arguments: [Shape]) -> Layout
+    fails Refusal {
+  require at < records.size
+  proved require derive.are_exact(calculations, records)
+  spec is_permitted = are_permitted(exact(arguments), records[at].parameters)
+  spec members = members_of(records[at], records[..at], exact(arguments))
+  spec fits = direct_shape(members).size <= max_size
+    and every i in 0..members.size { direct_offset(members, i) <= max_size }
+  claim if not is_permitted {
+    fails :bad_argument(_)
+  } else if not fits {
+    fails :overflow(_)
+  } else {
+    succeeds
   }
 
-  listing.write_layout(record, layout)
+  claim if succeeds {
+    result.shape.size == direct_shape(members).size
+      and result.shape.align == direct_shape(members).align
+      and result.offsets.size == members.size
+      and every i in 0..members.size { result.offsets[i] == direct_offset(members, i) }
+  }
+
+  check_arguments(records[at], arguments)
+  calculations[at].run(arguments) catch _ {
+    fail Refusal.overflow("overflow: {records[at].name} would need more than 2^63 - 1 bytes")
+  }
 }
 
 fn read_shape(argument: Str) -> Shape fails Refusal {
@@ -42,7 +65,11 @@ fn read_shape(argument: Str) -> Shape fails Refusal {
 }
 
 fn check_arguments(record: Record, arguments: [Shape]) fails Refusal {
-  claim succeeds == are_permitted(exact(arguments), record.parameters)
+  claim if are_permitted(exact(arguments), record.parameters) {
+    succeeds
+  } else {
+    fails :bad_argument(_)
+  }
 
   if record.wrong_count(arguments.size) is some(message) { fail Refusal.bad_argument(message) }
 
@@ -55,30 +82,31 @@ fn check_arguments(record: Record, arguments: [Shape]) fails Refusal {
 }
 
 fn load(text: Str) -> (List<Record>, List<Calculation>) fails Refusal {
+  claim if succeeds { derive.are_exact(result.1, result.0) }
+
   records = parser.parse(text) catch e {
     fail Refusal.bad_declaration(located(text, e.offset, e.message))
   }
 
   calculations = derive.calculate_all(records) catch problem {
-    fail explain(problem, text, records)
+    fail match problem {
+      derive.TooLarge(large) => always_overflows(records[large.record_at], text)
+      derive.UnmetBound(unmet) => misses_bound(records[unmet.record_at], unmet, text)
+    }
   }
 
   (records, calculations)
 }
 
-fn explain(problem: derive.Problem, text: Str, records: [Record]) -> Refusal {
-  match problem {
-    :too_large(at) => {
-      message = "overflow: {records[at].name} always needs more than 2^63 - 1 bytes"
-      :overflow(located(text, records[at].position, message))
-    }
-    :unmet_bound(unmet) => {
-      record = records[unmet.record_at]
-      bound = listing.write_bound(record, unmet.parameter_at, unmet.bound)
-      message = "{record.name} needs {bound}, which isn't known of this argument"
-      :bad_declaration(located(text, unmet.position, message))
-    }
-  }
+fn always_overflows(record: Record, text: Str) -> Refusal {
+  message = "overflow: {record.name} always needs more than 2^63 - 1 bytes"
+  :overflow(located(text, record.position, message))
+}
+
+fn misses_bound(record: Record, unmet: derive.UnmetBound, text: Str) -> Refusal {
+  bound = listing.write_bound(record, unmet.parameter_at, unmet.bound)
+  message = "{record.name} needs {bound}, which isn't known of this argument"
+  :bad_declaration(located(text, unmet.position, message))
 }
 
 fn located(text: Str, offset: Size, message: Str) -> Text {

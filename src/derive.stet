@@ -1,5 +1,5 @@
 // Derives each record's calculation, by laying out its fields with terms in place of numbers.
-import ./amounts { too_large }
+import ./amounts { max_size, too_large }
 import ./builder { Builder }
 import ./calculation { Calculation, Term, value }
 import ./declarations {
@@ -7,13 +7,18 @@ import ./declarations {
   shape_of,
 }
 import ./members { Member, have_shapes }
-import ./shapes { Bounds, Breach, ExactShape, are_permitted }
+import ./shapes { Bounds, Breach, ExactShape, are_permitted, is_within }
 
-pub type Problem =
-  | too_large(record_at: Size)  // The record overflows, whatever its arguments are.
-  | unmet_bound(UnmetBound)
+// The record overflows, whatever its arguments are.
+pub data TooLarge { record_at: Size }
 
+// An argument isn't known to meet a bound on this parameter of this record.
 pub data UnmetBound { record_at: Size, parameter_at: Size, bound: Breach, position: Size }
+
+pub spec fn are_exact(calculations: [Calculation], records: [Record]) -> Bool {
+  calculations.size == records.size
+    and every i in 0..records.size { is_exact(calculations[i], records[i], records[..i]) }
+}
 
 // Whether the calculation gives the record's direct layout, for all permitted arguments.
 pub spec fn is_exact(found: Calculation, record: Record, earlier: [Record]) -> Bool {
@@ -42,11 +47,8 @@ type Earlier { records: [Record], outlines: [Calculation] }
   claim @outlines.size == @records.size
   claim every i in 0..@records.size { gives_shape(@outlines[i], @records[i], @records[..i]) }
 
-pub fn calculate_all(records: [Record]) -> List<Calculation> fails Problem {
-  claim if succeeds {
-    result.size == records.size
-      and every i in 0..records.size { is_exact(result[i], records[i], records[..i]) }
-  }
+pub fn calculate_all(records: [Record]) -> List<Calculation> {
+  claim if succeeds { are_exact(result, records) }
 
   var calculations = List<Calculation>(), outlines = List<Calculation>()
   for at, record in records {
@@ -62,8 +64,13 @@ pub fn calculate_all(records: [Record]) -> List<Calculation> fails Problem {
   calculations
 }
 
-fn calculate(record: Record, earlier: Earlier) -> Calculation fails Problem {
+fn calculate(record: Record, earlier: Earlier) -> Calculation {
   claim if succeeds { is_exact(result, record, earlier.records) }
+  claim every arguments: [ExactShape] {
+    if fails TooLarge and are_permitted(arguments, record.parameters) {
+      direct_shape(members_of(record, earlier.records, arguments)).size > max_size
+    }
+  }
 
   var work = Builder.new(record.parameters)
   var offsets = List<Term>(), end = Term.constant(0), align = Term.constant(1)
@@ -89,12 +96,12 @@ fn calculate(record: Record, earlier: Earlier) -> Calculation fails Problem {
   }
 
   size = work.round(end, align)
-  if work.facts(size).least == too_large { fail Problem.too_large(earlier.records.size) }
+  if work.facts(size).least == too_large { fail TooLarge { record_at: earlier.records.size } }
 
   Calculation { steps: work.steps, offsets, size, align }.pruned()
 }
 
-fn member_for(edit work: Builder, type: Type, earlier: Earlier) -> Member fails Problem {
+fn member_for(edit work: Builder, type: Type, earlier: Earlier) -> Member {
   claim if succeeds {
     work.extends(old work) and stands_for(result, type, work, earlier.records)
   }
@@ -110,8 +117,7 @@ fn member_for(edit work: Builder, type: Type, earlier: Earlier) -> Member fails 
   }
 }
 
-fn member_for_instance(edit work: Builder, used: Instance, earlier: Earlier) -> Member
-    fails Problem {
+fn member_for_instance(edit work: Builder, used: Instance, earlier: Earlier) -> Member {
   require used.record_at < earlier.records.size
   require used.arguments.size == earlier.records[used.record_at].parameters.size
   claim if succeeds {
@@ -129,32 +135,20 @@ fn member_for_instance(edit work: Builder, used: Instance, earlier: Earlier) -> 
     invariant every arguments: [ExactShape] {
       if are_permitted(arguments, work.parameters) {
         every i in 0..at {
-          shapes.is_within(shape_of(used.arguments[i], earlier.records, arguments), parameters[i])
+          is_within(shape_of(used.arguments[i], earlier.records, arguments), parameters[i])
         }
       }
     }
 
     // The inner calculation was simplified by trusting its bounds, so they have to hold.
     member = member_for(edit work, argument, earlier)
-    to_show = Bounds {
-      ..parameters[at],
-      is_padded: parameters[at].is_padded and not argument.is_always_padded(),
-    }
-
-    prove every arguments: [ExactShape] {
-      shape = shape_of(argument, earlier.records, arguments)
-      if shapes.is_within(shape, to_show) { shapes.is_within(shape, parameters[at]) }
-    } by {
-      declarations.padding_is_certain(argument, earlier.records, arguments)
-    }
-
-    if member.breach(work, to_show) is some(bound) {
-      fail Problem.unmet_bound(UnmetBound {
+    if unmet_bound(member, argument, parameters[at], work, earlier) is some(bound) {
+      fail UnmetBound {
         record_at: used.record_at,
         parameter_at: at,
         bound,
         position: used.position,
-      })
+      }
     }
 
     given.push(member)
@@ -170,6 +164,28 @@ fn member_for_instance(edit work: Builder, used: Instance, earlier: Earlier) -> 
   }
 
   members.of_instance(edit work, earlier.outlines[used.record_at], given)
+}
+
+fn unmet_bound(
+  member: Member,
+  type: Type,
+  bounds: Bounds,
+  work: Builder,
+  earlier: Earlier,
+) -> Breach? {
+  proved require stands_for(member, type, work, earlier.records)
+  claim every arguments: [ExactShape] {
+    if result is none and are_permitted(arguments, work.parameters) {
+      is_within(shape_of(type, earlier.records, arguments), bounds)
+    }
+  } by {
+    declarations.padding_is_certain(type, earlier.records, arguments)
+  }
+
+  member.breach(work, Bounds {
+    ..bounds,
+    is_padded: bounds.is_padded and not type.is_always_padded(),
+  })
 }
 
 spec fn stands_for(member: Member, type: Type, work: Builder, earlier: [Record]) -> Bool {

@@ -34,7 +34,7 @@ test "an empty record has no size" {
 test "a record is refused only if it overflows for all arguments" {
   largest = Type.known(Shape { size: amounts.max_size, align: 1 })
   expect calculate_one([largest, :parameter(0)]) succeeds
-  expect calculate_one([largest, :parameter(0), byte]) fails :too_large(0)
+  expect calculate_one([largest, :parameter(0), byte]) fails TooLarge { record_at: 0 }
 }
 
 test "no calculation repeats a step, or has one that nothing uses" (seed: u64) {
