@@ -204,3 +204,20 @@ test "a record counts as padded, even if its simplified formula doesn't show it"
     `
   expect list_formulas(text) succeeds
 }
+
+const every_feature = `
+  type Odd: size 3, align 2  // unpadded
+  record Pair<A, B> where unpadded(B) { first: A, second: B }
+  record R<T> where align(T) <= 8, size(T) % 4 == 0 { a: [Pair<T, Odd>; 12], b: { c: T, d: u16 } }
+  `
+
+test "damaged input is listed or refused, and never crashes" (edits: List<(u16, u8?)>) {
+  var input = copy every_feature.bytes
+  for (position, new_byte) in edits.first_items(3) {
+    at = Int(position) % input.size
+    if new_byte is some(byte) { input[at] = byte } else { _ = input.remove(at) }
+  }
+
+  _ = list_formulas(input.utf8_lossy()) catch _ { "" }
+  _ = list_layout(input.utf8_lossy(), "R", ["8:4"]) catch _ { "" }
+}

@@ -1,0 +1,35 @@
+#!/bin/sh
+# Runs large inputs of each shape through the built program, $PROGRAM.
+set -eu
+
+# Derives the file's formulas, and checks the size of its record R when T is 8 bytes, aligned to 4.
+expect_size() {
+  "$PROGRAM" derive "$1" > formulas
+  "$PROGRAM" eval "$1" R ${3:-8:4} > layout
+  [ "$(tail -n 1 layout)" = "  size = $2" ] || { echo "$1: $(tail -n 1 layout), not $2"; exit 1; }
+}
+
+# Repeats a format for i from 1 to a count, with i and then i - 1 for its numbers.
+repeat() {
+  awk -v count="$1" -v format="$2" 'BEGIN { for (i = 1; i <= count; i++) printf format, i, i - 1 }'
+}
+
+# A million fields.
+{ echo 'record R<T> {'; repeat 500000 'a%d: u16, b%d: T,\n'; echo '}'; } > wide
+expect_size wide 6000000
+
+# A hundred thousand records, each inside the next.
+{
+  echo 'record R0<T> { a: T }'
+  repeat 100000 'record R%d<T> { a: R%d<T> }\n'
+  echo 'record R<T> { a: R100000<T>, b: u8 }'
+} > chain
+expect_size chain 12
+
+# Five thousand parameters.
+{ echo "record R<$(repeat 5000 'T%d, ')> {"; repeat 5000 'a%d: T%d,\n' | sed 's/T0,/T5000,/'; echo '}'; } > generic
+expect_size generic 40000 "$(repeat 5000 '8:4 ')"
+
+# The deepest type that's allowed.
+{ echo "record R<T> { a: $(repeat 999 '{ a: u8, b: ') T $(repeat 999 '}') }"; } > deep
+expect_size deep 4004
