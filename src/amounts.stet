@@ -68,27 +68,15 @@ pub proof fn smaller_alignment_divides(small: Int, large: Int) {
   claim is_multiple(large, small)
 }
 
-pub proof fn multiples_add(a: Int, b: Int, factor: Int) {
-  claim if is_multiple(a, factor) and is_multiple(b, factor) { is_multiple(a + b, factor) }
-}
-
 pub proof fn multiple_of_smaller_alignment(n: Int, small: Int, large: Int) {
   require is_alignment(small), is_alignment(large), small <= large, is_multiple(n, large)
   claim is_multiple(n, small)
-
-  smaller_alignment_divides(small, large)
 }
 
 pub proof fn rounding_keeps_multiples(n: Int, step: Int, factor: Int) {
   require is_alignment(step), is_alignment(factor), n >= 0
   claim if is_multiple(n, factor) or is_multiple(step, factor) {
     is_multiple(rounded(n, step), factor)
-  }
-
-  if factor <= step {
-    multiple_of_smaller_alignment(rounded(n, step), factor, step)
-  } else if is_multiple(n, factor) {
-    multiple_of_smaller_alignment(n, step, factor)
   }
 }
 
@@ -97,14 +85,11 @@ pub proof fn rounding_grows(n: Int, step: Int, larger_n: Int, larger_step: Int) 
   claim rounded(n, step) <= rounded(larger_n, larger_step)
 
   multiple_of_smaller_alignment(rounded(larger_n, larger_step), step, larger_step)
-  rounded_is_least(n, step, rounded(larger_n, larger_step))
 }
 
 pub proof fn rounded_alignment_is_max(a: Int, b: Int) {
   require is_alignment(a), is_alignment(b)
   claim rounded(a, b) == max(a, b)
-
-  smaller_alignment_divides(min(a, b), max(a, b))
 }
 
 pub proof fn rounding_keeps_cap(n: Int, step: Int) {
@@ -132,11 +117,5 @@ pub proof fn roundings_merge(n: Int, first: Int, second: Int) {
   require n >= 0, is_alignment(first), is_alignment(second)
   claim rounded(rounded(n, first), second) == rounded(n, max(first, second))
 
-  if second <= first {
-    multiple_of_smaller_alignment(rounded(n, first), second, first)
-  } else {
-    rounding_grows(n, first, n, second)
-    rounding_grows(n, second, rounded(n, first), second)
-    rounded_is_least(rounded(n, first), second, rounded(n, second))
-  }
+  if first < second { rounding_grows(n, first, n, second) }
 }

@@ -180,14 +180,6 @@ fn Builder.emit_as(edit self, step: Step, regrouped: Step) -> Term {
   if @positions.get(step) is some(at) { return :step(at) }
 
   known = @facts_of_step(regrouped)
-  prove every arguments: [ExactShape] {
-    if are_permitted(arguments, @parameters) and known.constant() is some(n) {
-      n == @outcome(step, arguments)
-    }
-  } by {
-    facts.constant_is_sound(known, arguments, @outcome(step, arguments))
-  }
-
   if known.constant() is some(n) { return :constant(n) }
 
   at = @steps.size

@@ -54,6 +54,8 @@ pub fn calculate_all(records: [Record]) -> List<Calculation> {
   for at, record in records {
     invariant calculations.size == at and outlines.size == at
     invariant every i in 0..at { is_exact(calculations[i], records[i], records[..i]) }
+
+    // Later records are built from these, so their proofs rest on the earlier ones'.
     invariant every i in 0..at { gives_shape(outlines[i], records[i], records[..i]) }
 
     found = calculate(record, Earlier { records: records[..at], outlines })

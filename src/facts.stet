@@ -182,7 +182,7 @@ pub fn Facts.padding(self, step: Facts) -> ByteCount? {
   if padded == amounts.round(@residue, step.most) { padded - @residue } else { none }
 }
 
-// If this is a constant that the least the alignment can be rounds to a power of two, returns that.
+// Rounds a constant to the smallest value of the alignment, and returns it if it's a power of two.
 pub fn Facts.next_power(self, step: Facts) -> Alignment? {
   require step.is_alignment
 

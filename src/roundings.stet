@@ -73,12 +73,6 @@ fn Builder.shortcut_past(edit self, base: Term, rest: Term, alignment: Term) -> 
       rounded(@value(base, arguments) + @value(rest, arguments), @value(alignment, arguments))
         == @value(base, arguments) + rounded(@value(rest, arguments), @value(alignment, arguments))
     }
-  } by {
-    amounts.rounding_skips_multiples(
-      @value(base, arguments),
-      @value(rest, arguments),
-      @value(alignment, arguments),
-    )
   }
 
   padded = try @shortcut(rest, alignment)

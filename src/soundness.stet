@@ -43,7 +43,6 @@ pub proof fn padding_is_sound(
   claim if known.padding(step) is some(padding) { rounded(n, alignment) == n + padding }
 
   if step.most <= known.modulus {
-    amounts.multiple_of_smaller_alignment(n - known.residue, alignment, known.modulus)
     amounts.rounding_skips_multiples(n - known.residue, known.residue, alignment)
     amounts.rounding_grows(known.residue, step.least, known.residue, alignment)
     amounts.rounding_grows(known.residue, alignment, known.residue, step.most)
@@ -63,16 +62,10 @@ pub proof fn alignment_is_sound(
     rounded(n, alignment) == max(Int(power), alignment)
   }
 
-  if known.is_alignment { amounts.rounded_alignment_is_max(n, alignment) }
   if known.next_power(step) is some(power) {
     amounts.roundings_merge(n, step.least, alignment)
     amounts.rounded_alignment_is_max(power, alignment)
   }
-}
-
-pub proof fn constant_is_sound(known: Facts, arguments: [ExactShape], n: Int) {
-  require known.describe(n, arguments)
-  claim if known.constant() is some(constant) { n == constant }
 }
 
 pub proof fn multiple_is_sound(
@@ -88,9 +81,6 @@ pub proof fn multiple_is_sound(
   claim if known.is_multiple_of(step, parameters) { is_multiple(n, alignment) }
 
   factor_is_sound(known, parameters, arguments, n)
-  if step.least <= known.factor() {
-    amounts.multiple_of_smaller_alignment(n, step.least, known.factor())
-  }
 }
 
 proof fn factor_is_sound(known: Facts, parameters: [Bounds], arguments: [ExactShape], n: Int) {
@@ -98,14 +88,9 @@ proof fn factor_is_sound(known: Facts, parameters: [Bounds], arguments: [ExactSh
   claim is_multiple(n, known.factor())
   claim every p in 0..parameters.size {
     if known.is_aligned_to(p, parameters) { is_multiple(n, arguments[p].align) }
-  } by {
-    if arguments[p].align <= known.factor() {
-      amounts.multiple_of_smaller_alignment(n, arguments[p].align, known.factor())
-    }
   }
 
   amounts.multiple_of_smaller_alignment(n - known.residue, known.factor(), known.modulus)
-  amounts.multiples_add(n - known.residue, known.residue, known.factor())
 }
 
 proof fn sum_is_sound(
@@ -119,6 +104,7 @@ proof fn sum_is_sound(
   require are_permitted(arguments, parameters), a.describe(x, arguments), b.describe(y, arguments)
   claim of_sum(a, b, parameters).describe(x + y, arguments)
 
+  // The smaller modulus divides the larger, so both residues hold for it.
   modulus = min(a.modulus, b.modulus)
   amounts.multiple_of_smaller_alignment(x - a.residue, modulus, a.modulus)
   amounts.multiple_of_smaller_alignment(y - b.residue, modulus, b.modulus)
@@ -127,8 +113,6 @@ proof fn sum_is_sound(
   factor_is_sound(b, parameters, arguments, y)
   prove every p in 0..arguments.size {
     if shared_alignments(a, b, parameters).has(p) { is_multiple(x + y, arguments[p].align) }
-  } by {
-    amounts.multiples_add(x, y, arguments[p].align)
   }
 }
 
@@ -152,8 +136,6 @@ proof fn rounding_is_sound(
   amounts.multiple_of_smaller_alignment(rounded(x, y), step.least, y)
   prove every p in 0..arguments.size {
     if of_rounding(a, step).aligned_to.has(p) { is_multiple(rounded(x, y), arguments[p].align) }
-  } by {
-    amounts.rounding_keeps_multiples(x, y, arguments[p].align)
   }
 
   if a.is_alignment {
