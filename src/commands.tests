@@ -221,3 +221,13 @@ test "damaged input is listed or refused, and never crashes" (edits: List<(u16, 
   _ = list_formulas(input.utf8_lossy()) catch _ { "" }
   _ = list_layout(input.utf8_lossy(), "R", ["8:4"]) catch _ { "" }
 }
+
+test "a type that's too large does no harm where it isn't stored" {
+  huge = "[u64; 9223372036854775807]"
+  expect formulas("record Tag<T> \{} record R \{ a: [{huge}; 0], b: Tag<{huge}> }").last()
+    == "size = 0  // constant"
+}
+
+test "a parameter hides a type of the same name" {
+  expect formulas(`record R<u8> { a: u8 }`).last() == "size = size(u8)"
+}
