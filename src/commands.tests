@@ -15,6 +15,24 @@ test "a record without parameters is all constants" {
   ]
 }
 
+test "each built-in type has its size, and is aligned to it" {
+  (names, size) = each(
+    ("bool u8 i8", 1),
+    ("u16 i16", 2),
+    ("u32 i32 f32", 4),
+    ("u64 i64 f64 ptr", 8),
+    ("u128 i128", 16),
+  )
+  for name in names.words() {
+    expect formulas("record R \{ a: {name}, b: [u8; 0] }") == [
+      "align = {size}  // constant",
+      ".a = 0  // constant",
+      ".b = {size}  // constant",
+      "size = {size}  // constant",
+    ]
+  }
+}
+
 test "fields of one type need no rounding" {
   expect formulas(`record R<T> { a: T, b: T, c: T }`) == [
     "align = align(T)",

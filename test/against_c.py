@@ -13,7 +13,16 @@ if not shutil.which("cc"):
     sys.exit(0)
 
 rng = random.Random(1)
-SCALARS = {"u8": "uint8_t", "u16": "uint16_t", "u32": "uint32_t", "u64": "uint64_t"}
+SCALARS = {
+    **{f"u{bits}": f"uint{bits}_t" for bits in (8, 16, 32, 64)},
+    **{f"i{bits}": f"int{bits}_t" for bits in (8, 16, 32, 64)},
+    "u128": "unsigned __int128",
+    "i128": "__int128",
+    "f32": "float",
+    "f64": "double",
+    "bool": "_Bool",
+    "ptr": "void *",
+}
 
 
 def random_type(earlier, depth):
@@ -36,6 +45,7 @@ def spell(kind):
 
 
 records = [[random_type(n, 2) for _ in range(rng.randrange(6))] for n in range(100)]
+records += [["u8", scalar, "u8"] for scalar in SCALARS]
 typedefs = {}
 
 
