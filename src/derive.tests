@@ -39,7 +39,7 @@ test "a record is refused only if it overflows for all arguments" {
 
 test "no calculation repeats a step, or has one that nothing uses" (seed: u64) {
   var rng = random.new(seed)
-  for found in calculate_all(parser.parse(model.declare(model.random_samples(edit rng)))) {
+  for found in calculate_all(parser.parse(model.declare(model.random_valid_samples(edit rng)))) {
     used = Set.of(
       found.offsets
         + [found.size, found.align]

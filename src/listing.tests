@@ -2,7 +2,7 @@
 import random
 import scan
 import ./commands
-import ./model { Measure }
+import ./model { Measure, Sample }
 
 const name_bytes = ascii_set_where(c => c is 'a'..='z' | 'T' | '0'..='9' | '.')
 
@@ -42,16 +42,27 @@ fn read_sum(edit input: scan.Scanner, known: Map<Text, i128>, arguments: [Measur
     }
   }
 
-  if input.eat_token("+") { first + read_sum(edit input, known, arguments) } else { first }
+  if not input.eat_token("+") { return first }
+
+  min(first + read_sum(edit input, known, arguments), model.ceiling)
+}
+
+// Pairs each of the model's records with what `derive` prints for it.
+fn listings(samples: [Sample]) -> List<(Sample, Text)> {
+  records = model.all_records(samples)
+  listed = commands.list_formulas(model.declare(samples)).split_text("\n\n").list()
+  expect listed.map(text => "{text.lines()[0].cut('<').0}")
+    == records.map(record => "record {record.name}")
+  List.filled_by(records.size, at => (records[at], "{listed[at]}"))
 }
 
 test "the printed formulas give the model's layout" (seed: u64) {
   var rng = random.new(seed)
-  samples = model.random_samples(edit rng)
-  for at, listed in commands.list_formulas(model.declare(samples)).split_text("\n\n").list() {
+  samples = model.random_valid_samples(edit rng)
+  for (record, listed) in listings(samples) {
     for _ in 0..10 {
-      arguments = model.random_arguments(edit rng, samples[at].parameters)
-      expect follow(listed, arguments) == model.lay_out(samples, at, arguments)
+      arguments = model.random_arguments(edit rng, record.parameters)
+      expect follow(listed, arguments) == model.lay_out(record.fields, samples, arguments)
     }
   }
 }
@@ -59,10 +70,10 @@ test "the printed formulas give the model's layout" (seed: u64) {
 // No offset shrinks as an argument grows, so the two extremes show whether it ever changes.
 test "exactly the results that never change are marked constant" (seed: u64) {
   var rng = random.new(seed)
-  samples = model.random_samples(edit rng)
-  for at, listed in commands.list_formulas(model.declare(samples)).split_text("\n\n").list() {
-    least = model.lay_out(samples, at, model.smallest(samples[at].parameters))
-    most = model.lay_out(samples, at, model.largest(samples[at].parameters))
+  samples = model.random_valid_samples(edit rng)
+  for (record, listed) in listings(samples) {
+    least = model.lay_out(record.fields, samples, model.smallest(record.parameters))
+    most = model.lay_out(record.fields, samples, model.largest(record.parameters))
     for i, line in listed.lines()[1..].filter(line => not line.starts_with("  t")) {
       expect line.ends_with("// constant") == (least[i] == most[i])
     }
@@ -71,13 +82,30 @@ test "exactly the results that never change are marked constant" (seed: u64) {
 
 test "eval prints the model's layout if it fits, and reports an overflow if not" (seed: u64) {
   var rng = random.new(seed)
-  samples = model.random_samples(edit rng)
-  arguments = model.random_arguments(edit rng, samples[2].parameters)
-  words = arguments.map(argument => "{argument.size}:{argument.align}")
-  expected = model.lay_out(samples, 2, arguments)
-  if expected[expected.size - 1] > model.largest_size {
-    expect commands.list_layout(model.declare(samples), "R2", words) fails :overflow(_)
+  samples = model.random_valid_samples(edit rng)
+  text = model.declare(samples)
+  for record in model.all_records(samples) {
+    arguments = model.random_arguments(edit rng, record.parameters)
+    words = arguments.map(argument => "{argument.size}:{argument.align}")
+    if model.fits(record, samples, arguments) {
+      expect follow(commands.list_layout(text, record.name, words), [])
+        == model.lay_out(record.fields, samples, arguments)
+    } else {
+      expect commands.list_layout(text, record.name, words) fails :overflow(_)
+    }
+  }
+}
+
+test "both commands name the first record that always overflows, if there is one" (seed: u64) {
+  var rng = random.new(seed)
+  samples = model.random_samples(edit rng, has_huge: true)
+  text = model.declare(samples)
+  records = model.all_records(samples)
+  if records.first_where(record => model.always_overflows(record, samples)) is some(record) {
+    ending = ": overflow: {record.name} always needs more than 2^63 - 1 bytes"
+    expect commands.list_formulas(text) fails :overflow(message) and message.ends_with(ending)
+    expect commands.list_layout(text, "R0", []) fails :overflow(same) and same.ends_with(ending)
   } else {
-    expect follow(commands.list_layout(model.declare(samples), "R2", words), []) == expected
+    expect commands.list_formulas(text) succeeds
   }
 }

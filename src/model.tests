@@ -3,18 +3,27 @@ import random
 
 pub data Measure { size: i128, align: i128 }
 pub data Limits { min_align: Int, max_align: Int, size_factor: Int, is_padded: Bool }
-pub type Kind = fixed(Int, Int) | parameter(Int) | array(Kind, Int) | instance(Int, List<Kind>)
-pub data Sample { parameters: List<Limits>, fields: List<Kind> }
+
+pub type Kind =
+  | fixed(Int, Int)
+  | parameter(Int)
+  | array(Kind, Int)
+  | instance(Int, List<Kind>)
+  | in_place(List<Kind>)
+
+pub data Sample { name: Text, parameters: List<Limits>, fields: List<Kind> }
 
 pub const largest_size: i128 = (1 << 63) - 1
 
+// Arrays of arrays can outgrow an i128, so sizes stop here, well past any that fits.
+pub const ceiling: i128 = 1 << 64
+
 const fixed_sizes = [0, 1, 2, 3, 4, 6, 8, 12, 16]
-const fixed_aligns = [1, 2, 4, 8, 16]
 
 // Returns a record's alignment, its offsets and its size, in the order that they're printed.
-pub fn lay_out(samples: [Sample], at: Int, arguments: [Measure]) -> List<i128> {
+pub fn lay_out(fields: [Kind], samples: [Sample], arguments: [Measure]) -> List<i128> {
   var offsets = List<i128>(), end = i128(0), align = i128(1)
-  for field in samples[at].fields {
+  for field in fields {
     member = measure(field, samples, arguments)
     offset = padded(end, member.align)
     offsets.push(offset)
@@ -25,7 +34,16 @@ pub fn lay_out(samples: [Sample], at: Int, arguments: [Measure]) -> List<i128> {
   [align] + offsets + [padded(end, align)]
 }
 
-pub fn padded(n: i128, align: i128) -> i128 { (n + align - 1) / align * align }
+pub fn padded(n: i128, align: i128) -> i128 { min((n + align - 1) / align * align, ceiling) }
+
+pub fn fits(record: Sample, samples: [Sample], arguments: [Measure]) -> Bool {
+  measure(:in_place(record.fields), samples, arguments).size <= largest_size
+}
+
+// No size shrinks as an argument grows, so the smallest arguments have the best chance.
+pub fn always_overflows(record: Sample, samples: [Sample]) -> Bool {
+  not fits(record, samples, smallest(record.parameters))
+}
 
 fn measure(kind: Kind, samples: [Sample], arguments: [Measure]) -> Measure {
   match kind {
@@ -33,24 +51,67 @@ fn measure(kind: Kind, samples: [Sample], arguments: [Measure]) -> Measure {
     :parameter(at) => arguments[at]
     :array(element, count) => {
       one = measure(element, samples, arguments)
-      Measure { size: padded(one.size, one.align) * count, align: one.align }
+      Measure { size: min(padded(one.size, one.align) * count, ceiling), align: one.align }
     }
-    :instance(at, given) => {
-      numbers = lay_out(samples, at, given.map(inner => measure(inner, samples, arguments)))
+    :instance(at, given) => measure(
+      :in_place(samples[at].fields),
+      samples,
+      given.map(inner => measure(inner, samples, arguments)),
+    )
+    :in_place(fields) => {
+      numbers = lay_out(fields, samples, arguments)
       Measure { size: numbers[numbers.size - 1], align: numbers[0] }
     }
   }
 }
 
-pub fn random_samples(edit rng: random.Rng) -> List<Sample> {
+// Returns every record in the order that it's listed, which is after those written in place in it.
+pub fn all_records(samples: [Sample]) -> List<Sample> {
+  var records = List<Sample>()
+  for sample in samples {
+    for i, field in sample.fields {
+      fields = fields_in_place(field) else continue
+      records.append(all_records([Sample { ..sample, name: "{sample.name}.f{i}", fields }]))
+    }
+
+    records.push(sample)
+  }
+
+  records
+}
+
+fn fields_in_place(kind: Kind) -> List<Kind>? {
+  match kind {
+    :in_place(fields) => fields
+    :array(element, _) => fields_in_place(element)
+    :fixed(_, _) | :parameter(_) | :instance(_, _) => none
+  }
+}
+
+// What a field's type is drawn from.
+data Choices { samples: [Sample], parameters: [Limits], has_huge: Bool, is_argument: Bool = false }
+
+// Returns three records. With `has_huge`, some of their types and arrays are near the largest size.
+pub fn random_samples(edit rng: random.Rng, has_huge: Bool) -> List<Sample> {
   var samples = List<Sample>()
-  for _ in 0..3 {
-    parameters = List.filled_by(1 + rng.below(3), _ => random_limits(edit rng))
-    fields = List.filled_by(rng.below(7), _ => random_kind(edit rng, samples, parameters, 2))
-    samples.push(Sample { parameters, fields })
+  for at in 0..3 {
+    count = if rng.below(8) == 0 { 0 } else { 1 + rng.below(3) }
+    parameters = List.filled_by(count, _ => random_limits(edit rng))
+    choices = Choices { samples, parameters, has_huge }
+    fields = List.filled_by(rng.below(7), _ => random_kind(edit rng, choices, 2))
+    samples.push(Sample { name: "R{at}", parameters, fields })
   }
 
   samples
+}
+
+// Returns records that `derive` has to accept. One time in four, they may have huge parts.
+pub fn random_valid_samples(edit rng: random.Rng) -> List<Sample> {
+  has_huge = rng.below(4) == 0
+  loop {
+    samples = random_samples(edit rng, has_huge)
+    if not all_records(samples).any(record => always_overflows(record, samples)) { return samples }
+  }
 }
 
 fn random_limits(edit rng: random.Rng) -> Limits {
@@ -63,15 +124,22 @@ fn random_limits(edit rng: random.Rng) -> Limits {
   }
 }
 
-fn random_kind(edit rng: random.Rng, samples: [Sample], parameters: [Limits], depth: Int) -> Kind {
-  match rng.below(if depth == 0 { 7 } else { 10 }) {
-    0..=3 => :parameter(rng.below(parameters.size))
+fn random_kind(edit rng: random.Rng, choices: Choices, depth: Int) -> Kind {
+  Choices { samples, parameters, has_huge, is_argument } = choices
+  is_huge = has_huge and rng.below(4) == 0
+  match rng.below(if depth == 0 { 7 } else { 11 }) {
+    0..=3 if not parameters.is_empty() => :parameter(rng.below(parameters.size))
+    4 if is_huge => :fixed(random_huge(edit rng), 1 << rng.below(5))
+    5 if is_huge => :fixed(rng.below(3), 1 << (62 - rng.below(3)))
     4 => :fixed(fixed_sizes[rng.below(fixed_sizes.size)], 1 << rng.below(5))
-    7 => :array(random_kind(edit rng, samples, parameters, depth - 1), rng.below(6))
+    7 => {
+      element = random_kind(edit rng, choices, depth - 1)
+      :array(element, if is_huge { random_huge(edit rng) } else { rng.below(9) })
+    }
     8 | 9 if not samples.is_empty() => {
       at = rng.below(samples.size)
       :instance(at, samples[at].parameters.map(limits => {
-        kind = random_kind(edit rng, samples, parameters, depth - 1)
+        kind = random_kind(edit rng, Choices { ..choices, is_argument: true }, depth - 1)
         if always_meets(kind, limits, samples, parameters) {
           kind
         } else {
@@ -79,11 +147,18 @@ fn random_kind(edit rng: random.Rng, samples: [Sample], parameters: [Limits], de
         }
       }))
     }
+    10 if not is_argument =>
+      :in_place(List.filled_by(rng.below(4), _ => random_kind(edit rng, choices, depth - 1)))
     else => {
-      size = 1 << rng.below(4)
+      size = 1 << rng.below(5)
       :fixed(size, size)
     }
   }
+}
+
+// Returns a number that's at or just below the largest size, or a half of it, and so on.
+fn random_huge(edit rng: random.Rng) -> Int {
+  (Int(largest_size) >> rng.below(5)) - rng.below(1 << rng.below(6))
 }
 
 // Whether it's plain from the declarations that an argument meets these limits.
@@ -92,7 +167,7 @@ fn always_meets(kind: Kind, limits: Limits, samples: [Sample], parameters: [Limi
   (is_padded, size_factor) = match kind {
     :fixed(size, align) => (size % align == 0, i128(size))
     :parameter(at) => (parameters[at].is_padded, i128(parameters[at].size_factor))
-    :array(_, _) | :instance(_, _) => (true, least.align)
+    :array(_, _) | :instance(_, _) | :in_place(_) => (true, least.align)
   }
 
   least.align >= limits.min_align
@@ -126,36 +201,65 @@ pub fn random_arguments(edit rng: random.Rng, parameters: [Limits]) -> List<Meas
   })
 }
 
-// Record 0 is named R0, its parameter 0 is T0, and its field 0 is f0.
+// A record's parameter 0 is named T0, and its field 0 is f0.
 pub fn declare(samples: [Sample]) -> Text {
-  var text = ""
-  for size in fixed_sizes {
-    for align in fixed_aligns {
-      text.add("type k{size}_{align}: size {size}, align {align}\n")
-    }
+  var types = Set<Text>(), records = ""
+  for sample in samples {
+    records.add("{heading(sample)} {spell(:in_place(sample.fields), edit types)}\n")
   }
 
-  for at, sample in samples {
-    var names = List<Text>(), bounds = List<Text>()
-    for i, limits in sample.parameters {
-      names.push("T{i}")
-      bounds.push("align(T{i}) >= {limits.min_align}, align(T{i}) <= {limits.max_align}")
-      bounds.push("size(T{i}) % {limits.size_factor} == 0")
-      if not limits.is_padded { bounds.push("unpadded(T{i})") }
-    }
-
-    fields = List.filled_by(sample.fields.size, i => "f{i}: {spell(sample.fields[i])}")
-    text.add("record R{at}<{names.join(", ")}> where {bounds.join(", ")} \{{fields.join(", ")}}\n")
-  }
-
-  text
+  types.keys().join("") + records
 }
 
-fn spell(kind: Kind) -> Text {
-  match kind {
-    :fixed(size, align) => "k{size}_{align}"
-    :parameter(at) => "T{at}"
-    :array(element, count) => "[{spell(element)}; {count}]"
-    :instance(at, given) => "R{at}<{given.map(inner => spell(inner)).join(", ")}>"
+fn heading(sample: Sample) -> Text {
+  if sample.parameters.is_empty() { return "record {sample.name}" }
+
+  var names = List<Text>(), bounds = List<Text>()
+  for i, limits in sample.parameters {
+    names.push("T{i}")
+    bounds.push("align(T{i}) >= {limits.min_align}, align(T{i}) <= {limits.max_align}")
+    bounds.push("size(T{i}) % {limits.size_factor} == 0")
+    if not limits.is_padded { bounds.push("unpadded(T{i})") }
   }
+
+  "record {sample.name}<{names.join(", ")}> where {bounds.join(", ")}"
+}
+
+// Adds the declaration of each fixed type that it names to `types`.
+fn spell(kind: Kind, edit types: Set<Text>) -> Text {
+  match kind {
+    :fixed(size, align) => {
+      types.add("type k{size}_{align}: size {size}, align {align}\n")
+      "k{size}_{align}"
+    }
+    :parameter(at) => "T{at}"
+    :array(element, count) => "[{spell(element, edit types)}; {count}]"
+    :instance(at, []) => "R{at}"
+    :instance(at, given) => "R{at}<{given.map(inner => spell(inner, edit types)).join(", ")}>"
+    :in_place(fields) => {
+      spelled = List.filled_by(fields.size, i => "f{i}: {spell(fields[i], edit types)}")
+      "\{{spelled.join(", ")}}"
+    }
+  }
+}
+
+test "the drawn records are of every sort that the other tests count on" {
+  var rng = random.new(1), counts = Map<Text, Int>()
+  for _ in 0..200 {
+    samples = random_samples(edit rng, has_huge: true)
+    for record in all_records(samples) {
+      arguments = random_arguments(edit rng, record.parameters)
+      if record.parameters.is_empty() { counts.increment("no parameters") }
+      if record.name.has('.') { counts.increment("in place") }
+      if always_overflows(record, samples) {
+        counts.increment("always overflows")
+      } else if not fits(record, samples, arguments) {
+        counts.increment("overflows for its arguments")
+      } else if measure(:in_place(record.fields), samples, arguments).size > largest_size / 2 {
+        counts.increment("only just fits")
+      }
+    }
+  }
+
+  expect counts.size == 5 and counts.all((_, count) => count >= 20)
 }
