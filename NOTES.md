@@ -21,5 +21,6 @@
 - An array pads every element, even the last. One of length 0 keeps its element's alignment.
 - Only a record's own size can overflow. A type that's too large does no harm in an array of length 0, or as an argument that isn't stored.
 - A record that's written in place can't be an argument, since it has no field to be named after.
+- A printed sum is read from left to right. If a step adds two sums, the second gets a line of its own.
 - A parameter hides a type of the same name. No other name can be declared twice.
 - Types can be nested 1,000 deep in one declaration. Deeper ones are refused, so that they can't overflow the stack.

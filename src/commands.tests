@@ -139,6 +139,19 @@ test "an array's size is found by doubling" {
   ]
 }
 
+test "a sum is printed so that reading it from the left repeats no step" {
+  expect formulas(`record S<T> where unpadded(T) { a: T, b: [T; 7] }`)[3..]
+    == ["t1 = .b + .b + .b", "size = t1 + t1 + .b + .b"]
+}
+
+test "of two sums that are added, the second gets a name" {
+  text = `
+    record Bytes<T, U> where align(T) == 1, align(U) == 1 { a: [T; 2], b: [U; 2] }
+    record R<T, U> where align(T) == 1, align(U) == 1 { a: Bytes<T, U> }
+    `
+  expect formulas(text)[2..] == ["t1 = size(U) + size(U)", "size = size(T) + size(T) + t1"]
+}
+
 test "an array of nothing is empty, and keeps its element's alignment" {
   expect formulas(`record R<T> { a: [T; 0] }`)
     == ["align = align(T)", ".a = 0  // constant", "size = 0  // constant"]

@@ -7,11 +7,13 @@ import ./shapes { Breach }
 // A step that's only used once is written where it's used, unless it's longer than this.
 const max_inline_bytes = 40
 
+type Spelling = name(Text) | formula(Text)
+
 type Writer {
   record: read Record,
   steps: [Step],
   uses: List<Int>,
-  spellings: List<Text?>,  // for each step that's been reached, its name or its formula
+  spellings: List<Spelling?>,  // for each step that's been reached
   temporary_count: Int = 0,
   output: Text,
 }
@@ -90,8 +92,8 @@ fn Writer.reach_inputs(edit self, target: Size) {
 
     user = waiting.pop() else return
     formula = @formula(@steps[at])
-    if @uses[at] == 1 and formula.size <= max_inline_bytes {
-      @spellings[at] = formula
+    if @uses[at] == 1 and formula.size <= max_inline_bytes and not @is_second_sum(at, user) {
+      @spellings[at] = :formula(formula)
     } else {
       @temporary_count += 1
       @name_step(at, "t{@temporary_count}")
@@ -99,6 +101,17 @@ fn Writer.reach_inputs(edit self, target: Size) {
 
     at = user
   }
+}
+
+// A sum is read from left to right, so only one of its terms can be another sum that's written out.
+fn Writer.is_second_sum(self, at: Size, user: Size) -> Bool {
+  @steps[at].operation == :add
+    and @steps[user].operation == :add
+    and @is_open_sum(@steps[user].left)
+}
+
+fn Writer.is_open_sum(self, term: Term) -> Bool {
+  term is :step(at) and @steps[at].operation == :add and @spellings[at] is some(:formula(_))
 }
 
 fn Writer.unreached_input(self, step: Step) -> Size? {
@@ -111,13 +124,14 @@ fn Writer.unreached_input(self, step: Step) -> Size? {
 
 fn Writer.name_step(edit self, at: Size, name: Str) {
   @output.add("  {name} = {@formula(@steps[at])}\n")
-  @spellings[at] = name
+  @spellings[at] = :name(name)
 }
 
 fn Writer.formula(self, step: Step) -> Text {
   left = @spell(step.left)
   right = @spell(step.right)
   match step.operation {
+    :add if @is_open_sum(step.right) => "{right} + {left}"
     :add => "{left} + {right}"
     :max => "max({left}, {right})"
     :round => "round({left}, {right})"
@@ -129,6 +143,9 @@ fn Writer.spell(self, term: Term) -> Text {
     :constant(n) => "{n}"
     :size_of(at) => "size({@record.parameter_names[at]})"
     :align_of(at) => "align({@record.parameter_names[at]})"
-    :step(at) => @spellings[at] else panic("a step is spelled before it's used")
+    :step(at) => match @spellings[at] {
+      some(:name(text) | :formula(text)) => text
+      none => panic("a step is spelled before it's used")
+    }
   }
 }

@@ -1,50 +1,14 @@
 // These tests read the printed formulas back, as a user would, and compare them with the model.
 import random
-import scan
 import ./commands
+import ./derive
 import ./model { Measure, Sample }
-
-const name_bytes = ascii_set_where(c => c is 'a'..='z' | 'T' | '0'..='9' | '.')
+import ./parser
+import ./reader { number_steps, read_listing }
 
 // Returns the value of each line but the temporary ones.
 fn follow(listed: Str, arguments: [Measure]) -> List<i128> {
-  var known = Map<Text, i128>(), results = List<i128>()
-  for line in listed.lines()[1..] {
-    var input = scan.new(line, scan.Comments { line: "//" })
-    name = input.eat_word(name_bytes)
-    input.expect_token("=")
-    number = read_sum(edit input, known, arguments)
-    input.expect_end()
-    known[name] = number
-    if not name.starts_with("t") { results.push(number) }
-  }
-
-  results
-}
-
-fn read_sum(edit input: scan.Scanner, known: Map<Text, i128>, arguments: [Measure]) -> i128 {
-  word = input.eat_word(name_bytes)
-  first = if not input.eat_token("(") {
-    if word.to_int() is some(n) { i128(n) } else { known[word] }
-  } else if word == "size" or word == "align" {
-    argument = arguments[input.eat_word(name_bytes)[1..].to_int() else panic("no parameter")]
-    input.expect_token(")")
-    if word == "size" { argument.size } else { argument.align }
-  } else {
-    left = read_sum(edit input, known, arguments)
-    input.expect_token(",")
-    right = read_sum(edit input, known, arguments)
-    input.expect_token(")")
-    match word {
-      "max" => max(left, right)
-      "round" => model.padded(left, right)
-      else => panic("no such function")
-    }
-  }
-
-  if not input.eat_token("+") { return first }
-
-  min(first + read_sum(edit input, known, arguments), model.ceiling)
+  reader.results(read_listing(listed), arguments)
 }
 
 // Pairs each of the model's records with what `derive` prints for it.
@@ -107,5 +71,20 @@ test "both commands name the first record that always overflows, if there is one
     expect commands.list_layout(text, "R0", []) fails :overflow(same) and same.ends_with(ending)
   } else {
     expect commands.list_formulas(text) succeeds
+  }
+}
+
+// What's proved about a calculation's steps holds for the printed ones only if they're the same.
+test "the printed steps are the calculation's own, and none is repeated" (seed: u64) {
+  var rng = random.new(seed)
+  for _ in 0..20 {
+    samples = model.random_valid_samples(edit rng)
+    calculations = derive.calculate_all(parser.parse(model.declare(samples)))
+    for at, (_, listed) in listings(samples) {
+      var numbers = Map<Step, Size>()
+      printed = number_steps(read_listing(listed), edit numbers)
+      expect Set.of(printed).size == printed.size
+      expect printed.sorted() == number_steps(calculations[at], edit numbers).sorted()
+    }
   }
 }
