@@ -1,5 +1,5 @@
 // Builds the steps of a calculation, leaving out those that would do nothing or repeat another.
-part roundings
+part maximums, roundings
 
 import ./amounts { ByteCount, rounded }
 import ./calculation { Operation, Step, Term, applied, value }
@@ -112,18 +112,6 @@ fn Builder.regroup(edit self, sum: Term, addend: Term) -> Step {
   }
 
   Step { operation: :add, left: sum, right: addend }
-}
-
-// Returns the larger of two alignments.
-pub fn Builder.max(edit self, a: Term, b: Term) -> Term {
-  require @has(a), @has(b)
-  claim @extends(old self) and @computes(result, :max, a, b)
-
-  match (@is_multiple(a, b), @is_multiple(b, a)) {
-    (true, _) => a
-    (_, true) => b
-    else => @emit(in_order(:max, a, b))
-  }
 }
 
 pub fn Builder.facts(self, term: Term) -> Facts {

@@ -59,6 +59,18 @@ test "a long formula is split over lines" {
     == ["t1 = max(max(max(align(A), align(B)), align(C)), align(D))", "align = max(t1, align(E))"]
 }
 
+test "a maximum keeps only the parts that can be the largest" {
+  expect formulas(`record R<T> { a: T, b: u16, c: u32, d: u64, e: u128 }`)[0]
+    == "align = max(align(T), 16)"
+  expect formulas(`record R<T, U> where align(T) <= 8 { a: T, b: U, c: u64 }`)[0]
+    == "align = max(align(U), 8)"
+  expect formulas(`record R<T, U> where align(U) >= 4 { a: T, b: u32, c: U }`)[0]
+    == "align = max(align(T), align(U))"
+  expect formulas(
+    `record R<A, B, C> { a: { a: [A; 0], b: [B; 0] }, b: { b: [B; 0], c: [C; 0] } }`
+  )[0] == "align = max(max(align(A), align(B)), align(C))"
+}
+
 const pair = `record Pair<A, B> { first: A, second: B }`
 
 test "a nested record is simplified by what's known of its arguments" {

@@ -7,7 +7,7 @@ import ./amounts {
   Alignment, Amount, ByteCount, capped, is_alignment, is_multiple, max_alignment, rounded,
   too_large,
 }
-import ./calculation { Operation, applied }
+import ./calculation { Operation, Term, applied, value }
 import ./shapes { Bounds, ExactShape, are_permitted }
 
 pub type Facts {
@@ -187,6 +187,39 @@ pub fn Facts.next_power(self, step: Facts) -> Alignment? {
   require step.is_alignment
 
   Alignment.of(amounts.round(try @constant(), step.least))
+}
+
+// Returns the fewest terms whose maximum is this alignment, with any constant last.
+pub fn Facts.parts(self, parameters: [Bounds]) -> List<Term> {
+  require @is_alignment
+  claim @are_made_of(result, parameters)
+
+  varying = @aligned_to.list().filter(p => parameters[p].max_align > @least)
+  var parts = varying.map(p => Term.align_of(p))
+  if @least > 1 and varying.all(p => parameters[p].min_align < @least) {
+    parts.push(:constant(@least))
+  }
+
+  parts
+}
+
+// Whether the parts all come from these facts, and leave out only what can't be the largest.
+pub spec fn Facts.are_made_of(self, parts: [Term], parameters: [Bounds]) -> Bool {
+  (every part in parts {
+    match part {
+      :align_of(p) => p < parameters.size and @aligned_to.has(p)
+      :constant(n) => n == @least
+      :size_of(_) | :step(_) => false
+    }
+  })
+    and (every p in 0..parameters.size {
+      if @aligned_to.has(p) and parameters[p].max_align > @least {
+        any part in parts { part is :align_of(at) and at == p }
+      }
+    })
+    and (@least <= 1 or any part in parts {
+      part is :constant(_) or part is :align_of(p) and parameters[p].min_align >= @least
+    })
 }
 
 fn Facts.is_aligned_to(self, at: Size, parameters: [Bounds]) -> Bool {

@@ -88,3 +88,21 @@ test "the printed steps are the calculation's own, and none is repeated" (seed: 
     }
   }
 }
+
+test "each part of a printed maximum is sometimes the largest" (seed: u64) {
+  var rng = random.new(seed)
+  for _ in 0..20 {
+    for (record, listed) in listings(model.random_valid_samples(edit rng)) {
+      found = read_listing(listed)
+      used =
+        found.steps.filter(step => step.operation != :max).flat_map(step => [step.left, step.right])
+      watched = (reader.result_terms(found) + used).filter(
+        term => term is :step(at) and found.steps[at].operation == :max
+      )
+      for at, step in found.steps {
+        if step.operation != :max { continue }
+        expect not reader.can_skip(found, at, watched, model.extremes(record.parameters))
+      }
+    }
+  }
+}

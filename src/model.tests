@@ -184,6 +184,14 @@ pub fn largest(parameters: [Limits]) -> List<Measure> {
   parameters.map(limits => Measure { size: 1 << 62, align: limits.max_align })
 }
 
+// Returns the smallest arguments, and for each parameter, the same with its largest alignment.
+pub fn extremes(parameters: [Limits]) -> List<List<Measure>> {
+  var trials = [smallest(parameters)] + List.filled(parameters.size, smallest(parameters))
+  for at, limits in parameters { trials[at + 1][at].align = limits.max_align }
+
+  trials
+}
+
 // Most arguments are small, and some are near the largest that fit.
 pub fn random_arguments(edit rng: random.Rng, parameters: [Limits]) -> List<Measure> {
   parameters.map(limits => {

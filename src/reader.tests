@@ -87,8 +87,22 @@ pub fn step_values(found: Calculation, arguments: [Measure]) -> List<i128> {
 
 // Returns the alignment, the offsets and the size.
 pub fn results(found: Calculation, arguments: [Measure]) -> List<i128> {
+  values_of(result_terms(found), found, arguments)
+}
+
+pub fn values_of(terms: [Term], found: Calculation, arguments: [Measure]) -> List<i128> {
   values = step_values(found, arguments)
-  result_terms(found).map(term => value_of(term, values, arguments))
+  terms.map(term => value_of(term, values, arguments))
+}
+
+// Whether a step could be replaced by one of its terms, with no change to the watched terms for any
+// of these lists of arguments.
+pub fn can_skip(found: Calculation, at: Size, watched: [Term], trials: [List<Measure>]) -> Bool {
+  [found.steps[at].left, found.steps[at].right].any(kept => {
+    var skipped = copy found
+    skipped.steps[at] = Step { operation: :add, left: kept, right: :constant(0) }
+    trials.all(trial => values_of(watched, skipped, trial) == values_of(watched, found, trial))
+  })
 }
 
 pub fn result_terms(found: Calculation) -> List<Term> {

@@ -83,6 +83,29 @@ pub proof fn multiple_is_sound(
   factor_is_sound(known, parameters, arguments, n)
 }
 
+pub proof fn parts_are_sound(
+  known: Facts,
+  parts: [Term],
+  parameters: [Bounds],
+  arguments: [ExactShape],
+  n: Int,
+) {
+  require are_permitted(arguments, parameters), known.is_alignment, known.describe(n, arguments)
+  require known.are_made_of(parts, parameters)
+  claim every part in parts { value(part, [], arguments) <= n }
+  claim n == 1 or any part in parts { value(part, [], arguments) == n }
+
+  prove every p in 0..arguments.size {
+    if known.aligned_to.has(p) { arguments[p].align <= n }
+  }
+
+  prove if n > known.least {
+    any part in parts { value(part, [], arguments) == n }
+  }
+
+  prove known.least == 1 or any part in parts { value(part, [], arguments) >= known.least }
+}
+
 proof fn factor_is_sound(known: Facts, parameters: [Bounds], arguments: [ExactShape], n: Int) {
   require are_permitted(arguments, parameters), known.describe(n, arguments)
   claim is_multiple(n, known.factor())
