@@ -1,6 +1,7 @@
 # Notes
 
 ## Open questions about the spec
+- **How hard should it look for steps that no result needs?** Rule 6 says never, and SPEC.md only asks for what known divisibility shows. Read as "no step could be replaced by one of its terms", the rule still fails for about 3 steps in 1,000 of random records. For example, `record R<T> where align(T) <= 4 { a: T, b: u8, c: u16 }` ends with `round(.c + 2, align)`, which never adds anything, though it takes a case for each alignment to see it. Such steps stay, since a step is only removed with a proof.
 - **Is an unknown size a multiple of its alignment?** SPEC.md doesn't say which sizes are permitted. It is in C and Rust, and it isn't in Swift. Here it is, unless the parameter is declared `unpadded`. A size that breaks the rule is refused, and never laid out wrongly.
 - **What is a direct layout?** Here it's C's: fields stay in order, each starts at the next multiple of its alignment, and the size is rounded up to the record's alignment. An empty field is aligned like any other, and an empty record has size 0 and alignment 1.
 - **Where does overflow begin?** Here a size can be at most 2^63 - 1, as on a 64-bit target, and an alignment at most 2^62. There's no option for a 32-bit target.

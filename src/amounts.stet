@@ -119,3 +119,13 @@ pub proof fn roundings_merge(n: Int, first: Int, second: Int) {
 
   if first < second { rounding_grows(n, first, n, second) }
 }
+
+pub proof fn roundings_commute(n: Int, first: Int, second: Int, third: Int) {
+  require n >= 0, is_alignment(first), is_alignment(second), is_alignment(third)
+  claim rounded(rounded(n, first), rounded(second, third))
+    == rounded(rounded(n, second), max(first, third))
+
+  rounded_alignment_is_max(second, third)
+  roundings_merge(n, first, max(second, third))
+  roundings_merge(n, second, max(first, third))
+}

@@ -2,7 +2,7 @@
 part maximums, roundings
 
 import ./amounts { ByteCount, rounded }
-import ./calculation { Operation, Step, Term, applied, value }
+import ./calculation { Calculation, Operation, Results, Step, Term, applied, value }
 import ./facts { Facts }
 import ./shapes { Bounds, ExactShape, are_permitted }
 
@@ -18,6 +18,7 @@ pub type Builder {
   claim every at, step in @steps {
     step.left.is_defined(at, @parameters.size) and step.right.is_defined(at, @parameters.size)
   }
+  claim every step in @steps { @is_suited(step) }
   claim every at, step in @regrouped { @computes(:step(at), step.operation, step.left, step.right) }
   claim every arguments: [ExactShape] {
     if are_permitted(arguments, @parameters) {
@@ -30,6 +31,10 @@ pub type Builder {
 pub fn Builder.new(take parameters: List<Bounds>) -> Builder { Builder { parameters } }
 
 pub fn Builder.has(self, term: Term) -> Bool { term.is_defined(@steps.size, @parameters.size) }
+
+pub spec fn Builder.has_all(self, results: Results) -> Bool {
+  @has(results.size) and @has(results.align) and every offset in results.offsets { @has(offset) }
+}
 
 pub spec fn Builder.value(self, term: Term, arguments: [ExactShape]) -> Int {
   value(term, @steps, arguments)
@@ -58,6 +63,18 @@ pub spec fn Builder.computes(
         == applied(operation, @value(left, arguments), @value(right, arguments))
     }
   }
+}
+
+pub spec fn Builder.is_alignment(self, term: Term) -> Bool {
+  every arguments: [ExactShape] {
+    if are_permitted(arguments, @parameters) { amounts.is_alignment(@value(term, arguments)) }
+  }
+}
+
+// Maximums are only taken of alignments, and numbers are only rounded to alignments.
+spec fn Builder.is_suited(self, step: Step) -> Bool {
+  (step.operation == :add or @is_alignment(step.right))
+    and (step.operation != :max or @is_alignment(step.left))
 }
 
 pub fn Builder.apply(edit self, operation: Operation, left: Term, right: Term) -> Term {
@@ -114,6 +131,15 @@ fn Builder.regroup(edit self, sum: Term, addend: Term) -> Step {
   Step { operation: :add, left: sum, right: addend }
 }
 
+// Returns a calculation of the results, with just the steps that they depend on.
+pub fn Builder.finish(take self, take results: Results) -> Calculation {
+  Results { offsets, size, align } = take results
+  Calculation { steps: @into_steps(), offsets, size, align }.pruned()
+}
+
+// Frees the rest of the builder, which is most of a large record's memory.
+fn Builder.into_steps(take self) -> List<Step> { take @steps }
+
 pub fn Builder.facts(self, term: Term) -> Facts {
   require @has(term)
   claim every arguments: [ExactShape] {
@@ -155,6 +181,7 @@ fn Builder.step_of(self, term: Term) -> Step? {
 
 fn Builder.emit(edit self, step: Step) -> Term {
   require @has(step.left), @has(step.right)
+  proved require @is_suited(step)
   claim @extends(old self) and @computes(result, step.operation, step.left, step.right)
 
   @emit_as(step, step)
@@ -162,7 +189,7 @@ fn Builder.emit(edit self, step: Step) -> Term {
 
 // Adds a step, unless it's already there or its result is always the same.
 fn Builder.emit_as(edit self, step: Step, regrouped: Step) -> Term {
-  proved require @are_equal(step, regrouped)
+  proved require @are_equal(step, regrouped), @is_suited(step)
   claim @extends(old self) and @computes(result, step.operation, step.left, step.right)
 
   if @positions.get(step) is some(at) { return :step(at) }

@@ -12,6 +12,9 @@ pub data Step { operation: Operation, left: Term, right: Term }
 
 pub data Calculation { steps: List<Step>, offsets: List<Term>, size: Term, align: Term }
 
+// A calculation's results, while its steps are still being built.
+pub data Results { offsets: List<Term>, size: Term, align: Term }
+
 pub data Layout { offsets: List<ByteCount>, shape: Shape }
 
 pub data Overflow {}
@@ -151,11 +154,15 @@ pub fn Calculation.pruned(self) -> Calculation {
   }
 }
 
+pub fn Calculation.use_counts(self) -> List<Int> { count_uses(@steps, @offsets, @size, @align) }
+
 // Counts how often each step is used, as a result or by a step that a result depends on.
-pub fn Calculation.use_counts(self) -> List<Int> {
-  var uses = List.filled(@steps.size, 0)
-  for term in @offsets + [@size, @align] { count_use(edit uses, term) }
-  for at, step in reverse @steps {
+pub fn count_uses(steps: [Step], offsets: [Term], size: Term, align: Term) -> List<Int> {
+  var uses = List.filled(steps.size, 0)
+  for offset in offsets { count_use(edit uses, offset) }
+  count_use(edit uses, size)
+  count_use(edit uses, align)
+  for at, step in reverse steps {
     if uses[at] == 0 { continue }
     count_use(edit uses, step.left)
     count_use(edit uses, step.right)

@@ -84,7 +84,7 @@ test "a nested record that's used twice is worked out once" {
   expect formulas("{pair} record R<T, U> \{ a: Pair<T, U>, b: Pair<T, U> }") == [
     "align = max(align(T), align(U))",
     ".a = 0  // constant",
-    ".b = round(round(size(T), align(U)) + size(U), align)",
+    ".b = round(size(T) + size(U), align)",
     "size = .b + .b",
   ]
 }
@@ -228,7 +228,23 @@ test "only the part of a sum that isn't aligned is rounded" {
 
 test "two roundings in a row become one" {
   expect formulas("{pair} record R<A, B, C> \{ a: Pair<A, B>, b: C }")[2..3]
-    == [".b = round(round(size(A), align(B)) + size(B), align)"]
+    == [".b = round(size(A) + size(B), align)"]
+}
+
+test "a rounding or a maximum is dropped if a later rounding makes up for it" {
+  expect formulas(`record R<T> { a: { a: T, b: u16, c: [u8; 10] }, b: u64 }`)[2]
+    == ".b = round(size(T) + 12, align)"
+  expect formulas(`record R<T> { a: { a: u64, b: T }, b: u128 }`)[2]
+    == ".b = round(size(T) + 8, align)"
+  expect formulas(`record R<T> where unpadded(T) { a: u64, b: [T; 1] }`)[3]
+    == "size = round(align + size(T), align)"
+}
+
+test "a rounding stays if it's an offset, or what's added next isn't aligned" {
+  expect formulas(`record R<T> { a: T, b: u16, c: u64 }`)[2..4]
+    == [".b = round(size(T), 2)", ".c = round(.b + 2, 8)"]
+  expect formulas(`record R<T, U> { a: { a: T, b: u32, c: U } }`)[2]
+    == "size = round(round(size(T), 4) + 4 + size(U), align)"
 }
 
 test "a run of fields of one type is known to be a multiple of its length" {

@@ -1,7 +1,8 @@
 // Derives each record's calculation, by laying out its fields with terms in place of numbers.
+import ./absorption
 import ./amounts { max_size, too_large }
 import ./builder { Builder }
-import ./calculation { Calculation, Term, value }
+import ./calculation { Calculation, Results, Term, value }
 import ./declarations {
   Instance, Record, Type, direct_align, direct_end, direct_offset, direct_shape, members_of,
   shape_of,
@@ -100,7 +101,8 @@ fn calculate(record: Record, earlier: Earlier) -> Calculation {
   size = work.round(end, align)
   if work.facts(size).least == too_large { fail TooLarge { record_at: earlier.records.size } }
 
-  Calculation { steps: work.steps, offsets, size, align }.pruned()
+  results = absorption.simplify(edit work, Results { offsets, size, align })
+  work.finish(results)
 }
 
 fn member_for(edit work: Builder, type: Type, earlier: Earlier) -> Member {

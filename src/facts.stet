@@ -189,6 +189,22 @@ pub fn Facts.next_power(self, step: Facts) -> Alignment? {
   Alignment.of(amounts.round(try @constant(), step.least))
 }
 
+// Returns the facts of a multiple of each alignment that's known to divide both numbers.
+pub fn Facts.common_factors(self, other: Facts, parameters: [Bounds]) -> Facts {
+  of_multiple(min(@factor(), other.factor()), shared_alignments(self, other, parameters))
+}
+
+// Returns the facts of a multiple of each alignment that's known to divide either number.
+pub fn Facts.all_factors(self, other: Facts) -> Facts {
+  var aligned_to = @aligned_to
+  aligned_to.add_all(other.aligned_to)
+  of_multiple(max(@factor(), other.factor()), aligned_to)
+}
+
+fn of_multiple(modulus: Alignment, take aligned_to: BitSet) -> Facts {
+  Facts { least: 0, most: too_large, modulus, residue: 0, aligned_to, is_alignment: false }
+}
+
 // Returns the fewest terms whose maximum is this alignment, with any constant last.
 pub fn Facts.parts(self, parameters: [Bounds]) -> List<Term> {
   require @is_alignment

@@ -106,3 +106,20 @@ test "each part of a printed maximum is sometimes the largest" (seed: u64) {
     }
   }
 }
+
+// NOTES.md says why the answer isn't 0. These records are always the same, so lower the number when
+// a change finds more.
+test "hardly any printed step can be skipped without changing a result" {
+  var rng = random.new(1), trial_rng = random.new(2), step_count = 0, skippable = 0
+  for _ in 0..500 {
+    for (record, listed) in listings(model.random_samples(edit rng, has_huge: false)) {
+      found = read_listing(listed)
+      trials = List.filled_by(1000, _ => model.random_arguments(edit trial_rng, record.parameters))
+      step_count += found.steps.size
+      skippable += reader.count_skippable(found, trials)
+    }
+  }
+
+  expect step_count > 6000
+  expect skippable <= 21
+}

@@ -5,6 +5,7 @@ part of builder
 pub fn Builder.max(edit self, a: Term, b: Term) -> Term {
   require @has(a), @has(b)
   claim @extends(old self) and @computes(result, :max, a, b)
+  claim @is_alignment(a) and @is_alignment(b)
 
   both = @plain_max(a, b)
   if both == a or both == b { return both }

@@ -118,6 +118,13 @@ fn value_of(term: Term, values: [i128], arguments: [Measure]) -> i128 {
   }
 }
 
+// Counts the steps that could be skipped with no change to any result, as far as these trials show.
+pub fn count_skippable(found: Calculation, trials: [List<Measure>]) -> Int {
+  List
+    .filled_by(found.steps.size, at => at)
+    .count(at => can_skip(found, at, result_terms(found), trials))
+}
+
 // Numbers the steps, so that two get the same number if they do the same work, even in different
 // calculations. `a + b` is the same work as `b + a`, and so it is for a maximum.
 pub fn number_steps(found: Calculation, edit numbers: Map<Step, Size>) -> List<Size> {

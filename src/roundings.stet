@@ -4,6 +4,7 @@ part of builder
 pub fn Builder.round(edit self, n: Term, alignment: Term) -> Term {
   require @has(n), @has(alignment)
   claim @extends(old self) and @computes(result, :round, n, alignment)
+  claim @is_alignment(alignment)
 
   if @shortcut(n, alignment) is some(term) { return term }
 
@@ -39,7 +40,7 @@ pub fn Builder.round(edit self, n: Term, alignment: Term) -> Term {
 // Returns the result of a rounding, if it can be had without a new one.
 fn Builder.shortcut(edit self, n: Term, alignment: Term) -> Term? {
   require @has(n), @has(alignment)
-  claim @extends(old self)
+  claim @extends(old self) and @is_alignment(alignment)
   claim if result is some(term) { @computes(term, :round, n, alignment) }
 
   if @is_multiple(n, alignment) { return n }
