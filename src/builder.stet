@@ -1,10 +1,10 @@
 // Builds the steps of a calculation, leaving out those that would do nothing or repeat another.
 part maximums, roundings
 
-import ./amounts { ByteCount, rounded }
+import ./amounts { ByteCount, capped, rounded }
 import ./calculation { Calculation, Operation, Results, Step, Term, applied, value }
 import ./facts { Facts }
-import ./shapes { Bounds, ExactShape, are_permitted }
+import ./shapes { Bounds, ExactShape, are_permitted, smallest }
 
 pub type Builder {
   pub readonly parameters: List<Bounds>,
@@ -27,6 +27,7 @@ pub type Builder {
       }
     }
   }
+  claim every at, known in @step_facts { known.least == @least_value(:step(at)) }
 
 pub fn Builder.new(take parameters: List<Bounds>) -> Builder { Builder { parameters } }
 
@@ -38,6 +39,11 @@ pub spec fn Builder.has_all(self, results: Results) -> Bool {
 
 pub spec fn Builder.value(self, term: Term, arguments: [ExactShape]) -> Int {
   value(term, @steps, arguments)
+}
+
+// A term's value for the smallest arguments.
+pub spec fn Builder.least_value(self, term: Term) -> Int {
+  capped(@value(term, smallest(@parameters)))
 }
 
 // Whether every term of an earlier builder still means the same in this one.
@@ -142,6 +148,7 @@ fn Builder.into_steps(take self) -> List<Step> { take @steps }
 
 pub fn Builder.facts(self, term: Term) -> Facts {
   require @has(term)
+  claim result.least == @least_value(term)
   claim every arguments: [ExactShape] {
     if are_permitted(arguments, @parameters) { result.describe(@value(term, arguments), arguments) }
   }
@@ -202,11 +209,29 @@ fn Builder.emit_as(edit self, step: Step, regrouped: Step) -> Term {
   @step_facts.push(known)
   @regrouped.push(regrouped)
   @positions[step] = at
+  prove @extends(old self)
+  prove every earlier in (old @steps) { @is_suited(earlier) }
+  prove @is_suited(step)
   :step(at)
 }
 
 fn Builder.facts_of_step(self, step: Step) -> Facts {
   require @has(step.left), @has(step.right)
+  claim result.least == capped(@outcome(step, smallest(@parameters))) by {
+    arguments = smallest(@parameters)
+    x = @value(step.left, arguments)
+    y = @value(step.right, arguments)
+    facts.least_is_exact(
+      step.operation,
+      @facts(step.left),
+      @facts(step.right),
+      @parameters,
+      arguments,
+      x,
+      y,
+    )
+  }
+
   claim every arguments: [ExactShape] {
     if are_permitted(arguments, @parameters) {
       result.describe(@outcome(step, arguments), arguments)

@@ -2,7 +2,9 @@
 import scan
 import ./amounts { max_size }
 import ./calculation { Calculation, Layout }
-import ./declarations { Record, direct_offset, direct_shape, members_of }
+import ./declarations {
+  Record, can_all_fit, direct_offset, direct_shape, is_first_to_overflow, members_of,
+}
 import ./derive
 import ./listing
 import ./parser
@@ -12,6 +14,15 @@ import ./shapes { Shape, are_permitted, exact }
 pub type Refusal = bad_declaration(Text) | bad_argument(Text) | overflow(Text)
 
 pub fn list_formulas(text: Str) -> Text fails Refusal {
+  claim if parser.parse(text) returns declared {
+    (not succeeds or can_all_fit(declared))
+      and if fails :overflow(message) {
+        any at in 0..declared.size {
+          is_first_to_overflow(declared, at) and message == overflow_message(declared[at], text)
+        }
+      }
+  }
+
   (records, calculations) = load(text)
   List.filled_by(records.size, at => listing.write(records[at], calculations[at])).join("\n")
 }
@@ -82,7 +93,16 @@ fn check_arguments(record: Record, arguments: [Shape]) fails Refusal {
 }
 
 fn load(text: Str) -> (List<Record>, List<Calculation>) fails Refusal {
-  claim if succeeds { derive.are_exact(result.1, result.0) }
+  claim if succeeds {
+    derive.are_exact(result.1, result.0) and can_all_fit(result.0)
+  }
+
+  claim if succeeds { parser.parse(text) returns declared and declared == result.0 }
+  claim if fails :overflow(message) {
+    parser.parse(text) returns declared and any at in 0..declared.size {
+      is_first_to_overflow(declared, at) and message == overflow_message(declared[at], text)
+    }
+  }
 
   records = parser.parse(text) catch e {
     fail Refusal.bad_declaration(located(text, e.offset, e.message))
@@ -90,7 +110,7 @@ fn load(text: Str) -> (List<Record>, List<Calculation>) fails Refusal {
 
   calculations = derive.calculate_all(records) catch problem {
     fail match problem {
-      derive.TooLarge(large) => always_overflows(records[large.record_at], text)
+      derive.TooLarge(large) => Refusal.overflow(overflow_message(records[large.record_at], text))
       derive.UnmetBound(unmet) => misses_bound(records[unmet.record_at], unmet, text)
     }
   }
@@ -98,9 +118,8 @@ fn load(text: Str) -> (List<Record>, List<Calculation>) fails Refusal {
   (records, calculations)
 }
 
-fn always_overflows(record: Record, text: Str) -> Refusal {
-  message = "overflow: {record.name} always needs more than 2^63 - 1 bytes"
-  :overflow(located(text, record.position, message))
+fn overflow_message(record: Record, text: Str) -> Text {
+  located(text, record.position, "overflow: {record.name} always needs more than 2^63 - 1 bytes")
 }
 
 fn misses_bound(record: Record, unmet: derive.UnmetBound, text: Str) -> Refusal {

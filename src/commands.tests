@@ -287,6 +287,21 @@ test "a type that's too large does no harm where it isn't stored" {
     == "size = 0  // constant"
 }
 
+test "the record that's named for an overflow is the first, even one that's written in place" {
+  text = "record Fits \{}\nrecord R<T> \{ a: \{ a: T, b: [u16; 4611686018427387904] } }"
+  expect list_formulas(text) fails :overflow(
+    "line 2, column 18: overflow: R.a always needs more than 2^63 - 1 bytes"
+  )
+}
+
+test "a record whose least alignment makes it too large always overflows" {
+  fields = "\{ a: u8, b: T, c: [u8; 1] }"
+  expect list_formulas("record R<T> where align(T) >= 2305843009213693952 {fields}") succeeds
+  expect list_formulas(
+    "record R<T> where align(T) >= 4611686018427387904 {fields}"
+  ) fails :overflow(_)
+}
+
 test "a parameter hides a type of the same name" {
   expect formulas(`record R<u8> { a: u8 }`).last() == "size = size(u8)"
 }

@@ -1,6 +1,6 @@
 // Records as they're declared, and the direct layout that their formulas have to agree with.
-import ./amounts { ByteCount, is_alignment, is_multiple, rounded }
-import ./shapes { Bounds, ExactShape, Shape }
+import ./amounts { ByteCount, is_alignment, is_multiple, max_size, rounded }
+import ./shapes { Bounds, ExactShape, Shape, are_permitted }
 
 pub type Type = known(Shape) | parameter(Size) | record(Instance) | array(Type, ByteCount)
 
@@ -94,6 +94,27 @@ pub spec fn members_of(record: Record, earlier: [Record], arguments: [ExactShape
   decreases (earlier.size, 1, 0)
 
   record.fields.map(field => shape_of(field.type, earlier, arguments))
+}
+
+pub spec fn fits(record: Record, earlier: [Record], arguments: [ExactShape]) -> Bool {
+  direct_shape(members_of(record, earlier, arguments)).size <= max_size
+}
+
+pub spec fn always_overflows(record: Record, earlier: [Record]) -> Bool {
+  every arguments: [ExactShape] {
+    if are_permitted(arguments, record.parameters) { not fits(record, earlier, arguments) }
+  }
+}
+
+// Whether each of the records fits for some arguments that it permits.
+pub spec fn can_all_fit(records: [Record]) -> Bool {
+  every i in 0..records.size { not always_overflows(records[i], records[..i]) }
+}
+
+pub spec fn is_first_to_overflow(records: [Record], at: Int) -> Bool {
+  0 <= at < records.size
+    and can_all_fit(records[..at])
+    and always_overflows(records[at], records[..at])
 }
 
 // A type that names something undeclared has no shape. The parser refuses those.

@@ -1,14 +1,14 @@
 // Derives each record's calculation, by laying out its fields with terms in place of numbers.
 import ./absorption
-import ./amounts { max_size, too_large }
+import ./amounts { too_large }
 import ./builder { Builder }
 import ./calculation { Calculation, Results, Term, value }
 import ./declarations {
-  Instance, Record, Type, direct_align, direct_end, direct_offset, direct_shape, members_of,
-  shape_of,
+  Instance, Record, Type, always_overflows, can_all_fit, fits, is_first_to_overflow, direct_align,
+  direct_end, direct_offset, direct_shape, members_of, shape_of,
 }
 import ./members { Member, have_shapes }
-import ./shapes { Bounds, Breach, ExactShape, are_permitted, is_within }
+import ./shapes { Bounds, Breach, ExactShape, are_permitted, is_within, smallest }
 
 // The record overflows, whatever its arguments are.
 pub data TooLarge { record_at: Size }
@@ -49,12 +49,14 @@ type Earlier { records: [Record], outlines: [Calculation] }
   claim every i in 0..@records.size { gives_shape(@outlines[i], @records[i], @records[..i]) }
 
 pub fn calculate_all(records: [Record]) -> List<Calculation> {
-  claim if succeeds { are_exact(result, records) }
+  claim if succeeds { are_exact(result, records) and can_all_fit(records) }
+  claim if fails TooLarge(large) { is_first_to_overflow(records, large.record_at) }
 
   var calculations = List<Calculation>(), outlines = List<Calculation>()
   for at, record in records {
     invariant calculations.size == at and outlines.size == at
     invariant every i in 0..at { is_exact(calculations[i], records[i], records[..i]) }
+    invariant every i in 0..at { not always_overflows(records[i], records[..i]) }
 
     // Later records are built from these, so their proofs rest on the earlier ones'.
     invariant every i in 0..at { gives_shape(outlines[i], records[i], records[..i]) }
@@ -69,10 +71,9 @@ pub fn calculate_all(records: [Record]) -> List<Calculation> {
 
 fn calculate(record: Record, earlier: Earlier) -> Calculation {
   claim if succeeds { is_exact(result, record, earlier.records) }
-  claim every arguments: [ExactShape] {
-    if fails TooLarge and are_permitted(arguments, record.parameters) {
-      direct_shape(members_of(record, earlier.records, arguments)).size > max_size
-    }
+  claim if succeeds { not always_overflows(record, earlier.records) }
+  claim if fails TooLarge(large) {
+    large.record_at == earlier.records.size and always_overflows(record, earlier.records)
   }
 
   var work = Builder.new(record.parameters)
@@ -101,6 +102,7 @@ fn calculate(record: Record, earlier: Earlier) -> Calculation {
   size = work.round(end, align)
   if work.facts(size).least == too_large { fail TooLarge { record_at: earlier.records.size } }
 
+  prove fits(record, earlier.records, smallest(record.parameters))
   results = absorption.simplify(edit work, Results { offsets, size, align })
   work.finish(results)
 }

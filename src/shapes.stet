@@ -31,6 +31,13 @@ pub spec fn are_permitted(arguments: [ExactShape], parameters: [Bounds]) -> Bool
     and every i in 0..parameters.size { is_within(arguments[i], parameters[i]) }
 }
 
+// The arguments that give a record its least size.
+pub spec fn smallest(parameters: [Bounds]) -> [ExactShape] {
+  claim are_permitted(result, parameters)
+
+  parameters.map(bounds => ExactShape { size: 0, align: bounds.min_align })
+}
+
 // The bound that a type doesn't meet.
 pub type Breach = min_align | max_align | size_factor | padding
 

@@ -24,6 +24,24 @@ pub proof fn operation_is_sound(
   if operation == :max { amounts.rounded_alignment_is_max(x, y) }
 }
 
+// If both numbers are at their least, then so is the outcome.
+pub proof fn least_is_exact(
+  operation: Operation,
+  a: Facts,
+  b: Facts,
+  parameters: [Bounds],
+  arguments: [ExactShape],
+  x: Int,
+  y: Int,
+) {
+  require suits(operation, a, b), a.describe(x, arguments), b.describe(y, arguments)
+  require a.least == capped(x), b.least == capped(y)
+  claim of_operation(operation, a, b, parameters).least == capped(applied(operation, x, y))
+
+  if operation != :add { amounts.rounding_keeps_cap(x, y) }
+  if operation == :max { amounts.rounded_alignment_is_max(x, y) }
+}
+
 pub proof fn double_is_sound(a: Facts, parameters: [Bounds], arguments: [ExactShape], x: Int) {
   require are_permitted(arguments, parameters), a.describe(x, arguments)
   claim of_double(a, parameters).describe(x + x, arguments)
