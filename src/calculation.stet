@@ -1,5 +1,7 @@
 // A record's layout as a list of steps, which can be run once its parameters are known.
-import ./amounts { Alignment, Amount, ByteCount, capped, max_size, rounded }
+part pruning
+
+import ./amounts { Alignment, Amount, ByteCount, capped, is_alignment, max_size, rounded }
 import ./shapes { ExactShape, Shape, exact }
 
 // A constant, something about the parameter at a position, or the result of an earlier step.
@@ -47,6 +49,12 @@ pub spec fn value(term: Term, steps: [Step], arguments: [ExactShape]) -> Int {
 
 pub spec fn Calculation.shape(self, arguments: [ExactShape]) -> ExactShape {
   ExactShape { size: value(@size, @steps, arguments), align: value(@align, @steps, arguments) }
+}
+
+pub spec fn Calculation.has_large_step(self, arguments: [ExactShape]) -> Bool {
+  any term: Term {
+    term is :step(at) and at < @steps.size and value(term, @steps, arguments) > max_size
+  }
 }
 
 // Whether the term can be used where there are this many steps and parameters.
@@ -108,74 +116,3 @@ fn look_up(term: Term, results: [Amount], arguments: [Shape]) -> Amount {
 }
 
 fn fitting(amount: Amount) -> ByteCount { ByteCount.of(amount) else fail Overflow {} }
-
-// Returns the same calculation, without the steps that no result depends on.
-pub fn Calculation.pruned(self) -> Calculation {
-  claim result.offsets.size == @offsets.size
-  claim every arguments: [ExactShape] {
-    value(result.size, result.steps, arguments) == value(@size, @steps, arguments)
-      and value(result.align, result.steps, arguments) == value(@align, @steps, arguments)
-      and every i in 0..@offsets.size {
-        value(result.offsets[i], result.steps, arguments) == value(@offsets[i], @steps, arguments)
-      }
-  }
-
-  uses = @use_counts()
-  var steps = List<Step>(), moved_to = List<Size?>()
-  for at, step in @steps {
-    invariant moved_to.size == at
-    invariant every i in 0..at {
-      if moved_to[i] is some(to) { to < steps.size }
-    }
-
-    invariant every arguments: [ExactShape] {
-      every i in 0..at {
-        if moved_to[i] is some(to) {
-          value(:step(to), steps, arguments) == value(:step(i), @steps, arguments)
-        }
-      }
-    }
-
-    if uses[at] == 0 {
-      moved_to.push(none)
-      continue
-    }
-
-    moved = Step { ..step, left: step.left.moved(moved_to), right: step.right.moved(moved_to) }
-    moved_to.push(steps.size)
-    steps.push(moved)
-  }
-
-  Calculation {
-    steps,
-    offsets: @offsets.map(offset => offset.moved(moved_to)),
-    size: @size.moved(moved_to),
-    align: @align.moved(moved_to),
-  }
-}
-
-pub fn Calculation.use_counts(self) -> List<Int> { count_uses(@steps, @offsets, @size, @align) }
-
-// Counts how often each step is used, as a result or by a step that a result depends on.
-pub fn count_uses(steps: [Step], offsets: [Term], size: Term, align: Term) -> List<Int> {
-  var uses = List.filled(steps.size, 0)
-  for offset in offsets { count_use(edit uses, offset) }
-  count_use(edit uses, size)
-  count_use(edit uses, align)
-  for at, step in reverse steps {
-    if uses[at] == 0 { continue }
-    count_use(edit uses, step.left)
-    count_use(edit uses, step.right)
-  }
-
-  uses
-}
-
-fn count_use(edit uses: [Int], term: Term) {
-  if term is :step(at) { uses[at] += 1 }
-}
-
-fn Term.moved(self, moved_to: [Size?]) -> Term {
-  :step(at) = self else return self
-  :step(moved_to[at] else panic("a step that's used is kept"))
-}

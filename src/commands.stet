@@ -42,11 +42,9 @@ fn evaluate(records: [Record], calculations: [Calculation], at: Size, arguments:
   proved require derive.are_exact(calculations, records)
   spec is_permitted = are_permitted(exact(arguments), records[at].parameters)
   spec members = members_of(records[at], records[..at], exact(arguments))
-  spec fits = direct_shape(members).size <= max_size
-    and every i in 0..members.size { direct_offset(members, i) <= max_size }
   claim if not is_permitted {
     fails :bad_argument(_)
-  } else if not fits {
+  } else if direct_shape(members).size > max_size {
     fails :overflow(_)
   } else {
     succeeds
@@ -97,6 +95,7 @@ fn load(text: Str) -> (List<Record>, List<Calculation>) fails Refusal {
     derive.are_exact(result.1, result.0) and can_all_fit(result.0)
   }
 
+  claim if succeeds { derive.all_show_overflow(result.1, result.0) }
   claim if succeeds { parser.parse(text) returns declared and declared == result.0 }
   claim if fails :overflow(message) {
     parser.parse(text) returns declared and any at in 0..declared.size {

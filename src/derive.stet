@@ -1,14 +1,14 @@
 // Derives each record's calculation, by laying out its fields with terms in place of numbers.
 import ./absorption
-import ./amounts { too_large }
+import ./amounts { max_size, too_large }
 import ./builder { Builder }
-import ./calculation { Calculation, Results, Term, value }
+import ./calculation { Calculation, Results, Term, are_in_order, round_to_alignments, value }
 import ./declarations {
   Instance, Record, Type, always_overflows, can_all_fit, fits, is_first_to_overflow, direct_align,
   direct_end, direct_offset, direct_shape, members_of, shape_of,
 }
 import ./members { Member, have_shapes }
-import ./shapes { Bounds, Breach, ExactShape, are_permitted, is_within, smallest }
+import ./shapes { Bounds, Breach, ExactShape, Shape, are_permitted, exact, is_within, smallest }
 
 // The record overflows, whatever its arguments are.
 pub data TooLarge { record_at: Size }
@@ -28,11 +28,27 @@ pub spec fn is_exact(found: Calculation, record: Record, earlier: [Record]) -> B
     and every arguments: [ExactShape] {
       if are_permitted(arguments, record.parameters) {
         every i in 0..record.fields.size {
-          value(found.offsets[i], found.steps, arguments)
-            == direct_offset(members_of(record, earlier, arguments), i)
+          offset = value(found.offsets[i], found.steps, arguments)
+          offset == direct_offset(members_of(record, earlier, arguments), i)
+            and offset <= found.shape(arguments).size
         }
       }
     }
+}
+
+pub spec fn all_show_overflow(calculations: [Calculation], records: [Record]) -> Bool {
+  calculations.size == records.size
+    and every i in 0..records.size { shows_overflow(calculations[i], records[i], records[..i]) }
+}
+
+// Whether a step goes above the largest size exactly when the record doesn't fit. Code that checks
+// each step then misses no overflow, and refuses no record that fits.
+pub spec fn shows_overflow(found: Calculation, record: Record, earlier: [Record]) -> Bool {
+  every shapes: [Shape] {
+    if are_permitted(exact(shapes), record.parameters) {
+      found.has_large_step(exact(shapes)) == not fits(record, earlier, exact(shapes))
+    }
+  }
 }
 
 pub spec fn gives_shape(found: Calculation, record: Record, earlier: [Record]) -> Bool {
@@ -50,12 +66,19 @@ type Earlier { records: [Record], outlines: [Calculation] }
 
 pub fn calculate_all(records: [Record]) -> List<Calculation> {
   claim if succeeds { are_exact(result, records) and can_all_fit(records) }
+  claim if succeeds { all_show_overflow(result, records) }
+  claim if succeeds {
+    every found in result { found.uses_every_step() }
+  }
+
   claim if fails TooLarge(large) { is_first_to_overflow(records, large.record_at) }
 
   var calculations = List<Calculation>(), outlines = List<Calculation>()
   for at, record in records {
     invariant calculations.size == at and outlines.size == at
     invariant every i in 0..at { is_exact(calculations[i], records[i], records[..i]) }
+    invariant every i in 0..at { shows_overflow(calculations[i], records[i], records[..i]) }
+    invariant every found in calculations { found.uses_every_step() }
     invariant every i in 0..at { not always_overflows(records[i], records[..i]) }
 
     // Later records are built from these, so their proofs rest on the earlier ones'.
@@ -71,6 +94,10 @@ pub fn calculate_all(records: [Record]) -> List<Calculation> {
 
 fn calculate(record: Record, earlier: Earlier) -> Calculation {
   claim if succeeds { is_exact(result, record, earlier.records) }
+  claim if succeeds {
+    shows_overflow(result, record, earlier.records) and result.uses_every_step()
+  }
+
   claim if succeeds { not always_overflows(record, earlier.records) }
   claim if fails TooLarge(large) {
     large.record_at == earlier.records.size and always_overflows(record, earlier.records)
@@ -88,6 +115,7 @@ fn calculate(record: Record, earlier: Earlier) -> Calculation {
           and work.value(align, arguments) == direct_align(shapes[..at])
           and every i in 0..at {
             work.value(offsets[i], arguments) == direct_offset(shapes, i)
+              and direct_offset(shapes, i) <= work.value(end, arguments)
           }
       }
     }
@@ -104,7 +132,42 @@ fn calculate(record: Record, earlier: Earlier) -> Calculation {
 
   prove fits(record, earlier.records, smallest(record.parameters))
   results = absorption.simplify(edit work, Results { offsets, size, align })
-  work.finish(results)
+  found = work.finish(results)
+  proof overflow_is_shown(found, record, earlier.records)
+  found
+}
+
+proof fn overflow_is_shown(found: Calculation, record: Record, earlier: [Record]) {
+  require is_exact(found, record, earlier), are_in_order(found.steps), found.uses_every_step()
+  require every arguments: [ExactShape] {
+    if are_permitted(arguments, record.parameters) {
+      round_to_alignments(found.steps, arguments) and found.shape(arguments).align <= max_size
+    }
+  }
+
+  claim shows_overflow(found, record, earlier)
+
+  prove every arguments: [ExactShape], at: Size {
+    if are_permitted(arguments, record.parameters)
+        and fits(record, earlier, arguments)
+        and at < found.steps.size {
+      value(:step(at), found.steps, arguments) <= max_size
+    }
+  } by {
+    calculation.step_fits(found, arguments, at)
+  }
+
+  prove every shapes: [Shape] {
+    if are_permitted(exact(shapes), record.parameters) {
+      found.has_large_step(exact(shapes)) == not fits(record, earlier, exact(shapes))
+    }
+  } by {
+    arguments = exact(shapes)
+    prove fits(record, earlier, arguments)
+      == (value(found.size, found.steps, arguments) <= max_size)
+    prove if fits(record, earlier, arguments) { not found.has_large_step(arguments) }
+    calculation.large_term_is_step(found, found.size, shapes)
+  }
 }
 
 fn member_for(edit work: Builder, type: Type, earlier: Earlier) -> Member {

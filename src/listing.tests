@@ -49,13 +49,14 @@ test "eval prints the model's layout if it fits, and reports an overflow if not"
   samples = model.random_valid_samples(edit rng)
   text = model.declare(samples)
   for record in model.all_records(samples) {
-    arguments = model.random_arguments(edit rng, record.parameters)
-    words = arguments.map(argument => "{argument.size}:{argument.align}")
-    if model.fits(record, samples, arguments) {
-      expect follow(commands.list_layout(text, record.name, words), [])
-        == model.lay_out(record.fields, samples, arguments)
-    } else {
-      expect commands.list_layout(text, record.name, words) fails :overflow(_)
+    for arguments in model.around_overflow(edit rng, record, samples) {
+      words = arguments.map(argument => "{argument.size}:{argument.align}")
+      if model.fits(record, samples, arguments) {
+        expect follow(commands.list_layout(text, record.name, words), [])
+          == model.lay_out(record.fields, samples, arguments)
+      } else {
+        expect commands.list_layout(text, record.name, words) fails :overflow(_)
+      }
     }
   }
 }
@@ -122,4 +123,18 @@ test "hardly any printed step can be skipped without changing a result" {
 
   expect step_count > 6000
   expect skippable <= 21
+}
+
+test "a printed step goes above the largest size exactly when the record doesn't fit" (seed: u64) {
+  var rng = random.new(seed)
+  for _ in 0..10 {
+    samples = model.random_valid_samples(edit rng)
+    for (record, listed) in listings(samples) {
+      found = read_listing(listed)
+      for arguments in model.around_overflow(edit rng, record, samples) {
+        expect reader.step_values(found, arguments).any(value => value > model.largest_size)
+          == not model.fits(record, samples, arguments)
+      }
+    }
+  }
 }

@@ -197,7 +197,7 @@ pub fn random_arguments(edit rng: random.Rng, parameters: [Limits]) -> List<Meas
   parameters.map(limits => {
     wanted = if rng.below(16) == 0 { 1 << rng.below(63) } else { 1 << rng.below(7) }
     align = wanted.clamp(limits.min_align, limits.max_align)
-    unit = if limits.is_padded { max(align, limits.size_factor) } else { limits.size_factor }
+    unit = size_unit(limits, align)
     most = largest_size / unit
     count = if rng.below(16) == 0 {
       most / (1 + rng.below(8))
@@ -207,6 +207,34 @@ pub fn random_arguments(edit rng: random.Rng, parameters: [Limits]) -> List<Meas
 
     Measure { size: count * unit, align }
   })
+}
+
+// Returns random arguments, and then the same with one size at the most that fits, and just above.
+pub fn around_overflow(
+  edit rng: random.Rng,
+  record: Sample,
+  samples: [Sample],
+) -> List<List<Measure>> {
+  drawn = random_arguments(edit rng, record.parameters)
+  if drawn.is_empty() { return [drawn] }
+
+  at = rng.below(drawn.size)
+  unit = size_unit(record.parameters[at], drawn[at].align)
+  var below = copy drawn, above = copy drawn
+  below[at].size = 0
+  above[at].size = largest_size / unit * unit
+  while above[at].size - below[at].size > unit {
+    var middle = copy drawn
+    middle[at].size = (below[at].size + above[at].size) / unit / 2 * unit
+    if fits(record, samples, middle) { below = middle } else { above = middle }
+  }
+
+  [drawn, below, above]
+}
+
+// What every size that's permitted with this alignment is a multiple of.
+fn size_unit(limits: Limits, align: i128) -> i128 {
+  if limits.is_padded { max(align, i128(limits.size_factor)) } else { limits.size_factor }
 }
 
 // A record's parameter 0 is named T0, and its field 0 is f0.
