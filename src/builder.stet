@@ -2,7 +2,7 @@
 part maximums, roundings
 
 import ./amounts { ByteCount, capped, rounded }
-import ./calculation { Calculation, Operation, Results, Step, Term, applied, value }
+import ./calculation { Calculation, Operation, Results, Step, Term, applied, are_distinct, value }
 import ./facts { Facts }
 import ./shapes { Bounds, ExactShape, are_permitted, smallest }
 
@@ -18,6 +18,7 @@ pub type Builder {
   claim every at, step in @steps {
     step.left.is_defined(at, @parameters.size) and step.right.is_defined(at, @parameters.size)
   }
+  claim every at, step in @steps { @positions.get(step) == at and is_in_order(step) }
   claim every step in @steps { @is_suited(step) }
   claim every at, step in @regrouped { @computes(:step(at), step.operation, step.left, step.right) }
   claim every arguments: [ExactShape] {
@@ -106,7 +107,7 @@ pub fn Builder.add(edit self, a: Term, b: Term) -> Term {
   if sum.right is :constant(second)
       and @step_of(sum.left) is some(Step { operation: :add, left, right: :constant(first) })
       and ByteCount.of(first + second) is some(total) {
-    return @emit(Step { operation: :add, left, right: :constant(total) })
+    return @emit(in_order(:add, left, :constant(total)))
   }
 
   // The later of two steps is the one that may contain the other.
@@ -139,6 +140,9 @@ fn Builder.regroup(edit self, sum: Term, addend: Term) -> Step {
 
 // Returns a calculation of the results, with just the steps that they depend on.
 pub fn Builder.finish(take self, take results: Results) -> Calculation {
+  claim are_distinct(result.steps)
+
+  prove are_distinct(@steps)
   Results { offsets, size, align } = take results
   Calculation { steps: @into_steps(), offsets, size, align }.pruned()
 }
@@ -188,7 +192,7 @@ fn Builder.step_of(self, term: Term) -> Step? {
 
 fn Builder.emit(edit self, step: Step) -> Term {
   require @has(step.left), @has(step.right)
-  proved require @is_suited(step)
+  proved require @is_suited(step), is_in_order(step)
   claim @extends(old self) and @computes(result, step.operation, step.left, step.right)
 
   @emit_as(step, step)
@@ -196,7 +200,7 @@ fn Builder.emit(edit self, step: Step) -> Term {
 
 // Adds a step, unless it's already there or its result is always the same.
 fn Builder.emit_as(edit self, step: Step, regrouped: Step) -> Term {
-  proved require @are_equal(step, regrouped), @is_suited(step)
+  proved require @are_equal(step, regrouped), @is_suited(step), is_in_order(step)
   claim @extends(old self) and @computes(result, step.operation, step.left, step.right)
 
   if @positions.get(step) is some(at) { return :step(at) }
@@ -273,6 +277,10 @@ fn in_order(operation: Operation, a: Term, b: Term) -> Step {
   } else {
     Step { operation, left: b, right: a }
   }
+}
+
+spec fn is_in_order(step: Step) -> Bool {
+  step.operation == :round or rank(step.left) <= rank(step.right)
 }
 
 // Constants come last.

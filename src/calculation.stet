@@ -57,6 +57,21 @@ pub spec fn Calculation.has_large_step(self, arguments: [ExactShape]) -> Bool {
   }
 }
 
+// Whether two steps do the same work. A sum or a maximum is the same with its terms swapped.
+pub spec fn Step.repeats(self, other: Step) -> Bool {
+  self == other
+    or (@operation == other.operation
+      and @operation != :round
+      and @left == other.right
+      and @right == other.left)
+}
+
+pub spec fn are_distinct(steps: [Step]) -> Bool {
+  every i in 0..steps.size {
+    every j in 0..i { not steps[i].repeats(steps[j]) }
+  }
+}
+
 // Whether the term can be used where there are this many steps and parameters.
 pub fn Term.is_defined(self, step_count: Int, parameter_count: Int) -> Bool {
   match self {

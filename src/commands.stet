@@ -96,6 +96,10 @@ fn load(text: Str) -> (List<Record>, List<Calculation>) fails Refusal {
   }
 
   claim if succeeds { derive.all_show_overflow(result.1, result.0) }
+  claim if succeeds {
+    every found in result.1 { derive.wastes_no_step(found) }
+  }
+
   claim if succeeds { parser.parse(text) returns declared and declared == result.0 }
   claim if fails :overflow(message) {
     parser.parse(text) returns declared and any at in 0..declared.size {

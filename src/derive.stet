@@ -2,7 +2,9 @@
 import ./absorption
 import ./amounts { max_size, too_large }
 import ./builder { Builder }
-import ./calculation { Calculation, Results, Term, are_in_order, round_to_alignments, value }
+import ./calculation {
+  Calculation, Results, Term, are_distinct, are_in_order, round_to_alignments, value,
+}
 import ./declarations {
   Instance, Record, Type, always_overflows, can_all_fit, fits, is_first_to_overflow, direct_align,
   direct_end, direct_offset, direct_shape, members_of, shape_of,
@@ -51,6 +53,10 @@ pub spec fn shows_overflow(found: Calculation, record: Record, earlier: [Record]
   }
 }
 
+pub spec fn wastes_no_step(found: Calculation) -> Bool {
+  are_distinct(found.steps) and are_in_order(found.steps) and found.uses_every_step()
+}
+
 pub spec fn gives_shape(found: Calculation, record: Record, earlier: [Record]) -> Bool {
   every arguments: [ExactShape] {
     if are_permitted(arguments, record.parameters) {
@@ -68,7 +74,7 @@ pub fn calculate_all(records: [Record]) -> List<Calculation> {
   claim if succeeds { are_exact(result, records) and can_all_fit(records) }
   claim if succeeds { all_show_overflow(result, records) }
   claim if succeeds {
-    every found in result { found.uses_every_step() }
+    every found in result { wastes_no_step(found) }
   }
 
   claim if fails TooLarge(large) { is_first_to_overflow(records, large.record_at) }
@@ -78,7 +84,7 @@ pub fn calculate_all(records: [Record]) -> List<Calculation> {
     invariant calculations.size == at and outlines.size == at
     invariant every i in 0..at { is_exact(calculations[i], records[i], records[..i]) }
     invariant every i in 0..at { shows_overflow(calculations[i], records[i], records[..i]) }
-    invariant every found in calculations { found.uses_every_step() }
+    invariant every found in calculations { wastes_no_step(found) }
     invariant every i in 0..at { not always_overflows(records[i], records[..i]) }
 
     // Later records are built from these, so their proofs rest on the earlier ones'.
@@ -95,7 +101,7 @@ pub fn calculate_all(records: [Record]) -> List<Calculation> {
 fn calculate(record: Record, earlier: Earlier) -> Calculation {
   claim if succeeds { is_exact(result, record, earlier.records) }
   claim if succeeds {
-    shows_overflow(result, record, earlier.records) and result.uses_every_step()
+    shows_overflow(result, record, earlier.records) and wastes_no_step(result)
   }
 
   claim if succeeds { not always_overflows(record, earlier.records) }

@@ -14,6 +14,7 @@ pub fn Calculation.pruned(self) -> Calculation {
   }
 
   claim are_in_order(result.steps) and result.uses_every_step()
+  claim if are_distinct(@steps) { are_distinct(result.steps) }
   claim every arguments: [ExactShape] {
     if round_to_alignments(@steps, arguments) { round_to_alignments(result.steps, arguments) }
   }
