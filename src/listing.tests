@@ -138,3 +138,31 @@ test "a printed step goes above the largest size exactly when the record doesn't
     }
   }
 }
+
+test "an argument that can break a nested record's bounds is refused" (seed: u64) {
+  var rng = random.new(seed)
+  for _ in 0..10 {
+    samples = model.random_unchecked_use(edit rng)
+    [:instance(_, [argument])] = samples[1].fields else panic("expected one use of R0")
+    trials = List.filled_by(50, _ => model.random_arguments(edit rng, samples[1].parameters))
+    if not trials.all(trial => model.meets(argument, samples[0].parameters[0], trial)) {
+      expect commands.list_formulas(model.declare(samples)) fails :bad_declaration(message)
+        and message.ends_with("which isn't known of this argument")
+    }
+  }
+}
+
+test "eval refuses exactly the arguments that break a record's bounds" (seed: u64) {
+  var rng = random.new(seed)
+  samples = model.random_unchecked_use(edit rng)[..1]
+  text = model.declare(samples)
+  for _ in 0..20 {
+    size = rng.below(9) << rng.below(4)
+    align = 1 << rng.below(7)
+    if model.meets(:fixed(size, align), samples[0].parameters[0], []) {
+      expect commands.list_layout(text, "R0", ["{size}:{align}"]) succeeds
+    } else {
+      expect commands.list_layout(text, "R0", ["{size}:{align}"]) fails :bad_argument(_)
+    }
+  }
+}

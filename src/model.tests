@@ -161,6 +161,25 @@ fn random_huge(edit rng: random.Rng) -> Int {
   (Int(largest_size) >> rng.below(5)) - rng.below(1 << rng.below(6))
 }
 
+// Returns a record with no fields, and one that gives it an argument which may break its limits.
+pub fn random_unchecked_use(edit rng: random.Rng) -> List<Sample> {
+  parameters = [random_limits(edit rng), random_limits(edit rng)]
+  argument = random_kind(
+    edit rng,
+    Choices { samples: [], parameters, has_huge: false, is_argument: true },
+    2,
+  )
+  [
+    Sample { name: "R0", parameters: [random_limits(edit rng)], fields: [] },
+    Sample { name: "R1", parameters, fields: [:instance(0, [argument])] },
+  ]
+}
+
+pub fn meets(kind: Kind, limits: Limits, arguments: [Measure]) -> Bool {
+  Measure { size, align } = measure(kind, [], arguments)
+  limits.min_align <= align <= limits.max_align and size % size_unit(limits, align) == 0
+}
+
 // Whether it's plain from the declarations that an argument meets these limits.
 fn always_meets(kind: Kind, limits: Limits, samples: [Sample], parameters: [Limits]) -> Bool {
   least = measure(kind, samples, smallest(parameters))

@@ -30,6 +30,23 @@ expect_size chain 12
 { echo "record R<$(repeat 5000 'T%d, ')> {"; repeat 5000 'a%d: T%d,\n' | sed 's/T0,/T5000,/'; echo '}'; } > generic
 expect_size generic 40000 "$(repeat 5000 '8:4 ')"
 
+# Alignments that overlap at every field, and are then outgrown by a constant.
+{
+  echo 'record Pair<A, B> { a: A, b: B }'
+  echo "record R<T0, $(repeat 3000 'T%d, ')> { first: u16,"
+  repeat 3000 'a%d: Pair<T0, T%d>,\n'
+  echo 'last: u128 }'
+} > overlapping
+expect_size overlapping 48032 "$(repeat 3001 '8:4 ')"
+
+# A nested record with a long chain of roundings that later ones make up for.
+{
+  echo 'record Long<T> {'
+  repeat 100000 'a%d: u16, b%d: T,\n'
+  echo '} record R<T> { a: Long<T>, b: u64 }'
+} > absorbed
+expect_size absorbed 1200008
+
 # The deepest type that's allowed.
 { echo "record R<T> { a: $(repeat 999 '{ a: u8, b: ') T $(repeat 999 '}') }"; } > deep
 expect_size deep 4004
