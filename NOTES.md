@@ -14,14 +14,15 @@
 5. If a record is too large, I'm told so, and never get a number that has wrapped. If it fits, I get its layout.
 6. A calculation never does the same step twice, or a step that no result needs.
 7. Sizes and alignments that the formulas weren't made for are refused.
+8. A printed step goes above 2^63 - 1 exactly when the record doesn't fit.
 
 ## Other rules that a user would notice
 - The first mistake in a file stops both commands, and so does a record that always overflows, even if `eval` names another. Nothing is printed but the message.
 - An argument of a nested record is refused unless it's known to meet that record's bounds for every type that the outer record permits.
 - A `type` may have a size that isn't a multiple of its alignment. It can be a field or an array's element, but only an argument for an `unpadded` parameter.
 - An array pads every element, even the last. One of length 0 keeps its element's alignment.
-- Only a record's own size can overflow. A type that's too large does no harm in an array of length 0, or as an argument that isn't stored.
+- Only a record's own size can overflow. A type that's too large does no harm in an array of length 0, or as an argument that isn't stored. But a record that's written in place is a record like any other, so one that always overflows is reported wherever it is.
 - A record that's written in place can't be an argument, since it has no field to be named after.
-- A printed sum is read from left to right. If a step adds two sums, the second gets a line of its own.
+- If a step adds two sums that would both be written out, the second gets a line of its own.
 - A parameter hides a type of the same name. No other name can be declared twice.
 - Types can be nested 1,000 deep in one declaration. Deeper ones are refused, so that they can't overflow the stack.
