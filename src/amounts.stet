@@ -125,6 +125,7 @@ pub proof fn roundings_commute(n: Int, first: Int, second: Int, third: Int) {
   claim rounded(rounded(n, first), rounded(second, third))
     == rounded(rounded(n, second), max(first, third))
 
+  // Each side is one rounding, to the largest of the three.
   rounded_alignment_is_max(second, third)
   roundings_merge(n, first, max(second, third))
   roundings_merge(n, second, max(first, third))

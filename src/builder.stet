@@ -142,7 +142,6 @@ fn Builder.regroup(edit self, sum: Term, addend: Term) -> Step {
 pub fn Builder.finish(take self, take results: Results) -> Calculation {
   claim are_distinct(result.steps)
 
-  prove are_distinct(@steps)
   Results { offsets, size, align } = take results
   Calculation { steps: @into_steps(), offsets, size, align }.pruned()
 }

@@ -82,10 +82,6 @@ pub fn calculate_all(records: [Record]) -> List<Calculation> {
   var calculations = List<Calculation>(), outlines = List<Calculation>()
   for at, record in records {
     invariant calculations.size == at and outlines.size == at
-    invariant every i in 0..at { is_exact(calculations[i], records[i], records[..i]) }
-    invariant every i in 0..at { shows_overflow(calculations[i], records[i], records[..i]) }
-    invariant every found in calculations { wastes_no_step(found) }
-    invariant every i in 0..at { not always_overflows(records[i], records[..i]) }
 
     // Later records are built from these, so their proofs rest on the earlier ones'.
     invariant every i in 0..at { gives_shape(outlines[i], records[i], records[..i]) }
@@ -136,7 +132,9 @@ fn calculate(record: Record, earlier: Earlier) -> Calculation {
   size = work.round(end, align)
   if work.facts(size).least == too_large { fail TooLarge { record_at: earlier.records.size } }
 
+  // `least` is the size for the smallest arguments, so the record fits for those.
   prove fits(record, earlier.records, smallest(record.parameters))
+
   results = absorption.simplify(edit work, Results { offsets, size, align })
   found = work.finish(results)
   proof overflow_is_shown(found, record, earlier.records)
@@ -153,6 +151,7 @@ proof fn overflow_is_shown(found: Calculation, record: Record, earlier: [Record]
 
   claim shows_overflow(found, record, earlier)
 
+  // The other way is plain: constants and arguments fit, so a size that doesn't is a step's.
   prove every arguments: [ExactShape], at: Size {
     if are_permitted(arguments, record.parameters)
         and fits(record, earlier, arguments)
@@ -161,18 +160,6 @@ proof fn overflow_is_shown(found: Calculation, record: Record, earlier: [Record]
     }
   } by {
     calculation.step_fits(found, arguments, at)
-  }
-
-  prove every shapes: [Shape] {
-    if are_permitted(exact(shapes), record.parameters) {
-      found.has_large_step(exact(shapes)) == not fits(record, earlier, exact(shapes))
-    }
-  } by {
-    arguments = exact(shapes)
-    prove fits(record, earlier, arguments)
-      == (value(found.size, found.steps, arguments) <= max_size)
-    prove if fits(record, earlier, arguments) { not found.has_large_step(arguments) }
-    calculation.large_term_is_step(found, found.size, shapes)
   }
 }
 

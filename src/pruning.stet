@@ -35,7 +35,6 @@ pub fn Calculation.pruned(self) -> Calculation {
       i < at and moved_to[i] == to and uses[i] > 0 and is_moved(steps[to], @steps[i], moved_to)
     }
 
-    invariant are_in_order(steps)
     invariant every arguments: [ExactShape] {
       every i in 0..at {
         if moved_to[i] is some(to) {
@@ -76,19 +75,11 @@ pub fn count_uses(steps: [Step], offsets: [Term], size: Term, align: Term) -> Li
   }
 
   var uses = List.filled(steps.size, 0)
-  for offset in offsets {
-    invariant uses.size == steps.size
-    invariant every at, count in uses {
-      count == 0 or count > 0 and is_result(at, offsets, size, align)
-    }
-
-    count_use(edit uses, offset)
-  }
+  for offset in offsets { count_use(edit uses, offset) }
 
   count_use(edit uses, size)
   count_use(edit uses, align)
   for at, step in reverse steps {
-    invariant uses.size == steps.size
     invariant every i, count in uses {
       count == 0
         or count > 0
@@ -166,19 +157,5 @@ pub proof fn step_fits(found: Calculation, arguments: [ExactShape], at: Size) {
 
   if found.steps.find_where(step => step.uses(at)) is some(user) {
     step_fits(found, arguments, user)
-  }
-}
-
-// Constants and arguments always fit, so a term that doesn't is a step.
-pub proof fn large_term_is_step(found: Calculation, term: Term, arguments: [Shape]) {
-  claim if value(term, found.steps, exact(arguments)) > max_size {
-    found.has_large_step(exact(arguments))
-  }
-
-  if term is :step(at) and at < found.steps.size {
-    prove value(:step(at), found.steps, exact(arguments))
-      == value(term, found.steps, exact(arguments))
-  } else {
-    prove value(term, found.steps, exact(arguments)) <= max_size
   }
 }

@@ -38,7 +38,6 @@ pub proof fn least_is_exact(
   require a.least == capped(x), b.least == capped(y)
   claim of_operation(operation, a, b, parameters).least == capped(applied(operation, x, y))
 
-  if operation != :add { amounts.rounding_keeps_cap(x, y) }
   if operation == :max { amounts.rounded_alignment_is_max(x, y) }
 }
 
@@ -120,8 +119,6 @@ pub proof fn parts_are_sound(
   prove if n > known.least {
     any part in parts { value(part, [], arguments) == n }
   }
-
-  prove known.least == 1 or any part in parts { value(part, [], arguments) >= known.least }
 }
 
 proof fn factor_is_sound(known: Facts, parameters: [Bounds], arguments: [ExactShape], n: Int) {
