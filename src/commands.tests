@@ -264,6 +264,16 @@ test "a record counts as padded, even if its simplified formula doesn't show it"
   expect list_formulas(text) succeeds
 }
 
+test "a record's size counts as a multiple of its least alignment" {
+  text = `
+    record Inner<T> { a: u16, b: T, c: u32 }
+    record Outer<T> { a: u64, b: Inner<T>, c: Inner<T> }
+    record Words<T> where size(T) % 8 == 0 { a: T }
+    record R<T> where align(T) <= 4 { a: Words<Outer<T>> }
+    `
+  expect list_formulas(text) succeeds
+}
+
 const every_feature = `
   type Odd: size 3, align 2  // unpadded
   record Pair<A, B> where unpadded(B) { first: A, second: B }
