@@ -244,6 +244,11 @@ fn unmet_bound(
     declarations.padding_is_certain(type, earlier.records, arguments)
   }
 
+  // A record or an array is only refused for its size if it's asked for more than padding gives.
+  claim if type.is_always_padded() and result is some(:size_factor | :padding) {
+    shape_of(type, earlier.records, smallest(work.parameters)).align < bounds.size_factor
+  }
+
   member.breach(work, Bounds {
     ..bounds,
     is_padded: bounds.is_padded and not type.is_always_padded(),
