@@ -242,6 +242,13 @@ fn unmet_bound(
     }
   } by {
     declarations.padding_is_certain(type, earlier.records, arguments)
+    shape = member.shape(work, arguments)
+    if result is none
+        and are_permitted(arguments, work.parameters)
+        and type.is_always_padded()
+        and bounds.size_factor <= shape.align {
+      amounts.multiple_of_smaller_alignment(shape.size, bounds.size_factor, shape.align)
+    }
   }
 
   // A record or an array is only refused for its size if it's asked for more than padding gives.
@@ -249,9 +256,14 @@ fn unmet_bound(
     shape_of(type, earlier.records, smallest(work.parameters)).align < bounds.size_factor
   }
 
+  if not type.is_always_padded() { return member.breach(work, bounds) }
+
+  // Its size is a multiple of its alignment, and so of any smaller power of two.
+  is_covered = bounds.size_factor <= work.facts(member.align).least
   member.breach(work, Bounds {
     ..bounds,
-    is_padded: bounds.is_padded and not type.is_always_padded(),
+    size_factor: if is_covered { 1 } else { bounds.size_factor },
+    is_padded: false,
   })
 }
 
