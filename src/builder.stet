@@ -130,15 +130,21 @@ fn Builder.regroup(edit self, sum: Term, addend: Term) -> Step {
   claim @extends(old self)
     and @are_equal(result, Step { operation: :add, left: sum, right: addend })
 
-  if sum is :step(at)
+  var rest = sum, carry = addend
+  while rest is :step(at)
       and @regrouped[at] is Step { operation: :add, left, right }
-      and (left == addend or right == addend) {
-    rest = if right == addend { left } else { right }
-    twice = @emit(Step { operation: :add, left: addend, right: addend })
-    return @regroup(rest, twice)
+      and (left == carry or right == carry) {
+    invariant @extends(old self)
+    invariant @are_equal(
+      Step { operation: :add, left: rest, right: carry },
+      Step { operation: :add, left: sum, right: addend },
+    )
+
+    rest = if right == carry { left } else { right }
+    carry = @emit(Step { operation: :add, left: carry, right: carry })
   }
 
-  Step { operation: :add, left: sum, right: addend }
+  Step { operation: :add, left: rest, right: carry }
 }
 
 // Returns a calculation of the results, with just the steps that they depend on.
