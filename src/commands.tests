@@ -253,6 +253,13 @@ test "a run of fields of one type is known to be a multiple of its length" {
   expect formulas(`record R<T> { n: u16, x: T, y: T }`)[4] == "size = .y + size(T)"
 }
 
+test "copies of one size are counted, wherever they are in a sum" {
+  expect formulas(`record R<T> { n: u16, a: [T; 3], b: T }`).last() == "size = .b + size(T)"
+  expect formulas(`record R<T> { a: [T; 6], b: T, c: T, n: u64 }`)[5] == ".n = .c + size(T)"
+  words = `record Words<T> where size(T) % 4 == 0 {}`
+  expect list_formulas("{pair} {words} record R<T> \{ a: Words<Pair<[T; 2], [T; 6]>> }") succeeds
+}
+
 test "a record counts as padded, even if its simplified formula doesn't show it" {
   text = `
     record A<T> { a: u16, b: u16, c: T, d: T }
