@@ -108,6 +108,24 @@ test "each part of a printed maximum is sometimes the largest" (seed: u64) {
   }
 }
 
+// If one step up in each parameter's size leaves a sum's padding as it was, then any sizes do.
+test "a sum of sizes is rounded only if its padding can change" (seed: u64) {
+  var rng = random.new(seed)
+  for _ in 0..20 {
+    record = model.random_sum(edit rng)
+    [.., (_, listed)] = listings([record]) else panic("there's no record")
+    var trials = List.filled(record.parameters.size + 1, model.smallest(record.parameters))
+    for at, limits in record.parameters { trials[at][at].size = limits.size_factor }
+
+    paddings = trials.map(arguments => {
+      model.size_of(record.fields, arguments)
+        - model.size_of(record.fields[..record.fields.size - 1], arguments)
+    })
+
+    expect listed.contains("round(") == (Set.of(paddings).size > 1)
+  }
+}
+
 // NOTES.md says why the answer isn't 0. These records are always the same, so lower the number when
 // a change finds more.
 test "hardly any printed step can be skipped without changing a result" {

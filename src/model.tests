@@ -40,6 +40,11 @@ pub fn fits(record: Sample, samples: [Sample], arguments: [Measure]) -> Bool {
   measure(:in_place(record.fields), samples, arguments).size <= largest_size
 }
 
+// Returns the size of a record that uses no other.
+pub fn size_of(fields: [Kind], arguments: [Measure]) -> i128 {
+  measure(:in_place(fields), [], arguments).size
+}
+
 // No size shrinks as an argument grows, so the smallest arguments have the best chance.
 pub fn always_overflows(record: Sample, samples: [Sample]) -> Bool {
   not fits(record, samples, smallest(record.parameters))
@@ -173,6 +178,31 @@ pub fn random_unchecked_use(edit rng: random.Rng) -> List<Sample> {
     Sample { name: "R0", parameters: [random_limits(edit rng)], fields: [] },
     Sample { name: "R1", parameters, fields: [:instance(0, [argument])] },
   ]
+}
+
+// Returns a record whose parts are all aligned to 1, so that where they end is a plain sum of their
+// sizes. Its last field is empty, and has a larger alignment.
+pub fn random_sum(edit rng: random.Rng) -> Sample {
+  parameters = List.filled_by(1 + rng.below(3), _ => Limits {
+    min_align: 1,
+    max_align: 1,
+    size_factor: 1 << rng.below(3),
+    is_padded: true,
+  })
+
+  addends = List.filled_by(rng.below(9), _ => random_addend(edit rng, parameters.size, 2))
+  Sample { name: "R", parameters, fields: addends + [:fixed(0, 2 << rng.below(3))] }
+}
+
+fn random_addend(edit rng: random.Rng, parameter_count: Size, depth: Int) -> Kind {
+  match rng.below(if depth == 0 { 4 } else { 7 }) {
+    0 => :fixed(rng.below(8), 1)
+    4 | 5 => :array(random_addend(edit rng, parameter_count, depth - 1), rng.below(9))
+    6 => :in_place(
+      List.filled_by(rng.below(4), _ => random_addend(edit rng, parameter_count, depth - 1))
+    )
+    else => :parameter(rng.below(parameter_count))
+  }
 }
 
 pub fn meets(kind: Kind, limits: Limits, arguments: [Measure]) -> Bool {
