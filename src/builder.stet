@@ -1,5 +1,5 @@
 // Builds the steps of a calculation, leaving out those that would do nothing or repeat another.
-part maximums, roundings
+part maximums, roundings, tallies
 
 import ./amounts { ByteCount, capped, rounded }
 import ./calculation { Calculation, Operation, Results, Step, Term, applied, are_distinct, value }
@@ -10,17 +10,19 @@ pub type Builder {
   pub readonly parameters: List<Bounds>,
   pub readonly steps: List<Step> = [],
   step_facts: List<Facts> = [],
-  regrouped: List<Step> = [],  // for each step, an equal one that its facts come from
+  tallies: List<List<Copies>?> = [],  // for each step that's a sum
   positions: Map<Step, Size> = Map(),
 }
-  claim @step_facts.size == @steps.size and @regrouped.size == @steps.size
+  claim @step_facts.size == @steps.size and @tallies.size == @steps.size
   claim every step, at in @positions { at < @steps.size and @steps[at] == step }
   claim every at, step in @steps {
     step.left.is_defined(at, @parameters.size) and step.right.is_defined(at, @parameters.size)
   }
   claim every at, step in @steps { @positions.get(step) == at and is_in_order(step) }
   claim every step in @steps { @is_suited(step) }
-  claim every at, step in @regrouped { @computes(:step(at), step.operation, step.left, step.right) }
+  claim every at, kept in @tallies {
+    if kept is some(tally) { @adds_up(tally, :step(at)) }
+  }
   claim every arguments: [ExactShape] {
     if are_permitted(arguments, @parameters) {
       every at in 0..@steps.size {
@@ -113,38 +115,7 @@ pub fn Builder.add(edit self, a: Term, b: Term) -> Term {
     return @emit(in_order(:add, left, :constant(total)))
   }
 
-  // The later of two steps is the one that may contain the other.
-  regrouped = if sum.right is :step(_) {
-    @regroup(sum.right, sum.left)
-  } else {
-    @regroup(sum.left, sum.right)
-  }
-
-  @emit_as(sum, regrouped)
-}
-
-// Gathers equal addends in pairs, as a binary counter carries. (x + y) + y takes fewer steps than
-// x + (y + y), but only the second shows that an even number was added to x.
-fn Builder.regroup(edit self, sum: Term, addend: Term) -> Step {
-  require @has(sum), @has(addend)
-  claim @extends(old self)
-    and @are_equal(result, Step { operation: :add, left: sum, right: addend })
-
-  var rest = sum, carry = addend
-  while rest is :step(at)
-      and @regrouped[at] is Step { operation: :add, left, right }
-      and (left == carry or right == carry) {
-    invariant @extends(old self)
-    invariant @are_equal(
-      Step { operation: :add, left: rest, right: carry },
-      Step { operation: :add, left: sum, right: addend },
-    )
-
-    rest = if right == carry { left } else { right }
-    carry = @emit(Step { operation: :add, left: carry, right: carry })
-  }
-
-  Step { operation: :add, left: rest, right: carry }
+  @emit(sum)
 }
 
 // Returns a calculation of the results, with just the steps that they depend on.
@@ -198,32 +169,39 @@ fn Builder.step_of(self, term: Term) -> Step? {
   if term is :step(at) { @steps[at] } else { none }
 }
 
+// Adds a step, unless it's already there or its result is always the same.
 fn Builder.emit(edit self, step: Step) -> Term {
   require @has(step.left), @has(step.right)
   proved require @is_suited(step), is_in_order(step)
   claim @extends(old self) and @computes(result, step.operation, step.left, step.right)
 
-  @emit_as(step, step)
-}
-
-// Adds a step, unless it's already there or its result is always the same.
-fn Builder.emit_as(edit self, step: Step, regrouped: Step) -> Term {
-  proved require @are_equal(step, regrouped), @is_suited(step), is_in_order(step)
-  claim @extends(old self) and @computes(result, step.operation, step.left, step.right)
-
   if @positions.get(step) is some(at) { return :step(at) }
 
-  known = @facts_of_step(regrouped)
+  tally: List<Copies>? = if step.operation == :add {
+    @tally_of_sum(step.left, step.right)
+  } else {
+    none
+  }
+
+  known = if tally is some(counted) { @facts_of_sum(step, counted) } else { @facts_of_step(step) }
   if known.constant() is some(n) { return :constant(n) }
 
   at = @steps.size
   @steps.push(step)
   @step_facts.push(known)
-  @regrouped.push(regrouped)
+  @tallies.push(tally)
   @positions[step] = at
   prove @extends(old self)
   prove every earlier in (old @steps) { @is_suited(earlier) }
   prove @is_suited(step)
+  prove every i in 0..@tallies.size, arguments: [ExactShape] {
+    if @tallies[i] is some(kept) {
+      total(kept, @steps, arguments) == total(kept, old @steps, arguments)
+    }
+  } by {
+    if @tallies[i] is some(kept) { total_is_kept(kept, old self, @steps, arguments) }
+  }
+
   :step(at)
 }
 
@@ -254,11 +232,6 @@ fn Builder.facts_of_step(self, step: Step) -> Facts {
     x = @value(step.left, arguments)
     y = @value(step.right, arguments)
     facts.operation_is_sound(step.operation, left, right, @parameters, arguments, x, y)
-    facts.double_is_sound(left, @parameters, arguments, x)
-  }
-
-  if step.operation == :add and step.left == step.right {
-    return facts.of_double(@facts(step.left), @parameters)
   }
 
   facts.of_operation(step.operation, @facts(step.left), @facts(step.right), @parameters)
@@ -266,16 +239,6 @@ fn Builder.facts_of_step(self, step: Step) -> Facts {
 
 spec fn Builder.outcome(self, step: Step, arguments: [ExactShape]) -> Int {
   applied(step.operation, @value(step.left, arguments), @value(step.right, arguments))
-}
-
-spec fn Builder.are_equal(self, a: Step, b: Step) -> Bool {
-  @has(a.left)
-    and @has(a.right)
-    and @has(b.left)
-    and @has(b.right)
-    and every arguments: [ExactShape] {
-      if are_permitted(arguments, @parameters) { @outcome(a, arguments) == @outcome(b, arguments) }
-    }
 }
 
 // Puts the terms of a sum or a maximum in one order, so that `b + a` is found to repeat `a + b`.

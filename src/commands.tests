@@ -260,6 +260,15 @@ test "copies of one size are counted, wherever they are in a sum" {
   expect list_formulas("{pair} {words} record R<T> \{ a: Words<Pair<[T; 2], [T; 6]>> }") succeeds
 }
 
+test "copies are still counted after more different sizes than a tally holds" {
+  names = List.filled_by(each(30..=34), at => "E{at}")
+  bounds = names.map(name => "align({name}) == 1, size({name}) % 4 == 0").join(", ")
+  fields = names.map(name => "{name}: {name}").join(", ")
+  heading = "record R<T, {names.join(", ")}> where align(T) == 1, {bounds}"
+  expect not list_formulas("{heading} \{ {fields}, a: T, b: T, c: T, d: T, n: u32 }")
+    .contains("round")
+}
+
 test "a record counts as padded, even if its simplified formula doesn't show it" {
   text = `
     record A<T> { a: u16, b: u16, c: T, d: T }

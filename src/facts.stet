@@ -102,12 +102,19 @@ pub fn of_operation(operation: Operation, a: Facts, b: Facts, parameters: [Bound
   if operation == :add { of_sum(a, b, parameters) } else { of_rounding(a, b) }
 }
 
-// Twice a number has one more factor of two than a sum of two such numbers is known to have.
-pub fn of_double(a: Facts, parameters: [Bounds]) -> Facts {
-  sum = of_sum(a, a, parameters)
-  if a.modulus == max_alignment { return sum }
+// Returns the facts of `count` copies of a number, which have the factors of both.
+pub fn of_copies(a: Facts, count: ByteCount) -> Facts {
+  unit = of_constant(ByteCount(i128(a.factor()) * count % max_alignment))
+  of_multiple(unit.factor(), a.aligned_to)
+}
 
-  Facts { ..sum, modulus: 2 * a.modulus, residue: 2 * a.residue }
+// Returns these facts, with what other facts about the same number say of its factors.
+pub fn Facts.with_factors(self, other: Facts) -> Facts {
+  var aligned_to = @aligned_to
+  aligned_to.add_all(other.aligned_to)
+  if other.modulus <= @modulus { return Facts { ..self, aligned_to } }
+
+  Facts { ..self, modulus: other.modulus, residue: other.residue, aligned_to }
 }
 
 // Maximums are only taken of alignments, and numbers are only rounded to alignments.

@@ -140,7 +140,7 @@ test "hardly any printed step can be skipped without changing a result" {
   }
 
   expect step_count > 6000
-  expect skippable <= 21
+  expect skippable <= 17
 }
 
 test "a printed step goes above the largest size exactly when the record doesn't fit" (seed: u64) {

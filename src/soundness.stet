@@ -41,12 +41,29 @@ pub proof fn least_is_exact(
   if operation == :max { amounts.rounded_alignment_is_max(x, y) }
 }
 
-pub proof fn double_is_sound(a: Facts, parameters: [Bounds], arguments: [ExactShape], x: Int) {
+pub proof fn copies_are_sound(
+  a: Facts,
+  count: ByteCount,
+  parameters: [Bounds],
+  arguments: [ExactShape],
+  x: Int,
+) {
   require are_permitted(arguments, parameters), a.describe(x, arguments)
-  claim of_double(a, parameters).describe(x + x, arguments)
+  claim of_copies(a, count).describe(count * x, arguments)
 
-  sum_is_sound(a, a, parameters, arguments, x, x)
-  amounts.multiples_double(x - a.residue, a.modulus)
+  factor_is_sound(a, parameters, arguments, x)
+  amounts.factors_multiply(x, a.factor(), count, of_copies(a, count).modulus)
+  prove every p in 0..arguments.size {
+    if a.aligned_to.has(p) { is_multiple(count * x, arguments[p].align) }
+  } by {
+    if a.aligned_to.has(p) { amounts.multiples_scale(x, arguments[p].align, count) }
+  }
+}
+
+pub proof fn factors_are_sound(a: Facts, b: Facts, arguments: [ExactShape], n: Int) {
+  claim if a.describe(n, arguments) and b.describe(n, arguments) {
+    a.with_factors(b).describe(n, arguments)
+  }
 }
 
 pub proof fn padding_is_sound(

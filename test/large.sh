@@ -64,3 +64,11 @@ bounds='where align(X) == 1, align(T) == 1'
   echo "record R<X, T> $bounds { a: Sum20<X, T>, b: T }"
 } > doublings
 expect_size doublings 8 '8:1 0:1'
+
+# A sum of a hundred thousand different terms, with no rounding between them.
+{
+  echo 'record Pair<A, B> { a: A, b: B } record R<T> {'
+  repeat 100000 'a%d: Pair<[u8; %d], T>,\n'
+  echo '}'
+} > terms
+expect_size terms 5000900000
