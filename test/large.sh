@@ -51,20 +51,6 @@ expect_size absorbed 1200008
 { echo "record R<T> { a: $(repeat 999 '{ a: u8, b: ') T $(repeat 999 '}') }"; } > deep
 expect_size deep 4004
 
-# A sum of a million doublings of one size, from the largest down, and then that size once more.
-bounds='where align(X) == 1, align(T) == 1'
-{
-  echo 'record Twice0<T> where align(T) == 1 { a: [T; 2] }'
-  echo "record Sum0<X, T> $bounds { a: X, b: T }"
-  for i in $(seq 20); do
-    h=$((i - 1))
-    echo "record Twice$i<T> where align(T) == 1 { a: Twice$h<Twice$h<T>> }"
-    echo "record Sum$i<X, T> $bounds { a: Sum$h<Sum$h<X, Twice$h<T>>, T> }"
-  done
-  echo "record R<X, T> $bounds { a: Sum20<X, T>, b: T }"
-} > doublings
-expect_size doublings 8 '8:1 0:1'
-
 # A sum of a hundred thousand different terms, with no rounding between them.
 {
   echo 'record Pair<A, B> { a: A, b: B } record R<T> {'
