@@ -1,0 +1,16 @@
+#!/bin/sh
+# Gives the built program, $PROGRAM, a very long name and many fields. Its time should go by the
+# length of the input, and not by the product of the two.
+set -eu
+
+long=$(head -c 8000000 /dev/zero | tr '\0' x)
+awk 'BEGIN { for (i = 1; i <= 200000; i++) printf "a%d: u8,\n", i }' > fields
+
+# Derives the formulas for the fields between two pieces of text. It takes about a second.
+expect_quick() {
+  { echo "$2"; cat fields; echo "$3"; } > input
+  timeout 30 "$PROGRAM" derive input > formulas || { echo "$1: exit code $?"; exit 1; }
+  grep -qx '  .a200000 = 199999  // constant' formulas || { echo "$1: wrong offset"; exit 1; }
+}
+
+expect_quick "a record's name" "record $long {" "}"
