@@ -14,3 +14,7 @@ expect_quick() {
 }
 
 expect_quick "a record's name" "record $long {" "}"
+expect_quick "the name of a record in place" "record R { $long: {" "} }"
+expect_quick "a field's name" "record R { $long: [u8; 0]," "}"
+expect_quick "a parameter's name" "record R<$long> {" "}"
+expect_quick "a type's name" "type $long: size 0, align 1 record R { b: $long," "}"
