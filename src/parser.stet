@@ -35,6 +35,9 @@ type Parser { input: scan.Scanner, types: Map<Text, Meaning>, records: List<Reco
 // The parameters of the record that's being read, with the position of each in their list.
 type Scope { positions: Map<Text, Size>, bounds: List<Bounds> }
 
+// The field whose type is being read.
+type Place { record_name: Str, field_name: Str }
+
 pub fn parse(text: Str) -> List<Record> fails ParseError {
   var parser = Parser {
     input: scan.new(text, scan.Comments { line: "//" }),
@@ -176,7 +179,7 @@ fn Parser.read_fields(edit self, record_name: Str, scope: Scope) -> List<Field> 
     }
 
     @input.expect_token(":")
-    fields.push(Field { name, type: @read_type(scope, "{record_name}.{name}") })
+    fields.push(Field { name, type: @read_type(scope, Place { record_name, field_name: name }) })
     @end_item('}')
   }
 
@@ -185,11 +188,11 @@ fn Parser.read_fields(edit self, record_name: Str, scope: Scope) -> List<Field> 
 
 // A record that's written in place is named after its field, and has the parameters of the record
 // around it. An argument has no field, so it can't be one.
-fn Parser.read_type(edit self, scope: Scope, field_path: Str?) -> Type {
+fn Parser.read_type(edit self, scope: Scope, place: Place?) -> Type {
   max_depth max_nesting
 
   if @input.eat_token("[") {
-    element = @read_type(scope, field_path)
+    element = @read_type(scope, place)
     @input.expect_token(";")
     count = @read_count()
     @input.expect_token("]")
@@ -197,8 +200,8 @@ fn Parser.read_type(edit self, scope: Scope, field_path: Str?) -> Type {
   }
 
   position = @next_position()
-  if field_path is some(path) and @input.peek_byte() == '{' {
-    record_at = @read_body(path, position, scope)
+  if place is some(Place { record_name, field_name }) and @input.peek_byte() == '{' {
+    record_at = @read_body("{record_name}.{field_name}", position, scope)
     arguments = List.filled_by(scope.bounds.size, at => Type.parameter(at))
     return :record(Instance { record_at, arguments, position })
   }
