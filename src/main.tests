@@ -85,3 +85,11 @@ test "output that's lost is reported" with scenarios {
     expect process.wait_for_exit(1m) == 4
   })
 }
+
+test "help that's lost is reported" with scenarios {
+  with_tool(() => {
+    process = start_command("--help")
+    process.close_output()
+    expect process.wait_for_exit(1m) == 4
+  })
+}
