@@ -78,17 +78,10 @@ test "each kind of failure has its own exit code" with scenarios {
   })
 }
 
-test "output that's lost is reported" with scenarios {
+test "output that's lost is reported, whatever printed it" with scenarios {
+  command = each("derive pair", "eval pair Pair 1:1 1:1", "--help", "derive -h", "eval --help")
   with_tool(() => {
-    process = start_command("derive pair")
-    process.close_output()
-    expect process.wait_for_exit(1m) == 4
-  })
-}
-
-test "help that's lost is reported" with scenarios {
-  with_tool(() => {
-    process = start_command("--help")
+    process = start_command(command)
     process.close_output()
     expect process.wait_for_exit(1m) == 4
   })
