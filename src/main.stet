@@ -35,8 +35,19 @@ fn report(failure: Failure, message: Str) -> u8 {
   io.report(failure.exit_code, "offsets: {system.unquoted_line(message)}")
 }
 
+// Returns the exit code.
+fn print(output: Str) -> u8 {
+  io.write_stdout(output) catch e { return report(:lost_output, "the output is incomplete: {e}") }
+
+  0
+}
+
 fn main() -> u8 {
-  command = cli.read<Command>("offsets") catch e { return cli.report(e) }
+  command = cli.read<Command>("offsets", prints_help: false) catch e {
+    if e.reason is not :help { return cli.report(e) }
+    return print(e.help.map(line => "{line}\n").join(""))
+  }
+
   output = run(command) catch e {
     return match e {
       io.Error(reason) => report(:bad_command, "{reason}")
@@ -46,7 +57,5 @@ fn main() -> u8 {
     }
   }
 
-  io.write_stdout(output) catch e { return report(:lost_output, "the output is incomplete: {e}") }
-
-  0
+  print(output)
 }
