@@ -90,7 +90,11 @@ fn Builder.facts_of_sum(self, sum: Step, tally: [Copies]) -> Facts {
     )
   }
 
-  @facts_of_step(sum).with_factors(@facts_of_tally(tally))
+  // If the two sides have no term in common, the tally shows nothing that they don't.
+  known = @facts_of_step(sum)
+  if tally.size == @tally(sum.left).size + @tally(sum.right).size { return known }
+
+  known.with_factors(@facts_of_tally(tally))
 }
 
 // Returns what the counts show about the factors of a sum.
