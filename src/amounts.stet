@@ -103,11 +103,6 @@ pub proof fn residues_add(x: Int, x_residue: Int, y: Int, y_residue: Int, modulu
   claim is_multiple(x + y - (x_residue + y_residue) % modulus, modulus)
 }
 
-pub proof fn multiples_scale(n: Int, factor: Int, count: Int) {
-  require is_multiple(n, factor), count >= 0
-  claim is_multiple(count * n, factor)
-}
-
 // A power of two that divides `factor * count` can be found from the low bits of that product.
 pub proof fn factors_multiply(n: Int, factor: Int, count: Int, unit: Int) {
   require is_multiple(n, factor), count >= 0, is_alignment(unit)
@@ -115,8 +110,6 @@ pub proof fn factors_multiply(n: Int, factor: Int, count: Int, unit: Int) {
   claim is_multiple(count * n, unit)
 
   smaller_alignment_divides(unit, max_alignment)
-  prove is_multiple(factor * count, unit)
-  multiples_scale(factor * count, unit, n / factor)
 }
 
 pub proof fn rounding_skips_multiples(base: Int, rest: Int, step: Int) {

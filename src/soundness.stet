@@ -55,8 +55,6 @@ pub proof fn copies_are_sound(
   amounts.factors_multiply(x, a.factor(), count, of_copies(a, count).modulus)
   prove every p in 0..arguments.size {
     if a.aligned_to.has(p) { is_multiple(count * x, arguments[p].align) }
-  } by {
-    if a.aligned_to.has(p) { amounts.multiples_scale(x, arguments[p].align, count) }
   }
 }
 

@@ -47,10 +47,6 @@ fn merged(take a: List<Copies>, b: [Copies]) -> List<Copies> {
   }
 
   for done, copies in b {
-    invariant every kept in a {
-      any given in old a + b { given.term == kept.term }
-    }
-
     invariant every steps: [Step], arguments: [ExactShape] {
       total(a, steps, arguments)
         == total(old a, steps, arguments) + total(b[..done], steps, arguments)
