@@ -102,7 +102,7 @@ pub fn Builder.add(edit self, a: Term, b: Term) -> Term {
   claim @extends(old self) and @computes(result, :add, a, b)
 
   // A sum can be as long as memory allows, so nothing may follow one by recursion.
-  claim never panics except [Builder.facts_of_step, facts.of_rounding]
+  claim never panics except [facts.of_rounding]
 
   if a == :constant(0) { return b }
   if b == :constant(0) { return a }
