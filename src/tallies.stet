@@ -6,7 +6,7 @@ part of builder
 data Copies { term: Term, count: ByteCount }
 
 // A sum with more different terms than this starts a new tally, so that a long one takes time and
-// memory in proportion to its length. That can only leave a rounding in.
+// memory in proportion to its length. A factor may then go unnoticed, which is safe.
 const max_tally_size = 32
 
 fn Builder.tally_of_sum(self, a: Term, b: Term) -> List<Copies> {
