@@ -1,12 +1,8 @@
 # Notes
 
 ## Open questions about the spec
-- **How hard should it look for steps that no result needs?** Rule 6 says never, and SPEC.md only asks for what known divisibility shows. Read as "no step could be replaced by one of its terms", the rule still fails for 2 or 3 steps in 1,000 of random records. For example, `record R<T> where align(T) <= 4 { a: T, b: u8, c: u16 }` ends with `round(.c + 2, align)`, which never adds anything, though it takes a case for each alignment to see it. Such steps stay, since a step is only removed with a proof. About 1 step in 2,000 also reaches the same number as another by a different route. The alternative is to try each alignment in turn, which takes more time and more proof.
 - **Should a calculation's length have a limit?** SPEC.md asks for short ones, but records that each use the one before inside itself, as in `R1<R1<T>>`, can double it at each line. There's no limit, so a file of 30 lines can use up all memory, even if `eval` names another record. The alternatives are to refuse a record above some number of steps, or to let one calculation call another.
 - **Should a lone carriage return end a comment, and may a file begin with a byte-order mark?** SPEC.md gives no syntax. A comment runs to the next line feed, as in Rust, so with old Mac line endings it hides all that follows it, with no message. A byte-order mark is refused as a mistake at line 1, column 1. The alternative is to accept both, as GCC does.
-- **Is an unknown size a multiple of its alignment?** SPEC.md doesn't say which sizes are permitted. It is in C and Rust, and it isn't in Swift. Here it is, unless the parameter is declared `unpadded`. A size that breaks the rule is refused, and never laid out wrongly.
-- **What is a direct layout?** Here it's C's: fields stay in order, each starts at the next multiple of its alignment, and the size is rounded up to the record's alignment. An empty field is aligned like any other, and an empty record has size 0 and alignment 1.
-- **Where does overflow begin?** Here a size can be at most 2^63 - 1, as on a 64-bit target, and an alignment at most 2^62. There's no option for a 32-bit target.
 
 ## Rules that must always hold
 1. For any sizes and alignments that I'm permitted to give, the formulas give exactly the offsets, size and alignment of a direct layout.
@@ -14,7 +10,7 @@
 3. An offset that's marked constant is the same for every type that I can give, and each such offset is marked.
 4. Empty types take no room, and are laid out by the same rules as any other.
 5. If a record is too large, I'm told so, and never get a number that has wrapped. If it fits, I get its layout.
-6. A calculation never does the same step twice, or a step that no result needs.
+6. No step of a calculation is repeated, and each is a result or is used by a later one.
 7. Sizes and alignments that the formulas weren't made for are refused.
 8. A printed step goes above 2^63 - 1 exactly when the record doesn't fit.
 
@@ -22,6 +18,7 @@
 - The first mistake in a file stops both commands, and so does a record that always overflows, even if `eval` names another. Nothing is printed but the message.
 - An argument of a nested record is refused unless it's known to meet that record's bounds for every type that the outer record permits. The size of a record or an array is always known to be a multiple of its alignment.
 - A `type` may have a size that isn't a multiple of its alignment. It can be a field or an array's element, but only an argument for an `unpadded` parameter.
+- An empty field is aligned like any other, and an empty record has size 0 and alignment 1.
 - An array pads every element, even the last. One of length 0 keeps its element's alignment.
 - Only a record's own size can overflow. A type that's too large does no harm in an array of length 0, or as an argument that isn't stored. But a record that's written in place is a record like any other, so one that always overflows is reported wherever it is.
 - A record that's written in place can't be an argument, since it has no field to be named after.

@@ -126,8 +126,8 @@ test "a sum of sizes is rounded only if its padding can change" (seed: u64) {
   }
 }
 
-// NOTES.md says why the answer isn't 0. These records are always the same, so lower the number when
-// a change finds more.
+// README.md's limits say why the answer isn't 0. These records are always the same, so lower the
+// number when a change finds more.
 test "hardly any printed step can be skipped without changing a result" {
   var rng = random.new(1), trial_rng = random.new(2), step_count = 0, skippable = 0
   for _ in 0..500 {
