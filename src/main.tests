@@ -1,5 +1,5 @@
 // These tests run the real main on a simulated machine.
-import server/scenarios { CommandResult, run_command, start_command }
+import server/scenarios { CommandResult, run_command, start_command, write_file }
 
 const pair = `record Pair<A, B> { first: A, second: B }`
 
@@ -84,5 +84,25 @@ test "output that's lost is reported, whatever printed it" with scenarios {
     process = start_command(command)
     process.close_output()
     expect process.wait_for_exit(1m) == 4
+  })
+}
+
+test "a carriage return ends a comment, and counts as a line" with scenarios {
+  layout = "record R<T>\n  align = 8\n  .a = 0\n  .b = 8\n  .c = 16\n  size = 24\n"
+  formulas = """
+    record Head
+      align = 4  // constant
+      .tag = 0  // constant
+      .length = 4  // constant
+      size = 8  // constant
+
+    """
+  with_tool(() => {
+    expect run_command("eval - R 4:4", input: "record R<T> \{ a: u8, // tag\r b: u64,\n c: T }\n")
+      == CommandResult { stdout: layout }
+    write_file("types", "// Headers\rrecord Head \{\r  tag: u8, // kind\r  length: u32,\r}\r")
+    expect run_command("derive types") == CommandResult { stdout: formulas }
+    expect run_command("derive", input: "// one\r\n// two\rrecord R \{\n  a: u8,\r  b: Q }\n")
+      == refused(1, "line 5, column 6: no type Q is declared above")
   })
 }
