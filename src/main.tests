@@ -106,3 +106,55 @@ test "a carriage return ends a comment, and counts as a line" with scenarios {
       == refused(1, "line 5, column 6: no type Q is declared above")
   })
 }
+
+table Ending | text: Str {
+  lf         | "\n"
+  cr         | "\r"
+  cr_lf      | "\r\n"
+}
+
+data Line { has_record: Bool, has_comment: Bool, ending: Ending }
+
+// Each of these is found at a different stage.
+table Mistake | text: Str                                    | exit_code: u8    | column: Int {
+  cut_short   | `record`                                     | 1                | 7
+  undeclared  | `record Z { a: Q }`                          | 1                | 15
+  unmet_bound | `record Y<T> where align(T) == 1 {} record Z { a: Y<u16> }` | 1 | 50
+  overflow    | `record Z { a: [u16; 4611686018427387904] }` | 3                | 8
+}
+
+test "every line is read and counted, however each one ends" (lines: List<Line>, mistake: Mistake)
+    with scenarios {
+  var text = "", listings = List<Text>()
+  for at, line in lines {
+    if line.has_record {
+      text.add("record R{at} \{}")
+      listings.push("record R{at}\n  align = 1  // constant\n  size = 0  // constant\n")
+    }
+
+    if line.has_comment { text.add("// record Hidden \{}") }
+
+    // With nothing between them, these two endings would be one.
+    if text.ends_with("\r") and line.ending == :lf { text.add(" ") }
+    text.add(line.ending.text)
+  }
+
+  with_tool(() => {
+    expect run_command("derive", input: text) == CommandResult { stdout: listings.join("\n") }
+
+    write_file("types", text + mistake.text)
+    for command in ["derive types", "eval types Z"] {
+      outcome = run_command(command)
+      expect outcome.exit_code == mistake.exit_code and outcome.stdout == ""
+      expect outcome.stderr.starts_with("offsets: line {lines.size + 1}, column {mistake.column}: ")
+    }
+  })
+}
+
+test "no other character ends a line" with scenarios {
+  other = each("\u{0}", "\u{b}", "\u{c}", "\u{1e}", "\u{85}", "\u{2028}", "\u{2029}")
+  with_tool(() => {
+    expect run_command("derive", input: "// {other} hidden\nrecord")
+      == refused(1, "line 2, column 7: expected a name")
+  })
+}
