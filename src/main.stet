@@ -29,7 +29,11 @@ fn run(command: Command) -> Text {
 }
 
 // A byte that isn't UTF-8 is harmless in a comment, and a syntax error anywhere else.
-fn read_declarations(path: Path?) -> Text { io.reader_or_stdin(path).read_all().utf8_lossy() }
+// Comments and the positions in messages only know line feeds, so each line ending becomes one.
+fn read_declarations(path: Path?) -> Text {
+  text = io.reader_or_stdin(path).read_all().utf8_lossy()
+  text.replace("\r\n", "\n").replace("\r", "\n")
+}
 
 fn report(failure: Failure, message: Str) -> u8 {
   io.report(failure.exit_code, "offsets: {system.unquoted_line(message)}")
