@@ -158,3 +158,14 @@ test "no other character ends a line" with scenarios {
       == refused(1, "line 2, column 7: expected a name")
   })
 }
+
+test "a byte-order mark at the start is ignored, and isn't a column" with scenarios {
+  text = "\u{feff}record Pair<A, B> \{\r\n  first: A, // left\r\n  second: B,\r\n}\r\n"
+  layout = "record Pair<A, B>\n  align = 8\n  .first = 0\n  .second = 16\n  size = 24\n"
+  with_tool(() => {
+    write_file("types", text)
+    expect run_command("eval types Pair 12:4 8:8") == CommandResult { stdout: layout }
+    expect run_command("derive", input: "\u{feff}record R \{ a: Q }\n")
+      == refused(1, "line 1, column 15: no type Q is declared above")
+  })
+}
