@@ -123,9 +123,12 @@ table Mistake | text: Str                                    | exit_code: u8    
   overflow    | `record Z { a: [u16; 4611686018427387904] }` | 3                | 8
 }
 
-test "every line is read and counted, however each one ends" (lines: List<Line>, mistake: Mistake)
-    with scenarios {
-  var text = "", listings = List<Text>()
+test "every line is read and counted, however the file was saved" (
+  has_mark: Bool,
+  lines: List<Line>,
+  mistake: Mistake,
+) with scenarios {
+  var text = if has_mark { "\u{feff}" } else { "" }, listings = List<Text>()
   for at, line in lines {
     if line.has_record {
       text.add("record R{at} \{}")
@@ -167,5 +170,18 @@ test "a byte-order mark at the start is ignored, and isn't a column" with scenar
     expect run_command("eval types Pair 12:4 8:8") == CommandResult { stdout: layout }
     expect run_command("derive", input: "\u{feff}record R \{ a: Q }\n")
       == refused(1, "line 1, column 15: no type Q is declared above")
+  })
+}
+
+test "a byte-order mark anywhere else is a mistake, except in a comment" with scenarios {
+  with_tool(() => {
+    expect run_command("derive", input: "\u{feff}\u{feff}{pair}")
+      == refused(1, "line 1, column 1: expected `record` or `type`")
+    expect run_command("derive", input: "{each("\n", "\r")}\u{feff}{pair}")
+      == refused(1, "line 2, column 1: expected `record` or `type`")
+    expect run_command("derive", input: "record \u{feff}R \{}")
+      == refused(1, "line 1, column 8: expected a name")
+    expect run_command("derive", input: "// \u{feff}\n{pair}")
+      == CommandResult { stdout: pair_formulas }
   })
 }
