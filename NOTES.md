@@ -2,7 +2,6 @@
 
 ## Open questions about the spec
 - **Should a calculation's length have a limit?** SPEC.md asks for short ones, but records that each use the one before inside itself, as in `R1<R1<T>>`, can double it at each line. There's no limit, so a file of 30 lines can use up all memory, even if `eval` names another record. The alternatives are to refuse a record above some number of steps, or to let one calculation call another.
-- **May a file begin with a byte-order mark?** SPEC.md gives no syntax. One is refused as a mistake at line 1, column 1. The alternative is to accept it, as GCC does.
 
 ## Rules that must always hold
 1. For any sizes and alignments that I'm permitted to give, the formulas give exactly the offsets, size and alignment of a direct layout.
@@ -13,7 +12,7 @@
 6. No step of a calculation is repeated, and each is a result or is used by a later one.
 7. Sizes and alignments that the formulas weren't made for are refused.
 8. A printed step goes above 2^63 - 1 exactly when the record doesn't fit.
-9. A file gives the same output, messages and exit code whichever line endings it has, in any mix.
+9. A file gives the same output, messages and exit code whichever line endings it has, in any mix, and with or without a byte-order mark at its start.
 
 ## Other rules that a user would notice
 - The first mistake in a file stops both commands, and so does a record that always overflows, even if `eval` names another. Nothing is printed but the message.

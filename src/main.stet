@@ -5,6 +5,8 @@ import io
 import system
 import ./commands
 
+const byte_order_mark = "\u{feff}"
+
 // Derives formulas for the offsets in generic records.
 type Command =
   | derive(file: cli.FileOrDash?)  // print each record's calculation
@@ -32,7 +34,7 @@ fn run(command: Command) -> Text {
 // Comments and the positions in messages only know line feeds, so each line ending becomes one.
 fn read_declarations(path: Path?) -> Text {
   text = io.reader_or_stdin(path).read_all().utf8_lossy()
-  text.replace("\r\n", "\n").replace("\r", "\n")
+  text.trim_prefix(byte_order_mark).replace("\r\n", "\n").replace("\r", "\n")
 }
 
 fn report(failure: Failure, message: Str) -> u8 {
