@@ -95,6 +95,7 @@ fn load(text: Str) -> (List<Record>, List<Calculation>) fails Refusal {
     derive.are_exact(result.1, result.0) and can_all_fit(result.0)
   }
 
+  claim if succeeds { derive.step_count(result.1) <= derive.max_steps }
   claim if succeeds { derive.all_show_overflow(result.1, result.0) }
   claim if succeeds {
     every found in result.1 { derive.wastes_no_step(found) }

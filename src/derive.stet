@@ -12,6 +12,10 @@ import ./declarations {
 import ./members { Member, have_shapes }
 import ./shapes { Bounds, Breach, ExactShape, Shape, are_permitted, exact, is_within, smallest }
 
+// The most steps that may be worked out for all of a file's records. Those that are dropped later
+// count too, since they take the same time and memory.
+pub const max_steps = 2_000_000
+
 // The record overflows, whatever its arguments are.
 pub data TooLarge { record_at: Size }
 
@@ -57,6 +61,10 @@ pub spec fn wastes_no_step(found: Calculation) -> Bool {
   are_distinct(found.steps) and are_in_order(found.steps) and found.uses_every_step()
 }
 
+pub spec fn step_count(calculations: [Calculation]) -> Int {
+  calculations.sum(found => found.steps.size)
+}
+
 pub spec fn gives_shape(found: Calculation, record: Record, earlier: [Record]) -> Bool {
   every arguments: [ExactShape] {
     if are_permitted(arguments, record.parameters) {
@@ -77,6 +85,7 @@ pub fn calculate_all(records: [Record]) -> List<Calculation> {
     every found in result { wastes_no_step(found) }
   }
 
+  claim if succeeds { step_count(result) <= max_steps }
   claim if fails TooLarge(large) { is_first_to_overflow(records, large.record_at) }
 
   var calculations = List<Calculation>(), outlines = List<Calculation>()
