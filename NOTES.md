@@ -1,21 +1,23 @@
 # Notes
 
 ## Open questions about the spec
-- **Should a calculation's length have a limit?** SPEC.md asks for short ones, but records that each use the one before inside itself, as in `R1<R1<T>>`, can double it at each line. There's no limit, so a file of 30 lines can use up all memory, even if `eval` names another record. The alternatives are to refuse a record above some number of steps, or to let one calculation call another.
+None.
 
 ## Rules that must always hold
 1. For any sizes and alignments that I'm permitted to give, the formulas give exactly the offsets, size and alignment of a direct layout.
 2. A rounding is only left out if it can never change a result.
 3. An offset that's marked constant is the same for every type that I can give, and each such offset is marked.
 4. Empty types take no room, and are laid out by the same rules as any other.
-5. If a record is too large, I'm told so, and never get a number that has wrapped. If it fits, I get its layout.
+5. In a file that's within the limit on steps, if a record is too large, I'm told so, and never get a number that has wrapped. If it fits, I get its layout.
 6. No step of a calculation is repeated, and each is a result or is used by a later one.
 7. Sizes and alignments that the formulas weren't made for are refused.
 8. A printed step goes above 2^63 - 1 exactly when the record doesn't fit.
 9. A file gives the same output, messages and exit code whichever line endings it has, in any mix, and with or without a byte-order mark at its start.
+10. However records use one another, their calculations never grow past the limit. I get exact layouts or a refusal, and never part of a listing.
 
 ## Other rules that a user would notice
 - The first mistake in a file stops both commands, and so does a record that always overflows, even if `eval` names another. Nothing is printed but the message.
+- A record that passes the limit on steps is reported as too long, even if it would also always overflow.
 - An argument of a nested record is refused unless it's known to meet that record's bounds for every type that the outer record permits. The size of a record or an array is always known to be a multiple of its alignment.
 - A `type` may have a size that isn't a multiple of its alignment. It can be a field or an array's element, but only an argument for an `unpadded` parameter.
 - An empty field is aligned like any other, and an empty record has size 0 and alignment 1.

@@ -15,10 +15,10 @@ data Deferred { base: Term, owed: Term = :constant(1) }
 // Returns equal results, which never take more steps.
 pub fn simplify(edit work: Builder, take results: Results) -> Results {
   proved require work.has_all(results)
-  claim work.extends(old work) and work.has_all(result)
-  claim result.offsets.size == results.offsets.size
+  claim work.extends(old work) and if succeeds { work.has_all(result) }
+  claim if succeeds { result.offsets.size == results.offsets.size }
   claim every arguments: [ExactShape] {
-    if are_permitted(arguments, work.parameters) {
+    if succeeds and are_permitted(arguments, work.parameters) {
       work.value(result.size, arguments) == work.value(results.size, arguments)
         and work.value(result.align, arguments) == work.value(results.align, arguments)
         and every i, offset in results.offsets {
@@ -54,8 +54,10 @@ fn cost(results: Results, work: Builder) -> Int {
 // Returns a form for each step, which equals it whatever the plans are.
 fn rewrite(edit work: Builder, plans: [Plan]) -> List<Deferred> {
   require plans.size == work.steps.size
-  claim work.extends(old work) and result.size == plans.size
-  claim every at, form in result { form.equals(:step(at), work) }
+  claim work.extends(old work) and if succeeds { result.size == plans.size }
+  claim if succeeds {
+    every at, form in result { form.equals(:step(at), work) }
+  }
 
   var forms = List<Deferred>()
   for at, plan in plans {
@@ -80,7 +82,7 @@ fn rewrite_step(
 ) -> Deferred {
   require at < work.steps.size
   proved require left.equals(work.steps[at].left, work), right.equals(work.steps[at].right, work)
-  claim work.extends(old work) and result.equals(:step(at), work)
+  claim work.extends(old work) and if succeeds { result.equals(:step(at), work) }
 
   step = work.steps[at]
   if plan == :unused { return Deferred { base: :step(at) } }
@@ -121,16 +123,16 @@ fn Deferred.is_settled(self) -> Bool { @owed == :constant(1) }
 
 fn settle(edit work: Builder, n: Deferred) -> Term {
   require work.has(n.base), work.has(n.owed)
-  claim work.extends(old work) and work.computes(result, :round, n.base, n.owed)
+  claim work.extends(old work) and if succeeds { work.computes(result, :round, n.base, n.owed) }
 
   work.round(n.base, n.owed)
 }
 
 fn defer(edit work: Builder, n: Deferred, alignment: Term) -> Deferred {
   proved require n.is_in(work), work.has(alignment)
-  claim work.extends(old work) and result.is_in(work)
+  claim work.extends(old work) and if succeeds { result.is_in(work) }
   claim every arguments: [ExactShape] {
-    if are_permitted(arguments, work.parameters) {
+    if succeeds and are_permitted(arguments, work.parameters) {
       result.value(work, arguments)
         == rounded(n.value(work, arguments), work.value(alignment, arguments))
     }
@@ -147,9 +149,9 @@ fn defer(edit work: Builder, n: Deferred, alignment: Term) -> Deferred {
 
 fn add(edit work: Builder, a: Deferred, b: Deferred) -> Deferred {
   proved require a.is_in(work), b.is_in(work)
-  claim work.extends(old work) and result.is_in(work)
+  claim work.extends(old work) and if succeeds { result.is_in(work) }
   claim every arguments: [ExactShape] {
-    if are_permitted(arguments, work.parameters) {
+    if succeeds and are_permitted(arguments, work.parameters) {
       result.value(work, arguments) == a.value(work, arguments) + b.value(work, arguments)
     }
   }
@@ -165,9 +167,9 @@ fn add(edit work: Builder, a: Deferred, b: Deferred) -> Deferred {
 fn add_first(edit work: Builder, n: Deferred, addend: Term) -> Deferred? {
   proved require n.is_in(work), work.has(addend)
   claim work.extends(old work)
-  claim if result is some(sum) { sum.is_in(work) }
+  claim if succeeds and result is some(sum) { sum.is_in(work) }
   claim every arguments: [ExactShape] {
-    if result is some(sum) and are_permitted(arguments, work.parameters) {
+    if succeeds and result is some(sum) and are_permitted(arguments, work.parameters) {
       sum.value(work, arguments) == n.value(work, arguments) + work.value(addend, arguments)
     }
   }
@@ -195,9 +197,9 @@ fn add_first(edit work: Builder, n: Deferred, addend: Term) -> Deferred? {
 // Roundings can be done in any order, so what's owed is dropped if the new one makes up for it.
 fn round(edit work: Builder, n: Deferred, alignment: Deferred) -> Deferred {
   proved require n.is_in(work), alignment.is_in(work)
-  claim work.extends(old work) and result.is_in(work)
+  claim work.extends(old work) and if succeeds { result.is_in(work) }
   claim every arguments: [ExactShape] {
-    if are_permitted(arguments, work.parameters) {
+    if succeeds and are_permitted(arguments, work.parameters) {
       result.value(work, arguments)
         == rounded(n.value(work, arguments), alignment.value(work, arguments))
     }

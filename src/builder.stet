@@ -8,11 +8,13 @@ import ./shapes { Bounds, ExactShape, are_permitted, smallest }
 
 pub type Builder {
   pub readonly parameters: List<Bounds>,
+  pub readonly step_limit: Size,
   pub readonly steps: List<Step> = [],
   step_facts: List<Facts> = [],
   tallies: List<List<Copies>?> = [],  // for each step that's a sum
   positions: Map<Step, Size> = Map(),
 }
+  claim @steps.size <= @step_limit
   claim @step_facts.size == @steps.size and @tallies.size == @steps.size
   claim every step, at in @positions { at < @steps.size and @steps[at] == step }
   claim every at, step in @steps {
@@ -32,7 +34,12 @@ pub type Builder {
   }
   claim every at, known in @step_facts { known.least == @least_value(:step(at)) }
 
-pub fn Builder.new(take parameters: List<Bounds>) -> Builder { Builder { parameters } }
+// A new step was needed, and the builder already has as many as it may.
+pub data OutOfSteps {}
+
+pub fn Builder.new(take parameters: List<Bounds>, step_limit: Size) -> Builder {
+  Builder { parameters, step_limit }
+}
 
 pub fn Builder.has(self, term: Term) -> Bool { term.is_defined(@steps.size, @parameters.size) }
 
@@ -52,6 +59,7 @@ pub spec fn Builder.least_value(self, term: Term) -> Int {
 // Whether every term of an earlier builder still means the same in this one.
 pub spec fn Builder.extends(self, earlier: Builder) -> Bool {
   @parameters == earlier.parameters
+    and @step_limit == earlier.step_limit
     and @steps.size >= earlier.steps.size
     and every term: Term, arguments: [ExactShape] {
       if earlier.has(term) { @value(term, arguments) == earlier.value(term, arguments) }
@@ -88,7 +96,7 @@ spec fn Builder.is_suited(self, step: Step) -> Bool {
 
 pub fn Builder.apply(edit self, operation: Operation, left: Term, right: Term) -> Term {
   require @has(left), @has(right)
-  claim @extends(old self) and @computes(result, operation, left, right)
+  claim @extends(old self) and if succeeds { @computes(result, operation, left, right) }
 
   match operation {
     :add => @add(left, right)
@@ -99,7 +107,7 @@ pub fn Builder.apply(edit self, operation: Operation, left: Term, right: Term) -
 
 pub fn Builder.add(edit self, a: Term, b: Term) -> Term {
   require @has(a), @has(b)
-  claim @extends(old self) and @computes(result, :add, a, b)
+  claim @extends(old self) and if succeeds { @computes(result, :add, a, b) }
 
   // A sum can be as long as memory allows, so nothing may follow one by recursion.
   claim never panics except [facts.of_rounding]
@@ -120,7 +128,7 @@ pub fn Builder.add(edit self, a: Term, b: Term) -> Term {
 
 // Returns a calculation of the results, with just the steps that they depend on.
 pub fn Builder.finish(take self, take results: Results) -> Calculation {
-  claim are_distinct(result.steps)
+  claim are_distinct(result.steps) and result.steps.size <= @steps.size
 
   Results { offsets, size, align } = take results
   Calculation { steps: @into_steps(), offsets, size, align }.pruned()
@@ -173,7 +181,8 @@ fn Builder.step_of(self, term: Term) -> Step? {
 fn Builder.emit(edit self, step: Step) -> Term {
   require @has(step.left), @has(step.right)
   proved require @is_suited(step), is_in_order(step)
-  claim @extends(old self) and @computes(result, step.operation, step.left, step.right)
+  claim @extends(old self)
+    and if succeeds { @computes(result, step.operation, step.left, step.right) }
 
   if @positions.get(step) is some(at) { return :step(at) }
 
@@ -185,6 +194,7 @@ fn Builder.emit(edit self, step: Step) -> Term {
 
   known = if tally is some(counted) { @facts_of_sum(step, counted) } else { @facts_of_step(step) }
   if known.constant() is some(n) { return :constant(n) }
+  if @steps.size == @step_limit { fail OutOfSteps {} }
 
   at = @steps.size
   @steps.push(step)

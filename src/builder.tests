@@ -1,5 +1,7 @@
 // 0 and 1 are any types, and 2 is aligned to at most 8.
-fn sample() -> Builder { Builder.new([Bounds {}, Bounds {}, Bounds { max_align: 8 }]) }
+fn sample() -> Builder {
+  Builder.new([Bounds {}, Bounds {}, Bounds { max_align: 8 }], step_limit: 10)
+}
 
 test "constants are worked out, and take no step" {
   var builder = sample()
@@ -37,4 +39,13 @@ test "repeated work is shared, in either order" {
 test "a constant that's too large stays a sum" {
   var builder = sample()
   expect builder.add(:constant(amounts.max_size), :constant(1)) == :step(0)
+}
+
+test "a full builder refuses only a step that's new" {
+  var builder = Builder.new([Bounds {}], step_limit: 1)
+  twice = builder.add(:size_of(0), :size_of(0))
+  expect builder.add(:size_of(0), :size_of(0)) == twice
+  expect builder.round(twice, :align_of(0)) == twice
+  expect builder.add(:constant(3), :constant(4)) == :constant(7)
+  expect builder.add(twice, :size_of(0)) fails OutOfSteps
 }

@@ -115,6 +115,7 @@ fn load(text: Str) -> (List<Record>, List<Calculation>) fails Refusal {
   calculations = derive.calculate_all(records) catch problem {
     fail match problem {
       derive.TooLarge(large) => Refusal.overflow(overflow_message(records[large.record_at], text))
+      derive.TooLong(long) => too_long(records[long.record_at], text)
       derive.UnmetBound(unmet) => misses_bound(records[unmet.record_at], unmet, text)
     }
   }
@@ -124,6 +125,12 @@ fn load(text: Str) -> (List<Record>, List<Calculation>) fails Refusal {
 
 fn overflow_message(record: Record, text: Str) -> Text {
   located(text, record.position, "overflow: {record.name} always needs more than 2^63 - 1 bytes")
+}
+
+fn too_long(record: Record, text: Str) -> Refusal {
+  limit = derive.max_steps.with_commas()
+  message = "{record.name} makes the calculations too long: a file may take at most {limit} steps"
+  :bad_declaration(located(text, record.position, message))
 }
 
 fn misses_bound(record: Record, unmet: derive.UnmetBound, text: Str) -> Refusal {

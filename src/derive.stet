@@ -1,7 +1,7 @@
 // Derives each record's calculation, by laying out its fields with terms in place of numbers.
 import ./absorption
 import ./amounts { max_size, too_large }
-import ./builder { Builder }
+import ./builder { Builder, OutOfSteps }
 import ./calculation {
   Calculation, Results, Term, are_distinct, are_in_order, round_to_alignments, value,
 }
@@ -15,6 +15,9 @@ import ./shapes { Bounds, Breach, ExactShape, Shape, are_permitted, exact, is_wi
 // The most steps that may be worked out for all of a file's records. Those that are dropped later
 // count too, since they take the same time and memory.
 pub const max_steps = 2_000_000
+
+// The steps passed their limit while this record was being laid out.
+pub data TooLong { record_at: Size }
 
 // The record overflows, whatever its arguments are.
 pub data TooLarge { record_at: Size }
@@ -78,24 +81,29 @@ type Earlier { records: [Record], outlines: [Calculation] }
   claim @outlines.size == @records.size
   claim every i in 0..@records.size { gives_shape(@outlines[i], @records[i], @records[..i]) }
 
-pub fn calculate_all(records: [Record]) -> List<Calculation> {
+pub fn calculate_all(records: [Record], step_limit: Size = max_steps) -> List<Calculation> {
   claim if succeeds { are_exact(result, records) and can_all_fit(records) }
   claim if succeeds { all_show_overflow(result, records) }
   claim if succeeds {
     every found in result { wastes_no_step(found) }
   }
 
-  claim if succeeds { step_count(result) <= max_steps }
+  claim if succeeds { step_count(result) <= step_limit }
   claim if fails TooLarge(large) { is_first_to_overflow(records, large.record_at) }
 
-  var calculations = List<Calculation>(), outlines = List<Calculation>()
+  var calculations = List<Calculation>(), outlines = List<Calculation>(), steps_left = step_limit
   for at, record in records {
     invariant calculations.size == at and outlines.size == at
+    invariant step_count(calculations) + steps_left <= step_limit
 
     // Later records are built from these, so their proofs rest on the earlier ones'.
     invariant every i in 0..at { gives_shape(outlines[i], records[i], records[..i]) }
 
-    found = calculate(record, Earlier { records: records[..at], outlines })
+    earlier = Earlier { records: records[..at], outlines }
+    found = calculate(record, earlier, edit steps_left) catch OutOfSteps {
+      fail TooLong { record_at: at }
+    }
+
     outlines.push(Calculation { ..found, offsets: [] }.pruned())
     calculations.push(found)
   }
@@ -103,21 +111,23 @@ pub fn calculate_all(records: [Record]) -> List<Calculation> {
   calculations
 }
 
-fn calculate(record: Record, earlier: Earlier) -> Calculation {
+fn calculate(record: Record, earlier: Earlier, edit steps_left: Size) -> Calculation {
   claim if succeeds { is_exact(result, record, earlier.records) }
   claim if succeeds {
     shows_overflow(result, record, earlier.records) and wastes_no_step(result)
   }
 
+  claim if succeeds { result.steps.size + steps_left <= old steps_left }
   claim if succeeds { not always_overflows(record, earlier.records) }
   claim if fails TooLarge(large) {
     large.record_at == earlier.records.size and always_overflows(record, earlier.records)
   }
 
-  var work = Builder.new(record.parameters)
+  var work = Builder.new(record.parameters, steps_left)
   var offsets = List<Term>(), end = Term.constant(0), align = Term.constant(1)
   for at, field in record.fields {
     invariant work.parameters == record.parameters and offsets.size == at
+    invariant work.step_limit == steps_left
     invariant work.has(end) and work.has(align) and every offset in offsets { work.has(offset) }
     invariant every arguments: [ExactShape] {
       if are_permitted(arguments, record.parameters) {
@@ -145,6 +155,7 @@ fn calculate(record: Record, earlier: Earlier) -> Calculation {
   prove fits(record, earlier.records, smallest(record.parameters))
 
   results = absorption.simplify(edit work, Results { offsets, size, align })
+  steps_left -= work.steps.size
   found = work.finish(results)
   proof overflow_is_shown(found, record, earlier.records)
   found

@@ -53,3 +53,29 @@ test "no calculation repeats a step, or has one that nothing uses" (seed: u64) {
     }
   }
 }
+
+test "the limit is on all records together, and counts the steps that are dropped" {
+  // These take 2, 0 and 3 steps, though the last keeps none.
+  records = parser.parse(
+    `record A<T> { a: T, b: T, c: T } record B { a: A<u8> } record C<T> { a: [[T; 8]; 0] }`
+  )
+  expect calculate_all(records, step_limit: 5)[2].steps.is_empty()
+  expect calculate_all(records, step_limit: each(2..=4)) fails TooLong { record_at: 2 }
+  expect calculate_all(records, step_limit: each(0..=1)) fails TooLong { record_at: 0 }
+}
+
+test "a limit changes no calculation, and stops at the first record that passes it" (seed: u64) {
+  var rng = random.new(seed)
+  records = parser.parse(model.declare(model.random_valid_samples(edit rng)))
+  whole = calculate_all(records)
+  for limit in 0..max_steps {
+    found = calculate_all(records, limit) catch TooLong { record_at } {
+      expect calculate_all(records[..record_at], limit) == whole[..record_at]
+      expect calculate_all(records[..record_at + 1], limit) fails TooLong
+      continue
+    }
+
+    expect found == whole and found.sum(kept => kept.steps.size) <= limit
+    break
+  }
+}

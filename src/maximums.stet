@@ -4,7 +4,7 @@ part of builder
 // Returns the larger of two alignments.
 pub fn Builder.max(edit self, a: Term, b: Term) -> Term {
   require @has(a), @has(b)
-  claim @extends(old self) and @computes(result, :max, a, b)
+  claim @extends(old self) and if succeeds { @computes(result, :max, a, b) }
   claim @is_alignment(a) and @is_alignment(b)
 
   both = @plain_max(a, b)
@@ -30,7 +30,7 @@ pub fn Builder.max(edit self, a: Term, b: Term) -> Term {
 
 fn Builder.plain_max(edit self, a: Term, b: Term) -> Term {
   require @has(a), @has(b)
-  claim @extends(old self) and @computes(result, :max, a, b)
+  claim @extends(old self) and if succeeds { @computes(result, :max, a, b) }
 
   match (@is_multiple(a, b), @is_multiple(b, a)) {
     (true, _) => a
@@ -42,9 +42,9 @@ fn Builder.plain_max(edit self, a: Term, b: Term) -> Term {
 fn Builder.max_with_all(edit self, start: Term, parts: [Term]) -> Term {
   require @has(start)
   proved require every part in parts { @has(part) }
-  claim @extends(old self) and @has(result)
+  claim @extends(old self) and if succeeds { @has(result) }
   claim every arguments: [ExactShape] {
-    if are_permitted(arguments, @parameters) {
+    if succeeds and are_permitted(arguments, @parameters) {
       @is_largest(@value(result, arguments), [start] + parts, arguments)
     }
   }

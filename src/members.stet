@@ -59,9 +59,10 @@ pub fn of_parameter(work: Builder, at: Size) -> Member {
 // simplified again, since more may be known here.
 pub fn of_instance(edit work: Builder, inner: Calculation, given: [Member]) -> Member {
   proved require every member in given { member.is_in(work) }
-  claim work.extends(old work) and result.is_in(work)
+  claim work.extends(old work) and if succeeds { result.is_in(work) }
   claim every arguments: [ExactShape], shapes: [ExactShape] {
-    if are_permitted(arguments, work.parameters)
+    if succeeds
+        and are_permitted(arguments, work.parameters)
         and have_shapes(given, shapes, old work, arguments) {
       result.shape(work, arguments) == inner.shape(shapes)
     }
@@ -102,9 +103,9 @@ fn substitute(term: Term, given: [Member], results: [Term]) -> Term {
 
 pub fn of_array(edit work: Builder, element: Member, count: ByteCount) -> Member {
   require element.is_in(work)
-  claim work.extends(old work) and result.is_in(work)
+  claim work.extends(old work) and if succeeds { result.is_in(work) }
   claim every arguments: [ExactShape] {
-    if are_permitted(arguments, work.parameters) {
+    if succeeds and are_permitted(arguments, work.parameters) {
       result.shape(work, arguments) == direct_array(element.shape(old work, arguments), count)
     }
   }
@@ -116,9 +117,9 @@ pub fn of_array(edit work: Builder, element: Member, count: ByteCount) -> Member
 // Multiplies by doubling, which takes at most two additions for each bit of the count.
 fn repeat(edit work: Builder, term: Term, count: ByteCount) -> Term {
   require work.has(term)
-  claim work.extends(old work) and work.has(result)
+  claim work.extends(old work) and if succeeds { work.has(result) }
   claim every arguments: [ExactShape] {
-    if are_permitted(arguments, work.parameters) {
+    if succeeds and are_permitted(arguments, work.parameters) {
       work.value(result, arguments) == count * work.value(term, arguments)
     }
   }

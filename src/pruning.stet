@@ -4,7 +4,7 @@ part of calculation
 
 // Returns the same calculation, without the steps that no result depends on.
 pub fn Calculation.pruned(self) -> Calculation {
-  claim result.offsets.size == @offsets.size
+  claim result.offsets.size == @offsets.size and result.steps.size <= @steps.size
   claim every arguments: [ExactShape] {
     value(result.size, result.steps, arguments) == value(@size, @steps, arguments)
       and value(result.align, result.steps, arguments) == value(@align, @steps, arguments)

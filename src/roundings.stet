@@ -3,7 +3,7 @@ part of builder
 
 pub fn Builder.round(edit self, n: Term, alignment: Term) -> Term {
   require @has(n), @has(alignment)
-  claim @extends(old self) and @computes(result, :round, n, alignment)
+  claim @extends(old self) and if succeeds { @computes(result, :round, n, alignment) }
   claim @is_alignment(alignment)
 
   if @shortcut(n, alignment) is some(term) { return term }
@@ -41,7 +41,7 @@ pub fn Builder.round(edit self, n: Term, alignment: Term) -> Term {
 fn Builder.shortcut(edit self, n: Term, alignment: Term) -> Term? {
   require @has(n), @has(alignment)
   claim @extends(old self) and @is_alignment(alignment)
-  claim if result is some(term) { @computes(term, :round, n, alignment) }
+  claim if succeeds and result is some(term) { @computes(term, :round, n, alignment) }
 
   if @is_multiple(n, alignment) { return n }
   if @padding(n, alignment) is some(padding) { return @add(n, :constant(padding)) }
@@ -56,7 +56,7 @@ fn Builder.shortcut(edit self, n: Term, alignment: Term) -> Term? {
 fn Builder.shortcut_past(edit self, base: Term, rest: Term, alignment: Term) -> Term? {
   require @has(base), @has(rest), @has(alignment)
   claim @extends(old self)
-  claim if result is some(term) {
+  claim if succeeds and result is some(term) {
     @has(term) and every arguments: [ExactShape] {
       if are_permitted(arguments, @parameters) {
         @value(term, arguments) == rounded(
