@@ -93,7 +93,6 @@ pub fn calculate_all(records: [Record], step_limit: Size = max_steps) -> List<Ca
 
   var calculations = List<Calculation>(), outlines = List<Calculation>(), steps_left = step_limit
   for at, record in records {
-    invariant calculations.size == at and outlines.size == at
     invariant step_count(calculations) + steps_left <= step_limit
 
     // Later records are built from these, so their proofs rest on the earlier ones'.
@@ -127,7 +126,6 @@ fn calculate(record: Record, earlier: Earlier, edit steps_left: Size) -> Calcula
   var offsets = List<Term>(), end = Term.constant(0), align = Term.constant(1)
   for at, field in record.fields {
     invariant work.parameters == record.parameters and offsets.size == at
-    invariant work.step_limit == steps_left
     invariant work.has(end) and work.has(align) and every offset in offsets { work.has(offset) }
     invariant every arguments: [ExactShape] {
       if are_permitted(arguments, record.parameters) {

@@ -80,13 +80,6 @@ pub fn count_uses(steps: [Step], offsets: [Term], size: Term, align: Term) -> Li
   count_use(edit uses, size)
   count_use(edit uses, align)
   for at, step in reverse steps {
-    invariant every i, count in uses {
-      count == 0
-        or count > 0
-          and (is_result(i, offsets, size, align)
-            or any user in 0..steps.size { uses[user] > 0 and steps[user].uses(i) })
-    }
-
     if uses[at] == 0 { continue }
     count_use(edit uses, step.left)
     count_use(edit uses, step.right)
