@@ -4,7 +4,9 @@
 None.
 
 ## Rules that must always hold
-1. For any sizes and alignments that I'm permitted to give, the formulas give exactly the offsets, size and alignment of a direct layout.
+Here and below, what's said of a record also goes for a union, an enum and whatever contains one.
+
+1. For any sizes and alignments that I'm permitted to give, the formulas give exactly the offsets, size and alignment of a direct layout, or I'm told of an overflow.
 2. A rounding is only left out if it can never change a result.
 3. An offset that's marked constant is the same for every type that I can give, and each such offset is marked.
 4. Empty types take no room, and are laid out by the same rules as any other.
@@ -14,16 +16,21 @@ None.
 8. A printed step goes above 2^63 - 1 exactly when the record doesn't fit.
 9. A file gives the same output, messages and exit code whichever line endings it has, in any mix, and with or without a byte-order mark at its start.
 10. However records use one another, their calculations never grow past the limit. I get exact layouts or a refusal, and never part of a listing.
+11. Whichever variant or union field is in use, its data is aligned and lies within the size. A variant's fields never overlap the tag or one another.
+12. An enum's tag can always tell all of its variants apart.
 
 ## Other rules that a user would notice
 - The first mistake in a file stops both commands, and so does a record that always overflows, even if `eval` names another. Nothing is printed but the message.
 - A record that passes the limit on steps is reported as too long, even if it would also always overflow.
 - An argument of a nested record is refused unless it's known to meet that record's bounds for every type that the outer record permits. The size of a record or an array is always known to be a multiple of its alignment.
 - A `type` may have a size that isn't a multiple of its alignment. It can be a field or an array's element, but only an argument for an `unpadded` parameter.
-- An empty field is aligned like any other, and an empty record has size 0 and alignment 1.
+- An empty field is aligned like any other, and an empty record has size 0 and alignment 1. So has a union without fields, and an enum without variants, whatever its tag.
 - An array pads every element, even the last. One of length 0 keeps its element's alignment.
-- Only a record's own size can overflow. A type that's too large does no harm in an array of length 0, or as an argument that isn't stored. But a record that's written in place is a record like any other, so one that always overflows is reported wherever it is.
+- Only a record's own size can overflow. A type that's too large does no harm in an array of length 0, or as an argument that isn't stored, and two members of 2^62 bytes fit in one union. But a record that's written in place is a record like any other, so one that always overflows is reported wherever it is.
 - A record that's written in place can't be an argument, since it has no field to be named after.
 - If a step adds two sums that would both be written out, the second gets a line of its own.
-- A parameter hides a type of the same name. No other name can be declared twice.
+- A maximum of sizes leaves out repeats, and constants that another part always reaches.
+- A parameter hides a type of the same name, but not a tag. No other name can be declared twice, though two variants can have fields of the same name.
+- `union` and `enum` can be names. In a type, they only have their other meaning before a `{`.
+- An enum with tens of thousands of variants takes seconds at most.
 - Types can be nested 1,000 deep in one declaration. Deeper ones are refused, so that they can't overflow the stack.
