@@ -88,6 +88,14 @@ fn rewrite_step(
   if plan == :unused { return Deferred { base: :step(at) } }
 
   prove work.computes(:step(at), step.operation, step.left, step.right)
+
+  // Unlike a maximum of alignments, this isn't a rounding, so nothing can be put off past it.
+  if work.is_max_of_sizes(:step(at)) {
+    first = settle(edit work, left)
+    second = settle(edit work, right)
+    return Deferred { base: work.larger(first, second) }
+  }
+
   prove every arguments: [ExactShape] {
     if are_permitted(arguments, work.parameters) and step.operation == :max {
       work.value(:step(at), arguments)

@@ -88,10 +88,9 @@ pub spec fn Builder.is_alignment(self, term: Term) -> Bool {
   }
 }
 
-// Maximums are only taken of alignments, and numbers are only rounded to alignments.
+// Numbers are only rounded to alignments.
 spec fn Builder.is_suited(self, step: Step) -> Bool {
-  (step.operation == :add or @is_alignment(step.right))
-    and (step.operation != :max or @is_alignment(step.left))
+  step.operation != :round or @is_alignment(step.right)
 }
 
 pub fn Builder.apply(edit self, operation: Operation, left: Term, right: Term) -> Term {
@@ -100,7 +99,7 @@ pub fn Builder.apply(edit self, operation: Operation, left: Term, right: Term) -
 
   match operation {
     :add => @add(left, right)
-    :max => @max(left, right)
+    :max => @larger(left, right)
     :round => @round(left, right)
   }
 }

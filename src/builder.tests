@@ -49,3 +49,21 @@ test "a full builder refuses only a step that's new" {
   expect builder.add(:constant(3), :constant(4)) == :constant(7)
   expect builder.add(twice, :size_of(0)) fails OutOfSteps
 }
+
+test "a maximum of sizes takes a step only if either may be the larger" {
+  var builder = sample()
+  expect builder.larger(:size_of(0), :size_of(0)) == :size_of(0)
+  expect builder.larger(:constant(0), :size_of(0)) == :size_of(0)
+  expect builder.larger(:align_of(2), :constant(12)) == :constant(12)
+  expect builder.steps.is_empty()
+  expect builder.larger(:size_of(0), :constant(12)) == :step(0)
+  expect builder.larger(:constant(12), :size_of(0)) == :step(0)
+  expect builder.larger(:step(0), :constant(12)) == :step(0)
+  expect builder.larger(:step(0), :constant(13)) == :step(1)
+}
+
+test "a number that's too large doesn't hide one that may be larger still" {
+  var builder = sample()
+  huge = builder.add(:constant(amounts.max_size), :constant(1))
+  expect builder.larger(huge, :size_of(0)) == :step(1)
+}

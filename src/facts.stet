@@ -97,9 +97,13 @@ pub fn of_align(at: Size, parameters: [Bounds]) -> Facts {
 }
 
 pub fn of_operation(operation: Operation, a: Facts, b: Facts, parameters: [Bounds]) -> Facts {
-  require suits(operation, a, b)
+  require suits(operation, b)
 
-  if operation == :add { of_sum(a, b, parameters) } else { of_rounding(a, b) }
+  match operation {
+    :add => of_sum(a, b, parameters)
+    :max if not (a.is_alignment and b.is_alignment) => of_larger(a, b, parameters)
+    :max | :round => of_rounding(a, b)
+  }
 }
 
 // Returns the facts of `count` copies of a number, which have the factors of both.
@@ -117,13 +121,9 @@ pub fn Facts.with_factors(self, other: Facts) -> Facts {
   Facts { ..self, modulus: other.modulus, residue: other.residue, aligned_to }
 }
 
-// Maximums are only taken of alignments, and numbers are only rounded to alignments.
-pub fn suits(operation: Operation, a: Facts, b: Facts) -> Bool {
-  match operation {
-    :add => true
-    :max => a.is_alignment and b.is_alignment
-    :round => b.is_alignment
-  }
+// Numbers are only rounded to alignments.
+pub fn suits(operation: Operation, right: Facts) -> Bool {
+  operation != :round or right.is_alignment
 }
 
 fn of_sum(a: Facts, b: Facts, parameters: [Bounds]) -> Facts {
@@ -135,6 +135,15 @@ fn of_sum(a: Facts, b: Facts, parameters: [Bounds]) -> Facts {
     residue: (a.residue + b.residue) % modulus,
     aligned_to: shared_alignments(a, b, parameters),
     is_alignment: false,
+  }
+}
+
+// Either number may be the larger, so only their common factors are kept.
+fn of_larger(a: Facts, b: Facts, parameters: [Bounds]) -> Facts {
+  Facts {
+    ..a.common_factors(b, parameters),
+    least: max(a.least, b.least),
+    most: max(a.most, b.most),
   }
 }
 
@@ -154,7 +163,7 @@ fn shared_alignments(a: Facts, b: Facts, parameters: [Bounds]) -> BitSet {
 }
 
 // Rounding to one power of two keeps a number a multiple of any other. Rounding an alignment gives
-// the larger of the two, so these are also the facts of a maximum.
+// the larger of the two, so these are also the facts of a maximum of alignments.
 fn of_rounding(a: Facts, step: Facts) -> Facts {
   var aligned_to = a.aligned_to
   aligned_to.add_all(step.aligned_to)
@@ -171,6 +180,9 @@ fn of_rounding(a: Facts, step: Facts) -> Facts {
 pub fn Facts.constant(self) -> ByteCount? {
   if @least == @most { ByteCount.of(@least) } else { none }
 }
+
+// Returns true only if this number is never less than the other.
+pub fn Facts.reaches(self, other: Facts) -> Bool { other.most <= @least and other.most < too_large }
 
 // Returns true only if rounding this number to the alignment can never change it.
 pub fn Facts.is_multiple_of(self, step: Facts, parameters: [Bounds]) -> Bool {

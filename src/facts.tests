@@ -39,3 +39,11 @@ test "a number whose range is one value is a constant, unless it's too large" {
   expect of_rounding(plus(align(1), 1), of_constant(8)).constant() is none
   expect plus(of_constant(amounts.max_size), 1).constant() is none
 }
+
+test "a maximum of sizes keeps only what both of them are multiples of" {
+  either = of_operation(:max, size(2), of_constant(24), parameters)
+  expect either.least == 24 and not either.is_alignment
+  expect divides(of_constant(4), either) and not divides(of_constant(8), either)
+  expect not divides(align(2), either)
+  expect divides(align(1), of_operation(:max, size(1), of_constant(24), parameters))
+}

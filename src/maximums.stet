@@ -1,5 +1,26 @@
-// Takes maximums of alignments, without keeping a part that can never be the largest.
+// Takes maximums. One of alignments keeps no part that can never be the largest.
 part of builder
+
+// Returns the larger of any two numbers.
+pub fn Builder.larger(edit self, a: Term, b: Term) -> Term {
+  require @has(a), @has(b)
+  claim @extends(old self) and if succeeds { @computes(result, :max, a, b) }
+
+  if @facts(a).is_alignment and @facts(b).is_alignment { return @max(a, b) }
+  if a == b or @facts(a).reaches(@facts(b)) { return a }
+  if @facts(b).reaches(@facts(a)) { return b }
+
+  @emit(in_order(:max, a, b))
+}
+
+// Whether the term is a maximum of numbers that aren't all alignments.
+pub fn Builder.is_max_of_sizes(self, term: Term) -> Bool {
+  require @has(term)
+
+  term is :step(at)
+    and @steps[at].operation == :max
+    and not (@facts(@steps[at].left).is_alignment and @facts(@steps[at].right).is_alignment)
+}
 
 // Returns the larger of two alignments.
 pub fn Builder.max(edit self, a: Term, b: Term) -> Term {

@@ -33,6 +33,9 @@ pub fn plan(work: Builder, results: Results) -> List<Plan> {
     slack = planner.slack.swap_remove(at)
     if step.operation == :add {
       planner.plan_sum(step, slack)
+    } else if work.is_max_of_sizes(:step(at)) {
+      planner.make_exact(step.left)
+      planner.make_exact(step.right)
     } else {
       planner.plan_rounding(at, step, slack else facts.of_constant(1))
     }

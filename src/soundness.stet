@@ -11,17 +11,18 @@ pub proof fn operation_is_sound(
   x: Int,
   y: Int,
 ) {
-  require are_permitted(arguments, parameters), suits(operation, a, b)
+  require are_permitted(arguments, parameters), suits(operation, b)
   require a.describe(x, arguments), b.describe(y, arguments)
   claim of_operation(operation, a, b, parameters).describe(applied(operation, x, y), arguments)
 
   if operation == :add {
     sum_is_sound(a, b, parameters, arguments, x, y)
+  } else if operation == :max and not (a.is_alignment and b.is_alignment) {
+    larger_is_sound(a, b, parameters, arguments, x, y)
   } else {
     rounding_is_sound(a, b, parameters, arguments, x, y)
+    if operation == :max { amounts.rounded_alignment_is_max(x, y) }
   }
-
-  if operation == :max { amounts.rounded_alignment_is_max(x, y) }
 }
 
 // If both numbers are at their least, then so is the outcome.
@@ -34,11 +35,13 @@ pub proof fn least_is_exact(
   x: Int,
   y: Int,
 ) {
-  require suits(operation, a, b), a.describe(x, arguments), b.describe(y, arguments)
+  require suits(operation, b), a.describe(x, arguments), b.describe(y, arguments)
   require a.least == capped(x), b.least == capped(y)
   claim of_operation(operation, a, b, parameters).least == capped(applied(operation, x, y))
 
-  if operation == :max { amounts.rounded_alignment_is_max(x, y) }
+  if operation == :max and a.is_alignment and b.is_alignment {
+    amounts.rounded_alignment_is_max(x, y)
+  }
 }
 
 pub proof fn copies_are_sound(
@@ -167,6 +170,24 @@ proof fn sum_is_sound(
   prove every p in 0..arguments.size {
     if shared_alignments(a, b, parameters).has(p) { is_multiple(x + y, arguments[p].align) }
   }
+}
+
+proof fn larger_is_sound(
+  a: Facts,
+  b: Facts,
+  parameters: [Bounds],
+  arguments: [ExactShape],
+  x: Int,
+  y: Int,
+) {
+  require are_permitted(arguments, parameters), a.describe(x, arguments), b.describe(y, arguments)
+  claim of_larger(a, b, parameters).describe(max(x, y), arguments)
+
+  factor_is_sound(a, parameters, arguments, x)
+  factor_is_sound(b, parameters, arguments, y)
+  modulus = min(a.factor(), b.factor())
+  amounts.multiple_of_smaller_alignment(x, modulus, a.factor())
+  amounts.multiple_of_smaller_alignment(y, modulus, b.factor())
 }
 
 proof fn rounding_is_sound(
