@@ -2,9 +2,7 @@
 import scan
 import ./amounts { max_size }
 import ./calculation { Calculation, Layout }
-import ./declarations {
-  Record, can_all_fit, direct_offset, direct_shape, is_first_to_overflow, members_of,
-}
+import ./declarations { Record, can_all_fit, is_first_to_overflow }
 import ./derive
 import ./listing
 import ./parser
@@ -41,20 +39,21 @@ fn evaluate(records: [Record], calculations: [Calculation], at: Size, arguments:
   require at < records.size
   proved require derive.are_exact(calculations, records)
   spec is_permitted = are_permitted(exact(arguments), records[at].parameters)
-  spec members = members_of(records[at], records[..at], exact(arguments))
+  spec shape = records[at].body.shape(records[..at], exact(arguments))
+  spec offsets = records[at].body.offsets(records[..at], exact(arguments))
   claim if not is_permitted {
     fails :bad_argument(_)
-  } else if direct_shape(members).size > max_size {
+  } else if shape.size > max_size {
     fails :overflow(_)
   } else {
     succeeds
   }
 
   claim if succeeds {
-    result.shape.size == direct_shape(members).size
-      and result.shape.align == direct_shape(members).align
-      and result.offsets.size == members.size
-      and every i in 0..members.size { result.offsets[i] == direct_offset(members, i) }
+    result.shape.size == shape.size
+      and result.shape.align == shape.align
+      and result.offsets.size == offsets.size
+      and every i in 0..offsets.size { result.offsets[i] == offsets[i] }
   }
 
   check_arguments(records[at], arguments)

@@ -331,3 +331,27 @@ test "a record whose least alignment makes it too large always overflows" {
 test "a parameter hides a type of the same name" {
   expect formulas(`record R<u8> { a: u8 }`).last() == "size = size(u8)"
 }
+
+test "a union's fields are all at 0, and its size is the largest, rounded up" {
+  text = `union Slot<T> { value: T, next: ptr }`
+  expect list_formulas(text).lines() == [
+    "union Slot<T>",
+    "  align = max(align(T), 8)",
+    "  .value = 0  // constant",
+    "  .next = 0  // constant",
+    "  size = round(max(size(T), 8), align)",
+  ]
+  expect list_layout(text, "Slot", ["12:4"])
+    == "union Slot<T>\n  align = 8\n  .value = 0\n  .next = 0\n  size = 16\n"
+  expect formulas(`union Nothing {}`) == ["align = 1  // constant", "size = 0  // constant"]
+}
+
+test "only a union's whole size can overflow" {
+  text = `union Either<A, B> { a: A, b: B }`
+  expect list_layout(text, "Either", ["4611686018427387904:8", "4611686018427387904:1"])
+    .ends_with("size = 4611686018427387904\n")
+  expect list_layout(text, "Either", ["9223372036854775807:1", "2:2"]) fails :overflow(_)
+  expect list_formulas(`union U { a: [u8; 9223372036854775807], b: u16 }`) fails :overflow(
+    "line 1, column 7: overflow: U always needs more than 2^63 - 1 bytes"
+  )
+}

@@ -1,4 +1,5 @@
 // Records as they're declared, and the direct layout that their formulas have to agree with.
+// Unless a comment says otherwise, a "record" is any declaration that has a body, such as a union.
 import ./amounts { ByteCount, is_alignment, is_multiple, max_size, rounded }
 import ./shapes { Bounds, ExactShape, Shape, are_permitted }
 
@@ -9,11 +10,13 @@ pub data Instance { record_at: Size, arguments: List<Type>, position: Size }
 
 pub data Field { name: Text, type: Type }
 
+pub type Body = record(List<Field>) | union(List<Field>)
+
 pub data Record {
   name: Text,
   parameter_names: List<Text>,
   parameters: List<Bounds>,
-  fields: List<Field>,
+  body: Body,
   position: Size,  // where it's declared, in bytes from the start of the input
 }
 
@@ -34,6 +37,10 @@ pub spec fn direct_offset(members: [ExactShape], at: Int) -> Int {
   rounded(direct_end(members[..at]), members[at].align)
 }
 
+pub spec fn direct_offsets(members: [ExactShape]) -> [Int] {
+  range_list(0, members.size).map(at => direct_offset(members, at))
+}
+
 pub spec fn direct_end(members: [ExactShape]) -> Int {
   last = members.last() else return 0
   rounded(direct_end(members[..members.size - 1]), last.align) + last.size
@@ -47,6 +54,20 @@ pub spec fn direct_align(members: [ExactShape]) -> Int {
 pub spec fn direct_shape(members: [ExactShape]) -> ExactShape {
   align = direct_align(members)
   ExactShape { size: rounded(direct_end(members), align), align }
+}
+
+// A union's members all start at 0.
+pub spec fn direct_union(members: [ExactShape]) -> ExactShape {
+  align = direct_align(members)
+  ExactShape { size: rounded(largest_size(members), align), align }
+}
+
+pub spec fn largest_size(members: [ExactShape]) -> Int {
+  claim result >= 0 and every member in members { member.size <= result }
+  claim result == 0 or any member in members { member.size == result }
+
+  last = members.last() else return 0
+  max(largest_size(members[..members.size - 1]), last.size)
 }
 
 // Each element is padded to its alignment, even the last.
@@ -73,6 +94,17 @@ pub proof fn direct_layout_is_safe(members: [ExactShape], at: Int, later: Int) {
   amounts.smaller_alignment_divides(members[at].align, direct_align(members))
 }
 
+// Wherever a union is placed, at a multiple of its alignment, each member is aligned and inside it.
+pub proof fn direct_union_is_safe(members: [ExactShape], at: Int) {
+  require every member in members { is_alignment(member.align) }
+  require 0 <= at < members.size
+  claim is_multiple(direct_union(members).align, members[at].align)
+  claim members[at].size <= direct_union(members).size
+
+  align_covers(members)
+  amounts.smaller_alignment_divides(members[at].align, direct_align(members))
+}
+
 proof fn end_grows(members: [ExactShape], count: Int) {
   require 0 <= count <= members.size, every member in members { member.size >= 0 }
   claim direct_end(members[..count]) <= direct_end(members)
@@ -90,14 +122,35 @@ proof fn align_covers(members: [ExactShape]) {
 
 // The shapes of a record's fields, when it's given these arguments. `earlier` is the records that
 // are declared before it.
-pub spec fn members_of(record: Record, earlier: [Record], arguments: [ExactShape]) -> [ExactShape] {
+pub spec fn members_of(
+  fields: [Field],
+  earlier: [Record],
+  arguments: [ExactShape],
+) -> [ExactShape] {
   decreases (earlier.size, 1, 0)
 
-  record.fields.map(field => shape_of(field.type, earlier, arguments))
+  fields.map(field => shape_of(field.type, earlier, arguments))
+}
+
+pub spec fn Body.shape(self, earlier: [Record], arguments: [ExactShape]) -> ExactShape {
+  decreases (earlier.size, 3, 0)
+
+  match self {
+    :record(fields) => direct_shape(members_of(fields, earlier, arguments))
+    :union(fields) => direct_union(members_of(fields, earlier, arguments))
+  }
+}
+
+// Each field's offset, in the order that they're declared.
+pub spec fn Body.offsets(self, earlier: [Record], arguments: [ExactShape]) -> [Int] {
+  match self {
+    :record(fields) => direct_offsets(members_of(fields, earlier, arguments))
+    :union(fields) => fields.map(_ => 0)
+  }
 }
 
 pub spec fn fits(record: Record, earlier: [Record], arguments: [ExactShape]) -> Bool {
-  direct_shape(members_of(record, earlier, arguments)).size <= max_size
+  record.body.shape(earlier, arguments).size <= max_size
 }
 
 pub spec fn always_overflows(record: Record, earlier: [Record]) -> Bool {
@@ -126,7 +179,7 @@ pub spec fn shape_of(type: Type, earlier: [Record], arguments: [ExactShape]) -> 
     :parameter(at) if at < arguments.size => arguments[at]
     :record(used) if used.record_at < earlier.size => {
       given = shapes_of(used.arguments, earlier, arguments)
-      direct_shape(members_of(earlier[used.record_at], earlier[..used.record_at], given))
+      earlier[used.record_at].body.shape(earlier[..used.record_at], given)
     }
     :array(element, count) => direct_array(shape_of(element, earlier, arguments), count)
     else => direct_shape([])

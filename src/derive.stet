@@ -6,8 +6,8 @@ import ./calculation {
   Calculation, Results, Term, are_distinct, are_in_order, round_to_alignments, value,
 }
 import ./declarations {
-  Instance, Record, Type, always_overflows, can_all_fit, fits, is_first_to_overflow, direct_align,
-  direct_end, direct_offset, direct_shape, members_of, shape_of,
+  Body, Field, Instance, Record, Type, always_overflows, can_all_fit, direct_align, direct_end,
+  direct_offset, fits, is_first_to_overflow, largest_size, members_of, shape_of,
 }
 import ./members { Member, have_shapes }
 import ./shapes { Bounds, Breach, ExactShape, Shape, are_permitted, exact, is_within, smallest }
@@ -32,17 +32,15 @@ pub spec fn are_exact(calculations: [Calculation], records: [Record]) -> Bool {
 
 // Whether the calculation gives the record's direct layout, for all permitted arguments.
 pub spec fn is_exact(found: Calculation, record: Record, earlier: [Record]) -> Bool {
-  gives_shape(found, record, earlier)
-    and found.offsets.size == record.fields.size
-    and every arguments: [ExactShape] {
-      if are_permitted(arguments, record.parameters) {
-        every i in 0..record.fields.size {
-          offset = value(found.offsets[i], found.steps, arguments)
-          offset == direct_offset(members_of(record, earlier, arguments), i)
-            and offset <= found.shape(arguments).size
-        }
+  gives_shape(found, record, earlier) and every arguments: [ExactShape] {
+    if are_permitted(arguments, record.parameters) {
+      offsets = record.body.offsets(earlier, arguments)
+      found.offsets.size == offsets.size and every i in 0..offsets.size {
+        value(found.offsets[i], found.steps, arguments) == offsets[i]
+          and offsets[i] <= found.shape(arguments).size
       }
     }
+  }
 }
 
 pub spec fn all_show_overflow(calculations: [Calculation], records: [Record]) -> Bool {
@@ -71,7 +69,7 @@ pub spec fn step_count(calculations: [Calculation]) -> Int {
 pub spec fn gives_shape(found: Calculation, record: Record, earlier: [Record]) -> Bool {
   every arguments: [ExactShape] {
     if are_permitted(arguments, record.parameters) {
-      found.shape(arguments) == direct_shape(members_of(record, earlier, arguments))
+      found.shape(arguments) == record.body.shape(earlier, arguments)
     }
   }
 }
@@ -123,13 +121,37 @@ fn calculate(record: Record, earlier: Earlier, edit steps_left: Size) -> Calcula
   }
 
   var work = Builder.new(record.parameters, steps_left)
+  direct = match record.body {
+    :record(fields) => lay_out_record(edit work, fields, earlier)
+    :union(fields) => lay_out_union(edit work, fields, earlier)
+  }
+
+  if work.facts(direct.size).least == too_large {
+    fail TooLarge { record_at: earlier.records.size }
+  }
+
+  // `least` is the size for the smallest arguments, so the record fits for those.
+  prove fits(record, earlier.records, smallest(record.parameters))
+
+  results = absorption.simplify(edit work, direct)
+  steps_left -= work.steps.size
+  found = work.finish(results)
+  proof overflow_is_shown(found, record, earlier.records)
+  found
+}
+
+fn lay_out_record(edit work: Builder, fields: [Field], earlier: Earlier) -> Results {
+  claim if succeeds {
+    work.extends(old work) and lays_out(result, :record(fields), work, earlier.records)
+  }
+
   var offsets = List<Term>(), end = Term.constant(0), align = Term.constant(1)
-  for at, field in record.fields {
-    invariant work.parameters == record.parameters and offsets.size == at
+  for at, field in fields {
+    invariant work.extends(old work) and offsets.size == at
     invariant work.has(end) and work.has(align) and every offset in offsets { work.has(offset) }
     invariant every arguments: [ExactShape] {
-      if are_permitted(arguments, record.parameters) {
-        shapes = members_of(record, earlier.records, arguments)
+      if are_permitted(arguments, work.parameters) {
+        shapes = members_of(fields, earlier.records, arguments)
         work.value(end, arguments) == direct_end(shapes[..at])
           and work.value(align, arguments) == direct_align(shapes[..at])
           and every i in 0..at {
@@ -146,17 +168,48 @@ fn calculate(record: Record, earlier: Earlier, edit steps_left: Size) -> Calcula
     align = work.max(align, member.align)
   }
 
-  size = work.round(end, align)
-  if work.facts(size).least == too_large { fail TooLarge { record_at: earlier.records.size } }
+  Results { offsets, size: work.round(end, align), align }
+}
 
-  // `least` is the size for the smallest arguments, so the record fits for those.
-  prove fits(record, earlier.records, smallest(record.parameters))
+fn lay_out_union(edit work: Builder, fields: [Field], earlier: Earlier) -> Results {
+  claim if succeeds {
+    work.extends(old work) and lays_out(result, :union(fields), work, earlier.records)
+  }
 
-  results = absorption.simplify(edit work, Results { offsets, size, align })
-  steps_left -= work.steps.size
-  found = work.finish(results)
-  proof overflow_is_shown(found, record, earlier.records)
-  found
+  var largest = Term.constant(0), align = Term.constant(1)
+  for at, field in fields {
+    invariant work.extends(old work) and work.has(largest) and work.has(align)
+    invariant every arguments: [ExactShape] {
+      if are_permitted(arguments, work.parameters) {
+        shapes = members_of(fields, earlier.records, arguments)
+        work.value(largest, arguments) == largest_size(shapes[..at])
+          and work.value(align, arguments) == direct_align(shapes[..at])
+      }
+    }
+
+    member = member_for(edit work, field.type, earlier)
+    largest = work.larger(largest, member.size)
+    align = work.max(align, member.align)
+  }
+
+  offsets = List.filled(fields.size, Term.constant(0))
+  Results { offsets, size: work.round(largest, align), align }
+}
+
+// Whether the results are the body's direct layout, for all permitted arguments.
+spec fn lays_out(results: Results, body: Body, work: Builder, earlier: [Record]) -> Bool {
+  work.has_all(results) and work.is_alignment(results.align) and every arguments: [ExactShape] {
+    if are_permitted(arguments, work.parameters) {
+      shape = body.shape(earlier, arguments)
+      offsets = body.offsets(earlier, arguments)
+      work.value(results.size, arguments) == shape.size
+        and work.value(results.align, arguments) == shape.align
+        and results.offsets.size == offsets.size
+        and every i in 0..offsets.size {
+          work.value(results.offsets[i], arguments) == offsets[i] and offsets[i] <= shape.size
+        }
+    }
+  }
 }
 
 proof fn overflow_is_shown(found: Calculation, record: Record, earlier: [Record]) {

@@ -1,6 +1,5 @@
 import random
 import ./calculation { Layout }
-import ./declarations { Field }
 import ./model
 import ./parser
 import ./shapes { Shape }
@@ -10,7 +9,7 @@ fn record_of(types: [Type]) -> Record {
     name: "R",
     parameter_names: ["T"],
     parameters: [Bounds {}],
-    fields: types.map(type => Field { name: "field", type }),
+    body: :record(types.map(type => Field { name: "field", type })),
     position: 0,
   }
 }

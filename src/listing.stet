@@ -1,7 +1,7 @@
 // Writes calculations and layouts as text.
 import ./amounts { max_alignment }
 import ./calculation { Calculation, Layout, Step, Term }
-import ./declarations { Record }
+import ./declarations { Body, Record }
 import ./shapes { Breach }
 
 // A step that's only used once is written where it's used, unless it's longer than this.
@@ -29,14 +29,14 @@ pub fn write(record: Record, found: Calculation) -> Text {
   }
 
   writer.define("align", found.align)
-  for at, field in record.fields { writer.define(".{field.name}", found.offsets[at]) }
+  for at, label in labels(record.body) { writer.define(label, found.offsets[at]) }
   writer.define("size", found.size)
   take writer.output
 }
 
 pub fn write_layout(record: Record, layout: Layout) -> Text {
   var output = "{heading(record)}\n  align = {layout.shape.align}\n"
-  for at, field in record.fields { output.add("  .{field.name} = {layout.offsets[at]}\n") }
+  for at, label in labels(record.body) { output.add("  {label} = {layout.offsets[at]}\n") }
   output.add("  size = {layout.shape.size}\n")
   output
 }
@@ -53,9 +53,14 @@ pub fn write_bound(record: Record, at: Size, bound: Breach) -> Text {
   }
 }
 
-fn heading(record: Record) -> Text {
-  if record.parameters.is_empty() { return "record {record.name}" }
+// Returns the name of each offset.
+fn labels(body: Body) -> List<Text> {
+  match body {
+    :record(fields) | :union(fields) => fields.map(field => ".{field.name}")
+  }
+}
 
+fn heading(record: Record) -> Text {
   var clauses = List<Text>()
   for at, bounds in record.parameters {
     if bounds.min_align > 1 { clauses.push(write_bound(record, at, :min_align)) }
@@ -64,8 +69,13 @@ fn heading(record: Record) -> Text {
     if not bounds.is_padded { clauses.push("unpadded({record.parameter_names[at]})") }
   }
 
-  generic = "record {record.name}<{record.parameter_names.join(", ")}>"
-  if clauses.is_empty() { generic } else { "{generic} where {clauses.join(", ")}" }
+  generics = if record.parameters.is_empty() { "" } else { "<{record.parameter_names.join(", ")}>" }
+  start = match record.body {
+    :record(_) => "record {record.name}{generics}"
+    :union(_) => "union {record.name}{generics}"
+  }
+
+  if clauses.is_empty() { start } else { "{start} where {clauses.join(", ")}" }
 }
 
 fn Writer.define(edit self, name: Str, term: Term) {

@@ -16,7 +16,7 @@ fn listings(samples: [Sample]) -> List<(Sample, Text)> {
   records = model.all_records(samples)
   listed = commands.list_formulas(model.declare(samples)).split_text("\n\n").list()
   expect listed.map(text => "{text.lines()[0].cut('<').0}")
-    == records.map(record => "record {record.name}")
+    == records.map(record => "{record.form.keyword()} {record.name}")
   List.filled_by(records.size, at => (records[at], "{listed[at]}"))
 }
 
@@ -26,7 +26,7 @@ test "the printed formulas give the model's layout" (seed: u64) {
   for (record, listed) in listings(samples) {
     for _ in 0..10 {
       arguments = model.random_arguments(edit rng, record.parameters)
-      expect follow(listed, arguments) == model.lay_out(record.fields, samples, arguments)
+      expect follow(listed, arguments) == model.lay_out(record, samples, arguments)
     }
   }
 }
@@ -36,8 +36,8 @@ test "exactly the results that never change are marked constant" (seed: u64) {
   var rng = random.new(seed)
   samples = model.random_valid_samples(edit rng)
   for (record, listed) in listings(samples) {
-    least = model.lay_out(record.fields, samples, model.smallest(record.parameters))
-    most = model.lay_out(record.fields, samples, model.largest(record.parameters))
+    least = model.lay_out(record, samples, model.smallest(record.parameters))
+    most = model.lay_out(record, samples, model.largest(record.parameters))
     for i, line in listed.lines()[1..].filter(line => not line.starts_with("  t")) {
       expect line.ends_with("// constant") == (least[i] == most[i])
     }
@@ -53,7 +53,7 @@ test "eval prints the model's layout if it fits, and reports an overflow if not"
       words = arguments.map(argument => "{argument.size}:{argument.align}")
       if model.fits(record, samples, arguments) {
         expect follow(commands.list_layout(text, record.name, words), [])
-          == model.lay_out(record.fields, samples, arguments)
+          == model.lay_out(record, samples, arguments)
       } else {
         expect commands.list_layout(text, record.name, words) fails :overflow(_)
       }
@@ -90,18 +90,20 @@ test "the printed steps are the calculation's own, and none is repeated" (seed: 
   }
 }
 
-test "each part of a printed maximum is sometimes the largest" (seed: u64) {
+test "each part of a printed maximum of alignments is sometimes the largest" (seed: u64) {
   var rng = random.new(seed)
   for _ in 0..20 {
     for (record, listed) in listings(model.random_valid_samples(edit rng)) {
       found = read_listing(listed)
-      used =
-        found.steps.filter(step => step.operation != :max).flat_map(step => [step.left, step.right])
-      watched = (reader.result_terms(found) + used).filter(
-        term => term is :step(at) and found.steps[at].operation == :max
-      )
+      is_max = List.filled_by(found.steps.size, at => reader.is_max_of_alignments(found, at))
+      var used = reader.result_terms(found)
       for at, step in found.steps {
-        if step.operation != :max { continue }
+        if not is_max[at] { used.extend([step.left, step.right]) }
+      }
+
+      watched = used.filter(term => term is :step(at) and is_max[at])
+      for at in 0..found.steps.size {
+        if not is_max[at] { continue }
         expect not reader.can_skip(found, at, watched, model.extremes(record.parameters))
       }
     }
@@ -131,7 +133,9 @@ test "a sum of sizes is rounded only if its padding can change" (seed: u64) {
 test "hardly any printed step can be skipped without changing a result" {
   var rng = random.new(1), trial_rng = random.new(2), step_count = 0, skippable = 0
   for _ in 0..500 {
-    for (record, listed) in listings(model.random_samples(edit rng, has_huge: false)) {
+    for (record, listed) in listings(
+      model.random_samples(edit rng, has_huge: false, only_records: true)
+    ) {
       found = read_listing(listed)
       trials = List.filled_by(1000, _ => model.random_arguments(edit trial_rng, record.parameters))
       step_count += found.steps.size

@@ -176,9 +176,9 @@ test "a byte-order mark at the start is ignored, and isn't a column" with scenar
 test "a byte-order mark anywhere else is a mistake, except in a comment" with scenarios {
   with_tool(() => {
     expect run_command("derive", input: "\u{feff}\u{feff}{pair}")
-      == refused(1, "line 1, column 1: expected `record` or `type`")
+      == refused(1, "line 1, column 1: expected `record`, `union` or `type`")
     expect run_command("derive", input: "{each("\n", "\r")}\u{feff}{pair}")
-      == refused(1, "line 2, column 1: expected `record` or `type`")
+      == refused(1, "line 2, column 1: expected `record`, `union` or `type`")
     expect run_command("derive", input: "record \u{feff}R \{}")
       == refused(1, "line 1, column 8: expected a name")
     expect run_command("derive", input: "// \u{feff}\n{pair}")

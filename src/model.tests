@@ -9,9 +9,11 @@ pub type Kind =
   | parameter(Int)
   | array(Kind, Int)
   | instance(Int, List<Kind>)
-  | in_place(List<Kind>)
+  | in_place(Form, List<Kind>)
 
-pub data Sample { name: Text, parameters: List<Limits>, fields: List<Kind> }
+pub type Form = record | union
+
+pub data Sample { name: Text, parameters: List<Limits>, fields: List<Kind>, form: Form = :record }
 
 pub const largest_size: i128 = (1 << 63) - 1
 
@@ -21,10 +23,28 @@ pub const ceiling: i128 = 1 << 64
 const fixed_sizes = [0, 1, 2, 3, 4, 6, 8, 12, 16]
 
 // Returns a record's alignment, its offsets and its size, in the order that they're printed.
-pub fn lay_out(fields: [Kind], samples: [Sample], arguments: [Measure]) -> List<i128> {
+pub fn lay_out(record: Sample, samples: [Sample], arguments: [Measure]) -> List<i128> {
+  arrange(record.form, record.fields.map(field => measure(field, samples, arguments)))
+}
+
+fn arrange(form: Form, members: [Measure]) -> List<i128> {
+  match form {
+    :record => in_a_row(members)
+    :union => {
+      whole = overlaid(members)
+      [whole.align] + members.map(_ => i128(0)) + [whole.size]
+    }
+  }
+}
+
+fn overlaid(members: [Measure]) -> Measure {
+  align = members.map(member => member.align).max() else 1
+  Measure { size: padded(members.map(member => member.size).max() else 0, align), align }
+}
+
+fn in_a_row(members: [Measure]) -> List<i128> {
   var offsets = List<i128>(), end = i128(0), align = i128(1)
-  for field in fields {
-    member = measure(field, samples, arguments)
+  for member in members {
     offset = padded(end, member.align)
     offsets.push(offset)
     end = offset + member.size
@@ -37,12 +57,12 @@ pub fn lay_out(fields: [Kind], samples: [Sample], arguments: [Measure]) -> List<
 pub fn padded(n: i128, align: i128) -> i128 { min((n + align - 1) / align * align, ceiling) }
 
 pub fn fits(record: Sample, samples: [Sample], arguments: [Measure]) -> Bool {
-  measure(:in_place(record.fields), samples, arguments).size <= largest_size
+  measure(:in_place(record.form, record.fields), samples, arguments).size <= largest_size
 }
 
 // Returns the size of a record that uses no other.
 pub fn size_of(fields: [Kind], arguments: [Measure]) -> i128 {
-  measure(:in_place(fields), [], arguments).size
+  measure(:in_place(:record, fields), [], arguments).size
 }
 
 // No size shrinks as an argument grows, so the smallest arguments have the best chance.
@@ -59,12 +79,12 @@ fn measure(kind: Kind, samples: [Sample], arguments: [Measure]) -> Measure {
       Measure { size: min(padded(one.size, one.align) * count, ceiling), align: one.align }
     }
     :instance(at, given) => measure(
-      :in_place(samples[at].fields),
+      :in_place(samples[at].form, samples[at].fields),
       samples,
       given.map(inner => measure(inner, samples, arguments)),
     )
-    :in_place(fields) => {
-      numbers = lay_out(fields, samples, arguments)
+    :in_place(form, fields) => {
+      numbers = arrange(form, fields.map(field => measure(field, samples, arguments)))
       Measure { size: numbers[numbers.size - 1], align: numbers[0] }
     }
   }
@@ -75,8 +95,8 @@ pub fn all_records(samples: [Sample]) -> List<Sample> {
   var records = List<Sample>()
   for sample in samples {
     for i, field in sample.fields {
-      fields = fields_in_place(field) else continue
-      records.append(all_records([Sample { ..sample, name: "{sample.name}.f{i}", fields }]))
+      :in_place(form, fields) = innermost(field) else continue
+      records.append(all_records([Sample { ..sample, name: "{sample.name}.f{i}", fields, form }]))
     }
 
     records.push(sample)
@@ -85,26 +105,33 @@ pub fn all_records(samples: [Sample]) -> List<Sample> {
   records
 }
 
-fn fields_in_place(kind: Kind) -> List<Kind>? {
-  match kind {
-    :in_place(fields) => fields
-    :array(element, _) => fields_in_place(element)
-    :fixed(_, _) | :parameter(_) | :instance(_, _) => none
-  }
+fn innermost(kind: Kind) -> Kind {
+  if kind is :array(element, _) { innermost(element) } else { kind }
 }
 
 // What a field's type is drawn from.
-data Choices { samples: [Sample], parameters: [Limits], has_huge: Bool, is_argument: Bool = false }
+data Choices {
+  samples: [Sample],
+  parameters: [Limits],
+  has_huge: Bool,
+  only_records: Bool = false,
+  is_argument: Bool = false,
+}
 
 // Returns three records. With `has_huge`, some of their types and arrays are near the largest size.
-pub fn random_samples(edit rng: random.Rng, has_huge: Bool) -> List<Sample> {
+pub fn random_samples(
+  edit rng: random.Rng,
+  has_huge: Bool,
+  only_records: Bool = false,
+) -> List<Sample> {
   var samples = List<Sample>()
   for at in 0..3 {
     count = if rng.below(8) == 0 { 0 } else { 1 + rng.below(3) }
     parameters = List.filled_by(count, _ => random_limits(edit rng))
-    choices = Choices { samples, parameters, has_huge }
+    choices = Choices { samples, parameters, has_huge, only_records }
     fields = List.filled_by(rng.below(7), _ => random_kind(edit rng, choices, 2))
-    samples.push(Sample { name: "R{at}", parameters, fields })
+    form = random_form(edit rng, choices)
+    samples.push(Sample { name: "R{at}", parameters, fields, form })
   }
 
   samples
@@ -119,6 +146,10 @@ pub fn random_valid_samples(edit rng: random.Rng) -> List<Sample> {
   }
 }
 
+fn random_form(edit rng: random.Rng, choices: Choices) -> Form {
+  if choices.only_records or rng.below(2) == 0 { :record } else { :union }
+}
+
 fn random_limits(edit rng: random.Rng) -> Limits {
   min_align = if rng.below(3) == 0 { 1 << rng.below(4) } else { 1 }
   Limits {
@@ -130,7 +161,7 @@ fn random_limits(edit rng: random.Rng) -> Limits {
 }
 
 fn random_kind(edit rng: random.Rng, choices: Choices, depth: Int) -> Kind {
-  Choices { samples, parameters, has_huge, is_argument } = choices
+  Choices { samples, parameters, has_huge, is_argument, .. } = choices
   is_huge = has_huge and rng.below(4) == 0
   match rng.below(if depth == 0 { 7 } else { 11 }) {
     0..=3 if not parameters.is_empty() => :parameter(rng.below(parameters.size))
@@ -152,8 +183,10 @@ fn random_kind(edit rng: random.Rng, choices: Choices, depth: Int) -> Kind {
         }
       }))
     }
-    10 if not is_argument =>
-      :in_place(List.filled_by(rng.below(4), _ => random_kind(edit rng, choices, depth - 1)))
+    10 if not is_argument => :in_place(
+      random_form(edit rng, choices),
+      List.filled_by(rng.below(4), _ => random_kind(edit rng, choices, depth - 1)),
+    )
     else => {
       size = 1 << rng.below(5)
       :fixed(size, size)
@@ -199,7 +232,8 @@ fn random_addend(edit rng: random.Rng, parameter_count: Size, depth: Int) -> Kin
     0 => :fixed(rng.below(8), 1)
     4 | 5 => :array(random_addend(edit rng, parameter_count, depth - 1), rng.below(9))
     6 => :in_place(
-      List.filled_by(rng.below(4), _ => random_addend(edit rng, parameter_count, depth - 1))
+      :record,
+      List.filled_by(rng.below(4), _ => random_addend(edit rng, parameter_count, depth - 1)),
     )
     else => :parameter(rng.below(parameter_count))
   }
@@ -216,7 +250,7 @@ fn always_meets(kind: Kind, limits: Limits, samples: [Sample], parameters: [Limi
   (is_padded, size_factor) = match kind {
     :fixed(size, align) => (size % align == 0, i128(size))
     :parameter(at) => (parameters[at].is_padded, i128(parameters[at].size_factor))
-    :array(_, _) | :instance(_, _) | :in_place(_) => (true, least.align)
+    :array(_, _) | :instance(_, _) | :in_place(_, _) => (true, least.align)
   }
 
   least.align >= limits.min_align
@@ -290,14 +324,21 @@ fn size_unit(limits: Limits, align: i128) -> i128 {
 pub fn declare(samples: [Sample]) -> Text {
   var types = Set<Text>(), records = ""
   for sample in samples {
-    records.add("{heading(sample)} {spell(:in_place(sample.fields), edit types)}\n")
+    records.add("{heading(sample)} {spell_fields(sample.fields, edit types)}\n")
   }
 
   types.keys().join("") + records
 }
 
+pub fn Form.keyword(self) -> Str {
+  match self {
+    :record => "record"
+    :union => "union"
+  }
+}
+
 fn heading(sample: Sample) -> Text {
-  if sample.parameters.is_empty() { return "record {sample.name}" }
+  if sample.parameters.is_empty() { return "{sample.form.keyword()} {sample.name}" }
 
   var names = List<Text>(), bounds = List<Text>()
   for i, limits in sample.parameters {
@@ -307,7 +348,7 @@ fn heading(sample: Sample) -> Text {
     if not limits.is_padded { bounds.push("unpadded(T{i})") }
   }
 
-  "record {sample.name}<{names.join(", ")}> where {bounds.join(", ")}"
+  "{sample.form.keyword()} {sample.name}<{names.join(", ")}> where {bounds.join(", ")}"
 }
 
 // Adds the declaration of each fixed type that it names to `types`.
@@ -321,11 +362,14 @@ fn spell(kind: Kind, edit types: Set<Text>) -> Text {
     :array(element, count) => "[{spell(element, edit types)}; {count}]"
     :instance(at, []) => "R{at}"
     :instance(at, given) => "R{at}<{given.map(inner => spell(inner, edit types)).join(", ")}>"
-    :in_place(fields) => {
-      spelled = List.filled_by(fields.size, i => "f{i}: {spell(fields[i], edit types)}")
-      "\{{spelled.join(", ")}}"
-    }
+    :in_place(:record, fields) => spell_fields(fields, edit types)
+    :in_place(form, fields) => "{form.keyword()} {spell_fields(fields, edit types)}"
   }
+}
+
+fn spell_fields(fields: [Kind], edit types: Set<Text>) -> Text {
+  spelled = List.filled_by(fields.size, i => "f{i}: {spell(fields[i], edit types)}")
+  "\{{spelled.join(", ")}}"
 }
 
 test "the drawn records are of every sort that the other tests count on" {
@@ -335,16 +379,18 @@ test "the drawn records are of every sort that the other tests count on" {
     for record in all_records(samples) {
       arguments = random_arguments(edit rng, record.parameters)
       if record.parameters.is_empty() { counts.increment("no parameters") }
+      counts.increment(record.form.keyword())
       if record.name.has('.') { counts.increment("in place") }
       if always_overflows(record, samples) {
         counts.increment("always overflows")
       } else if not fits(record, samples, arguments) {
         counts.increment("overflows for its arguments")
-      } else if measure(:in_place(record.fields), samples, arguments).size > largest_size / 2 {
+      } else if measure(:in_place(record.form, record.fields), samples, arguments).size
+          > largest_size / 2 {
         counts.increment("only just fits")
       }
     }
   }
 
-  expect counts.size == 5 and counts.all((_, count) => count >= 20)
+  expect counts.size == 7 and counts.all((_, count) => count >= 20)
 }

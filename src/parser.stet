@@ -1,7 +1,7 @@
 // Reads declarations. README.md has the syntax.
 import scan { ParseError }
 import ./amounts { Alignment, ByteCount }
-import ./declarations { Field, Instance, Record, Type }
+import ./declarations { Body, Field, Instance, Record, Type }
 import ./shapes { Bounds, Shape }
 
 const word_bytes = ascii_set_where(c => c is 'a'..='z' | 'A'..='Z' | '0'..='9' | '_')
@@ -28,6 +28,8 @@ const built_in_sizes: List<(Text, Alignment)> = [
 // Types are read by recursion, so deeper input is refused before it can use up the stack.
 const max_nesting = 1000
 
+type Keyword = record | union
+
 type Meaning = known(Shape) | record(at: Size)
 
 type Parser { input: scan.Scanner, types: Map<Text, Meaning>, records: List<Record> }
@@ -49,18 +51,26 @@ pub fn parse(text: Str) -> List<Record> fails ParseError {
   }
 
   while parser.input.skip_to_token() is not none {
-    if parser.eat_keyword("record") {
-      parser.read_record() catch TooDeep(_) {
+    if parser.read_keyword() is some(keyword) {
+      parser.read_record(keyword) catch TooDeep(_) {
         fail parser.input.error("types are nested more than {max_nesting} deep")
       }
     } else if parser.eat_keyword("type") {
       parser.read_known_type()
     } else {
-      fail parser.input.error("expected `record` or `type`")
+      fail parser.input.error("expected `record`, `union` or `type`")
     }
   }
 
   take parser.records
+}
+
+fn Parser.read_keyword(edit self) -> Keyword? {
+  for keyword in Keyword.all {
+    if @eat_keyword(keyword.name) { return keyword }
+  }
+
+  none
 }
 
 // Vec3: size 12, align 4
@@ -75,7 +85,7 @@ fn Parser.read_known_type(edit self) {
 }
 
 // Pair<A, B> where align(A) <= 8 { first: A, second: B }
-fn Parser.read_record(edit self) {
+fn Parser.read_record(edit self, keyword: Keyword) {
   position = @next_position()
   name = @read_new_type_name()
   var scope = @read_parameters()
@@ -84,17 +94,21 @@ fn Parser.read_record(edit self) {
     while @input.eat_token(",") { @read_bound(edit scope) }
   }
 
-  @types[name] = :record(@read_body(name, position, scope))
+  @types[name] = :record(@read_body(keyword, name, position, scope))
 }
 
-// Reads the fields in braces, and returns the new record's place in the list.
-fn Parser.read_body(edit self, name: Str, position: Size, scope: Scope) -> Size {
-  fields = @read_fields(name, scope)
+// Reads what's in braces, and returns the new record's place in the list.
+fn Parser.read_body(edit self, keyword: Keyword, name: Str, position: Size, scope: Scope) -> Size {
+  body: Body = match keyword {
+    :record => :record(@read_fields(name, scope))
+    :union => :union(@read_fields(name, scope))
+  }
+
   @records.push(Record {
     name,
     parameter_names: scope.positions.keys(),
     parameters: scope.bounds,
-    fields,
+    body,
     position,
   })
 
@@ -200,8 +214,9 @@ fn Parser.read_type(edit self, scope: Scope, place: Place?) -> Type {
   }
 
   position = @next_position()
-  if place is some(Place { record_name, field_name }) and @input.peek_byte() == '{' {
-    record_at = @read_body("{record_name}.{field_name}", position, scope)
+  if @read_start_in_place() is some(keyword) {
+    Place { record_name, field_name } = place else fail @input.error_at(position, "expected a type")
+    record_at = @read_body(keyword, "{record_name}.{field_name}", position, scope)
     arguments = List.filled_by(scope.bounds.size, at => Type.parameter(at))
     return :record(Instance { record_at, arguments, position })
   }
@@ -215,6 +230,18 @@ fn Parser.read_type(edit self, scope: Scope, place: Place?) -> Type {
     :known(shape) => :known(shape)
     :record(at) => :record(@read_instance(at, position, scope))
   }
+}
+
+// Reads up to the brace of a body that's written in place, if one is next. Without a brace after
+// it, `union` is a name like any other.
+fn Parser.read_start_in_place(edit self) -> Keyword? {
+  if @input.skip_to_token() == '{' { return :record }
+
+  var ahead = copy @input
+  if not ahead.eat_keyword("union", word_bytes) or ahead.skip_to_token() != '{' { return none }
+
+  @input = ahead
+  :union
 }
 
 // Reads what follows the name in `Pair<T, u8>`.

@@ -10,17 +10,17 @@ test "a record is read with its parameters and fields" {
     `
   [record] = parse(text) else panic("expected one record")
   expect record.name == "Tagged" and record.parameter_names == ["A", "B"]
-  expect record.fields == [
+  expect record.body == :record([
     Field { name: "tag", type: :known(Shape { size: 2, align: 2 }) },
     Field { name: "at", type: :known(Shape { size: 12, align: 4 }) },
     Field { name: "value", type: :parameter(1) },
-  ]
+  ])
 }
 
 test "there needn't be any declarations" { expect parse(" // nothing\n").is_empty() }
 
 test "a mistake is reported where it is" {
-  expect problem(`struct R {}`) == "1:1: expected `record` or `type`"
+  expect problem(`struct R {}`) == "1:1: expected `record`, `union` or `type`"
   expect problem(`record 2R {}`) == "1:8: expected a name"
   expect problem(`record R { a: u8 b: u8 }`) == "1:18: expected `,` or `}`"
   expect problem(`record R { a: u8,`) == "1:18: expected a field's name"
@@ -83,4 +83,21 @@ test "a record that's written in place is named after its field" {
   expect records.map(record => record.name) == ["R.a.b", "R.a", "R.d", "R"]
   expect records.all(record => record.parameters == [Bounds { max_align: 8 }])
   expect problem(`record B<T> {} record R { a: B<{}> }`) == "1:32: expected a type"
+}
+
+test "a union shares its names with records, and can be written in place" {
+  expect problem(`record A {} union A {}`) == "1:19: there's already a type A"
+  expect problem(`union U { a: u8, a: u8 }`) == "1:18: there's already a field a"
+  expect problem(`union U { a: U }`) == "1:14: no type U is declared above"
+  records = parse("union U<T,> \{ a: [union // why\n \{ b: \{ c: T }, }; 2], }")
+  expect records.map(record => (record.name, record.body is :union(_)))
+    == [("U.a.b", false), ("U.a", true), ("U", true)]
+  expect problem(`record B<T> {} record R { a: B<union {}> }`) == "1:32: expected a type"
+}
+
+test "`union` is still a name" {
+  expect problem(`type union: size 1, align 1 record R { union: union, b: [union; 2] }`) == "none"
+  expect problem(`record union<T> { a: T } record R { a: union<union<u8>> }`) == "none"
+  expect problem(`record R<union> where unpadded(union) { a: union }`) == "none"
+  expect problem(`record R { a: unions {} }`) == "1:15: no type unions is declared above"
 }

@@ -105,6 +105,18 @@ pub fn can_skip(found: Calculation, at: Size, watched: [Term], trials: [List<Mea
   })
 }
 
+// Returns the terms that a maximum is of, through any maximums in it. Any other term is its own.
+pub fn parts(found: Calculation, term: Term) -> List<Term> {
+  :step(at) = term else return [term]
+  Step { operation: :max, left, right } = found.steps[at] else return [term]
+  parts(found, left) + parts(found, right)
+}
+
+pub fn is_max_of_alignments(found: Calculation, at: Size) -> Bool {
+  parts(found, :step(at))
+    .all(part => part is :align_of(_) or part is :constant(n) and n.is_power_of_two())
+}
+
 pub fn result_terms(found: Calculation) -> List<Term> {
   [found.align] + found.offsets + [found.size]
 }
