@@ -1,7 +1,9 @@
 // Records as they're declared, and the direct layout that their formulas have to agree with.
-// Unless a comment says otherwise, a "record" is any declaration that has a body, such as a union.
+// Unless a comment says otherwise, a "record" is any declaration that has a body, even a union or
+// an enum.
 import ./amounts { ByteCount, is_alignment, is_multiple, max_size, rounded }
 import ./shapes { Bounds, ExactShape, Shape, are_permitted }
+import ./tags { Tag }
 
 pub type Type = known(Shape) | parameter(Size) | record(Instance) | array(Type, ByteCount)
 
@@ -10,7 +12,13 @@ pub data Instance { record_at: Size, arguments: List<Type>, position: Size }
 
 pub data Field { name: Text, type: Type }
 
-pub type Body = record(List<Field>) | union(List<Field>)
+// Fields in parentheses are named by their numbers.
+pub data Variant { name: Text, fields: List<Field> }
+
+pub type Enum { pub readonly tag: Tag, pub readonly variants: List<Variant> }
+  claim @variants.size <= @tag.number_count()
+
+pub type Body = record(List<Field>) | union(List<Field>) | enum(Enum)
 
 pub data Record {
   name: Text,
@@ -18,6 +26,14 @@ pub data Record {
   parameters: List<Bounds>,
   body: Body,
   position: Size,  // where it's declared, in bytes from the start of the input
+}
+
+// Returns none if the stated tag is too small.
+pub fn Enum.new(stated: Tag?, take variants: List<Variant>) -> Enum? {
+  claim (result is none) == (stated is some(tag) and (old variants).size > tag.number_count())
+
+  tag = stated else tags.smallest_for(variants.size)
+  if tag.can_number(variants.size) { Enum { tag, variants } } else { none }
 }
 
 // Returns a message if the record doesn't take this many arguments.
@@ -60,6 +76,21 @@ pub spec fn direct_shape(members: [ExactShape]) -> ExactShape {
 pub spec fn direct_union(members: [ExactShape]) -> ExactShape {
   align = direct_align(members)
   ExactShape { size: rounded(largest_size(members), align), align }
+}
+
+// Each variant is a record that begins with the tag, and an enum is the union of those records.
+pub spec fn direct_enum(tag: Tag, variants: [[ExactShape]]) -> ExactShape {
+  direct_union(variants.map(members => direct_shape(tagged(tag, members))))
+}
+
+// Every variant's offsets in turn, without the tag's.
+pub spec fn direct_enum_offsets(tag: Tag, variants: [[ExactShape]]) -> [Int] {
+  last = variants.last() else return []
+  direct_enum_offsets(tag, variants[..variants.size - 1]) + direct_offsets(tagged(tag, last))[1..]
+}
+
+pub spec fn tagged(tag: Tag, members: [ExactShape]) -> [ExactShape] {
+  [ExactShape { size: tag.size, align: tag.size }] + members
 }
 
 pub spec fn largest_size(members: [ExactShape]) -> Int {
@@ -105,6 +136,44 @@ pub proof fn direct_union_is_safe(members: [ExactShape], at: Int) {
   amounts.smaller_alignment_divides(members[at].align, direct_align(members))
 }
 
+// Wherever an enum is placed, at a multiple of its alignment, and whichever variant it holds, the
+// tag and each field are aligned, inside the enum and clear of one another. Member 0 is the tag.
+pub proof fn direct_enum_is_safe(
+  tag: Tag,
+  variants: [[ExactShape]],
+  held: Int,
+  at: Int,
+  later: Int,
+) {
+  require every members in variants {
+    every member in members { member.size >= 0 and is_alignment(member.align) }
+  }
+
+  require 0 <= held < variants.size, 0 <= at <= variants[held].size
+
+  spec members = tagged(tag, variants[held])
+  claim direct_offset(members, 0) == 0
+  claim is_multiple(direct_offset(members, at), members[at].align)
+  claim is_multiple(direct_enum(tag, variants).align, members[at].align)
+  claim direct_offset(members, at) + members[at].size <= direct_enum(tag, variants).size
+  claim if at < later < members.size {
+    direct_offset(members, at) + members[at].size <= direct_offset(members, later)
+  }
+
+  records = variants.map(fields => direct_shape(tagged(tag, fields)))
+  prove every i in 0..records.size { is_alignment(records[i].align) } by {
+    align_covers(tagged(tag, variants[i]))
+  }
+
+  direct_layout_is_safe(members, at, later)
+  direct_union_is_safe(records, held)
+  amounts.multiple_of_smaller_alignment(
+    direct_align(records),
+    members[at].align,
+    records[held].align,
+  )
+}
+
 proof fn end_grows(members: [ExactShape], count: Int) {
   require 0 <= count <= members.size, every member in members { member.size >= 0 }
   claim direct_end(members[..count]) <= direct_end(members)
@@ -132,12 +201,19 @@ pub spec fn members_of(
   fields.map(field => shape_of(field.type, earlier, arguments))
 }
 
+pub spec fn Enum.members(self, earlier: [Record], arguments: [ExactShape]) -> [[ExactShape]] {
+  decreases (earlier.size, 2, 0)
+
+  @variants.map(variant => members_of(variant.fields, earlier, arguments))
+}
+
 pub spec fn Body.shape(self, earlier: [Record], arguments: [ExactShape]) -> ExactShape {
   decreases (earlier.size, 3, 0)
 
   match self {
     :record(fields) => direct_shape(members_of(fields, earlier, arguments))
     :union(fields) => direct_union(members_of(fields, earlier, arguments))
+    :enum(enum) => direct_enum(enum.tag, enum.members(earlier, arguments))
   }
 }
 
@@ -146,6 +222,7 @@ pub spec fn Body.offsets(self, earlier: [Record], arguments: [ExactShape]) -> [I
   match self {
     :record(fields) => direct_offsets(members_of(fields, earlier, arguments))
     :union(fields) => fields.map(_ => 0)
+    :enum(enum) => direct_enum_offsets(enum.tag, enum.members(earlier, arguments))
   }
 }
 

@@ -6,8 +6,8 @@ import ./calculation {
   Calculation, Results, Term, are_distinct, are_in_order, round_to_alignments, value,
 }
 import ./declarations {
-  Body, Field, Instance, Record, Type, always_overflows, can_all_fit, direct_align, direct_end,
-  direct_offset, fits, is_first_to_overflow, largest_size, members_of, shape_of,
+  Body, Enum, Field, Instance, Record, Type, always_overflows, can_all_fit, direct_align,
+  direct_end, direct_offset, fits, is_first_to_overflow, largest_size, members_of, shape_of,
 }
 import ./members { Member, have_shapes }
 import ./shapes { Bounds, Breach, ExactShape, Shape, are_permitted, exact, is_within, smallest }
@@ -124,6 +124,7 @@ fn calculate(record: Record, earlier: Earlier, edit steps_left: Size) -> Calcula
   direct = match record.body {
     :record(fields) => lay_out_record(edit work, fields, earlier)
     :union(fields) => lay_out_union(edit work, fields, earlier)
+    :enum(enum) => lay_out_enum(edit work, enum, earlier)
   }
 
   if work.facts(direct.size).least == too_large {
@@ -143,6 +144,35 @@ fn calculate(record: Record, earlier: Earlier, edit steps_left: Size) -> Calcula
 fn lay_out_record(edit work: Builder, fields: [Field], earlier: Earlier) -> Results {
   claim if succeeds {
     work.extends(old work) and lays_out(result, :record(fields), work, earlier.records)
+  }
+
+  Row { offsets, end, align } = place_in_row(edit work, fields, earlier)
+  Results { offsets, size: work.round(end, align), align }
+}
+
+// Fields that follow one another, without any padding after the last.
+data Row { offsets: List<Term>, end: Term, align: Term }
+
+fn place_in_row(edit work: Builder, fields: [Field], earlier: Earlier) -> Row {
+  claim if succeeds {
+    work.extends(old work)
+      and work.has(result.end)
+      and work.has(result.align)
+      and work.is_alignment(result.align)
+      and result.offsets.size == fields.size
+      and every offset in result.offsets { work.has(offset) }
+  }
+
+  claim every arguments: [ExactShape] {
+    if succeeds and are_permitted(arguments, work.parameters) {
+      shapes = members_of(fields, earlier.records, arguments)
+      work.value(result.end, arguments) == direct_end(shapes)
+        and work.value(result.align, arguments) == direct_align(shapes)
+        and every i in 0..fields.size {
+          work.value(result.offsets[i], arguments) == direct_offset(shapes, i)
+            and direct_offset(shapes, i) <= direct_end(shapes)
+        }
+    }
   }
 
   var offsets = List<Term>(), end = Term.constant(0), align = Term.constant(1)
@@ -168,7 +198,7 @@ fn lay_out_record(edit work: Builder, fields: [Field], earlier: Earlier) -> Resu
     align = work.max(align, member.align)
   }
 
-  Results { offsets, size: work.round(end, align), align }
+  Row { offsets, end, align }
 }
 
 fn lay_out_union(edit work: Builder, fields: [Field], earlier: Earlier) -> Results {
@@ -193,6 +223,25 @@ fn lay_out_union(edit work: Builder, fields: [Field], earlier: Earlier) -> Resul
   }
 
   offsets = List.filled(fields.size, Term.constant(0))
+  Results { offsets, size: work.round(largest, align), align }
+}
+
+// No variant is padded to its own alignment, since the enum's padding makes up for that.
+fn lay_out_enum(edit work: Builder, enum: Enum, earlier: Earlier) -> Results {
+  claim if succeeds {
+    work.extends(old work) and lays_out(result, :enum(enum), work, earlier.records)
+  }
+
+  tag = Shape { size: enum.tag.size, align: enum.tag.size }
+  var offsets = List<Term>(), largest = Term.constant(0), align = Term.constant(1)
+  for variant in enum.variants {
+    fields = [Field { name: "tag", type: :known(tag) }] + variant.fields
+    row = place_in_row(edit work, fields, earlier)
+    offsets.extend(row.offsets[1..])
+    largest = work.larger(largest, row.end)
+    align = work.max(align, row.align)
+  }
+
   Results { offsets, size: work.round(largest, align), align }
 }
 

@@ -57,6 +57,8 @@ pub fn write_bound(record: Record, at: Size, bound: Breach) -> Text {
 fn labels(body: Body) -> List<Text> {
   match body {
     :record(fields) | :union(fields) => fields.map(field => ".{field.name}")
+    :enum(enum) =>
+      enum.variants.flat_map(variant => variant.fields.map(field => ".{variant.name}.{field.name}"))
   }
 }
 
@@ -73,6 +75,7 @@ fn heading(record: Record) -> Text {
   start = match record.body {
     :record(_) => "record {record.name}{generics}"
     :union(_) => "union {record.name}{generics}"
+    :enum(enum) => "enum {record.name}{generics}: {enum.tag.name}"
   }
 
   if clauses.is_empty() { start } else { "{start} where {clauses.join(", ")}" }

@@ -15,7 +15,7 @@ fn follow(listed: Str, arguments: [Measure]) -> List<i128> {
 fn listings(samples: [Sample]) -> List<(Sample, Text)> {
   records = model.all_records(samples)
   listed = commands.list_formulas(model.declare(samples)).split_text("\n\n").list()
-  expect listed.map(text => "{text.lines()[0].cut('<').0}")
+  expect listed.map(text => "{text.lines()[0].cut('<').0.cut(':').0}")
     == records.map(record => "{record.form.keyword()} {record.name}")
   List.filled_by(records.size, at => (records[at], "{listed[at]}"))
 }
@@ -28,6 +28,16 @@ test "the printed formulas give the model's layout" (seed: u64) {
       arguments = model.random_arguments(edit rng, record.parameters)
       expect follow(listed, arguments) == model.lay_out(record, samples, arguments)
     }
+  }
+}
+
+test "each field has a line, in the order that they're declared" (seed: u64) {
+  var rng = random.new(seed)
+  for (record, listed) in listings(model.random_valid_samples(edit rng)) {
+    expect listed.lines()
+        .filter_map(line => line.strip_prefix("  ."))
+        .map(line => "{line.cut(' ').0}")
+      == record.field_names()
   }
 }
 

@@ -176,12 +176,185 @@ test "a byte-order mark at the start is ignored, and isn't a column" with scenar
 test "a byte-order mark anywhere else is a mistake, except in a comment" with scenarios {
   with_tool(() => {
     expect run_command("derive", input: "\u{feff}\u{feff}{pair}")
-      == refused(1, "line 1, column 1: expected `record`, `union` or `type`")
+      == refused(1, "line 1, column 1: expected `record`, `union`, `enum` or `type`")
     expect run_command("derive", input: "{each("\n", "\r")}\u{feff}{pair}")
-      == refused(1, "line 2, column 1: expected `record`, `union` or `type`")
+      == refused(1, "line 2, column 1: expected `record`, `union`, `enum` or `type`")
     expect run_command("derive", input: "record \u{feff}R \{}")
       == refused(1, "line 1, column 8: expected a name")
     expect run_command("derive", input: "// \u{feff}\n{pair}")
       == CommandResult { stdout: pair_formulas }
+  })
+}
+
+test "unions and enums are listed among the records, with their constants marked" with scenarios {
+  text = `
+    enum Option<T> { None, Some(T) }
+    union Same<T> { value: T, again: T, nothing: [u8; 0] }
+    union Buffer<T> where align(T) <= 8 { bytes: [u8; 24], aligned: [T; 0] }
+    record Holder<T> where align(T) <= 8 { id: u64, buffer: Buffer<T>, after: Option<u16> }
+    `
+  stdout = """
+    enum Option<T>: u8
+      align = align(T)
+      .Some.0 = align(T)
+      size = align(T) + size(T)
+
+    union Same<T>
+      align = align(T)
+      .value = 0  // constant
+      .again = 0  // constant
+      .nothing = 0  // constant
+      size = size(T)
+
+    union Buffer<T> where align(T) <= 8
+      align = align(T)
+      .bytes = 0  // constant
+      .aligned = 0  // constant
+      size = 24  // constant
+
+    record Holder<T> where align(T) <= 8
+      align = 8  // constant
+      .id = 0  // constant
+      .buffer = 8  // constant
+      .after = 32  // constant
+      size = 40  // constant
+
+    """
+  with_tool(() => expect run_command("derive", input: text) == CommandResult { stdout })
+}
+
+test "eval lays out each variant after the tag" with scenarios {
+  text = `
+    enum Message<K, V>: u16 where align(K) <= 8 {
+      Quit,
+      Put { key: K, value: V },
+      Get(K, u32),
+      Scan { reverse: bool, from: K, to: K, limit: u64, },
+    }
+    `
+  stdout = """
+    enum Message<K, V>: u16 where align(K) <= 8
+      align = 16
+      .Put.key = 4
+      .Put.value = 16
+      .Get.0 = 4
+      .Get.1 = 16
+      .Scan.reverse = 2
+      .Scan.from = 4
+      .Scan.to = 16
+      .Scan.limit = 32
+      size = 48
+
+    """
+  with_tool(
+    () => expect run_command("eval - Message 12:4 16:16", input: text) == CommandResult { stdout }
+  )
+}
+
+test "unions and enums can be fields, elements and arguments" with scenarios {
+  text = `
+    enum Option<T> { None, Some(T) }
+    enum Result<T, E> { Ok(T), Err(E) }
+    union Slot<T> where unpadded(T) { value: T, next: u32 }
+    record Task<T, E> where unpadded(T) {
+      state: u8,
+      slots: [Slot<T>; 3],
+      outcome: Option<Result<Slot<T>, E>>,
+      done: bool,
+    }
+    `
+  stdout = """
+    record Task<T, E> where unpadded(T)
+      align = 8
+      .state = 0
+      .slots = 4
+      .outcome = 40
+      .done = 80
+      size = 88
+
+    """
+  with_tool(
+    () => expect run_command("eval - Task 9:2 24:8", input: text) == CommandResult { stdout }
+  )
+}
+
+test "a union or an enum can be empty, and can be named by a keyword" with scenarios {
+  text = `
+    type union: size 3, align 1
+    union Nothing {}
+    enum Never {}
+    enum enum { Only }
+    enum Event: u32 { Idle(), Key { enum: enum, data: union { union: union, code: u16 }, none: Never } }
+    `
+  stdout = """
+    union Nothing
+      align = 1  // constant
+      size = 0  // constant
+
+    enum Never: u8
+      align = 1  // constant
+      size = 0  // constant
+
+    enum enum: u8
+      align = 1  // constant
+      size = 1  // constant
+
+    union Event.Key.data
+      align = 2  // constant
+      .union = 0  // constant
+      .code = 0  // constant
+      size = 4  // constant
+
+    enum Event: u32
+      align = 4  // constant
+      .Key.enum = 4  // constant
+      .Key.data = 6  // constant
+      .Key.none = 10  // constant
+      size = 12  // constant
+
+    """
+  with_tool(() => expect run_command("derive", input: text) == CommandResult { stdout })
+}
+
+fn plain_variants(count: Size) -> Text { List.filled_by(count, at => "V{at}").join(", ") }
+
+test "a u8 serves up to 256 variants" with scenarios {
+  text =
+    "enum Full \{ {plain_variants(255)}, Last(u8) }\nenum Over \{ {plain_variants(256)}, Last(u8) }"
+  stdout = """
+    enum Full: u8
+      align = 1  // constant
+      .Last.0 = 1  // constant
+      size = 2  // constant
+
+    enum Over: u16
+      align = 2  // constant
+      .Last.0 = 2  // constant
+      size = 4  // constant
+
+    """
+  with_tool(() => {
+    expect run_command("derive", input: text) == CommandResult { stdout }
+    expect run_command("derive", input: "enum Opcode: u8 \{ {plain_variants(256)} }").exit_code == 0
+    expect run_command("derive", input: "enum Opcode: u8 \{ {plain_variants(257)} }")
+      == refused(1, "line 1, column 6: Opcode has too many variants for its tag")
+  })
+}
+
+test "members that share space overflow only if the whole does" with scenarios {
+  stdout = """
+    enum Result<T, E>: u8
+      align = 8
+      .Ok.0 = 8
+      .Err.0 = 1
+      size = 4611686018427387912
+
+    """
+  with_tool(() => {
+    write_file("types", `enum Result<T, E> { Ok(T), Err(E) } union Either<A, B> { a: A, b: B }`)
+    expect run_command("eval types Result 4611686018427387904:8 4611686018427387904:1")
+      == CommandResult { stdout }
+    expect run_command("eval types Either 9223372036854775807:1 2:2")
+      == refused(3, "overflow: Either would need more than 2^63 - 1 bytes")
   })
 }

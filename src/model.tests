@@ -11,7 +11,8 @@ pub type Kind =
   | instance(Int, List<Kind>)
   | in_place(Form, List<Kind>)
 
-pub type Form = record | union
+// An enum's fields are all in one list, and `counts` says how many of them each variant has.
+pub type Form = record | union | enum(stated_tag: Int?, counts: List<Int>)
 
 pub data Sample { name: Text, parameters: List<Limits>, fields: List<Kind>, form: Form = :record }
 
@@ -34,7 +35,31 @@ fn arrange(form: Form, members: [Measure]) -> List<i128> {
       whole = overlaid(members)
       [whole.align] + members.map(_ => i128(0)) + [whole.size]
     }
+    :enum(stated_tag, counts) => {
+      // None has many variants.
+      tag = Measure { size: stated_tag else 1, align: stated_tag else 1 }
+      rows = by_variant(members, counts).map(own => in_a_row([tag] + own))
+      whole = overlaid(rows.map(row => Measure { size: row[row.size - 1], align: row[0] }))
+      [whole.align] + rows.flat_map(row => copy row[2..row.size - 1]) + [whole.size]
+    }
   }
+}
+
+fn by_variant<T: Copy>(fields: [T], counts: [Int]) -> List<List<T>> {
+  List.filled_by(counts.size, at => copy fields[counts[..at].sum()..counts[..at + 1].sum()])
+}
+
+// Even variants have named fields, and odd ones have numbered fields.
+pub fn Sample.field_names(self) -> List<Text> {
+  :enum(_, counts) = @form else return List.filled_by(@fields.size, i => "f{i}")
+  var names = List<Text>()
+  for at, count in counts {
+    for i in 0..count {
+      names.push(if at % 2 == 0 { "v{at}.f{i}" } else { "v{at}.{i}" })
+    }
+  }
+
+  names
 }
 
 fn overlaid(members: [Measure]) -> Measure {
@@ -96,7 +121,8 @@ pub fn all_records(samples: [Sample]) -> List<Sample> {
   for sample in samples {
     for i, field in sample.fields {
       :in_place(form, fields) = innermost(field) else continue
-      records.append(all_records([Sample { ..sample, name: "{sample.name}.f{i}", fields, form }]))
+      name = "{sample.name}.{sample.field_names()[i]}"
+      records.append(all_records([Sample { ..sample, name, fields, form }]))
     }
 
     records.push(sample)
@@ -130,7 +156,12 @@ pub fn random_samples(
     parameters = List.filled_by(count, _ => random_limits(edit rng))
     choices = Choices { samples, parameters, has_huge, only_records }
     fields = List.filled_by(rng.below(7), _ => random_kind(edit rng, choices, 2))
-    form = random_form(edit rng, choices)
+    form = if only_records or rng.below(4) != 0 {
+      random_form(edit rng, choices)
+    } else {
+      random_enum(edit rng, fields.size)
+    }
+
     samples.push(Sample { name: "R{at}", parameters, fields, form })
   }
 
@@ -147,7 +178,14 @@ pub fn random_valid_samples(edit rng: random.Rng) -> List<Sample> {
 }
 
 fn random_form(edit rng: random.Rng, choices: Choices) -> Form {
-  if choices.only_records or rng.below(2) == 0 { :record } else { :union }
+  if choices.only_records or rng.below(3) != 0 { :record } else { :union }
+}
+
+fn random_enum(edit rng: random.Rng, field_count: Size) -> Form {
+  var counts = List.filled(max(rng.below(5), min(field_count, 1)), 0)
+  for _ in 0..field_count { counts[rng.below(counts.size)] += 1 }
+
+  :enum(if rng.below(2) == 0 { none } else { 1 << rng.below(4) }, counts)
 }
 
 fn random_limits(edit rng: random.Rng) -> Limits {
@@ -263,8 +301,12 @@ pub fn smallest(parameters: [Limits]) -> List<Measure> {
   parameters.map(limits => Measure { size: 0, align: limits.min_align })
 }
 
+// Returns each parameter's largest size and largest alignment, though no one type may have both.
 pub fn largest(parameters: [Limits]) -> List<Measure> {
-  parameters.map(limits => Measure { size: 1 << 62, align: limits.max_align })
+  parameters.map(limits => {
+    unit = size_unit(limits, limits.min_align)
+    Measure { size: largest_size / unit * unit, align: limits.max_align }
+  })
 }
 
 // Returns the smallest arguments, and for each parameter, the same with its largest alignment.
@@ -324,7 +366,7 @@ fn size_unit(limits: Limits, align: i128) -> i128 {
 pub fn declare(samples: [Sample]) -> Text {
   var types = Set<Text>(), records = ""
   for sample in samples {
-    records.add("{heading(sample)} {spell_fields(sample.fields, edit types)}\n")
+    records.add("{heading(sample)} {spell_body(sample, edit types)}\n")
   }
 
   types.keys().join("") + records
@@ -334,11 +376,13 @@ pub fn Form.keyword(self) -> Str {
   match self {
     :record => "record"
     :union => "union"
+    :enum(_, _) => "enum"
   }
 }
 
 fn heading(sample: Sample) -> Text {
-  if sample.parameters.is_empty() { return "{sample.form.keyword()} {sample.name}" }
+  tag = if sample.form is :enum(some(size), _) { ": u{8 * size}" } else { "" }
+  if sample.parameters.is_empty() { return "{sample.form.keyword()} {sample.name}{tag}" }
 
   var names = List<Text>(), bounds = List<Text>()
   for i, limits in sample.parameters {
@@ -348,7 +392,7 @@ fn heading(sample: Sample) -> Text {
     if not limits.is_padded { bounds.push("unpadded(T{i})") }
   }
 
-  "{sample.form.keyword()} {sample.name}<{names.join(", ")}> where {bounds.join(", ")}"
+  "{sample.form.keyword()} {sample.name}<{names.join(", ")}>{tag} where {bounds.join(", ")}"
 }
 
 // Adds the declaration of each fixed type that it names to `types`.
@@ -365,6 +409,24 @@ fn spell(kind: Kind, edit types: Set<Text>) -> Text {
     :in_place(:record, fields) => spell_fields(fields, edit types)
     :in_place(form, fields) => "{form.keyword()} {spell_fields(fields, edit types)}"
   }
+}
+
+fn spell_body(sample: Sample, edit types: Set<Text>) -> Text {
+  :enum(_, counts) = sample.form else return spell_fields(sample.fields, edit types)
+  var variants = List<Text>()
+  for at, fields in by_variant(sample.fields, counts) {
+    variants.push(
+      if at % 2 == 1 {
+        "v{at}({fields.map(field => spell(field, edit types)).join(", ")})"
+      } else if fields.is_empty() {
+        "v{at}"
+      } else {
+        "v{at} {spell_fields(fields, edit types)}"
+      }
+    )
+  }
+
+  "\{{variants.join(", ")}}"
 }
 
 fn spell_fields(fields: [Kind], edit types: Set<Text>) -> Text {
@@ -392,5 +454,5 @@ test "the drawn records are of every sort that the other tests count on" {
     }
   }
 
-  expect counts.size == 7 and counts.all((_, count) => count >= 20)
+  expect counts.size == 8 and counts.all((_, count) => count >= 20)
 }

@@ -1,8 +1,9 @@
 // Reads declarations. README.md has the syntax.
 import scan { ParseError }
 import ./amounts { Alignment, ByteCount }
-import ./declarations { Body, Field, Instance, Record, Type }
+import ./declarations { Body, Enum, Field, Instance, Record, Type, Variant }
 import ./shapes { Bounds, Shape }
+import ./tags { Tag }
 
 const word_bytes = ascii_set_where(c => c is 'a'..='z' | 'A'..='Z' | '0'..='9' | '_')
 const comparison_bytes = ascii_set("<=>")
@@ -28,7 +29,7 @@ const built_in_sizes: List<(Text, Alignment)> = [
 // Types are read by recursion, so deeper input is refused before it can use up the stack.
 const max_nesting = 1000
 
-type Keyword = record | union
+type Keyword = record | union | enum
 
 type Meaning = known(Shape) | record(at: Size)
 
@@ -37,8 +38,15 @@ type Parser { input: scan.Scanner, types: Map<Text, Meaning>, records: List<Reco
 // The parameters of the record that's being read, with the position of each in their list.
 type Scope { positions: Map<Text, Size>, bounds: List<Bounds> }
 
-// The field whose type is being read.
-type Place { record_name: Str, field_name: Str }
+// The field whose type is being read. Its full name is only spelled out for a record that's written
+// in place, since names can be long.
+type Place { owner: Owner, field_name: Str }
+type Owner { record_name: Str, variant_name: Str? = none }
+
+fn Place.full_name(self) -> Text {
+  variant_name = @owner.variant_name else return "{@owner.record_name}.{@field_name}"
+  "{@owner.record_name}.{variant_name}.{@field_name}"
+}
 
 pub fn parse(text: Str) -> List<Record> fails ParseError {
   var parser = Parser {
@@ -58,7 +66,7 @@ pub fn parse(text: Str) -> List<Record> fails ParseError {
     } else if parser.eat_keyword("type") {
       parser.read_known_type()
     } else {
-      fail parser.input.error("expected `record`, `union` or `type`")
+      fail parser.input.error("expected `record`, `union`, `enum` or `type`")
     }
   }
 
@@ -89,19 +97,32 @@ fn Parser.read_record(edit self, keyword: Keyword) {
   position = @next_position()
   name = @read_new_type_name()
   var scope = @read_parameters()
+  tag: Tag? = if keyword == :enum and @input.eat_token(":") { @read_tag() } else { none }
   if @eat_keyword("where") {
     @read_bound(edit scope)
     while @input.eat_token(",") { @read_bound(edit scope) }
   }
 
-  @types[name] = :record(@read_body(keyword, name, position, scope))
+  @types[name] = :record(@read_body(keyword, name, position, scope, tag))
 }
 
 // Reads what's in braces, and returns the new record's place in the list.
-fn Parser.read_body(edit self, keyword: Keyword, name: Str, position: Size, scope: Scope) -> Size {
+fn Parser.read_body(
+  edit self,
+  keyword: Keyword,
+  name: Str,
+  position: Size,
+  scope: Scope,
+  tag: Tag? = none,
+) -> Size {
   body: Body = match keyword {
-    :record => :record(@read_fields(name, scope))
-    :union => :union(@read_fields(name, scope))
+    :record => :record(@read_fields(Owner { record_name: name }, scope))
+    :union => :union(@read_fields(Owner { record_name: name }, scope))
+    :enum => {
+      enum = Enum.new(tag, @read_variants(name, scope))
+        else fail @input.error_at(position, "{name} has too many variants for its tag")
+      :enum(enum)
+    }
   }
 
   @records.push(Record {
@@ -132,6 +153,12 @@ fn Parser.read_parameters(edit self) -> Scope {
   }
 
   scope
+}
+
+fn Parser.read_tag(edit self) -> Tag {
+  start = @next_position()
+  Tag.from_name(@input.eat_word(word_bytes))
+    else fail @input.error_at(start, "expected `u8`, `u16`, `u32` or `u64`")
 }
 
 // Reads `align(T) <= 8`, the same with `>=` or `==`, `size(T) % 4 == 0` or `unpadded(T)`.
@@ -182,7 +209,44 @@ fn Parser.read_subject(edit self, scope: Scope) -> Size {
   at
 }
 
-fn Parser.read_fields(edit self, record_name: Str, scope: Scope) -> List<Field> {
+// { Quit, Put { key: K, value: V }, Get(K, u32) }
+fn Parser.read_variants(edit self, record_name: Str, scope: Scope) -> List<Variant> {
+  var variants = List<Variant>(), names = Set<Text>()
+  @input.expect_token("\{")
+  while not @input.eat_token("}") {
+    start = @next_position()
+    name = @read_name("a variant's name")
+    if not names.add(name) {
+      fail @input.error_at(start, "there's already a variant {name}")
+    }
+
+    owner = Owner { record_name, variant_name: name }
+    fields = match @input.skip_to_token() {
+      some('{') => @read_fields(owner, scope)
+      some('(') => @read_unnamed_fields(owner, scope)
+      else => List<Field>()
+    }
+
+    variants.push(Variant { name, fields })
+    @end_item('}')
+  }
+
+  variants
+}
+
+fn Parser.read_unnamed_fields(edit self, owner: Owner, scope: Scope) -> List<Field> {
+  var fields = List<Field>()
+  @input.expect_token("(")
+  while not @input.eat_token(")") {
+    name = "{fields.size}"
+    fields.push(Field { name, type: @read_type(scope, Place { owner, field_name: name }) })
+    @end_item(')')
+  }
+
+  fields
+}
+
+fn Parser.read_fields(edit self, owner: Owner, scope: Scope) -> List<Field> {
   var fields = List<Field>(), names = Set<Text>()
   @input.expect_token("\{")
   while not @input.eat_token("}") {
@@ -193,7 +257,7 @@ fn Parser.read_fields(edit self, record_name: Str, scope: Scope) -> List<Field> 
     }
 
     @input.expect_token(":")
-    fields.push(Field { name, type: @read_type(scope, Place { record_name, field_name: name }) })
+    fields.push(Field { name, type: @read_type(scope, Place { owner, field_name: name }) })
     @end_item('}')
   }
 
@@ -215,8 +279,8 @@ fn Parser.read_type(edit self, scope: Scope, place: Place?) -> Type {
 
   position = @next_position()
   if @read_start_in_place() is some(keyword) {
-    Place { record_name, field_name } = place else fail @input.error_at(position, "expected a type")
-    record_at = @read_body(keyword, "{record_name}.{field_name}", position, scope)
+    field = place else fail @input.error_at(position, "expected a type")
+    record_at = @read_body(keyword, field.full_name(), position, scope)
     arguments = List.filled_by(scope.bounds.size, at => Type.parameter(at))
     return :record(Instance { record_at, arguments, position })
   }
@@ -233,12 +297,15 @@ fn Parser.read_type(edit self, scope: Scope, place: Place?) -> Type {
 }
 
 // Reads up to the brace of a body that's written in place, if one is next. Without a brace after
-// it, `union` is a name like any other.
+// it, `union` or `enum` is a name like any other.
 fn Parser.read_start_in_place(edit self) -> Keyword? {
   if @input.skip_to_token() == '{' { return :record }
 
   var ahead = copy @input
-  if not ahead.eat_keyword("union", word_bytes) or ahead.skip_to_token() != '{' { return none }
+  word = ahead.eat_word(word_bytes)
+  if ahead.skip_to_token() != '{' { return none }
+  if word == "enum" { fail @input.error("an enum can't be written in place") }
+  if word != "union" { return none }
 
   @input = ahead
   :union

@@ -20,7 +20,7 @@ test "a record is read with its parameters and fields" {
 test "there needn't be any declarations" { expect parse(" // nothing\n").is_empty() }
 
 test "a mistake is reported where it is" {
-  expect problem(`struct R {}`) == "1:1: expected `record`, `union` or `type`"
+  expect problem(`struct R {}`) == "1:1: expected `record`, `union`, `enum` or `type`"
   expect problem(`record 2R {}`) == "1:8: expected a name"
   expect problem(`record R { a: u8 b: u8 }`) == "1:18: expected `,` or `}`"
   expect problem(`record R { a: u8,`) == "1:18: expected a field's name"
@@ -95,9 +95,37 @@ test "a union shares its names with records, and can be written in place" {
   expect problem(`record B<T> {} record R { a: B<union {}> }`) == "1:32: expected a type"
 }
 
-test "`union` is still a name" {
-  expect problem(`type union: size 1, align 1 record R { union: union, b: [union; 2] }`) == "none"
-  expect problem(`record union<T> { a: T } record R { a: union<union<u8>> }`) == "none"
-  expect problem(`record R<union> where unpadded(union) { a: union }`) == "none"
+test "`union` and `enum` are still names" {
+  word = each("union", "enum")
+  expect problem("type {word}: size 1, align 1 record R \{ {word}: {word}, b: [{word}; 2] }")
+    == "none"
+  expect problem("record {word}<T> \{ a: T } record R \{ a: {word}<{word}<u8>> }") == "none"
+  expect problem("record R<{word}> where unpadded({word}) \{ a: {word} }") == "none"
+  expect problem("enum {word} \{ {word} \{ {word}: u8 } } union U \{ a: {word} }") == "none"
   expect problem(`record R { a: unions {} }`) == "1:15: no type unions is declared above"
+}
+
+test "a variant has named fields, numbered ones or none" {
+  records =
+    parse(`enum E<u8,>: u8 where unpadded(u8) { A, B(), C {}, D(u8, {},), E { a: union {}, }, }`)
+  expect records.map(record => record.name) == ["E.D.1", "E.E.a", "E"]
+  :enum(enum) = records[2].body else panic("expected an enum")
+  expect enum.tag == :u8
+  expect enum.variants.map(variant => variant.fields.map(field => field.name).join(" "))
+    == ["", "", "", "0 1", "a"]
+}
+
+test "a mistake in an enum is reported where it is" {
+  expect problem(`enum E { A { a: u8 }, B { a: u8 } }`) == "none"
+  expect problem(`enum E { A, A(u8) }`) == "1:13: there's already a variant A"
+  expect problem(`enum E { A { a: u8, a: u8 } }`) == "1:21: there's already a field a"
+  expect problem(`union E {} enum E {}`) == "1:17: there's already a type E"
+  expect problem(`enum E { A(E) }`) == "1:12: no type E is declared above"
+  expect problem(`enum E { A B }`) == "1:12: expected `,` or `}`"
+  expect problem(`enum E { A(u8 u8) }`) == "1:15: expected `,` or `)`"
+  expect problem(`enum E { 0 }`) == "1:10: expected a variant's name"
+  expect problem("enum E: {each("i8", "u128", "u8x", "")} \{}")
+    .ends_with(": expected `u8`, `u16`, `u32` or `u64`")
+  expect problem("{each("record", "union ")} R: u8 \{}").starts_with("1:9: expected")
+  expect problem(`record R { a: enum { A } }`) == "1:15: an enum can't be written in place"
 }
