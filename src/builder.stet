@@ -1,5 +1,5 @@
 // Builds the steps of a calculation, leaving out those that would do nothing or repeat another.
-part maximums, roundings, tallies
+part maximums, overlays, roundings, tallies
 
 import ./amounts { ByteCount, capped, rounded }
 import ./calculation { Calculation, Operation, Results, Step, Term, applied, are_distinct, value }

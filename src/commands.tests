@@ -355,3 +355,54 @@ test "only a union's whole size can overflow" {
     "line 1, column 7: overflow: U always needs more than 2^63 - 1 bytes"
   )
 }
+
+// The last record's size.
+fn size_formula(text: Str) -> Text {
+  (formulas(text).last() else panic("there's no size")).trim_prefix("size = ")
+}
+
+const bytes = "where align(T) == 1, align(U) == 1"
+
+test "a maximum of sizes leaves out repeats" {
+  expect size_formula("union R<T, U> {bytes} \{ a: T, b: U, c: T, d: U }")
+    == "max(size(T), size(U))"
+  expect size_formula("union R<T, U> {bytes} \{ a: T, b: union \{ a: U, b: T } }")
+    == "max(size(T), size(U))"
+  expect formulas(`enum R<T> { A(T), B, C(T) }`)[1..]
+    == [".A.0 = align(T)", ".C.0 = align(T)", "size = align(T) + size(T)"]
+}
+
+test "a maximum of sizes has one constant, and none if another part always reaches it" {
+  expect size_formula("union R<T, U> {bytes} \{ a: [u8; 3], b: T, c: [u8; 5], d: u8 }")
+    == "max(size(T), 5)"
+  expect size_formula("union R<T, U> {bytes} \{ a: [u8; 3], b: T, c: \{ a: U, b: [u8; 3] } }")
+    == "max(size(U) + 3, size(T))"
+
+  // The second variant ends at 5 or more, and is then padded to at least the first one's 8.
+  expect size_formula(`enum R<T>: u32 where align(T) == 1 { A(u16), B(u8, T) }`)
+    == "round(size(T) + 5, 4)"
+}
+
+test "a maximum of sizes leaves out a part that another was built from" {
+  expect size_formula(`union R<T> { a: T, b: [T; 2] }`) == "size(T) + size(T)"
+  expect size_formula(`enum R<T> { A(T, T), B(T) }`) == ".A.1 + size(T)"
+  expect size_formula("union R<T, U> {bytes} \{ a: \{ a: T, b: [u8; 2] }, b: \{ a: T, b: u8 } }")
+    == "size(T) + 2"
+}
+
+test "a member isn't rounded if the union's own rounding makes up for it" {
+  expect size_formula(`union R<T, U> { a: union { a: T, b: U }, b: u64 }`)
+    == "round(max(max(size(T), size(U)), 8), align)"
+  expect size_formula(`union R<T> where align(T) == 4 { a: T, b: [u8; 5] }`) == "max(size(T), 8)"
+}
+
+test "variants share their work" {
+  expect formulas(`enum R<T, U> { A(T, U), B { t: T, u: U } }`) == [
+    "align = max(align(T), align(U))",
+    ".A.0 = align(T)",
+    ".A.1 = round(align(T) + size(T), align(U))",
+    ".B.t = align(T)",
+    ".B.u = .A.1",
+    "size = round(.A.1 + size(U), align)",
+  ]
+}

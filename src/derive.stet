@@ -7,7 +7,7 @@ import ./calculation {
 }
 import ./declarations {
   Body, Enum, Field, Instance, Record, Type, always_overflows, can_all_fit, direct_align,
-  direct_end, direct_offset, fits, is_first_to_overflow, largest_size, members_of, shape_of,
+  direct_end, direct_offset, fits, is_first_to_overflow, members_of, shape_of,
 }
 import ./members { Member, have_shapes }
 import ./shapes { Bounds, Breach, ExactShape, Shape, are_permitted, exact, is_within, smallest }
@@ -206,24 +206,25 @@ fn lay_out_union(edit work: Builder, fields: [Field], earlier: Earlier) -> Resul
     work.extends(old work) and lays_out(result, :union(fields), work, earlier.records)
   }
 
-  var largest = Term.constant(0), align = Term.constant(1)
+  var sizes = List<Term>(), align = Term.constant(1)
   for at, field in fields {
-    invariant work.extends(old work) and work.has(largest) and work.has(align)
+    invariant work.extends(old work) and sizes.size == at
+    invariant work.has(align) and every size in sizes { work.has(size) }
     invariant every arguments: [ExactShape] {
       if are_permitted(arguments, work.parameters) {
         shapes = members_of(fields, earlier.records, arguments)
-        work.value(largest, arguments) == largest_size(shapes[..at])
-          and work.value(align, arguments) == direct_align(shapes[..at])
+        work.value(align, arguments) == direct_align(shapes[..at])
+          and every i in 0..at { work.value(sizes[i], arguments) == shapes[i].size }
       }
     }
 
     member = member_for(edit work, field.type, earlier)
-    largest = work.larger(largest, member.size)
+    sizes.push(member.size)
     align = work.max(align, member.align)
   }
 
   offsets = List.filled(fields.size, Term.constant(0))
-  Results { offsets, size: work.round(largest, align), align }
+  Results { offsets, size: work.round_largest(sizes, align), align }
 }
 
 // No variant is padded to its own alignment, since the enum's padding makes up for that.
@@ -233,16 +234,16 @@ fn lay_out_enum(edit work: Builder, enum: Enum, earlier: Earlier) -> Results {
   }
 
   tag = Shape { size: enum.tag.size, align: enum.tag.size }
-  var offsets = List<Term>(), largest = Term.constant(0), align = Term.constant(1)
+  var offsets = List<Term>(), ends = List<Term>(), align = Term.constant(1)
   for variant in enum.variants {
     fields = [Field { name: "tag", type: :known(tag) }] + variant.fields
     row = place_in_row(edit work, fields, earlier)
     offsets.extend(row.offsets[1..])
-    largest = work.larger(largest, row.end)
+    ends.push(row.end)
     align = work.max(align, row.align)
   }
 
-  Results { offsets, size: work.round(largest, align), align }
+  Results { offsets, size: work.round_largest(ends, align), align }
 }
 
 // Whether the results are the body's direct layout, for all permitted arguments.
