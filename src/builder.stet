@@ -66,6 +66,20 @@ pub spec fn Builder.extends(self, earlier: Builder) -> Bool {
     }
 }
 
+// Whether two terms are the same number, for all permitted arguments.
+pub spec fn Builder.equals(self, a: Term, b: Term) -> Bool {
+  @has(a) and @has(b) and every arguments: [ExactShape] {
+    if are_permitted(arguments, @parameters) { @value(a, arguments) == @value(b, arguments) }
+  }
+}
+
+pub spec fn Builder.are_equal(self, a: Results, b: Results) -> Bool {
+  @equals(a.size, b.size)
+    and @equals(a.align, b.align)
+    and a.offsets.size == b.offsets.size
+    and every i in 0..a.offsets.size { @equals(a.offsets[i], b.offsets[i]) }
+}
+
 // Whether `term` equals the operation on `left` and `right`, for all permitted arguments.
 pub spec fn Builder.computes(
   self,

@@ -393,6 +393,8 @@ test "a maximum of sizes leaves out a part that another was built from" {
 test "a member isn't rounded if the union's own rounding makes up for it" {
   expect size_formula(`union R<T, U> { a: union { a: T, b: U }, b: u64 }`)
     == "round(max(max(size(T), size(U)), 8), align)"
+  expect size_formula("{pair} union R<T, U> \{ a: Pair<T, U>, b: u64 }")
+    == "round(max(size(T) + size(U), 8), align)"
   expect size_formula(`union R<T> where align(T) == 4 { a: T, b: [u8; 5] }`) == "max(size(T), 8)"
 }
 
@@ -405,4 +407,28 @@ test "variants share their work" {
     ".B.u = .A.1",
     "size = round(.A.1 + size(U), align)",
   ]
+}
+
+const three = `union Three<A, B, C> { a: A, b: B, c: C }`
+
+test "a nested union's maximum is shortened by what's known of its arguments" {
+  (used, size) = each(
+    ("Three<T, U, T>", "max(size(T), size(U))"),
+    ("Three<u8, T, [u8; 3]>", "max(size(T), 3)"),
+    ("Three<u8, T, Pair<U, u8>>", "max(size(U) + 1, size(T))"),
+    ("Three<Three<T, u8, U>, [u8; 2], Three<U, T, u8>>", "max(max(size(T), size(U)), 2)"),
+    ("Three<u16, T, u32>", "round(max(size(T), 4), 4)"),
+  )
+  expect size_formula("{pair} {three} record R<T, U> {bytes} \{ a: {used} }") == "{size}"
+}
+
+test "a short maximum is shortened however many others it's in" {
+  fields = List.filled_by(100, at => "f{at}: Three<Three<T, u8, T>, U, [u8; {at + 2}]>").join(", ")
+  expect not list_formulas("{three} record R<T, U> {bytes} \{ {fields} }").contains(", 1)")
+}
+
+test "a repeat is found however far apart its copies are" {
+  fields = List.filled_by(200, at => "f{at}: [T; {2 * at + 3}]").join(", ")
+  text = "union Long<S, T, U> \{ first: S, {fields}, last: U } record R<T, U> {bytes} \{ a: Long<U, T, U> }"
+  expect formulas(text).join("").count("size(U)") == 1
 }

@@ -1,7 +1,7 @@
 // Derives each record's calculation, by laying out its fields with terms in place of numbers.
 import ./absorption
 import ./amounts { max_size, too_large }
-import ./builder { Builder, OutOfSteps }
+import ./builder { Builder, OutOfSteps, Visits }
 import ./calculation {
   Calculation, Results, Term, are_distinct, are_in_order, round_to_alignments, value,
 }
@@ -11,6 +11,7 @@ import ./declarations {
 }
 import ./members { Member, have_shapes }
 import ./shapes { Bounds, Breach, ExactShape, Shape, are_permitted, exact, is_within, smallest }
+import ./shortening
 
 // The most steps that may be worked out for all of a file's records. Those that are dropped later
 // count too, since they take the same time and memory.
@@ -134,7 +135,8 @@ fn calculate(record: Record, earlier: Earlier, edit steps_left: Size) -> Calcula
   // `least` is the size for the smallest arguments, so the record fits for those.
   prove fits(record, earlier.records, smallest(record.parameters))
 
-  results = absorption.simplify(edit work, direct)
+  absorbed = absorption.simplify(edit work, direct)
+  results = shortening.shorten_maximums(edit work, absorbed)
   steps_left -= work.steps.size
   found = work.finish(results)
   proof overflow_is_shown(found, record, earlier.records)
@@ -224,7 +226,7 @@ fn lay_out_union(edit work: Builder, fields: [Field], earlier: Earlier) -> Resul
   }
 
   offsets = List.filled(fields.size, Term.constant(0))
-  Results { offsets, size: work.round_largest(sizes, align), align }
+  Results { offsets, size: shared_size(edit work, sizes, align), align }
 }
 
 // No variant is padded to its own alignment, since the enum's padding makes up for that.
@@ -243,7 +245,14 @@ fn lay_out_enum(edit work: Builder, enum: Enum, earlier: Earlier) -> Results {
     align = work.max(align, row.align)
   }
 
-  Results { offsets, size: work.round_largest(ends, align), align }
+  Results { offsets, size: shared_size(edit work, ends, align), align }
+}
+
+// The members keep their own roundings for now, so that absorption.stet can make use of them.
+fn shared_size(edit work: Builder, sizes: [Term], align: Term) -> Term {
+  var visits = Visits()
+  largest = work.round_largest(sizes, :constant(1), edit visits)
+  work.round(largest, align)
 }
 
 // Whether the results are the body's direct layout, for all permitted arguments.

@@ -120,6 +120,25 @@ test "each part of a printed maximum of alignments is sometimes the largest" (se
   }
 }
 
+test "no printed maximum repeats a part, or has a constant that another always reaches" (
+  seed: u64,
+) {
+  var rng = random.new(seed)
+  for _ in 0..40 {
+    for (record, listed) in listings(model.random_valid_samples(edit rng)) {
+      found = read_listing(listed)
+      for at in 0..found.steps.size {
+        parts = reader.parts(found, :step(at))
+        least = reader.values_of(parts, found, model.smallest(record.parameters))
+        expect Set.of(parts).size == parts.size
+        for i, part in parts {
+          if part is :constant(_) { expect least.count(other => other >= least[i]) == 1 }
+        }
+      }
+    }
+  }
+}
+
 // If one step up in each parameter's size leaves a sum's padding as it was, then any sizes do.
 test "a sum of sizes is rounded only if its padding can change" (seed: u64) {
   var rng = random.new(seed)

@@ -5,9 +5,32 @@ part of builder
 // keeps the time in proportion to the number of parts. It may leave a part that isn't needed.
 const max_terms_under = 32
 
+// How many times each step has been taken apart, for the maximums that it's in.
+pub type Visits { counts: Map<Term, Int> }
+
+// A long maximum may be a part of thousands of others, each longer than the last. Taking them all
+// apart would take hours, so past this many parts, a step is only taken apart this many times.
+const max_visits = 32
+
+pub fn Visits.new() -> Visits { Visits { counts: Map() } }
+
+// Counts a visit, and returns false if there have been too many.
+fn Visits.allow(edit self, term: Term) -> Bool {
+  edit count = @counts.get_or_insert(term, 0)
+  if count == max_visits { return false }
+
+  count += 1
+  true
+}
+
 // Returns the largest of the sizes, rounded up to the alignment. The maximum has no part twice, and
 // no constant that another part always reaches.
-pub fn Builder.round_largest(edit self, sizes: [Term], alignment: Term) -> Term {
+pub fn Builder.round_largest(
+  edit self,
+  sizes: [Term],
+  alignment: Term,
+  edit visits: Visits,
+) -> Term {
   require @has(alignment)
   proved require every size in sizes { @has(size) }
   claim @extends(old self) and if succeeds { @has(result) }
@@ -30,7 +53,7 @@ pub fn Builder.round_largest(edit self, sizes: [Term], alignment: Term) -> Term 
   for size in sizes { floor = max(floor, @least_rounded(size, alignment)) }
 
   var largest = Term.constant(0)
-  parts = @without_smaller_sums(@parts_above(floor, sizes, alignment))
+  parts = @without_smaller_sums(@parts_above(floor, sizes, alignment, edit visits))
   for part in parts.sorted_by(part => rank(part)) { largest = @larger(largest, part) }
   if @least_rounded(largest, alignment) < floor { largest = @larger(largest, :constant(floor)) }
 
@@ -46,30 +69,46 @@ fn Builder.least_rounded(self, size: Term, alignment: Term) -> ByteCount {
 
 // Takes the sizes apart, through their maximums and the roundings that the alignment makes up for.
 // Returns the parts that may be above both the floor and the other parts.
-fn Builder.parts_above(self, floor: ByteCount, sizes: [Term], alignment: Term) -> List<Term> {
+fn Builder.parts_above(
+  self,
+  floor: ByteCount,
+  sizes: [Term],
+  alignment: Term,
+  edit visits: Visits,
+) -> List<Term> {
   require @has(alignment)
 
   // The newest is taken first, so that repeats come out together, and a part comes out before the
   // terms that it was built from.
   var waiting = Heap.of(sizes, is_newer), parts = List<Term>(), outgrown = Set<Term>()
+  var opened = 0
   while waiting.pop(is_newer) is some(term) {
     if waiting.peek() == term or outgrown.has(term) or @facts(term).most <= floor { continue }
 
-    match @step_of(term) {
-      some(Step { operation: :max, left, right }) => {
-        waiting.push(left, is_newer)
-        waiting.push(right, is_newer)
-      }
-      some(Step { operation: :round, left, right }) if @is_multiple(alignment, right) =>
-        waiting.push(left, is_newer)
-      else => {
-        parts.push(term)
-        outgrown.extend(@terms_under(term))
-      }
+    if @inner_parts(term, alignment) is some((first, second))
+        and (opened < max_visits or visits.allow(term)) {
+      opened += 1
+      waiting.push(first, is_newer)
+      waiting.push(second, is_newer)
+    } else {
+      parts.push(term)
+      outgrown.extend(@terms_under(term))
     }
   }
 
   parts
+}
+
+// Returns two terms whose maximum rounds to the same number as this one, if it can be taken apart.
+fn Builder.inner_parts(self, term: Term, alignment: Term) -> (Term, Term)? {
+  require @has(term), @has(alignment)
+
+  step = try @step_of(term)
+  match step.operation {
+    :add => none
+    :max => (step.left, step.right)
+    :round => if @is_multiple(alignment, step.right) { (step.left, Term.constant(0)) } else { none }
+  }
 }
 
 fn is_newer(a: Term, b: Term) -> Bool {
