@@ -2,6 +2,7 @@
 import scan
 import ./amounts { max_size }
 import ./calculation { Calculation, Layout }
+import ./constants
 import ./declarations { Record, can_all_fit, is_first_to_overflow }
 import ./derive
 import ./listing
@@ -22,7 +23,15 @@ pub fn list_formulas(text: Str) -> Text fails Refusal {
   }
 
   (records, calculations) = load(text)
-  List.filled_by(records.size, at => listing.write(records[at], calculations[at])).join("\n")
+  List.filled_by(records.size, at => write_formulas(records[at], calculations[at])).join("\n")
+}
+
+fn write_formulas(record: Record, found: Calculation) -> Text {
+  if constants.fold(found, record.parameters) is some(folded) {
+    return listing.write(record, folded)
+  }
+
+  listing.write(record, found)
 }
 
 // Runs one record's calculation. Each argument is written as SIZE:ALIGN.

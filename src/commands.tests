@@ -432,3 +432,27 @@ test "a repeat is found however far apart its copies are" {
   text = "union Long<S, T, U> \{ first: S, {fields}, last: U } record R<T, U> {bytes} \{ a: Long<U, T, U> }"
   expect formulas(text).join("").count("size(U)") == 1
 }
+
+test "a size is constant if no type that can be given is larger than another member" {
+  (bound, most) = each(
+    ("align(T) == 1", 9223372036854775807),
+    ("align(T) == 8", 9223372036854775800),
+    ("size(T) % 4611686018427387904 == 0, align(T) == 1", 4611686018427387904),
+  )
+  expect size_formula("union U<T> where {bound} \{ a: T, b: [u8; {most}] }")
+    == "{most}  // constant"
+  expect size_formula("union U<T> where {bound} \{ a: T, b: [u8; {most - 8}] }")
+    == "max(size(T), {most - 8})"
+  expect formulas("record R<T> where {bound} \{ a: union \{ a: T, b: [u8; {most}] }, b: \{} }")[2]
+    == ".b = {most}  // constant"
+}
+
+test "a union whose size is constant still overflows with an argument that's too large" {
+  text = `
+    union Full<T> where align(T) == 1 { a: T, b: [u8; 9223372036854775807] }
+    record R<T> where align(T) == 1 { a: Full<[T; 2]> }
+    `
+  expect size_formula(text) == "max(size(T) + size(T), 9223372036854775807)"
+  expect list_layout(text, "R", ["4611686018427387903:1"]) succeeds
+  expect list_layout(text, "R", ["4611686018427387904:1"]) fails :overflow(_)
+}

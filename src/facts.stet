@@ -8,7 +8,7 @@ import ./amounts {
   too_large,
 }
 import ./calculation { Operation, Term, applied, value }
-import ./shapes { Bounds, ExactShape, are_permitted }
+import ./shapes { Bounds, ExactShape, Shape, are_permitted, exact }
 
 pub type Facts {
   // The number is in this range. Adding and rounding never give less for larger inputs, so these
@@ -78,6 +78,16 @@ pub fn of_size(at: Size, parameters: [Bounds]) -> Facts {
     aligned_to: if bounds.is_padded { BitSet.of([at]) } else { BitSet.new() },
     is_alignment: false,
   }
+}
+
+// Returns the facts of a size that a user gave, which can't be too large.
+pub fn of_given_size(at: Size, parameters: [Bounds]) -> Facts {
+  claim every shapes: [Shape] {
+    if are_permitted(exact(shapes), parameters) { result.describe(shapes[at].size, exact(shapes)) }
+  }
+
+  size = of_size(at, parameters)
+  Facts { ..size, most: too_large - size.modulus }
 }
 
 pub fn of_align(at: Size, parameters: [Bounds]) -> Facts {

@@ -1,6 +1,7 @@
 // These tests read the printed formulas back, as a user would, and compare them with the model.
 import random
 import ./commands
+import ./constants
 import ./derive
 import ./model { Measure, Sample }
 import ./parser
@@ -90,12 +91,14 @@ test "the printed steps are the calculation's own, and none is repeated" (seed: 
   var rng = random.new(seed)
   for _ in 0..20 {
     samples = model.random_valid_samples(edit rng)
-    calculations = derive.calculate_all(parser.parse(model.declare(samples)))
+    records = parser.parse(model.declare(samples))
+    calculations = derive.calculate_all(records)
     for at, (_, listed) in listings(samples) {
+      found = constants.fold(calculations[at], records[at].parameters) else calculations[at]
       var numbers = Map<Step, Size>()
       printed = number_steps(read_listing(listed), edit numbers)
       expect Set.of(printed).size == printed.size
-      expect printed.sorted() == number_steps(calculations[at], edit numbers).sorted()
+      expect printed.sorted() == number_steps(found, edit numbers).sorted()
     }
   }
 }
