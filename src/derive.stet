@@ -148,14 +148,16 @@ fn lay_out_record(edit work: Builder, fields: [Field], earlier: Earlier) -> Resu
     work.extends(old work) and lays_out(result, :record(fields), work, earlier.records)
   }
 
-  Row { offsets, end, align } = place_in_row(edit work, fields, earlier)
+  Row { offsets, end, align } = place_in_row(edit work, fields, :constant(1), earlier)
   Results { offsets, size: work.round(end, align), align }
 }
 
 // Fields that follow one another, without any padding after the last.
 data Row { offsets: List<Term>, end: Term, align: Term }
 
-fn place_in_row(edit work: Builder, fields: [Field], earlier: Earlier) -> Row {
+// The row's alignment is at least `start_align`.
+fn place_in_row(edit work: Builder, fields: [Field], start_align: Term, earlier: Earlier) -> Row {
+  proved require work.has(start_align), work.is_alignment(start_align)
   claim if succeeds {
     work.extends(old work)
       and work.has(result.end)
@@ -169,7 +171,8 @@ fn place_in_row(edit work: Builder, fields: [Field], earlier: Earlier) -> Row {
     if succeeds and are_permitted(arguments, work.parameters) {
       shapes = members_of(fields, earlier.records, arguments)
       work.value(result.end, arguments) == direct_end(shapes)
-        and work.value(result.align, arguments) == direct_align(shapes)
+        and work.value(result.align, arguments)
+          == max(work.value(start_align, arguments), direct_align(shapes))
         and every i in 0..fields.size {
           work.value(result.offsets[i], arguments) == direct_offset(shapes, i)
             and direct_offset(shapes, i) <= direct_end(shapes)
@@ -177,7 +180,7 @@ fn place_in_row(edit work: Builder, fields: [Field], earlier: Earlier) -> Row {
     }
   }
 
-  var offsets = List<Term>(), end = Term.constant(0), align = Term.constant(1)
+  var offsets = List<Term>(), end = Term.constant(0), align = start_align
   for at, field in fields {
     invariant work.extends(old work) and offsets.size == at
     invariant work.has(end) and work.has(align) and every offset in offsets { work.has(offset) }
@@ -185,7 +188,8 @@ fn place_in_row(edit work: Builder, fields: [Field], earlier: Earlier) -> Row {
       if are_permitted(arguments, work.parameters) {
         shapes = members_of(fields, earlier.records, arguments)
         work.value(end, arguments) == direct_end(shapes[..at])
-          and work.value(align, arguments) == direct_align(shapes[..at])
+          and work.value(align, arguments)
+            == max(work.value(start_align, arguments), direct_align(shapes[..at]))
           and every i in 0..at {
             work.value(offsets[i], arguments) == direct_offset(shapes, i)
               and direct_offset(shapes, i) <= work.value(end, arguments)
@@ -239,10 +243,10 @@ fn lay_out_enum(edit work: Builder, enum: Enum, earlier: Earlier) -> Results {
   var offsets = List<Term>(), ends = List<Term>(), align = Term.constant(1)
   for variant in enum.variants {
     fields = [Field { name: "tag", type: :known(tag) }] + variant.fields
-    row = place_in_row(edit work, fields, earlier)
+    row = place_in_row(edit work, fields, align, earlier)
     offsets.extend(row.offsets[1..])
     ends.push(row.end)
-    align = work.max(align, row.align)
+    align = row.align
   }
 
   Results { offsets, size: shared_size(edit work, ends, align), align }

@@ -1,5 +1,5 @@
 #!/usr/bin/env python3
-"""Compares the printed formulas with a C compiler's layout of the same random records."""
+"""Compares the printed formulas with a C compiler's layout of the same random declarations."""
 import os
 import random
 import re
@@ -32,7 +32,7 @@ def random_type(earlier, depth):
         return ("array", random_type(earlier, depth - 1), rng.randrange(5))
     if choice == 5 and earlier:
         arguments = [random_type(earlier, depth - 1) for _ in "AB"]
-        return ("record", rng.randrange(min(earlier, 8)), *arguments)
+        return ("record", rng.randrange(min(earlier, 16)), *arguments)
     return rng.choice(["A", "B"] if choice < 2 else list(SCALARS))
 
 
@@ -44,8 +44,24 @@ def spell(kind):
     return kind
 
 
-records = [[random_type(n, 2) for _ in range(rng.randrange(6))] for n in range(100)]
-records += [["u8", scalar, "u8"] for scalar in SCALARS]
+def random_declaration(earlier):
+    """Returns a keyword, a tag, and the fields of each variant. Only an enum has several."""
+    keyword = rng.choice(["record", "record", "union", "enum"])
+    count = rng.randrange(4) if keyword == "enum" else 1
+    variants = [[random_type(earlier, 2) for _ in range(rng.randrange(6))] for _ in range(count)]
+    return keyword, rng.choice(["u8", "u16", "u32", "u64"]), variants
+
+
+def declare(n, keyword, tag, variants):
+    bodies = [", ".join(f"f{i}: {spell(kind)}" for i, kind in enumerate(own)) for own in variants]
+    if keyword != "enum":
+        return f"{keyword} R{n}<A, B> {{ {bodies[0]} }}\n"
+    spelled = (f"v{v} {{ {body} }}" for v, body in enumerate(bodies))
+    return f"enum R{n}<A, B>: {tag} {{ {', '.join(spelled)} }}\n"
+
+
+records = [random_declaration(n) for n in range(200)]
+records += [("record", None, [["u8", scalar, "u8"]]) for scalar in SCALARS]
 typedefs = {}
 
 
@@ -58,8 +74,12 @@ def c_type(kind, names):
         return typedef(c_type(kind[1], names), f"[{kind[2]}]")
     if kind[0] == "record":
         inner = dict(SCALARS, A=c_type(kind[2], names), B=c_type(kind[3], names))
-        fields = (f"{c_type(field, inner)} f{i};" for i, field in enumerate(records[kind[1]]))
-        return typedef(f"struct {{ {' '.join(fields)} }}")
+        keyword, tag, variants = records[kind[1]]
+        bodies = [" ".join(f"{c_type(field, inner)} f{i};" for i, field in enumerate(own)) for own in variants]
+        if keyword == "enum":
+            structs = (f"struct {{ {SCALARS[tag]} tag; {body} }} v{v};" for v, body in enumerate(bodies))
+            return typedef(f"union {{ {' '.join(structs)} }}")
+        return typedef(f"{'union' if keyword == 'union' else 'struct'} {{ {bodies[0]} }}")
     return names[kind]
 
 
@@ -78,10 +98,7 @@ def follow(listing, shapes):
     return results
 
 
-declarations = "".join(
-    f"record R{n}<A, B> {{ {', '.join(f'f{i}: {spell(kind)}' for i, kind in enumerate(fields))} }}\n"
-    for n, fields in enumerate(records)
-)
+declarations = "".join(declare(n, *record) for n, record in enumerate(records))
 output = subprocess.check_output([os.environ["PROGRAM"], "derive"], input=declarations, text=True)
 listings = output.split("\n\n")
 assert len(listings) == len(records)
@@ -96,7 +113,12 @@ for n, listing in enumerate(listings):
             for name, (size, align) in shapes.items()
         }
         struct = c_type(("record", n, "A", "B"), names)
-        offsets = [f"offsetof({struct}, f{i})" for i in range(len(records[n]))]
+        keyword, _, variants = records[n]
+        offsets = [
+            f"offsetof({struct}, {f'v{v}.' if keyword == 'enum' else ''}f{i})"
+            for v, own in enumerate(variants)
+            for i in range(len(own))
+        ]
         questions = [f"_Alignof({struct})", *offsets, f"sizeof({struct})"]
         answers = follow(listing, shapes)
         assert len(answers) == len(questions)

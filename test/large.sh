@@ -58,3 +58,21 @@ expect_size deep 4004
   echo '}'
 } > terms
 expect_size terms 5000900000
+
+# Enums with as many variants as a u16 can number, and one more.
+{ echo 'enum R<T> {'; repeat 65536 'V%d_%d,\n'; echo '}'; } > plain
+expect_size plain 2
+{ echo 'enum R<T> {'; repeat 65537 'V%d_%d,\n'; echo '}'; } > plain
+expect_size plain 4
+
+# Sixty thousand variants whose sizes all have to be compared.
+{ echo 'enum R<T> {'; repeat 60000 'V%d([u8; %d], T),\n'; echo '}'; } > variants
+expect_size variants 60012
+
+# The same in a union that's used by others, with arguments that repeat one of its parts.
+{
+  echo 'union Long<S, T, U> { first: S,'
+  repeat 60000 'a%d: [T; %d],\n'
+  echo 'last: U } union R<T> { a: Long<T, T, T>, b: Long<u8, T, u64>, c: T }'
+} > members
+expect_size members 479992

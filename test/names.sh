@@ -18,3 +18,10 @@ expect_quick "the name of a record in place" "record R { $long: {" "} }"
 expect_quick "a field's name" "record R { $long: [u8; 0]," "}"
 expect_quick "a parameter's name" "record R<$long> {" "}"
 expect_quick "a type's name" "type $long: size 0, align 1 record R { b: $long," "}"
+
+# Nor should it go by an enum's name times its variants, or by a variant's name times its fields
+# when they aren't printed.
+{ echo "enum $long {"; sed 's/: u8/(u8)/' fields; echo "} enum E { $long {"; cat fields; } > input
+echo '} } record R { a: E }' >> input
+timeout 30 "$PROGRAM" eval input R > layout || { echo "enums: exit code $?"; exit 1; }
+grep -qx '  size = 200001' layout || { echo "enums: wrong size"; exit 1; }

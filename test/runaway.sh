@@ -52,6 +52,23 @@ expect_too_long 'line 17, column 8: S' derive unused
 echo "record S<T> { $(repeat 50000 'x%d: [[T; %d]; 9223372036854775807], ') }" > arrays
 expect_too_long 'line 1, column 8: S' derive arrays
 
+# Unions and enums have the same limit.
+for start in 'enum R0<T, U> { A(T), B(U) }' 'union R0<T, U> { a: U, b: { a: T, b: u8 } }'; do
+  { echo "$start"; chain 40 | tail -n +2 | sed 's/^record/union/'; } > shared
+  expect_too_long 'line [0-9]*, column 7: R[0-9]*' derive shared
+done
+
+{ chain 14; echo "enum S<T, U> { $(repeat 2000 'V%d(R14<[T; %d], U>), ') }"; } > variants
+expect_too_long 'line 16, column 6: S' derive variants
+
+# Here each maximum is a part of the next, and is also used by itself. They can't all be taken apart.
+bounds='where align(T) == 1, align(U) == 1'
+{
+  echo "union R0<T, U> $bounds { a: T, b: { a: T, $(repeat 20 'a%d: U, b%d: u8, ') } }"
+  chain 40 | tail -n +2 | sed "s/{/$bounds {/"
+} > maximums
+expect_too_long 'line [0-9]*, column 8: R[0-9]*' derive maximums
+
 # A shorter chain is still answered.
 chain 12 > twelve
 "$PROGRAM" eval twelve R12 6:2 4:4 > layout
