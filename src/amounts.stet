@@ -35,6 +35,15 @@ pub spec fn rounded(n: Int, step: Int) -> Int {
   if n < 0 or step <= 0 or n % step == 0 { n } else { n - n % step + step }
 }
 
+// The largest of the numbers, or 0 if there are none.
+pub spec fn highest(numbers: [Int]) -> Int {
+  claim result >= 0 and every n in numbers { n <= result }
+  claim result == 0 or any n in numbers { n == result }
+
+  last = numbers.last() else return 0
+  max(highest(numbers[..numbers.size - 1]), last)
+}
+
 pub fn read_count(digits: Str) -> ByteCount? { ByteCount.of(try digits.to_u64()) }
 
 pub fn read_alignment(digits: Str) -> Alignment? { Alignment.of(try digits.to_u64()) }
@@ -63,6 +72,15 @@ pub proof fn rounded_is_least(n: Int, step: Int, multiple: Int) {
   claim rounded(n, step) <= multiple
 }
 
+// Rounding never takes a number past a multiple of the step.
+pub proof fn rounding_stays_within(n: Int, step: Int, limit: Int) {
+  claim if n >= 0 and is_multiple(limit, step) {
+    limit >= 0 and (rounded(n, step) <= limit) == (n <= limit)
+  }
+
+  if 0 <= n <= limit and is_multiple(limit, step) { rounded_is_least(n, step, limit) }
+}
+
 pub proof fn smaller_alignment_divides(small: Int, large: Int) {
   require is_alignment(small), is_alignment(large), small <= large
   claim is_multiple(large, small)
@@ -71,6 +89,11 @@ pub proof fn smaller_alignment_divides(small: Int, large: Int) {
 pub proof fn multiple_of_smaller_alignment(n: Int, small: Int, large: Int) {
   require is_alignment(small), is_alignment(large), small <= large, is_multiple(n, large)
   claim is_multiple(n, small)
+}
+
+pub proof fn last_multiple_that_fits(n: Int, step: Int) {
+  require is_alignment(step), is_multiple(n, step), n <= max_size
+  claim n <= too_large - step
 }
 
 pub proof fn rounding_keeps_multiples(n: Int, step: Int, factor: Int) {

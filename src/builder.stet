@@ -1,7 +1,7 @@
 // Builds the steps of a calculation, leaving out those that would do nothing or repeat another.
 part maximums, overlays, roundings, tallies
 
-import ./amounts { ByteCount, capped, rounded }
+import ./amounts { ByteCount, capped, highest, rounded }
 import ./calculation { Calculation, Operation, Results, Step, Term, applied, are_distinct, value }
 import ./facts { Facts }
 import ./shapes { Bounds, ExactShape, are_permitted, smallest }

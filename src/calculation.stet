@@ -57,6 +57,18 @@ pub spec fn Calculation.has_large_step(self, arguments: [ExactShape]) -> Bool {
   }
 }
 
+pub spec fn Calculation.has_same_results(
+  self,
+  other: Calculation,
+  arguments: [ExactShape],
+) -> Bool {
+  @shape(arguments) == other.shape(arguments)
+    and @offsets.size == other.offsets.size
+    and every i in 0..@offsets.size {
+      value(@offsets[i], @steps, arguments) == value(other.offsets[i], other.steps, arguments)
+    }
+}
+
 // Whether two steps do the same work. A sum or a maximum is the same with its terms swapped.
 pub spec fn Step.repeats(self, other: Step) -> Bool {
   self == other

@@ -1,7 +1,7 @@
 // Records as they're declared, and the direct layout that their formulas have to agree with.
 // Unless a comment says otherwise, a "record" is any declaration that has a body, even a union or
 // an enum.
-import ./amounts { ByteCount, is_alignment, is_multiple, max_size, rounded }
+import ./amounts { ByteCount, highest, is_alignment, is_multiple, max_size, rounded }
 import ./shapes { Bounds, ExactShape, Shape, are_permitted }
 import ./tags { Tag }
 
@@ -63,6 +63,8 @@ pub spec fn direct_end(members: [ExactShape]) -> Int {
 }
 
 pub spec fn direct_align(members: [ExactShape]) -> Int {
+  claim result >= 1
+
   last = members.last() else return 1
   max(direct_align(members[..members.size - 1]), last.align)
 }
@@ -75,12 +77,20 @@ pub spec fn direct_shape(members: [ExactShape]) -> ExactShape {
 // A union's members all start at 0.
 pub spec fn direct_union(members: [ExactShape]) -> ExactShape {
   align = direct_align(members)
-  ExactShape { size: rounded(largest_size(members), align), align }
+  ExactShape { size: rounded(highest(members.map(member => member.size)), align), align }
 }
 
 // Each variant is a record that begins with the tag, and an enum is the union of those records.
 pub spec fn direct_enum(tag: Tag, variants: [[ExactShape]]) -> ExactShape {
-  direct_union(variants.map(members => direct_shape(tagged(tag, members))))
+  direct_union(variant_shapes(tag, variants))
+}
+
+pub spec fn variant_shapes(tag: Tag, variants: [[ExactShape]]) -> [ExactShape] {
+  variants.map(members => direct_shape(tagged(tag, members)))
+}
+
+pub spec fn variant_ends(tag: Tag, variants: [[ExactShape]]) -> [Int] {
+  variants.map(members => direct_end(tagged(tag, members)))
 }
 
 // Every variant's offsets in turn, without the tag's.
@@ -91,14 +101,6 @@ pub spec fn direct_enum_offsets(tag: Tag, variants: [[ExactShape]]) -> [Int] {
 
 pub spec fn tagged(tag: Tag, members: [ExactShape]) -> [ExactShape] {
   [ExactShape { size: tag.size, align: tag.size }] + members
-}
-
-pub spec fn largest_size(members: [ExactShape]) -> Int {
-  claim result >= 0 and every member in members { member.size <= result }
-  claim result == 0 or any member in members { member.size == result }
-
-  last = members.last() else return 0
-  max(largest_size(members[..members.size - 1]), last.size)
 }
 
 // Each element is padded to its alignment, even the last.
@@ -160,7 +162,7 @@ pub proof fn direct_enum_is_safe(
     direct_offset(members, at) + members[at].size <= direct_offset(members, later)
   }
 
-  records = variants.map(fields => direct_shape(tagged(tag, fields)))
+  records = variant_shapes(tag, variants)
   prove every i in 0..records.size { is_alignment(records[i].align) } by {
     align_covers(tagged(tag, variants[i]))
   }
@@ -172,6 +174,27 @@ pub proof fn direct_enum_is_safe(
     members[at].align,
     records[held].align,
   )
+}
+
+// An enum's padding makes up for that of each variant.
+pub proof fn variants_need_no_padding(tag: Tag, variants: [[ExactShape]]) {
+  spec records = variant_shapes(tag, variants)
+  spec ends = variant_ends(tag, variants)
+
+  require every i in 0..variants.size { is_alignment(records[i].align) and ends[i] >= 0 }
+
+  claim direct_enum(tag, variants).size == rounded(highest(ends), direct_align(records))
+
+  align = direct_align(records)
+  size = rounded(highest(ends), align)
+  sizes = records.map(record => record.size)
+  align_covers(records)
+  prove every i in 0..variants.size { ends[i] <= sizes[i] <= size } by {
+    amounts.rounding_grows(ends[i], records[i].align, highest(ends), align)
+  }
+
+  amounts.rounding_grows(highest(ends), align, highest(sizes), align)
+  amounts.rounded_is_least(highest(sizes), align, size)
 }
 
 proof fn end_grows(members: [ExactShape], count: Int) {

@@ -1,13 +1,14 @@
 // Derives each record's calculation, by laying out its fields with terms in place of numbers.
 import ./absorption
-import ./amounts { max_size, too_large }
+import ./amounts { highest, is_alignment, max_size, rounded, too_large }
 import ./builder { Builder, OutOfSteps, Visits }
 import ./calculation {
   Calculation, Results, Term, are_distinct, are_in_order, round_to_alignments, value,
 }
 import ./declarations {
   Body, Enum, Field, Instance, Record, Type, always_overflows, can_all_fit, direct_align,
-  direct_end, direct_offset, fits, is_first_to_overflow, members_of, shape_of,
+  direct_end, direct_enum_offsets, direct_offset, fits, is_first_to_overflow, members_of, shape_of,
+  tagged, variant_ends, variant_shapes,
 }
 import ./members { Member, have_shapes }
 import ./shapes { Bounds, Breach, ExactShape, Shape, are_permitted, exact, is_within, smallest }
@@ -171,6 +172,7 @@ fn place_in_row(edit work: Builder, fields: [Field], start_align: Term, earlier:
     if succeeds and are_permitted(arguments, work.parameters) {
       shapes = members_of(fields, earlier.records, arguments)
       work.value(result.end, arguments) == direct_end(shapes)
+        and is_alignment(direct_align(shapes))
         and work.value(result.align, arguments)
           == max(work.value(start_align, arguments), direct_align(shapes))
         and every i in 0..fields.size {
@@ -188,6 +190,7 @@ fn place_in_row(edit work: Builder, fields: [Field], start_align: Term, earlier:
       if are_permitted(arguments, work.parameters) {
         shapes = members_of(fields, earlier.records, arguments)
         work.value(end, arguments) == direct_end(shapes[..at])
+          and is_alignment(direct_align(shapes[..at]))
           and work.value(align, arguments)
             == max(work.value(start_align, arguments), direct_align(shapes[..at]))
           and every i in 0..at {
@@ -220,7 +223,7 @@ fn lay_out_union(edit work: Builder, fields: [Field], earlier: Earlier) -> Resul
       if are_permitted(arguments, work.parameters) {
         shapes = members_of(fields, earlier.records, arguments)
         work.value(align, arguments) == direct_align(shapes[..at])
-          and every i in 0..at { work.value(sizes[i], arguments) == shapes[i].size }
+          and work.values(sizes, arguments) == shapes[..at].map(shape => shape.size)
       }
     }
 
@@ -241,12 +244,58 @@ fn lay_out_enum(edit work: Builder, enum: Enum, earlier: Earlier) -> Results {
 
   tag = Shape { size: enum.tag.size, align: enum.tag.size }
   var offsets = List<Term>(), ends = List<Term>(), align = Term.constant(1)
-  for variant in enum.variants {
+  for at, variant in enum.variants {
+    invariant work.extends(old work) and ends.size == at
+    invariant work.has(align) and work.is_alignment(align)
+    invariant work.has_each(ends) and work.has_each(offsets)
+    invariant every arguments: [ExactShape] {
+      if are_permitted(arguments, work.parameters) {
+        variants = enum.members(earlier.records, arguments)
+        records = variant_shapes(enum.tag, variants)
+        work.value(align, arguments) == direct_align(records[..at]) and every i in 0..at {
+          is_alignment(records[i].align)
+            and work.value(ends[i], arguments) == variant_ends(enum.tag, variants)[i]
+        }
+      }
+    }
+
+    invariant every arguments: [ExactShape] {
+      if are_permitted(arguments, work.parameters) {
+        variants = enum.members(earlier.records, arguments)
+        work.values(offsets, arguments) == direct_enum_offsets(enum.tag, variants[..at])
+      }
+    }
+
+    invariant every arguments: [ExactShape] {
+      if are_permitted(arguments, work.parameters) {
+        variants = enum.members(earlier.records, arguments)
+        every offset in offsets {
+          work.value(offset, arguments) <= highest(variant_ends(enum.tag, variants))
+        }
+      }
+    }
+
     fields = [Field { name: "tag", type: :known(tag) }] + variant.fields
+    prove every arguments: [ExactShape] {
+      members_of(fields, earlier.records, arguments)
+        == tagged(enum.tag, enum.members(earlier.records, arguments)[at])
+    }
+
     row = place_in_row(edit work, fields, align, earlier)
     offsets.extend(row.offsets[1..])
     ends.push(row.end)
     align = row.align
+  }
+
+  prove every arguments: [ExactShape] {
+    if are_permitted(arguments, work.parameters) {
+      Body.enum(enum).shape(earlier.records, arguments).size
+        == rounded(highest(work.values(ends, arguments)), work.value(align, arguments))
+    }
+  } by {
+    variants = enum.members(earlier.records, arguments)
+    prove work.values(ends, arguments) == variant_ends(enum.tag, variants)
+    declarations.variants_need_no_padding(enum.tag, variants)
   }
 
   Results { offsets, size: shared_size(edit work, ends, align), align }
@@ -254,6 +303,15 @@ fn lay_out_enum(edit work: Builder, enum: Enum, earlier: Earlier) -> Results {
 
 // The members keep their own roundings for now, so that absorption.stet can make use of them.
 fn shared_size(edit work: Builder, sizes: [Term], align: Term) -> Term {
+  proved require work.has_each(sizes), work.has(align)
+  claim work.extends(old work) and if succeeds { work.has(result) }
+  claim every arguments: [ExactShape] {
+    if succeeds and are_permitted(arguments, work.parameters) {
+      work.value(result, arguments)
+        == rounded(highest((old work).values(sizes, arguments)), work.value(align, arguments))
+    }
+  }
+
   var visits = Visits()
   largest = work.round_largest(sizes, :constant(1), edit visits)
   work.round(largest, align)

@@ -84,6 +84,10 @@ pub fn of_size(at: Size, parameters: [Bounds]) -> Facts {
 pub fn of_given_size(at: Size, parameters: [Bounds]) -> Facts {
   claim every shapes: [Shape] {
     if are_permitted(exact(shapes), parameters) { result.describe(shapes[at].size, exact(shapes)) }
+  } by {
+    known = of_size(at, parameters)
+    prove known.describe(exact(shapes)[at].size, exact(shapes))
+    amounts.last_multiple_that_fits(shapes[at].size, known.modulus)
   }
 
   size = of_size(at, parameters)

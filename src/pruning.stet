@@ -152,3 +152,25 @@ pub proof fn step_fits(found: Calculation, arguments: [ExactShape], at: Size) {
     step_fits(found, arguments, user)
   }
 }
+
+// Constants and arguments fit, so a result is too large just when some step is.
+pub proof fn large_step_reaches_result(found: Calculation, arguments: [ExactShape]) {
+  require are_in_order(found.steps),
+    found.uses_every_step(),
+    round_to_alignments(found.steps, arguments)
+  require every shape in arguments { shape.size <= max_size and shape.align <= max_size }
+
+  spec all_fit = found.shape(arguments).size <= max_size
+    and found.shape(arguments).align <= max_size
+    and every i in 0..found.offsets.size {
+      value(found.offsets[i], found.steps, arguments) <= max_size
+    }
+
+  claim found.has_large_step(arguments) == not all_fit
+
+  prove every at: Size {
+    if all_fit and at < found.steps.size { value(:step(at), found.steps, arguments) <= max_size }
+  } by {
+    step_fits(found, arguments, at)
+  }
+}

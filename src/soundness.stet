@@ -44,6 +44,13 @@ pub proof fn least_is_exact(
   }
 }
 
+pub proof fn least_is_reached(a: Facts, step: Facts, arguments: [ExactShape], x: Int, y: Int) {
+  require step.is_alignment, a.describe(x, arguments), step.describe(y, arguments)
+  claim rounded(a.least, step.least) <= rounded(x, y)
+
+  amounts.rounding_grows(a.least, step.least, x, y)
+}
+
 pub proof fn copies_are_sound(
   a: Facts,
   count: ByteCount,
