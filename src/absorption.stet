@@ -103,6 +103,16 @@ fn rewrite_step(
         and work.value(:step(at), arguments)
           == rounded(work.value(step.right, arguments), work.value(step.left, arguments))
     }
+  } by {
+    // The search only finds these slowly.
+    amounts.rounded_alignment_is_max(
+      work.value(step.left, arguments),
+      work.value(step.right, arguments),
+    )
+    amounts.rounded_alignment_is_max(
+      work.value(step.right, arguments),
+      work.value(step.left, arguments),
+    )
   }
 
   is_unchanged = left == Deferred { base: step.left } and right == Deferred { base: step.right }

@@ -77,8 +77,6 @@ pub proof fn rounding_stays_within(n: Int, step: Int, limit: Int) {
   claim if n >= 0 and is_multiple(limit, step) {
     limit >= 0 and (rounded(n, step) <= limit) == (n <= limit)
   }
-
-  if 0 <= n <= limit and is_multiple(limit, step) { rounded_is_least(n, step, limit) }
 }
 
 pub proof fn smaller_alignment_divides(small: Int, large: Int) {

@@ -169,11 +169,6 @@ pub proof fn direct_enum_is_safe(
 
   direct_layout_is_safe(members, at, later)
   direct_union_is_safe(records, held)
-  amounts.multiple_of_smaller_alignment(
-    direct_align(records),
-    members[at].align,
-    records[held].align,
-  )
 }
 
 // An enum's padding makes up for that of each variant.
@@ -192,9 +187,6 @@ pub proof fn variants_need_no_padding(tag: Tag, variants: [[ExactShape]]) {
   prove every i in 0..variants.size { ends[i] <= sizes[i] <= size } by {
     amounts.rounding_grows(ends[i], records[i].align, highest(ends), align)
   }
-
-  amounts.rounding_grows(highest(ends), align, highest(sizes), align)
-  amounts.rounded_is_least(highest(sizes), align, size)
 }
 
 proof fn end_grows(members: [ExactShape], count: Int) {

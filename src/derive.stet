@@ -138,6 +138,10 @@ fn calculate(record: Record, earlier: Earlier, edit steps_left: Size) -> Calcula
 
   absorbed = absorption.simplify(edit work, direct)
   results = shortening.shorten_maximums(edit work, absorbed)
+
+  // Without this step, the proof needs a long search.
+  prove lays_out(results, record.body, work, earlier.records)
+
   steps_left -= work.steps.size
   found = work.finish(results)
   proof overflow_is_shown(found, record, earlier.records)

@@ -80,7 +80,6 @@ fn Builder.largest(edit self, parts: [Term]) -> Term {
 
   var largest = Term.constant(0)
   for at, part in parts {
-    invariant @extends(old self) and @has(largest)
     invariant every arguments: [ExactShape] {
       if are_permitted(arguments, @parameters) {
         @value(largest, arguments) == highest((old self).values(parts, arguments)[..at])
@@ -198,7 +197,6 @@ fn Builder.inner_parts(self, term: Term, alignment: Term) -> (Term, Term)? {
   } by {
     if @step_of(term) is some(step) and step.operation == :round {
       inner = @value(step.right, arguments)
-      amounts.multiple_of_smaller_alignment(limit.size, inner, @value(alignment, arguments))
       amounts.rounding_stays_within(@value(step.left, arguments), inner, limit.size)
     }
   }
@@ -220,13 +218,7 @@ fn pop_newest(edit waiting: Heap<Term>) -> Term? {
   claim if result is none { waiting.items().is_empty() }
 
   newest = try waiting.pop(is_newer)
-  while waiting.peek() == newest {
-    invariant every term: Term {
-      (old waiting).items().has(term) == (waiting.items().has(term) or newest == term)
-    }
-
-    waiting.pop(is_newer)
-  }
+  while waiting.peek() == newest { waiting.pop(is_newer) }
 
   newest
 }
@@ -254,13 +246,6 @@ fn Builder.terms_under(self, term: Term) -> List<Term> {
 
   var under: List<Term> = [term], at = 0
   while at < under.size < max_terms_under {
-    invariant @has_each(under)
-    invariant every arguments: [ExactShape] {
-      if are_permitted(arguments, @parameters) {
-        @are_at_most(under, @value(term, arguments), arguments)
-      }
-    }
-
     if @step_of(under[at]) is some(step) {
       under.push(step.left)
       if step.operation != :round and step.right != step.left { under.push(step.right) }
@@ -336,11 +321,6 @@ proof fn same_limits_round_alike(
   }
 
   claim rounded(kept, step) == rounded(most, step)
-
-  prove every i in 0..parts.size { work.values(parts, arguments)[i] <= kept }
-  prove every i in 0..sizes.size { work.values(sizes, arguments)[i] <= most }
-  amounts.rounding_stays_within(kept, step, rounded(most, step))
-  amounts.rounding_stays_within(most, step, rounded(kept, step))
 }
 
 pub spec fn Builder.values(self, terms: [Term], arguments: [ExactShape]) -> [Int] {
