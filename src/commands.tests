@@ -294,6 +294,8 @@ const every_feature = `
   type Odd: size 3, align 2  // unpadded
   record Pair<A, B> where unpadded(B) { first: A, second: B }
   record R<T> where align(T) <= 8, size(T) % 4 == 0 { a: [Pair<T, Odd>; 12], b: { c: T, d: u16 } }
+  union Slot<T> { value: R<u32>, next: union { a: T, b: ptr } }
+  enum Message<K>: u16 where align(K) <= 8 { Quit, Put { key: Slot<K> }, Get(K, u32) }
   `
 
 test "damaged input is listed or refused, and never crashes" (edits: List<(u16, u8?)>) {

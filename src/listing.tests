@@ -220,3 +220,19 @@ test "eval refuses exactly the arguments that break a record's bounds" (seed: u6
     }
   }
 }
+
+// More remain in a maximum of sizes, as the limits in README.md say.
+test "few printed steps can be skipped when there are unions and enums too" {
+  var rng = random.new(1), trial_rng = random.new(2), step_count = 0, skippable = 0
+  for _ in 0..500 {
+    for (record, listed) in listings(model.random_samples(edit rng, has_huge: false)) {
+      found = read_listing(listed)
+      trials = List.filled_by(1000, _ => model.random_arguments(edit trial_rng, record.parameters))
+      step_count += found.steps.size
+      skippable += reader.count_skippable(found, trials)
+    }
+  }
+
+  expect step_count > 5500
+  expect skippable <= 102
+}
