@@ -18,15 +18,20 @@ Here and below, what's said of a record also goes for a union, an enum and whate
 10. However records use one another, their calculations never grow past the limit. I get exact layouts or a refusal, and never part of a listing.
 11. Whichever variant or union field is in use, its data is aligned and lies within the size. A variant's fields never overlap the tag or one another.
 12. An enum's tag can always tell all of its variants apart.
+13. A type that's larger than a parameter's bound is never accepted for it, whether I give it to `eval` or another record passes it in.
+14. For the sizes and alignments that are still permitted, every layout is the same as it is without a bound on a size.
 
 ## Other rules that a user would notice
 - The first mistake in a file stops both commands, and so does a record that always overflows, even if `eval` names another. Nothing is printed but the message.
 - A record that passes the limit on steps is reported as too long, even if it would also always overflow.
 - An argument of a nested record is refused unless it's known to meet that record's bounds for every type that the outer record permits. The size of a record or an array is always known to be a multiple of its alignment.
+- An argument is refused for `size(T) <= N` just when it can be larger than N, even if it's never stored. A parameter without such a bound can be passed a type of any size, even one that overflows, so it never meets one.
+- If a type breaks several bounds, the message names the first in the order of the heading.
+- Each N of `size(T) <= N` is checked once the whole list of bounds has been read, and the first that isn't a multiple is reported. The heading and the messages show the smallest N as it's written, even if `size(T) % M == 0` only permits less.
 - A `type` may have a size that isn't a multiple of its alignment. It can be a field or an array's element, but only an argument for an `unpadded` parameter.
 - An empty field is aligned like any other, and an empty record has size 0 and alignment 1. So has a union without fields, and an enum without variants, whatever its tag.
 - An array pads every element, even the last. One of length 0 keeps its element's alignment.
-- Only a record's own size can overflow. A type that's too large does no harm in an array of length 0, or as an argument that isn't stored, and two members of 2^62 bytes fit in one union. But a record that's written in place is a record like any other, so one that always overflows is reported wherever it is.
+- Only a record's own size can overflow. A type that's too large does no harm in an array of length 0, or as an argument that isn't stored and has no bound on its size, and two members of 2^62 bytes fit in one union. But a record that's written in place is a record like any other, so one that always overflows is reported wherever it is.
 - A record that's written in place can't be an argument, since it has no field to be named after.
 - If a step adds two sums that would both be written out, the second gets a line of its own.
 - A maximum of sizes leaves out repeats, and constants that another part always reaches.
