@@ -10,6 +10,9 @@ pub const too_large: u64 = 1 << 63
 pub type ByteCount = u64 where it <= max_size
 pub type Alignment = u64 where it <= max_alignment and it.is_power_of_two()
 
+// The N of `size(T) <= N`.
+pub type SizeLimit = u64 where it <= 1 << 62
+
 // A number of bytes, or `too_large`.
 pub type Amount = u64 where it <= too_large
 
@@ -47,6 +50,8 @@ pub spec fn highest(numbers: [Int]) -> Int {
 pub fn read_count(digits: Str) -> ByteCount? { ByteCount.of(try digits.to_u64()) }
 
 pub fn read_alignment(digits: Str) -> Alignment? { Alignment.of(try digits.to_u64()) }
+
+pub fn read_size_limit(digits: Str) -> SizeLimit? { SizeLimit.of(try digits.to_u64()) }
 
 pub fn add(a: Amount, b: Amount) -> Amount {
   claim result == capped(a + b)

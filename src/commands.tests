@@ -458,3 +458,19 @@ test "a union whose size is constant still overflows with an argument that's too
   expect list_layout(text, "R", ["4611686018427387903:1"]) succeeds
   expect list_layout(text, "R", ["4611686018427387904:1"]) fails :overflow(_)
 }
+
+test "a result that a limit on a size fixes is constant" {
+  small = "where align(T) <= 8, size(T) <= 24"
+  expect size_formula("union R<T> {small} \{ a: T, b: [u8; 24] }") == "24  // constant"
+  expect size_formula("union R<T> {small} \{ a: T, b: [u8; 16] }") == "max(size(T), 16)"
+  expect size_formula("union R<T> {small}, size(T) % 16 == 0 \{ a: T, b: [u8; 16] }")
+    == "16  // constant"
+  expect formulas("record R<T> where align(T) <= 4, size(T) <= 12 \{ a: u8, b: T, c: u128 }")[3]
+    == ".c = 16  // constant"
+}
+
+test "a size that can only be 0 is constant" {
+  bounds = each("size(T) <= 0", "align(T) <= 8, size(T) <= 8, size(T) % 16 == 0, unpadded(T)")
+  expect formulas("record R<T> where {bounds} \{ a: T, b: T }")
+    == ["align = align(T)", ".a = 0  // constant", ".b = 0  // constant", "size = 0  // constant"]
+}

@@ -38,7 +38,7 @@ pub fn fold(found: Calculation, parameters: [Bounds]) -> Calculation? {
     }
   }
 
-  // Every size can be 2^62 or more, so only a number that's as large can hide one.
+  // A size without a limit can be 2^62 or more, so only a number that's as large can hide one.
   least = found.run(parameters.map(bounds => Shape { size: 0, align: bounds.min_align })) catch _ {
     panic("a record that always overflows isn't listed")
   }

@@ -68,7 +68,7 @@ pub fn of_size(at: Size, parameters: [Bounds]) -> Facts {
   bounds = parameters[at]
   Facts {
     least: 0,
-    most: too_large,
+    most: bounds.largest_size(),
     modulus: if bounds.is_padded {
       max(bounds.size_factor, bounds.min_align)
     } else {
@@ -91,7 +91,7 @@ pub fn of_given_size(at: Size, parameters: [Bounds]) -> Facts {
   }
 
   size = of_size(at, parameters)
-  Facts { ..size, most: too_large - size.modulus }
+  Facts { ..size, most: min(size.most, too_large - size.modulus) }
 }
 
 pub fn of_align(at: Size, parameters: [Bounds]) -> Facts {

@@ -48,6 +48,7 @@ pub fn write_bound(record: Record, at: Size, bound: Breach) -> Text {
   match bound {
     :min_align => "align({name}) >= {bounds.min_align}"
     :max_align => "align({name}) <= {bounds.max_align}"
+    :size_limit => "size({name}) <= {bounds.size_limit else panic("there's no such bound")}"
     :size_factor => "size({name}) % {bounds.size_factor} == 0"
     :padding => "size({name}) % align({name}) == 0"
   }
@@ -67,6 +68,7 @@ fn heading(record: Record) -> Text {
   for at, bounds in record.parameters {
     if bounds.min_align > 1 { clauses.push(write_bound(record, at, :min_align)) }
     if bounds.max_align < max_alignment { clauses.push(write_bound(record, at, :max_align)) }
+    if bounds.size_limit is not none { clauses.push(write_bound(record, at, :size_limit)) }
     if bounds.size_factor > 1 { clauses.push(write_bound(record, at, :size_factor)) }
     if not bounds.is_padded { clauses.push("unpadded({record.parameter_names[at]})") }
   }

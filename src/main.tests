@@ -358,3 +358,93 @@ test "members that share space overflow only if the whole does" with scenarios {
       == refused(3, "overflow: Either would need more than 2^63 - 1 bytes")
   })
 }
+
+const inline_slot = `record Inline<T> where align(T) <= 8, size(T) <= 24 { vtable: ptr, value: T }`
+
+test "a heading shows the smallest limit on a size, after the bounds on alignment" with scenarios {
+  small = `
+    enum Small<T> where unpadded(T), size(T) % 4 == 0, size(T) <= 64, size(T) <= 40, align(T) <= 8 {
+      None,
+      Some(T),
+    }
+    `
+  stdout = """
+    record Inline<T> where align(T) <= 8, size(T) <= 24
+      align = 8  // constant
+      .vtable = 0  // constant
+      .value = 8  // constant
+      size = round(size(T) + 8, 8)
+
+    enum Small<T>: u8 where align(T) <= 8, size(T) <= 40, size(T) % 4 == 0, unpadded(T)
+      align = align(T)
+      .Some.0 = align(T)
+      size = round(align(T) + size(T), align(T))
+
+    """
+  with_tool(
+    () => expect run_command("derive", input: inline_slot + small) == CommandResult { stdout }
+  )
+}
+
+test "eval takes a size up to its limit, and no more" with scenarios {
+  stdout = """
+    record Inline<T> where align(T) <= 8, size(T) <= 24
+      align = 8
+      .vtable = 0
+      .value = 8
+      size = 32
+
+    """
+  with_tool(() => {
+    expect run_command("eval - Inline 24:8", input: inline_slot) == CommandResult { stdout }
+    expect run_command("eval - Inline 25:1", input: inline_slot)
+      == refused(2, "25:1: Inline needs size(T) <= 24")
+  })
+}
+
+test "an argument that always fits within a limit is accepted" with scenarios {
+  both = `record Both<T> where align(T) <= 4, size(T) <= 12 { held: Inline<Pair<T, T>> }`
+  rest = """
+    record Inline<T> where align(T) <= 8, size(T) <= 24
+      align = 8  // constant
+      .vtable = 0  // constant
+      .value = 8  // constant
+      size = round(size(T) + 8, 8)
+
+    record Both<T> where align(T) <= 4, size(T) <= 12
+      align = 8  // constant
+      .held = 0  // constant
+      size = round(size(T) + size(T) + 8, 8)
+
+    """
+  with_tool(() => {
+    expect run_command("derive", input: "{pair}\n{inline_slot}\n{both}\n")
+      == CommandResult { stdout: "{pair_formulas}\n{rest}" }
+  })
+}
+
+test "an argument that can be larger than a limit is a mistake" with scenarios {
+  option = `enum Option<T> { None, Some(T) }`
+  maybe = `record Maybe<T> where align(T) <= 8, size(T) <= 24 { held: Inline<Option<T>> }`
+  unlimited = `record Any<T> where align(T) <= 8 { held: Inline<T> }`
+  message = "Inline needs size(T) <= 24, which isn't known of this argument"
+  with_tool(() => {
+    expect run_command("derive", input: "{option}\n{inline_slot}\n{maybe}\n")
+      == refused(1, "line 3, column 60: {message}")
+    expect run_command("derive", input: "{inline_slot}\n{unlimited}\n")
+      == refused(1, "line 2, column 43: {message}")
+  })
+}
+
+test "a limit that isn't a multiple of the largest alignment is a mistake" with scenarios {
+  odd = `record Odd<T> where size(T) <= 20, align(T) <= 8 { value: T }`
+  loose = `record Loose<T> where size(T) <= 24 { value: T }`
+  with_tool(() => {
+    expect run_command("derive", input: odd)
+      == refused(1, "line 1, column 32: 20 isn't a multiple of 8, the largest alignment of T")
+    expect run_command("derive", input: loose) == refused(
+      1,
+      "line 1, column 34: 24 isn't a multiple of {1 << 62}, the largest alignment of T",
+    )
+  })
+}

@@ -35,6 +35,7 @@ pub fn Member.breach(self, work: Builder, bounds: Bounds) -> Breach? {
 
   if not work.is_multiple(@align, :constant(bounds.min_align)) { return :min_align }
   if not work.is_multiple(:constant(bounds.max_align), @align) { return :max_align }
+  if bounds.size_limit is some(limit) and work.facts(@size).most > limit { return :size_limit }
   if not work.is_multiple(@size, :constant(bounds.size_factor)) { return :size_factor }
   if bounds.is_padded and not work.is_multiple(@size, @align) { return :padding }
   none
@@ -50,7 +51,7 @@ pub fn of_parameter(work: Builder, at: Size) -> Member {
   bounds = work.parameters[at]
   is_fixed = bounds.min_align == bounds.max_align
   Member {
-    size: :size_of(at),
+    size: if bounds.largest_size() == 0 { :constant(0) } else { :size_of(at) },
     align: if is_fixed { :constant(bounds.min_align) } else { :align_of(at) },
   }
 }

@@ -1,6 +1,6 @@
 // Reads declarations. README.md has the syntax.
 import scan { ParseError }
-import ./amounts { Alignment, ByteCount }
+import ./amounts { Alignment, ByteCount, SizeLimit }
 import ./declarations { Body, Enum, Field, Instance, Record, Type, Variant }
 import ./shapes { Bounds, Shape }
 import ./tags { Tag }
@@ -37,6 +37,9 @@ type Parser { input: scan.Scanner, types: Map<Text, Meaning>, records: List<Reco
 
 // The parameters of the record that's being read, with the position of each in their list.
 type Scope { positions: Map<Text, Size>, bounds: List<Bounds> }
+
+// A `size(T) <= N`, with the position of its N.
+data StatedLimit { parameter_at: Size, limit: SizeLimit, position: Size }
 
 // The field whose type is being read. Its full name is only spelled out for a record that's written
 // in place, since names can be long.
@@ -98,10 +101,7 @@ fn Parser.read_record(edit self, keyword: Keyword) {
   name = @read_new_type_name()
   var scope = @read_parameters()
   tag: Tag? = if keyword == :enum and @input.eat_token(":") { @read_tag() } else { none }
-  if @eat_keyword("where") {
-    @read_bound(edit scope)
-    while @input.eat_token(",") { @read_bound(edit scope) }
-  }
+  if @eat_keyword("where") { @read_bounds(edit scope) }
 
   @types[name] = :record(@read_body(keyword, name, position, scope, tag))
 }
@@ -161,17 +161,43 @@ fn Parser.read_tag(edit self) -> Tag {
     else fail @input.error_at(start, "expected `u8`, `u16`, `u32` or `u64`")
 }
 
-// Reads `align(T) <= 8`, the same with `>=` or `==`, `size(T) % 4 == 0` or `unpadded(T)`.
-fn Parser.read_bound(edit self, edit scope: Scope) {
+// The limits on sizes are set last, since they depend on every bound on an alignment.
+fn Parser.read_bounds(edit self, edit scope: Scope) {
+  var limits = List<StatedLimit>()
+  @read_bound(edit scope, edit limits)
+  while @input.eat_token(",") { @read_bound(edit scope, edit limits) }
+
+  // If a comma is missing, that's the mistake, and not a limit that the next bound would suit.
+  if @input.skip_to_token() != '{' { fail @input.error("expected `\{`") }
+
+  for stated in limits { @set_size_limit(edit scope, stated) }
+}
+
+fn Parser.set_size_limit(self, edit scope: Scope, stated: StatedLimit) {
+  StatedLimit { parameter_at, limit, position } = stated
+  edit bounds = scope.bounds[parameter_at]
+  if not amounts.divides(bounds.max_align, limit) {
+    name = scope.positions.keys()[parameter_at]
+    message = "{limit} isn't a multiple of {bounds.max_align}, the largest alignment of {name}"
+    fail @input.error_at(position, message)
+  }
+
+  bounds.size_limit = min(limit, bounds.size_limit else limit)
+}
+
+// Reads `align(T) <= 8`, the same with `>=` or `==`, `size(T) <= 24`, `size(T) % 4 == 0` or
+// `unpadded(T)`.
+fn Parser.read_bound(edit self, edit scope: Scope, edit limits: List<StatedLimit>) {
   if @eat_keyword("align") {
     edit bounds = scope.bounds[@read_subject(scope)]
     @read_align_bound(edit bounds)
   } else if @eat_keyword("size") {
-    edit bounds = scope.bounds[@read_subject(scope)]
-    @input.expect_token("%")
-    bounds.size_factor = max(bounds.size_factor, @read_power_of_two())
-    @input.expect_token("==")
-    @expect_keyword("0")
+    at = @read_subject(scope)
+    if @input.eat_token("<=") {
+      limits.push(@read_size_limit(at))
+    } else {
+      @read_size_factor(edit scope.bounds[at])
+    }
   } else if @eat_keyword("unpadded") {
     at = @read_subject(scope)
     scope.bounds[at].is_padded = false
@@ -197,6 +223,21 @@ fn Parser.read_align_bound(edit self, edit bounds: Bounds) {
   }
 
   bounds = Bounds { ..bounds, min_align, max_align }
+}
+
+fn Parser.read_size_limit(edit self, parameter_at: Size) -> StatedLimit {
+  position = @next_position()
+  limit = amounts.read_size_limit(@input.eat_word(word_bytes))
+    else fail @input.error_at(position, "expected a number from 0 to 2^62")
+  StatedLimit { parameter_at, limit, position }
+}
+
+fn Parser.read_size_factor(edit self, edit bounds: Bounds) {
+  if not @input.eat_token("%") { fail @input.error("expected `<=` or `%`") }
+
+  bounds.size_factor = max(bounds.size_factor, @read_power_of_two())
+  @input.expect_token("==")
+  @expect_keyword("0")
 }
 
 // Reads the `(T)` in a bound, and returns the position of that parameter.

@@ -78,6 +78,35 @@ test "a bound that makes no sense is refused" {
   expect problem("{start} \{}") == "1:19: expected `align`, `size` or `unpadded`"
 }
 
+test "the smallest limit on a size holds, wherever the bounds on alignment are" {
+  bounds = each(
+    "align(T) <= 8, size(T) <= 24, size(T) <= 40",
+    "size(T) <= 40, size(T)<=24, align(T) <= 8",
+    "align(T) <= 16, size(T) <= 24, size(T) <= 24, align(T) <= 8",
+  )
+  expect parse("union U<S, T> where {bounds} \{}")[0].parameters
+    == [Bounds {}, Bounds { max_align: 8, size_limit: 24 }]
+}
+
+test "each limit on a size has to be a multiple of the largest alignment" {
+  start = "record R<S, T> where align(S) == 1,"
+  ending = "isn't a multiple of 8, the largest alignment of T"
+  expect problem("{start} size(T) <= 16, size(T) <= 20, align(T) == 8 \{}") == "1:63: 20 {ending}"
+  expect problem("{start} align(T) <= 8,\n size(T) <= 12, size(T) <= 4 \{ a: Q }")
+    == "2:13: 12 {ending}"
+  expect problem("{start} size(T) <= 4, unpadded(T), align(T) <= 8 \{}") == "1:48: 4 {ending}"
+  expect problem("{start} size(S) <= 3, size(T) <= {each(0, 1 << 62)} \{}") == "none"
+}
+
+test "a limit on a size that makes no sense is refused" {
+  start = "record R<T> where"
+  limit = each("4611686018427387905", "99999999999999999999", "-8", "8k", "")
+  expect problem("{start} size(T) <= {limit}, align(T) == 1 \{}")
+    == "1:30: expected a number from 0 to 2^62"
+  expect problem("{start} size(T) {each("<", ">=", "==")} 8 \{}") == "1:27: expected `<=` or `%`"
+  expect problem("{start} size(T) <= 24 align(T) <= 8 \{}") == "1:33: expected `\{`"
+}
+
 test "a record that's written in place is named after its field" {
   records = parse(`record R<T> where align(T) <= 8 { a: { b: [{ c: T }; 2] }, d: {} }`)
   expect records.map(record => record.name) == ["R.a.b", "R.a", "R.d", "R"]

@@ -1,5 +1,7 @@
 // The sizes and alignments of types, and what's known about those of a generic record's parameters.
-import ./amounts { Alignment, ByteCount, is_alignment, is_multiple, max_alignment }
+import ./amounts {
+  Alignment, Amount, ByteCount, SizeLimit, is_alignment, is_multiple, max_alignment, too_large,
+}
 
 pub data Shape { size: ByteCount, align: Alignment }
 
@@ -7,9 +9,10 @@ pub data Shape { size: ByteCount, align: Alignment }
 pub data Bounds {
   min_align: Alignment = 1,
   max_align: Alignment = max_alignment,
+  size_limit: SizeLimit? = none,
   size_factor: Alignment = 1,  // The size is a multiple of this.
   is_padded: Bool = true,      // The size is a multiple of the alignment.
-} where min_align <= max_align
+} where min_align <= max_align, amounts.divides(max_align, size_limit else 0)
 
 // A Shape whose size has no limit, so that claims can speak of layouts that overflow.
 pub spec data ExactShape { size: Int, align: Int }
@@ -21,6 +24,7 @@ pub spec fn exact(shapes: [Shape]) -> [ExactShape] {
 pub spec fn is_within(shape: ExactShape, bounds: Bounds) -> Bool {
   is_alignment(shape.align)
     and bounds.min_align <= shape.align <= bounds.max_align
+    and not (bounds.size_limit is some(limit) and shape.size > limit)
     and is_multiple(shape.size, bounds.size_factor)
     and (not bounds.is_padded or is_multiple(shape.size, shape.align))
 }
@@ -38,14 +42,21 @@ pub spec fn smallest(parameters: [Bounds]) -> [ExactShape] {
   parameters.map(bounds => ExactShape { size: 0, align: bounds.min_align })
 }
 
+// Returns the largest size that's permitted, or `too_large` if there's no limit.
+pub fn Bounds.largest_size(self) -> Amount {
+  limit = @size_limit else return too_large
+  limit - limit % @size_factor
+}
+
 // The bound that a type doesn't meet.
-pub type Breach = min_align | max_align | size_factor | padding
+pub type Breach = min_align | max_align | size_limit | size_factor | padding
 
 pub fn Bounds.breach(self, shape: Shape) -> Breach? {
   claim (result is none) == is_within(ExactShape { size: shape.size, align: shape.align }, self)
 
   if shape.align < @min_align { return :min_align }
   if shape.align > @max_align { return :max_align }
+  if @size_limit is some(limit) and shape.size > limit { return :size_limit }
   if not amounts.divides(@size_factor, shape.size) { return :size_factor }
   if @is_padded and not amounts.divides(shape.align, shape.size) { return :padding }
   none

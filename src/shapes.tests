@@ -8,3 +8,9 @@ test "each bound is checked, up to its edge" {
   expect bounds.breach(Shape { size: 12, align: 8 }) == :padding
   expect Bounds { ..bounds, is_padded: false }.breach(Shape { size: 12, align: 8 }) is none
 }
+
+test "a size may reach its limit, and is refused for that before its padding" {
+  bounds = Bounds { max_align: 8, size_limit: 24 }
+  expect bounds.breach(Shape { size: each(0, 24), align: each(1, 8) }) is none
+  expect bounds.breach(Shape { size: 25, align: each(1, 8) }) == :size_limit
+}
