@@ -296,6 +296,7 @@ const every_feature = `
   record R<T> where align(T) <= 8, size(T) % 4 == 0 { a: [Pair<T, Odd>; 12], b: { c: T, d: u16 } }
   union Slot<T> { value: R<u32>, next: union { a: T, b: ptr } }
   enum Message<K>: u16 where align(K) <= 8 { Quit, Put { key: Slot<K> }, Get(K, u32) }
+  record Inline<T> where size(T) <= 24, align(T) <= 8 { a: T } record Held { a: Inline<ptr> }
   `
 
 test "damaged input is listed or refused, and never crashes" (edits: List<(u16, u8?)>) {

@@ -74,7 +74,7 @@ test "eval prints the model's layout if it fits, and reports an overflow if not"
 
 test "both commands name the first record that always overflows, if there is one" (seed: u64) {
   var rng = random.new(seed)
-  samples = model.random_samples(edit rng, has_huge: true)
+  samples = model.random_samples(edit rng, has_huge: true, has_size_limits: rng.below(3) == 0)
   text = model.declare(samples)
   records = model.all_records(samples)
   if records.first_where(record => model.always_overflows(record, samples)) is some(record) {
@@ -235,4 +235,20 @@ test "few printed steps can be skipped when there are unions and enums too" {
 
   expect step_count > 5500
   expect skippable <= 102
+}
+
+test "a limit on a size changes no layout that it permits" (seed: u64) {
+  var rng = random.new(seed)
+  samples = model.random_samples(edit rng, has_huge: false, has_size_limits: true)
+  unlimited = listings(samples.map(sample => Sample {
+    ..sample,
+    parameters: sample.parameters.map(limits => model.Limits { ..limits, size_limit: none }),
+  }))
+
+  for at, (record, listed) in listings(samples) {
+    for _ in 0..10 {
+      arguments = model.random_arguments(edit rng, record.parameters)
+      expect follow(listed, arguments) == follow(unlimited[at].1, arguments)
+    }
+  }
 }

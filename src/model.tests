@@ -2,7 +2,14 @@
 import random
 
 pub data Measure { size: i128, align: i128 }
-pub data Limits { min_align: Int, max_align: Int, size_factor: Int, is_padded: Bool }
+
+pub data Limits {
+  min_align: Int,
+  max_align: Int,
+  size_limit: Int? = none,
+  size_factor: Int,
+  is_padded: Bool,
+}
 
 pub type Kind =
   | fixed(Int, Int)
@@ -149,11 +156,12 @@ pub fn random_samples(
   edit rng: random.Rng,
   has_huge: Bool,
   only_records: Bool = false,
+  has_size_limits: Bool = false,
 ) -> List<Sample> {
   var samples = List<Sample>()
   for at in 0..3 {
     count = if rng.below(8) == 0 { 0 } else { 1 + rng.below(3) }
-    parameters = List.filled_by(count, _ => random_limits(edit rng))
+    parameters = List.filled_by(count, _ => random_limits(edit rng, has_size_limits))
     choices = Choices { samples, parameters, has_huge, only_records }
     fields = List.filled_by(rng.below(7), _ => random_kind(edit rng, choices, 2))
     form = if only_records or rng.below(4) != 0 {
@@ -168,11 +176,13 @@ pub fn random_samples(
   samples
 }
 
-// Returns records that `derive` has to accept. One time in four, they may have huge parts.
+// Returns records that `derive` has to accept. One time in four, they may have huge parts, and one
+// time in three, limits on sizes.
 pub fn random_valid_samples(edit rng: random.Rng) -> List<Sample> {
   has_huge = rng.below(4) == 0
+  has_size_limits = rng.below(3) == 0
   loop {
-    samples = random_samples(edit rng, has_huge)
+    samples = random_samples(edit rng, has_huge, has_size_limits: has_size_limits)
     if not all_records(samples).any(record => always_overflows(record, samples)) { return samples }
   }
 }
@@ -188,14 +198,27 @@ fn random_enum(edit rng: random.Rng, field_count: Size) -> Form {
   :enum(if rng.below(2) == 0 { none } else { 1 << rng.below(4) }, counts)
 }
 
-fn random_limits(edit rng: random.Rng) -> Limits {
+fn random_limits(edit rng: random.Rng, may_limit_size: Bool) -> Limits {
   min_align = if rng.below(3) == 0 { 1 << rng.below(4) } else { 1 }
-  Limits {
+  limits = Limits {
     min_align,
     max_align: if rng.below(3) == 0 { min_align << rng.below(4) } else { 1 << 62 },
     size_factor: if rng.below(5) == 0 { 1 << rng.below(5) } else { 1 },
     is_padded: rng.below(5) != 0,
   }
+
+  if not may_limit_size { return limits }
+
+  match rng.below(8) {
+    0 | 1 => limits
+    2 => Limits { ..limits, size_limit: (1 << 62) - rng.below(2) * limits.max_align }
+    else => with_small_size(edit rng, limits)
+  }
+}
+
+fn with_small_size(edit rng: random.Rng, limits: Limits) -> Limits {
+  max_align = limits.min_align << rng.below(4)
+  Limits { ..limits, max_align, size_limit: max_align * rng.below(7) }
 }
 
 fn random_kind(edit rng: random.Rng, choices: Choices, depth: Int) -> Kind {
@@ -217,7 +240,7 @@ fn random_kind(edit rng: random.Rng, choices: Choices, depth: Int) -> Kind {
         if always_meets(kind, limits, samples, parameters) {
           kind
         } else {
-          :fixed(16, limits.min_align)
+          :fixed(if most_size(limits) < 16 { 0 } else { 16 }, limits.min_align)
         }
       }))
     }
@@ -239,14 +262,15 @@ fn random_huge(edit rng: random.Rng) -> Int {
 
 // Returns a record with no fields, and one that gives it an argument which may break its limits.
 pub fn random_unchecked_use(edit rng: random.Rng) -> List<Sample> {
-  parameters = [random_limits(edit rng), random_limits(edit rng)]
+  has_size_limits = rng.below(3) == 0
+  parameters = List.filled_by(2, _ => random_limits(edit rng, has_size_limits))
   argument = random_kind(
     edit rng,
     Choices { samples: [], parameters, has_huge: false, is_argument: true },
     2,
   )
   [
-    Sample { name: "R0", parameters: [random_limits(edit rng)], fields: [] },
+    Sample { name: "R0", parameters: [random_limits(edit rng, has_size_limits)], fields: [] },
     Sample { name: "R1", parameters, fields: [:instance(0, [argument])] },
   ]
 }
@@ -279,12 +303,22 @@ fn random_addend(edit rng: random.Rng, parameter_count: Size, depth: Int) -> Kin
 
 pub fn meets(kind: Kind, limits: Limits, arguments: [Measure]) -> Bool {
   Measure { size, align } = measure(kind, [], arguments)
-  limits.min_align <= align <= limits.max_align and size % size_unit(limits, align) == 0
+  limits.min_align <= align <= limits.max_align
+    and is_small_enough(size, limits)
+    and size % size_unit(limits, align) == 0
 }
+
+fn is_small_enough(size: i128, limits: Limits) -> Bool {
+  limits.size_limit is none or size <= most_size(limits)
+}
+
+// No size that can be given is above this.
+fn most_size(limits: Limits) -> i128 { i128(limits.size_limit else Int(largest_size)) }
 
 // Whether it's plain from the declarations that an argument meets these limits.
 fn always_meets(kind: Kind, limits: Limits, samples: [Sample], parameters: [Limits]) -> Bool {
   least = measure(kind, samples, smallest(parameters))
+  most = measure(kind, samples, largest(parameters))
   (is_padded, size_factor) = match kind {
     :fixed(size, align) => (size % align == 0, i128(size))
     :parameter(at) => (parameters[at].is_padded, i128(parameters[at].size_factor))
@@ -292,7 +326,8 @@ fn always_meets(kind: Kind, limits: Limits, samples: [Sample], parameters: [Limi
   }
 
   least.align >= limits.min_align
-    and measure(kind, samples, largest(parameters)).align <= limits.max_align
+    and most.align <= limits.max_align
+    and is_small_enough(most.size, limits)
     and size_factor % limits.size_factor == 0
     and (is_padded or not limits.is_padded)
 }
@@ -305,7 +340,7 @@ pub fn smallest(parameters: [Limits]) -> List<Measure> {
 pub fn largest(parameters: [Limits]) -> List<Measure> {
   parameters.map(limits => {
     unit = size_unit(limits, limits.min_align)
-    Measure { size: largest_size / unit * unit, align: limits.max_align }
+    Measure { size: most_size(limits) / unit * unit, align: limits.max_align }
   })
 }
 
@@ -323,7 +358,7 @@ pub fn random_arguments(edit rng: random.Rng, parameters: [Limits]) -> List<Meas
     wanted = if rng.below(16) == 0 { 1 << rng.below(63) } else { 1 << rng.below(7) }
     align = wanted.clamp(limits.min_align, limits.max_align)
     unit = size_unit(limits, align)
-    most = largest_size / unit
+    most = most_size(limits) / unit
     count = if rng.below(16) == 0 {
       most / (1 + rng.below(8))
     } else {
@@ -347,7 +382,7 @@ pub fn around_overflow(
   unit = size_unit(record.parameters[at], drawn[at].align)
   var below = copy drawn, above = copy drawn
   below[at].size = 0
-  above[at].size = largest_size / unit * unit
+  above[at].size = most_size(record.parameters[at]) / unit * unit
   while above[at].size - below[at].size > unit {
     var middle = copy drawn
     middle[at].size = (below[at].size + above[at].size) / unit / 2 * unit
@@ -387,6 +422,7 @@ fn heading(sample: Sample) -> Text {
   var names = List<Text>(), bounds = List<Text>()
   for i, limits in sample.parameters {
     names.push("T{i}")
+    if limits.size_limit is some(limit) { bounds.push("size(T{i}) <= {limit}") }
     bounds.push("align(T{i}) >= {limits.min_align}, align(T{i}) <= {limits.max_align}")
     bounds.push("size(T{i}) % {limits.size_factor} == 0")
     if not limits.is_padded { bounds.push("unpadded(T{i})") }
@@ -437,10 +473,14 @@ fn spell_fields(fields: [Kind], edit types: Set<Text>) -> Text {
 test "the drawn records are of every sort that the other tests count on" {
   var rng = random.new(1), counts = Map<Text, Int>()
   for _ in 0..200 {
-    samples = random_samples(edit rng, has_huge: true)
+    samples = random_samples(edit rng, has_huge: true, has_size_limits: rng.below(3) == 0)
     for record in all_records(samples) {
       arguments = random_arguments(edit rng, record.parameters)
       if record.parameters.is_empty() { counts.increment("no parameters") }
+      if record.parameters.any(limits => limits.size_limit is not none) {
+        counts.increment("limits a size")
+      }
+
       counts.increment(record.form.keyword())
       if record.name.has('.') { counts.increment("in place") }
       if always_overflows(record, samples) {
@@ -454,5 +494,5 @@ test "the drawn records are of every sort that the other tests count on" {
     }
   }
 
-  expect counts.size == 8 and counts.all((_, count) => count >= 20)
+  expect counts.size == 9 and counts.all((_, count) => count >= 20)
 }
