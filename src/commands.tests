@@ -475,3 +475,36 @@ test "a size that can only be 0 is constant" {
   expect formulas("record R<T> where {bounds} \{ a: T, b: T }")
     == ["align = align(T)", ".a = 0  // constant", ".b = 0  // constant", "size = 0  // constant"]
 }
+
+const slot = `record Slot<T> where align(T) <= 8, size(T) <= 24 { a: T }`
+
+test "a limit on a size holds wherever an argument is given, even if it isn't stored" {
+  field = each("Slot<X>", "[Slot<X>; 0]", "Tag<Slot<X>>", "union \{ a: Slot<X> }")
+  text = "{slot} record Tag<T> \{} enum R \{ A, B({field}) }"
+  expect list_formulas("type X: size 24, align 8 {text}") succeeds
+  expect list_formulas("type X: size 25, align 1 {text}") fails :bad_declaration(message)
+    and message.contains("Slot needs size(T) <= 24")
+}
+
+test "an argument is as large as its padding and its other bounds let it be" {
+  start = "{pair} {slot} record R<T> where align(T) <= 8, size(T) <= 24"
+  expect list_formulas("{start} \{ a: Slot<Slot<T>>, b: \{ a: Slot<T> } }") succeeds
+  expect list_formulas("{start}, size(T) % 16 == 0 \{ a: Slot<Pair<u8, T>> }") succeeds
+  expect list_formulas("{start}, size(T) <= 16 \{ a: Slot<Pair<T, u8>> }") succeeds
+  expect list_formulas(
+    "{start}, size(T) <= 16 \{ a: Slot<Pair<u8, Pair<T, u8>>> }"
+  ) fails :bad_declaration(message) and message.contains("Slot needs size(T) <= 24")
+}
+
+// Though `eval` can give R no more than 2^62 bytes, another record can give it an array of two.
+test "a parameter without a limit doesn't meet even the largest" {
+  vast = "record Vast<T> where size(T) <= {1 << 62} \{}"
+  expect list_formulas("{vast} record R \{ a: Vast<[u8; {1 << 62}]> }") succeeds
+  user = each(
+    "record R<T> where align(T) == {1 << 62} \{ a: Vast<T> }",
+    "record R \{ a: Vast<[u8; {(1 << 62) + 1}]> }",
+    "record R \{ a: Vast<[u64; {1 << 62}]> }",
+  )
+  expect list_formulas("{vast} {user}") fails :bad_declaration(message)
+    and message.contains("Vast needs size(T) <= {1 << 62}")
+}

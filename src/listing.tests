@@ -252,3 +252,46 @@ test "a limit on a size changes no layout that it permits" (seed: u64) {
     }
   }
 }
+
+test "an argument is refused for its size just when some type makes it too large" (seed: u64) {
+  var rng = random.new(seed)
+  for _ in 0..5 {
+    samples = model.random_samples(edit rng, has_huge: false, has_size_limits: rng.below(2) == 0)
+    small = model.random_small_record(edit rng, samples)
+    measures = model.every_measure(small, samples)
+    align = Int(measures.map(found => found.align).max() else panic("no type is permitted"))
+    size = measures.map(found => found.size).max() else panic("no type is permitted")
+    enough = Int(model.padded(size, align))
+    expect commands.list_formulas(pass_to_slot(small, samples, align, enough)) succeeds
+    if enough == 0 { continue }
+
+    expect commands.list_formulas(
+      pass_to_slot(small, samples, align, enough - align)
+    ) fails :bad_declaration(message) and message.contains("needs size(T0) <= {enough - align},")
+  }
+}
+
+// Declares the record, with its field as the argument of one that has these limits.
+fn pass_to_slot(record: Sample, samples: [Sample], max_align: Int, size_limit: Int) -> Text {
+  limits = model.Limits { min_align: 1, max_align, size_limit, size_factor: 1, is_padded: false }
+  slot = Sample { name: "R{samples.size}", parameters: [limits], fields: [] }
+  user = Sample { ..record, fields: [:instance(samples.size, record.fields)] }
+  model.declare(samples + [slot, user])
+}
+
+test "few printed steps can be skipped when sizes have limits" {
+  var rng = random.new(1), trial_rng = random.new(2), step_count = 0, skippable = 0
+  for _ in 0..500 {
+    for (record, listed) in listings(
+      model.random_samples(edit rng, has_huge: false, has_size_limits: true)
+    ) {
+      found = read_listing(listed)
+      trials = List.filled_by(1000, _ => model.random_arguments(edit trial_rng, record.parameters))
+      step_count += found.steps.size
+      skippable += reader.count_skippable(found, trials)
+    }
+  }
+
+  expect step_count > 3900
+  expect skippable <= 70
+}

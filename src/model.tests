@@ -275,6 +275,42 @@ pub fn random_unchecked_use(edit rng: random.Rng) -> List<Sample> {
   ]
 }
 
+// Returns a record with one field, whose parameters permit so few types that all can be tried.
+pub fn random_small_record(edit rng: random.Rng, samples: [Sample]) -> Sample {
+  parameters = List.filled_by(2, _ => {
+    max_align = 1 << rng.below(4)
+    Limits {
+      min_align: max(max_align >> rng.below(4), 1),
+      max_align,
+      size_limit: max_align * rng.below(4),
+      size_factor: if rng.below(3) == 0 { 1 << rng.below(5) } else { 1 },
+      is_padded: rng.below(4) != 0,
+    }
+  })
+
+  choices = Choices { samples, parameters, has_huge: false, is_argument: true }
+  Sample { name: "Small", parameters, fields: [random_kind(edit rng, choices, 3)] }
+}
+
+// Returns what that record's field measures, for every pair of arguments that it permits.
+pub fn every_measure(record: Sample, samples: [Sample]) -> List<Measure> {
+  every_type(record.parameters[0]).flat_map(first => {
+    every_type(record.parameters[1])
+      .map(second => measure(record.fields[0], samples, [first, second]))
+  })
+}
+
+fn every_type(limits: Limits) -> List<Measure> {
+  var types = List<Measure>()
+  for align in [1, 2, 4, 8] {
+    for size in 0..=24 {
+      if meets(:fixed(size, align), limits, []) { types.push(Measure { size, align }) }
+    }
+  }
+
+  types
+}
+
 // Returns a record whose parts are all aligned to 1, so that where they end is a plain sum of their
 // sizes. Its last field is empty, and has a larger alignment.
 pub fn random_sum(edit rng: random.Rng) -> Sample {

@@ -76,3 +76,20 @@ expect_size variants 60012
   echo 'last: U } union R<T> { a: Long<T, T, T>, b: Long<u8, T, u64>, c: T }'
 } > members
 expect_size members 479992
+
+# Five thousand parameters with a hundred limits each, and then their alignments.
+{
+  echo "record R<$(repeat 5000 'T%d, ')> where"
+  for limit in $(seq 404 -4 8); do repeat 5000 "size(T%d) <= $limit,\n"; done
+  repeat 5000 'align(T%d) <= 4,\n'
+  echo 'unpadded(T1) { a: T1, b: T5000 }'
+} > limits
+expect_size limits 16 "$(repeat 5000 '8:4 ')"
+
+# An argument of two hundred thousand fields, which only just meets a limit.
+{
+  echo 'record Slot<T> where align(T) <= 4, size(T) <= 1200000 { a: T } record Long<T> {'
+  repeat 100000 'a%d: u16, b%d: T,\n'
+  echo '} record R<T> where align(T) <= 4, size(T) <= 8 { a: Slot<Long<T>> }'
+} > snug
+expect_size snug 1200000
