@@ -3,7 +3,7 @@ import scan
 import ./amounts { max_size }
 import ./calculation { Calculation, Layout }
 import ./constants
-import ./declarations { Record, can_all_fit, is_first_to_overflow }
+import ./declarations { Record, all_respect_bounds, can_all_fit, is_first_to_overflow }
 import ./derive
 import ./listing
 import ./parser
@@ -14,7 +14,7 @@ pub type Refusal = bad_declaration(Text) | bad_argument(Text) | overflow(Text)
 
 pub fn list_formulas(text: Str) -> Text fails Refusal {
   claim if parser.parse(text) returns declared {
-    (not succeeds or can_all_fit(declared))
+    (not succeeds or can_all_fit(declared) and all_respect_bounds(declared))
       and if fails :overflow(message) {
         any at in 0..declared.size {
           is_first_to_overflow(declared, at) and message == overflow_message(declared[at], text)
@@ -36,6 +36,10 @@ fn write_formulas(record: Record, found: Calculation) -> Text {
 
 // Runs one record's calculation. Each argument is written as SIZE:ALIGN.
 pub fn list_layout(text: Str, name: Str, arguments: [Text]) -> Text fails Refusal {
+  claim if succeeds {
+    parser.parse(text) returns declared and all_respect_bounds(declared)
+  }
+
   (records, calculations) = load(text)
   at = records.find_where(record => record.name == name)
     else fail Refusal.bad_argument("there's no record {name}")
@@ -103,6 +107,7 @@ fn load(text: Str) -> (List<Record>, List<Calculation>) fails Refusal {
     derive.are_exact(result.1, result.0) and can_all_fit(result.0)
   }
 
+  claim if succeeds { all_respect_bounds(result.0) }
   claim if succeeds { derive.step_count(result.1) <= derive.max_steps }
   claim if succeeds { derive.all_show_overflow(result.1, result.0) }
   claim if succeeds {

@@ -262,6 +262,46 @@ pub spec fn is_first_to_overflow(records: [Record], at: Int) -> Bool {
     and always_overflows(records[at], records[..at])
 }
 
+// Whether the record only passes on types that are permitted, whatever it's given itself.
+pub spec fn respects_bounds(record: Record, earlier: [Record]) -> Bool {
+  match record.body {
+    :record(fields) | :union(fields) => fields_respect_bounds(fields, earlier, record.parameters)
+    :enum(enum) => every variant in enum.variants {
+      fields_respect_bounds(variant.fields, earlier, record.parameters)
+    }
+  }
+}
+
+pub spec fn all_respect_bounds(records: [Record]) -> Bool {
+  every i in 0..records.size { respects_bounds(records[i], records[..i]) }
+}
+
+pub spec fn fields_respect_bounds(
+  fields: [Field],
+  earlier: [Record],
+  parameters: [Bounds],
+) -> Bool {
+  every field in fields { type_respects_bounds(field.type, earlier, parameters) }
+}
+
+// Whether each record that the type names is given arguments that it permits, stored or not.
+pub spec fn type_respects_bounds(type: Type, earlier: [Record], parameters: [Bounds]) -> Bool {
+  match type {
+    :known(_) | :parameter(_) => true
+    :array(element, _) => type_respects_bounds(element, earlier, parameters)
+    :record(used) => used.is_permitted(earlier, parameters)
+      and every argument in used.arguments { type_respects_bounds(argument, earlier, parameters) }
+  }
+}
+
+pub spec fn Instance.is_permitted(self, earlier: [Record], parameters: [Bounds]) -> Bool {
+  @record_at < earlier.size and every arguments: [ExactShape] {
+    if are_permitted(arguments, parameters) {
+      are_permitted(shapes_of(@arguments, earlier, arguments), earlier[@record_at].parameters)
+    }
+  }
+}
+
 // A type that names something undeclared has no shape. The parser refuses those.
 pub spec fn shape_of(type: Type, earlier: [Record], arguments: [ExactShape]) -> ExactShape {
   decreases (earlier.size, 0, 2 * part_count(type))

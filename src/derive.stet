@@ -6,9 +6,10 @@ import ./calculation {
   Calculation, Results, Term, are_distinct, are_in_order, round_to_alignments, value,
 }
 import ./declarations {
-  Body, Enum, Field, Instance, Record, Type, always_overflows, can_all_fit, direct_align,
-  direct_end, direct_enum_offsets, direct_offset, fits, is_first_to_overflow, members_of, shape_of,
-  tagged, variant_ends, variant_shapes,
+  Body, Enum, Field, Instance, Record, Type, all_respect_bounds, always_overflows, can_all_fit,
+  direct_align, direct_end, direct_enum_offsets, direct_offset, fields_respect_bounds, fits,
+  is_first_to_overflow, members_of, respects_bounds, shape_of, tagged, type_respects_bounds,
+  variant_ends, variant_shapes,
 }
 import ./members { Member, have_shapes }
 import ./shapes { Bounds, Breach, ExactShape, Shape, are_permitted, exact, is_within, smallest }
@@ -84,6 +85,7 @@ type Earlier { records: [Record], outlines: [Calculation] }
 pub fn calculate_all(records: [Record], step_limit: Size = max_steps) -> List<Calculation> {
   claim if succeeds { are_exact(result, records) and can_all_fit(records) }
   claim if succeeds { all_show_overflow(result, records) }
+  claim if succeeds { all_respect_bounds(records) }
   claim if succeeds {
     every found in result { wastes_no_step(found) }
   }
@@ -112,6 +114,7 @@ pub fn calculate_all(records: [Record], step_limit: Size = max_steps) -> List<Ca
 
 fn calculate(record: Record, earlier: Earlier, edit steps_left: Size) -> Calculation {
   claim if succeeds { is_exact(result, record, earlier.records) }
+  claim if succeeds { respects_bounds(record, earlier.records) }
   claim if succeeds {
     shows_overflow(result, record, earlier.records) and wastes_no_step(result)
   }
@@ -153,6 +156,10 @@ fn lay_out_record(edit work: Builder, fields: [Field], earlier: Earlier) -> Resu
     work.extends(old work) and lays_out(result, :record(fields), work, earlier.records)
   }
 
+  claim if succeeds {
+    fields_respect_bounds(fields, earlier.records, work.parameters)
+  }
+
   Row { offsets, end, align } = place_in_row(edit work, fields, :constant(1), earlier)
   Results { offsets, size: work.round(end, align), align }
 }
@@ -163,6 +170,10 @@ data Row { offsets: List<Term>, end: Term, align: Term }
 // The row's alignment is at least `start_align`.
 fn place_in_row(edit work: Builder, fields: [Field], start_align: Term, earlier: Earlier) -> Row {
   proved require work.has(start_align), work.is_alignment(start_align)
+  claim if succeeds {
+    fields_respect_bounds(fields, earlier.records, work.parameters)
+  }
+
   claim if succeeds {
     work.extends(old work)
       and work.has(result.end)
@@ -219,6 +230,10 @@ fn lay_out_union(edit work: Builder, fields: [Field], earlier: Earlier) -> Resul
     work.extends(old work) and lays_out(result, :union(fields), work, earlier.records)
   }
 
+  claim if succeeds {
+    fields_respect_bounds(fields, earlier.records, work.parameters)
+  }
+
   var sizes = List<Term>(), align = Term.constant(1)
   for at, field in fields {
     invariant work.extends(old work) and sizes.size == at
@@ -244,6 +259,12 @@ fn lay_out_union(edit work: Builder, fields: [Field], earlier: Earlier) -> Resul
 fn lay_out_enum(edit work: Builder, enum: Enum, earlier: Earlier) -> Results {
   claim if succeeds {
     work.extends(old work) and lays_out(result, :enum(enum), work, earlier.records)
+  }
+
+  claim if succeeds {
+    every variant in enum.variants {
+      fields_respect_bounds(variant.fields, earlier.records, work.parameters)
+    }
   }
 
   tag = Shape { size: enum.tag.size, align: enum.tag.size }
@@ -364,6 +385,8 @@ fn member_for(edit work: Builder, type: Type, earlier: Earlier) -> Member {
     work.extends(old work) and stands_for(result, type, work, earlier.records)
   }
 
+  claim if succeeds { type_respects_bounds(type, earlier.records, work.parameters) }
+
   match type {
     :known(shape) => Member { size: :constant(shape.size), align: :constant(shape.align) }
     :parameter(at) => members.of_parameter(work, at)
@@ -380,6 +403,10 @@ fn member_for_instance(edit work: Builder, used: Instance, earlier: Earlier) -> 
   require used.arguments.size == earlier.records[used.record_at].parameters.size
   claim if succeeds {
     work.extends(old work) and stands_for(result, :record(used), work, earlier.records)
+  }
+
+  claim if succeeds {
+    type_respects_bounds(:record(used), earlier.records, work.parameters)
   }
 
   parameters = earlier.records[used.record_at].parameters
