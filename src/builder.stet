@@ -33,6 +33,7 @@ pub type Builder {
     }
   }
   claim every at, known in @step_facts { known.least == @least_value(:step(at)) }
+  claim every at, known in @step_facts { known.most == @most_value(:step(at)) }
 
 // A new step was needed, and the builder already has as many as it may.
 pub data OutOfSteps {}
@@ -54,6 +55,11 @@ pub spec fn Builder.value(self, term: Term, arguments: [ExactShape]) -> Int {
 // A term's value for the smallest arguments.
 pub spec fn Builder.least_value(self, term: Term) -> Int {
   capped(@value(term, smallest(@parameters)))
+}
+
+// A term's value for the largest arguments.
+pub spec fn Builder.most_value(self, term: Term) -> Int {
+  capped(@value(term, shapes.largest(@parameters)))
 }
 
 // Whether every term of an earlier builder still means the same in this one.
@@ -152,7 +158,7 @@ fn Builder.into_steps(take self) -> List<Step> { take @steps }
 
 pub fn Builder.facts(self, term: Term) -> Facts {
   require @has(term)
-  claim result.least == @least_value(term)
+  claim result.least == @least_value(term) and result.most == @most_value(term)
   claim every arguments: [ExactShape] {
     if are_permitted(arguments, @parameters) { result.describe(@value(term, arguments), arguments) }
   }
@@ -235,6 +241,21 @@ fn Builder.facts_of_step(self, step: Step) -> Facts {
     x = @value(step.left, arguments)
     y = @value(step.right, arguments)
     facts.least_is_exact(
+      step.operation,
+      @facts(step.left),
+      @facts(step.right),
+      @parameters,
+      arguments,
+      x,
+      y,
+    )
+  }
+
+  claim result.most == capped(@outcome(step, shapes.largest(@parameters))) by {
+    arguments = shapes.largest(@parameters)
+    x = @value(step.left, arguments)
+    y = @value(step.right, arguments)
+    facts.most_is_exact(
       step.operation,
       @facts(step.left),
       @facts(step.right),

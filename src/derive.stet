@@ -12,7 +12,9 @@ import ./declarations {
   variant_ends, variant_shapes,
 }
 import ./members { Member, have_shapes }
-import ./shapes { Bounds, Breach, ExactShape, Shape, are_permitted, exact, is_within, smallest }
+import ./shapes {
+  Bounds, Breach, ExactShape, Shape, are_permitted, exact, is_within, largest, smallest,
+}
 import ./shortening
 
 // The most steps that may be worked out for all of a file's records. Those that are dropped later
@@ -477,6 +479,12 @@ fn unmet_bound(
   // A record or an array is only refused for its size if it's asked for more than padding gives.
   claim if type.is_always_padded() and result is some(:size_factor | :padding) {
     shape_of(type, earlier.records, smallest(work.parameters)).align < bounds.size_factor
+  }
+
+  // An argument is only refused as too large if it is, for some arguments that are permitted.
+  claim if result is some(:size_limit) {
+    bounds.size_limit is some(limit)
+      and shape_of(type, earlier.records, largest(work.parameters)).size > limit
   }
 
   if not type.is_always_padded() { return member.breach(work, bounds) }

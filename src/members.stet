@@ -3,7 +3,7 @@ import ./amounts { ByteCount }
 import ./builder { Builder }
 import ./calculation { Calculation, Term, value }
 import ./declarations { direct_array }
-import ./shapes { Bounds, Breach, ExactShape, are_permitted, is_within }
+import ./shapes { Bounds, Breach, ExactShape, are_permitted, is_within, largest }
 
 pub data Member { size: Term, align: Term }
 
@@ -31,6 +31,10 @@ pub fn Member.breach(self, work: Builder, bounds: Bounds) -> Breach? {
     if result is none and are_permitted(arguments, work.parameters) {
       is_within(@shape(work, arguments), bounds)
     }
+  }
+
+  claim if result is some(:size_limit) {
+    bounds.size_limit is some(limit) and @shape(work, largest(work.parameters)).size > limit
   }
 
   if not work.is_multiple(@align, :constant(bounds.min_align)) { return :min_align }

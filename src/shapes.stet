@@ -42,9 +42,19 @@ pub spec fn smallest(parameters: [Bounds]) -> [ExactShape] {
   parameters.map(bounds => ExactShape { size: 0, align: bounds.min_align })
 }
 
+// The arguments that give a record its greatest size, or make it overflow.
+pub spec fn largest(parameters: [Bounds]) -> [ExactShape] {
+  claim are_permitted(result, parameters)
+
+  parameters.map(bounds => ExactShape { size: bounds.largest_size(), align: bounds.max_align })
+}
+
 // Returns the largest size that's permitted, or `too_large` if there's no limit.
 pub fn Bounds.largest_size(self) -> Amount {
+  claim is_within(ExactShape { size: result, align: @max_align }, self)
+
   limit = @size_limit else return too_large
+  proof amounts.rounding_down_keeps_multiples(limit, @size_factor, @max_align)
   limit - limit % @size_factor
 }
 

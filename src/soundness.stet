@@ -44,6 +44,25 @@ pub proof fn least_is_exact(
   }
 }
 
+// If both numbers are at their most, then so is the outcome.
+pub proof fn most_is_exact(
+  operation: Operation,
+  a: Facts,
+  b: Facts,
+  parameters: [Bounds],
+  arguments: [ExactShape],
+  x: Int,
+  y: Int,
+) {
+  require suits(operation, b), a.describe(x, arguments), b.describe(y, arguments)
+  require a.most == capped(x), b.most == capped(y)
+  claim of_operation(operation, a, b, parameters).most == capped(applied(operation, x, y))
+
+  if operation == :max and a.is_alignment and b.is_alignment {
+    amounts.rounded_alignment_is_max(x, y)
+  }
+}
+
 pub proof fn least_is_reached(a: Facts, step: Facts, arguments: [ExactShape], x: Int, y: Int) {
   require step.is_alignment, a.describe(x, arguments), step.describe(y, arguments)
   claim rounded(a.least, step.least) <= rounded(x, y)

@@ -73,6 +73,7 @@ fn Builder.facts_of_sum(self, sum: Step, tally: [Copies]) -> Facts {
     }
 
   claim result.least == capped(@outcome(sum, smallest(@parameters)))
+  claim result.most == capped(@outcome(sum, shapes.largest(@parameters)))
   claim every arguments: [ExactShape] {
     if are_permitted(arguments, @parameters) {
       result.describe(@outcome(sum, arguments), arguments)
