@@ -109,12 +109,6 @@ pub proof fn rounding_keeps_multiples(n: Int, step: Int, factor: Int) {
 pub proof fn rounding_down_keeps_multiples(n: Int, step: Int, factor: Int) {
   require is_alignment(step), is_alignment(factor), is_multiple(n, factor)
   claim is_multiple(n - n % step, step) and is_multiple(n - n % step, factor)
-
-  if step <= factor {
-    multiple_of_smaller_alignment(n, step, factor)
-  } else {
-    multiple_of_smaller_alignment(n - n % step, factor, step)
-  }
 }
 
 pub proof fn rounding_grows(n: Int, step: Int, larger_n: Int, larger_step: Int) {
