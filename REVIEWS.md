@@ -1,5 +1,34 @@
 # Reviews
 
+## 2027-01-09, a second review, at 36c3d42
+No new bug. The code hasn't changed since the review below, so its bug is still open.
+
+### For the owner to decide
+- **A 250 KB file can take 11 GB, without needing a single step.** It has 10,000 parameters and 10,000 records that are written in place. `eval` took 34 s, though it asks for another record. Half as many of each took 2.9 GB and 7 s. With `Small` in place of `{ x: u8 }`, it takes 13 MB and half a second. README.md's limits say that time grows with parameters times fields, but not that memory does. I don't count it as a bug, since a real record is unlikely to have thousands of parameters.
+
+      awk 'BEGIN {
+        print "record Small { a: u8 } record R<"
+        for (i = 0; i < 10000; i++) printf "T%d,\n", i
+        print "> {"
+        for (i = 0; i < 10000; i++) printf "a%d: { x: u8 },\n", i
+        print "}"
+      }' > types
+      tmp/main eval types Small
+
+- **A large generic enum can only be used in about 30 records.** Take `Op<T>` from the bug below, with its 20,000 variants, and add records like `record R0<T> { id: u32, op: Op<T> }`. The 33rd is `too long`, and then `eval` answers for none of the file. That's the limit as README.md gives it, but generated enums of that size are expected.
+- **With many parameters, being refused as too long takes a lot of memory.** Give the record `Deep` in test/runaway.sh 20,000 unused parameters before `T` and `U`, and nest it 80 deep. That's 150 KB, and the refusal took 37 s and 3.5 GB. With 5,000 it took 10 s and 1.2 GB. README.md says only that steps then "cost more".
+- **The innermost type counts toward the 1,000 levels of nesting.** So `B<B<...T...>>` with 1,000 `B`s is refused as "more than 1000 deep", and 999 are accepted.
+
+### What I tried
+My random files were wide, with up to 80 fields or variants and 130 parameters, to get past the places where the code stops at 32 terms.
+- 69,000 such files against a model of my own. The printed formulas and the constant marks agreed with it, for the smallest, the largest and random arguments. 159 were refused, all as overflows, and the model agreed with the 47 of those that I checked.
+- The ticket's "every file that's accepted today prints just what it did". The 34,000 of those files that have no `size(T) <= N` gave the same output, messages and exit code as the program at 808db73. A fifth of all the files also went through the release build, with no difference.
+- 167,000 more, in which over 11,000 records had a maximum of more than 32 parts. No step was printed twice, and no maximum had a repeat or a needless constant.
+- Latin-1 and cut-off UTF-8 at the end of a comment, UTF-16, and a byte-order mark and CR LF that arrive a byte at a time. No field was lost, and UTF-16 is refused.
+- A FIFO, a terminal, non-blocking pipes, output that's cut off by a limit on a file's size, a 256 KB stack, and 4.4 GB of input, whose mistake got the right line.
+- Files named `./-`, `help` or `link/../types`, a name that isn't UTF-8, and numbers like `010`, `0x10` and `18446744073709551624`.
+- About 40 large files: constants that might collide in a hash table, a record or a union in each of 60,000 variants, `Op<Op<Op<T>>>`, and trees of shared types 55 deep. All took 3 s or less, except those with thousands of parameters.
+
 ## 2027-01-09, at 7e5b67f
 One bug, which is about time. I found no wrong layout and no crash.
 
