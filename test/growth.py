@@ -1,0 +1,73 @@
+#!/usr/bin/env python3
+"""Checks that the time of the built program, $PROGRAM, doesn't go by the product of two things in a
+file. Each file is compared with smaller ones, so the speed of the machine doesn't matter."""
+import itertools
+import math
+import os
+import resource
+import subprocess
+import sys
+
+
+def repeat(count, pattern):
+    return "".join(pattern.replace("#", str(i)) for i in range(count))
+
+
+def seconds(text, limit=60):
+    """Returns the processor's time for a file, which is all worked out but isn't listed."""
+    with open("types", "w") as file:
+        file.write(text + "\nrecord Small { a: u8 }")
+
+    run = subprocess.Popen(
+        [os.environ["PROGRAM"], "eval", "types", "Small"],
+        stdout=subprocess.DEVNULL,
+        preexec_fn=lambda: resource.setrlimit(resource.RLIMIT_CPU, (limit, limit)),
+    )
+    _, status, usage = os.wait4(run.pid, 0)
+    return usage.ru_utime + usage.ru_stime if status == 0 else math.inf
+
+
+failures = []
+
+
+def expect_quick(name, text, parts):
+    """The file may take a few times as long as its parts do between them."""
+    allowed = 4 * sum(seconds(part) for part in parts) + 0.5
+    if not seconds(text, math.ceil(allowed)) <= allowed < math.inf:
+        failures.append(f"{name}: no answer within {allowed:.1f} s")
+
+
+def declare(form, heading, count, kind):
+    """Returns a record, a union or an enum with this many members of a type."""
+    member = f"V#({kind})," if form == "enum" else f"a#: {kind},"
+    return f"{form} {heading} {{ {repeat(count, member)} }}\n"
+
+
+FORMS = ["record", "union", "enum"]
+PAIR = "record Pair<A, B> { a: A, b: B }\n"
+
+
+def check_repeated_uses():
+    """A long calculation costs its length once, however often it's used with the same arguments."""
+    places = itertools.cycle(["@", "[@; 2]", "Pair<u8, @>", "Long<@>"])
+    for inner in FORMS:
+        long = PAIR + declare(inner, "Long<T>", 5000, "Pair<[u8; #], T>")
+        for outer, argument in itertools.product(FORMS, ["T", "u32", "Pair<T, [u16; 3]>"]):
+            kind = next(places).replace("@", f"Long<{argument}>")
+            expect_quick(
+                f"{outer} of {inner} {kind}",
+                long + declare(outer, "R<T>", 5000, kind),
+                [long + declare(outer, "R<T>", 1, kind), declare(outer, "R<T>", 5000, "T")],
+            )
+
+        # Arguments that are all known are the same in every record.
+        for spread in ["record R# { a: Long<u32> }", "enum R#<T> { A(T, { a: Long<[u8; 3]> }) }"]:
+            expect_quick(
+                f"{inner} in each {spread}",
+                long + repeat(5000, spread),
+                [long, "record Long<T> { a: T }" + repeat(5000, spread)],
+            )
+
+
+check_repeated_uses()
+sys.exit("\n".join(failures) or None)
