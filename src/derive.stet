@@ -11,6 +11,7 @@ import ./declarations {
   is_first_to_overflow, members_of, respects_bounds, shape_of, tagged, type_respects_bounds,
   variant_ends, variant_shapes,
 }
+import ./instances { Instances, Use }
 import ./members { Member, have_shapes }
 import ./shapes {
   Bounds, Breach, ExactShape, Shape, are_permitted, exact, is_within, largest, smallest,
@@ -96,6 +97,7 @@ pub fn calculate_all(records: [Record], step_limit: Size = max_steps) -> List<Ca
   claim if fails TooLarge(large) { is_first_to_overflow(records, large.record_at) }
 
   var calculations = List<Calculation>(), outlines = List<Calculation>(), steps_left = step_limit
+  var seen = Instances()
   for at, record in records {
     invariant step_count(calculations) + steps_left <= step_limit
 
@@ -103,7 +105,7 @@ pub fn calculate_all(records: [Record], step_limit: Size = max_steps) -> List<Ca
     invariant every i in 0..at { gives_shape(outlines[i], records[i], records[..i]) }
 
     earlier = Earlier { records: records[..at], outlines }
-    found = calculate(record, earlier, edit steps_left) catch OutOfSteps {
+    found = calculate(record, earlier, edit seen, edit steps_left) catch OutOfSteps {
       fail TooLong { record_at: at }
     }
 
@@ -114,7 +116,12 @@ pub fn calculate_all(records: [Record], step_limit: Size = max_steps) -> List<Ca
   calculations
 }
 
-fn calculate(record: Record, earlier: Earlier, edit steps_left: Size) -> Calculation {
+fn calculate(
+  record: Record,
+  earlier: Earlier,
+  edit seen: Instances,
+  edit steps_left: Size,
+) -> Calculation {
   claim if succeeds { is_exact(result, record, earlier.records) }
   claim if succeeds { respects_bounds(record, earlier.records) }
   claim if succeeds {
@@ -128,10 +135,11 @@ fn calculate(record: Record, earlier: Earlier, edit steps_left: Size) -> Calcula
   }
 
   var work = Builder.new(record.parameters, steps_left)
+  seen.start_record()
   direct = match record.body {
-    :record(fields) => lay_out_record(edit work, fields, earlier)
-    :union(fields) => lay_out_union(edit work, fields, earlier)
-    :enum(enum) => lay_out_enum(edit work, enum, earlier)
+    :record(fields) => lay_out_record(edit work, edit seen, fields, earlier)
+    :union(fields) => lay_out_union(edit work, edit seen, fields, earlier)
+    :enum(enum) => lay_out_enum(edit work, edit seen, enum, earlier)
   }
 
   if work.facts(direct.size).least == too_large {
@@ -153,7 +161,12 @@ fn calculate(record: Record, earlier: Earlier, edit steps_left: Size) -> Calcula
   found
 }
 
-fn lay_out_record(edit work: Builder, fields: [Field], earlier: Earlier) -> Results {
+fn lay_out_record(
+  edit work: Builder,
+  edit seen: Instances,
+  fields: [Field],
+  earlier: Earlier,
+) -> Results {
   claim if succeeds {
     work.extends(old work) and lays_out(result, :record(fields), work, earlier.records)
   }
@@ -162,7 +175,7 @@ fn lay_out_record(edit work: Builder, fields: [Field], earlier: Earlier) -> Resu
     fields_respect_bounds(fields, earlier.records, work.parameters)
   }
 
-  Row { offsets, end, align } = place_in_row(edit work, fields, :constant(1), earlier)
+  Row { offsets, end, align } = place_in_row(edit work, edit seen, fields, :constant(1), earlier)
   Results { offsets, size: work.round(end, align), align }
 }
 
@@ -170,7 +183,13 @@ fn lay_out_record(edit work: Builder, fields: [Field], earlier: Earlier) -> Resu
 data Row { offsets: List<Term>, end: Term, align: Term }
 
 // The row's alignment is at least `start_align`.
-fn place_in_row(edit work: Builder, fields: [Field], start_align: Term, earlier: Earlier) -> Row {
+fn place_in_row(
+  edit work: Builder,
+  edit seen: Instances,
+  fields: [Field],
+  start_align: Term,
+  earlier: Earlier,
+) -> Row {
   proved require work.has(start_align), work.is_alignment(start_align)
   claim if succeeds {
     fields_respect_bounds(fields, earlier.records, work.parameters)
@@ -217,7 +236,7 @@ fn place_in_row(edit work: Builder, fields: [Field], start_align: Term, earlier:
       }
     }
 
-    member = member_for(edit work, field.type, earlier)
+    member = member_for(edit work, edit seen, field.type, earlier)
     offset = work.round(end, member.align)
     offsets.push(offset)
     end = work.add(offset, member.size)
@@ -227,7 +246,12 @@ fn place_in_row(edit work: Builder, fields: [Field], start_align: Term, earlier:
   Row { offsets, end, align }
 }
 
-fn lay_out_union(edit work: Builder, fields: [Field], earlier: Earlier) -> Results {
+fn lay_out_union(
+  edit work: Builder,
+  edit seen: Instances,
+  fields: [Field],
+  earlier: Earlier,
+) -> Results {
   claim if succeeds {
     work.extends(old work) and lays_out(result, :union(fields), work, earlier.records)
   }
@@ -248,7 +272,7 @@ fn lay_out_union(edit work: Builder, fields: [Field], earlier: Earlier) -> Resul
       }
     }
 
-    member = member_for(edit work, field.type, earlier)
+    member = member_for(edit work, edit seen, field.type, earlier)
     sizes.push(member.size)
     align = work.max(align, member.align)
   }
@@ -258,7 +282,7 @@ fn lay_out_union(edit work: Builder, fields: [Field], earlier: Earlier) -> Resul
 }
 
 // No variant is padded to its own alignment, since the enum's padding makes up for that.
-fn lay_out_enum(edit work: Builder, enum: Enum, earlier: Earlier) -> Results {
+fn lay_out_enum(edit work: Builder, edit seen: Instances, enum: Enum, earlier: Earlier) -> Results {
   claim if succeeds {
     work.extends(old work) and lays_out(result, :enum(enum), work, earlier.records)
   }
@@ -308,7 +332,7 @@ fn lay_out_enum(edit work: Builder, enum: Enum, earlier: Earlier) -> Results {
         == tagged(enum.tag, enum.members(earlier.records, arguments)[at])
     }
 
-    row = place_in_row(edit work, fields, align, earlier)
+    row = place_in_row(edit work, edit seen, fields, align, earlier)
     offsets.extend(row.offsets[1..])
     ends.push(row.end)
     align = row.align
@@ -382,7 +406,7 @@ proof fn overflow_is_shown(found: Calculation, record: Record, earlier: [Record]
   }
 }
 
-fn member_for(edit work: Builder, type: Type, earlier: Earlier) -> Member {
+fn member_for(edit work: Builder, edit seen: Instances, type: Type, earlier: Earlier) -> Member {
   claim if succeeds {
     work.extends(old work) and stands_for(result, type, work, earlier.records)
   }
@@ -392,15 +416,20 @@ fn member_for(edit work: Builder, type: Type, earlier: Earlier) -> Member {
   match type {
     :known(shape) => Member { size: :constant(shape.size), align: :constant(shape.align) }
     :parameter(at) => members.of_parameter(work, at)
-    :record(used) => member_for_instance(edit work, used, earlier)
+    :record(used) => member_for_instance(edit work, edit seen, used, earlier)
     :array(element, count) => {
-      member = member_for(edit work, element, earlier)
+      member = member_for(edit work, edit seen, element, earlier)
       members.of_array(edit work, member, count)
     }
   }
 }
 
-fn member_for_instance(edit work: Builder, used: Instance, earlier: Earlier) -> Member {
+fn member_for_instance(
+  edit work: Builder,
+  edit seen: Instances,
+  used: Instance,
+  earlier: Earlier,
+) -> Member {
   require used.record_at < earlier.records.size
   require used.arguments.size == earlier.records[used.record_at].parameters.size
   claim if succeeds {
@@ -428,7 +457,7 @@ fn member_for_instance(edit work: Builder, used: Instance, earlier: Earlier) -> 
     }
 
     // The inner calculation was simplified by trusting its bounds, so they have to hold.
-    member = member_for(edit work, argument, earlier)
+    member = member_for(edit work, edit seen, argument, earlier)
     if unmet_bound(member, argument, parameters[at], work, earlier) is some(bound) {
       fail UnmetBound {
         record_at: used.record_at,
@@ -450,7 +479,7 @@ fn member_for_instance(edit work: Builder, used: Instance, earlier: Earlier) -> 
     declarations.shapes_are_in_order(used.arguments, earlier.records, arguments)
   }
 
-  members.of_instance(edit work, earlier.outlines[used.record_at], given)
+  seen.member_for(edit work, earlier.outlines, Use { record_at: used.record_at, given })
 }
 
 fn unmet_bound(

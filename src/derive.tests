@@ -78,3 +78,28 @@ test "a limit changes no calculation, and stops at the first record that passes 
     break
   }
 }
+
+// Each is long enough to be remembered.
+const long_records = `
+  record Many<T> { a: [T; 1048575] }
+  record More<T> { a: [T; 1048575], b: T }
+  `
+
+test "a nested record that's remembered isn't mistaken for another" {
+  users = `
+    record A<T, U> { a: Many<T>, b: Many<U>, c: More<T>, d: Many<T>, e: Many<u8>, f: Many<u16> }
+    record B<U, T> { a: [U; 7], b: Many<U>, c: More<u8>, d: Many<u16>, e: Many<[u8; 2]> }
+    `
+  [_, _, a, b] = calculate_all(parser.parse(long_records + users)) else panic("expected 4 records")
+  arguments = [Shape { size: 4, align: 4 }, Shape { size: 8, align: 4 }]
+  many: u64 = 1048575
+  expect a.run(arguments).shape.size == (4 + 8 + 4 + 4 + 1 + 2) * many + 4 + 3
+  expect b.run(arguments).shape.size == 28 + (4 + 1 + 2 + 2) * many + 1
+}
+
+test "the steps of a known type that's too large count in each record that works them out" {
+  user = "\{ a: [Many<[u8; {1 << 62}]>; 0] }"
+  records = parser.parse("{long_records} record A {user} record B {user}")
+  expect calculate_all(records, step_limit: 38 + 39 + 2 * 38) succeeds
+  expect calculate_all(records, step_limit: 38 + 39 + 2 * 38 - 1) fails TooLong { record_at: 3 }
+}

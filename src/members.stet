@@ -9,6 +9,8 @@ pub data Member { size: Term, align: Term }
 
 pub fn Member.is_in(self, work: Builder) -> Bool { work.has(@size) and work.has(@align) }
 
+pub fn Member.is_constant(self) -> Bool { @size is :constant(_) and @align is :constant(_) }
+
 pub spec fn Member.shape(self, work: Builder, arguments: [ExactShape]) -> ExactShape {
   ExactShape { size: work.value(@size, arguments), align: work.value(@align, arguments) }
 }

@@ -18,10 +18,10 @@ chain() {
   done
 }
 
-# Checks a command's exit code, and that the last lines that it prints are these, joined by "/".
+# Checks a command's exit code, and that the last lines that it prints are these, joined by "|".
 expect_ending() {
   expected_code=$1
-  printf '%s\n' "$2" | tr / '\n' > expected
+  printf '%s\n' "$2" | tr '|' '\n' > expected
   shift 2
   code=0
   "$PROGRAM" "$@" > out 2>&1 || code=$?
@@ -41,7 +41,7 @@ for argument in T u32; do
     echo 'record Last { a: Top<u32> }'
   } > enums
   expect_ending 0 '  size = 20016  // constant' derive enums
-  expect_ending 0 'record Top<T>/  align = 4/  .id = 0/  .message = 4/  size = 20016' \
+  expect_ending 0 'record Top<T>|  align = 4|  .id = 0|  .message = 4|  size = 20016' \
     eval enums Top 4:4
 done
 
@@ -51,5 +51,5 @@ done
   echo "record S { $(repeat 2000 'a%d: R15<u8, u16>,') }"
   echo 'record Top { s: S, last: u8 }'
 } > fields
-expect_ending 0 'record Top/  align = 2/  .s = 0/  .last = 262148000/  size = 262148002' \
+expect_ending 0 'record Top|  align = 2|  .s = 0|  .last = 262148000|  size = 262148002' \
   eval fields Top
