@@ -53,3 +53,10 @@ done
 } > fields
 expect_ending 0 'record Top|  align = 2|  .s = 0|  .last = 262148000|  size = 262148002' \
   eval fields Top
+
+# Records that are written in place, in one that has many parameters.
+{
+  echo 'record Small { a: u8 }'
+  echo "record R<$(repeat 10000 'T%d,')> { $(repeat 10000 'a%d: { x: u8 },') }"
+} > in_place
+expect_ending 0 'record Small|  align = 1|  .a = 0|  size = 1' eval in_place Small
