@@ -69,5 +69,28 @@ def check_repeated_uses():
             )
 
 
+def check_records_in_place():
+    """A record that's written in place costs the same, however long the heading around it is."""
+    name = "x" * 200_000
+    many = repeat(3000, "P#, ")
+    starts = {
+        "parameters": f"record R<{many}T> {{ @ }}",
+        "bounds": f"union R<{many}T> where {repeat(3000, 'align(P#) <= 8, ')}unpadded(T) {{ @ }}",
+        "an enum's parameters": f"enum R<{many}T> {{ V {{ @ }} }}",
+        "a parameter's name": f"record R<{name}, T> {{ @ }}",
+        "a record's name": f"record {name}<T> {{ @ }}",
+        "a variant's name": f"enum R<T> {{ {name} {{ @ }} }}",
+        "a field's name": f"record R<T> {{ {name}: {{ @ }} }}",
+    }
+    fields = repeat(3000, "a#: { x: u8 }, b#: [union { x: T, y: { z: T } }; 2], c#: {},")
+    for what, start in starts.items():
+        expect_quick(
+            f"records in place, with {what}",
+            start.replace("@", fields),
+            [start.replace("@", ""), f"record R<T> {{ {fields} }}"],
+        )
+
+
 check_repeated_uses()
+check_records_in_place()
 sys.exit("\n".join(failures) or None)
