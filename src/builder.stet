@@ -7,7 +7,7 @@ import ./facts { Facts }
 import ./shapes { Bounds, ExactShape, are_permitted, smallest }
 
 pub type Builder {
-  pub readonly parameters: List<Bounds>,
+  pub readonly parameters: Frozen<List<Bounds>>,
   pub readonly step_limit: Size,
   pub readonly steps: List<Step> = [],
   step_facts: List<Facts> = [],
@@ -38,7 +38,7 @@ pub type Builder {
 // A new step was needed, and the builder already has as many as it may.
 pub data OutOfSteps {}
 
-pub fn Builder.new(take parameters: List<Bounds>, step_limit: Size) -> Builder {
+pub fn Builder.new(take parameters: Frozen<List<Bounds>>, step_limit: Size) -> Builder {
   Builder { parameters, step_limit }
 }
 

@@ -1,6 +1,6 @@
 // 0 and 1 are any types, and 2 is aligned to at most 8.
 fn sample() -> Builder {
-  Builder.new([Bounds {}, Bounds {}, Bounds { max_align: 8 }], step_limit: 10)
+  Builder.new(Frozen.of([Bounds {}, Bounds {}, Bounds { max_align: 8 }]), step_limit: 10)
 }
 
 test "constants are worked out, and take no step" {
@@ -42,7 +42,7 @@ test "a constant that's too large stays a sum" {
 }
 
 test "a full builder refuses only a step that's new" {
-  var builder = Builder.new([Bounds {}], step_limit: 1)
+  var builder = Builder.new(Frozen.of([Bounds {}]), step_limit: 1)
   twice = builder.add(:size_of(0), :size_of(0))
   expect builder.add(:size_of(0), :size_of(0)) == twice
   expect builder.round(twice, :align_of(0)) == twice

@@ -23,7 +23,13 @@ pub fn list_formulas(text: Str) -> Text fails Refusal {
   }
 
   (records, calculations) = load(text)
-  List.filled_by(records.size, at => write_formulas(records[at], calculations[at])).join("\n")
+  var output = ""
+  for at, record in records {
+    if at > 0 { output.add("\n") }
+    output.add(write_formulas(record, calculations[at]))
+  }
+
+  output
 }
 
 fn write_formulas(record: Record, found: Calculation) -> Text {
@@ -41,7 +47,7 @@ pub fn list_layout(text: Str, name: Str, arguments: [Text]) -> Text fails Refusa
   }
 
   (records, calculations) = load(text)
-  at = records.find_where(record => record.name == name)
+  at = records.find_where(record => record.name.is_spelled(name))
     else fail Refusal.bad_argument("there's no record {name}")
   shapes = arguments.map(argument => read_shape(argument))
   listing.write_layout(records[at], evaluate(records, calculations, at, shapes))

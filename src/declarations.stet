@@ -2,10 +2,16 @@
 // Unless a comment says otherwise, a "record" is any declaration that has a body, even a union or
 // an enum.
 import ./amounts { ByteCount, highest, is_alignment, is_multiple, max_size, rounded }
+import ./names { Name }
 import ./shapes { Bounds, ExactShape, Shape, are_permitted }
 import ./tags { Tag }
 
-pub type Type = known(Shape) | parameter(Size) | record(Instance) | array(Type, ByteCount)
+pub type Type =
+  | known(Shape)
+  | parameter(Size)
+  | record(Instance)
+  | in_place(record_at: Size)  // It has the parameters of the record around it.
+  | array(Type, ByteCount)
 
 // A use of an earlier record, such as `Pair<T, u8>`.
 pub data Instance { record_at: Size, arguments: List<Type>, position: Size }
@@ -20,12 +26,22 @@ pub type Enum { pub readonly tag: Tag, pub readonly variants: List<Variant> }
 
 pub type Body = record(List<Field>) | union(List<Field>) | enum(Enum)
 
+// The parameters are shared with each record that's written in place, since there may be thousands
+// of both.
 pub data Record {
-  name: Text,
-  parameter_names: List<Text>,
-  parameters: List<Bounds>,
+  name: Name,
+  parameter_names: Frozen<List<Text>>,
+  parameters: Frozen<List<Bounds>>,
   body: Body,
   position: Size,  // where it's declared, in bytes from the start of the input
+  first_at: Size,  // where the first record of the same declaration is in the list
+}
+
+// Whether all the records of each declaration have the same parameters.
+pub spec fn share_parameters(records: [Record]) -> Bool {
+  every at, record in records {
+    every i in record.first_at..at { records[i].parameters == record.parameters }
+  }
 }
 
 // Returns none if the stated tag is too small.
@@ -44,7 +60,7 @@ pub fn Record.wrong_count(self, count: Size) -> Text? {
 }
 
 // A record's or an array's size is a multiple of its alignment, though its formula may not show it.
-pub fn Type.is_always_padded(self) -> Bool { self is :record(_) | :array(_, _) }
+pub fn Type.is_always_padded(self) -> Bool { self is :record(_) | :in_place(_) | :array(_, _) }
 
 // Each field starts at the first multiple of its alignment after the field before it.
 pub spec fn direct_offset(members: [ExactShape], at: Int) -> Int {
@@ -289,6 +305,7 @@ pub spec fn type_respects_bounds(type: Type, earlier: [Record], parameters: [Bou
   match type {
     :known(_) | :parameter(_) => true
     :array(element, _) => type_respects_bounds(element, earlier, parameters)
+    :in_place(at) => at < earlier.size and earlier[at].parameters.value == parameters
     :record(used) => used.is_permitted(earlier, parameters)
       and every argument in used.arguments { type_respects_bounds(argument, earlier, parameters) }
   }
@@ -313,6 +330,7 @@ pub spec fn shape_of(type: Type, earlier: [Record], arguments: [ExactShape]) -> 
       given = shapes_of(used.arguments, earlier, arguments)
       earlier[used.record_at].body.shape(earlier[..used.record_at], given)
     }
+    :in_place(at) if at < earlier.size => earlier[at].body.shape(earlier[..at], arguments)
     :array(element, count) => direct_array(shape_of(element, earlier, arguments), count)
     else => direct_shape([])
   }
@@ -348,7 +366,7 @@ spec fn part_count(type: Type) -> Int {
   claim result >= 1
 
   match type {
-    :known(_) | :parameter(_) => 1
+    :known(_) | :parameter(_) | :in_place(_) => 1
     :array(element, _) => 1 + part_count(element)
     :record(used) => 1 + used.arguments.sum(argument => part_count(argument))
   }

@@ -81,7 +81,8 @@ pub spec fn gives_shape(found: Calculation, record: Record, earlier: [Record]) -
 }
 
 // The records that a field can use. An outline is a calculation of just the size and the alignment.
-type Earlier { records: [Record], outlines: [Calculation] }
+// Those from `first_at` on are written in place in the same declaration.
+type Earlier { records: [Record], outlines: [Calculation], first_at: Size }
   claim @outlines.size == @records.size
   claim every i in 0..@records.size { gives_shape(@outlines[i], @records[i], @records[..i]) }
 
@@ -104,7 +105,7 @@ pub fn calculate_all(records: [Record], step_limit: Size = max_steps) -> List<Ca
     // Later records are built from these, so their proofs rest on the earlier ones'.
     invariant every i in 0..at { gives_shape(outlines[i], records[i], records[..i]) }
 
-    earlier = Earlier { records: records[..at], outlines }
+    earlier = Earlier { records: records[..at], outlines, first_at: record.first_at }
     found = calculate(record, earlier, edit seen, edit steps_left) catch OutOfSteps {
       fail TooLong { record_at: at }
     }
@@ -417,11 +418,21 @@ fn member_for(edit work: Builder, edit seen: Instances, type: Type, earlier: Ear
     :known(shape) => Member { size: :constant(shape.size), align: :constant(shape.align) }
     :parameter(at) => members.of_parameter(work, at)
     :record(used) => member_for_instance(edit work, edit seen, used, earlier)
+    :in_place(at) => member_in_place(edit work, at, earlier)
     :array(element, count) => {
       member = member_for(edit work, edit seen, element, earlier)
       members.of_array(edit work, member, count)
     }
   }
+}
+
+fn member_in_place(edit work: Builder, record_at: Size, earlier: Earlier) -> Member {
+  require earlier.first_at <= record_at < earlier.records.size
+  claim if succeeds {
+    work.extends(old work) and stands_for(result, :in_place(record_at), work, earlier.records)
+  }
+
+  members.of_instance(edit work, earlier.outlines[record_at], none)
 }
 
 fn member_for_instance(

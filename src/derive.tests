@@ -1,16 +1,18 @@
 import random
 import ./calculation { Layout }
 import ./model
+import ./names { Name }
 import ./parser
 import ./shapes { Shape }
 
 fn record_of(types: [Type]) -> Record {
   Record {
-    name: "R",
-    parameter_names: ["T"],
-    parameters: [Bounds {}],
+    name: Name("R"),
+    parameter_names: Frozen.of(["T"]),
+    parameters: Frozen.of([Bounds {}]),
     body: :record(types.map(type => Field { name: "field", type })),
     position: 0,
+    first_at: 0,
   }
 }
 

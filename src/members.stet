@@ -62,15 +62,18 @@ pub fn of_parameter(work: Builder, at: Size) -> Member {
   }
 }
 
-// Takes the steps of another record's calculation, with `given` in place of its parameters. They're
-// simplified again, since more may be known here.
-pub fn of_instance(edit work: Builder, inner: Calculation, given: [Member]) -> Member {
-  proved require every member in given { member.is_in(work) }
+// Takes the steps of another record's calculation, with `given` in place of its parameters, or with
+// this record's own if it's none. They're simplified again, since more may be known here.
+pub fn of_instance(edit work: Builder, inner: Calculation, given: [Member]?) -> Member {
+  proved require if given is some(listed) {
+    every member in listed { member.is_in(work) }
+  }
+
   claim work.extends(old work) and if succeeds { result.is_in(work) }
   claim every arguments: [ExactShape], shapes: [ExactShape] {
     if succeeds
         and are_permitted(arguments, work.parameters)
-        and have_shapes(given, shapes, old work, arguments) {
+        and are_given(given, shapes, old work, arguments) {
       result.shape(work, arguments) == inner.shape(shapes)
     }
   }
@@ -81,30 +84,48 @@ pub fn of_instance(edit work: Builder, inner: Calculation, given: [Member]) -> M
     invariant every term in results { work.has(term) }
     invariant every arguments: [ExactShape], shapes: [ExactShape] {
       if are_permitted(arguments, work.parameters)
-          and have_shapes(given, shapes, old work, arguments) {
+          and are_given(given, shapes, old work, arguments) {
         every i in 0..at {
           work.value(results[i], arguments) == value(:step(i), inner.steps, shapes)
         }
       }
     }
 
-    left = substitute(step.left, given, results)
-    right = substitute(step.right, given, results)
+    left = substitute(step.left, given, results, work)
+    right = substitute(step.right, given, results, work)
     results.push(work.apply(step.operation, left, right))
   }
 
   Member {
-    size: substitute(inner.size, given, results),
-    align: substitute(inner.align, given, results),
+    size: substitute(inner.size, given, results, work),
+    align: substitute(inner.align, given, results, work),
   }
 }
 
-fn substitute(term: Term, given: [Member], results: [Term]) -> Term {
+fn substitute(term: Term, given: [Member]?, results: [Term], work: Builder) -> Term {
   match term {
     :constant(_) => term
-    :size_of(at) => given[at].size
-    :align_of(at) => given[at].align
+    :size_of(at) => argument(at, given, work).size
+    :align_of(at) => argument(at, given, work).align
     :step(at) => results[at]
+  }
+}
+
+fn argument(at: Size, given: [Member]?, work: Builder) -> Member {
+  if given is some(listed) { listed[at] } else { of_parameter(work, at) }
+}
+
+// Whether the other record's parameters have these shapes.
+spec fn are_given(
+  given: [Member]?,
+  shapes: [ExactShape],
+  work: Builder,
+  arguments: [ExactShape],
+) -> Bool {
+  if given is some(listed) {
+    have_shapes(listed, shapes, work, arguments)
+  } else {
+    shapes == arguments
   }
 }
 

@@ -1,7 +1,8 @@
 // Reads declarations. README.md has the syntax.
 import scan { ParseError }
 import ./amounts { Alignment, ByteCount, SizeLimit }
-import ./declarations { Body, Enum, Field, Instance, Record, Type, Variant }
+import ./declarations { Body, Enum, Field, Instance, Record, Type, Variant, share_parameters }
+import ./names { Name }
 import ./shapes { Bounds, Shape }
 import ./tags { Tag }
 
@@ -33,7 +34,16 @@ type Keyword = record | union | enum
 
 type Meaning = known(Shape) | record(at: Size)
 
-type Parser { input: scan.Scanner, types: Map<Text, Meaning>, records: List<Record> }
+type Parser {
+  input: scan.Scanner,
+  types: Map<Text, Meaning>,
+  records: List<Record>,
+  parts: List<Part> = [],  // of the declaration that's being read
+}
+  claim share_parameters(@records)
+
+// A record that's been read, and gets its parameters when the whole declaration has been.
+data Part { name: Name, body: Body, position: Size }
 
 // The parameters of the record that's being read, with the position of each in their list.
 type Scope { positions: Map<Text, Size>, bounds: List<Bounds> }
@@ -41,17 +51,12 @@ type Scope { positions: Map<Text, Size>, bounds: List<Bounds> }
 // A `size(T) <= N`, with the position of its N.
 data StatedLimit { parameter_at: Size, limit: SizeLimit, position: Size }
 
-// The field whose type is being read. Its full name is only spelled out for a record that's written
-// in place, since names can be long.
-type Place { owner: Owner, field_name: Str }
-type Owner { record_name: Str, variant_name: Str? = none }
-
-fn Place.full_name(self) -> Text {
-  variant_name = @owner.variant_name else return "{@owner.record_name}.{@field_name}"
-  "{@owner.record_name}.{variant_name}.{@field_name}"
-}
+// The field whose type is being read, and the record or the variant that it's in.
+type Place { owner: read Name, field_name: Str }
 
 pub fn parse(text: Str) -> List<Record> fails ParseError {
+  claim if succeeds { share_parameters(result) }
+
   var parser = Parser {
     input: scan.new(text, scan.Comments { line: "//" }),
     types: Map.of(
@@ -103,21 +108,32 @@ fn Parser.read_record(edit self, keyword: Keyword) {
   tag: Tag? = if keyword == :enum and @input.eat_token(":") { @read_tag() } else { none }
   if @eat_keyword("where") { @read_bounds(edit scope) }
 
-  @types[name] = :record(@read_body(keyword, name, position, scope, tag))
+  @types[name] = :record(@read_body(keyword, Name(name), position, scope, tag))
+  @add_records(scope)
 }
 
-// Reads what's in braces, and returns the new record's place in the list.
+// Makes a record of each part of the declaration.
+fn Parser.add_records(edit self, take scope: Scope) {
+  first_at = @records.size
+  parameter_names = Frozen.of(scope.positions.keys())
+  parameters = Frozen.of(take scope.bounds)
+  for Part { name, body, position } in replace(edit @parts, []) {
+    @records.push(Record { name, parameter_names, parameters, body, position, first_at })
+  }
+}
+
+// Reads what's in braces, and returns the place that the new record will have in the list.
 fn Parser.read_body(
   edit self,
   keyword: Keyword,
-  name: Str,
+  name: Name,
   position: Size,
   scope: Scope,
   tag: Tag? = none,
 ) -> Size {
   body: Body = match keyword {
-    :record => :record(@read_fields(Owner { record_name: name }, scope))
-    :union => :union(@read_fields(Owner { record_name: name }, scope))
+    :record => :record(@read_fields(name, scope))
+    :union => :union(@read_fields(name, scope))
     :enum => {
       enum = Enum.new(tag, @read_variants(name, scope))
         else fail @input.error_at(position, "{name} has too many variants for its tag")
@@ -125,15 +141,8 @@ fn Parser.read_body(
     }
   }
 
-  @records.push(Record {
-    name,
-    parameter_names: scope.positions.keys(),
-    parameters: scope.bounds,
-    body,
-    position,
-  })
-
-  @records.size - 1
+  @parts.push(Part { name, body, position })
+  @records.size + @parts.size - 1
 }
 
 fn Parser.read_parameters(edit self) -> Scope {
@@ -251,7 +260,7 @@ fn Parser.read_subject(edit self, scope: Scope) -> Size {
 }
 
 // { Quit, Put { key: K, value: V }, Get(K, u32) }
-fn Parser.read_variants(edit self, record_name: Str, scope: Scope) -> List<Variant> {
+fn Parser.read_variants(edit self, record_name: Name, scope: Scope) -> List<Variant> {
   var variants = List<Variant>(), names = Set<Text>()
   @input.expect_token("\{")
   while not @input.eat_token("}") {
@@ -261,7 +270,7 @@ fn Parser.read_variants(edit self, record_name: Str, scope: Scope) -> List<Varia
       fail @input.error_at(start, "there's already a variant {name}")
     }
 
-    owner = Owner { record_name, variant_name: name }
+    owner = record_name.inner(name)
     fields = match @input.skip_to_token() {
       some('{') => @read_fields(owner, scope)
       some('(') => @read_unnamed_fields(owner, scope)
@@ -275,7 +284,7 @@ fn Parser.read_variants(edit self, record_name: Str, scope: Scope) -> List<Varia
   variants
 }
 
-fn Parser.read_unnamed_fields(edit self, owner: Owner, scope: Scope) -> List<Field> {
+fn Parser.read_unnamed_fields(edit self, owner: Name, scope: Scope) -> List<Field> {
   var fields = List<Field>()
   @input.expect_token("(")
   while not @input.eat_token(")") {
@@ -287,7 +296,7 @@ fn Parser.read_unnamed_fields(edit self, owner: Owner, scope: Scope) -> List<Fie
   fields
 }
 
-fn Parser.read_fields(edit self, owner: Owner, scope: Scope) -> List<Field> {
+fn Parser.read_fields(edit self, owner: Name, scope: Scope) -> List<Field> {
   var fields = List<Field>(), names = Set<Text>()
   @input.expect_token("\{")
   while not @input.eat_token("}") {
@@ -321,9 +330,7 @@ fn Parser.read_type(edit self, scope: Scope, place: Place?) -> Type {
   position = @next_position()
   if @read_start_in_place() is some(keyword) {
     field = place else fail @input.error_at(position, "expected a type")
-    record_at = @read_body(keyword, field.full_name(), position, scope)
-    arguments = List.filled_by(scope.bounds.size, at => Type.parameter(at))
-    return :record(Instance { record_at, arguments, position })
+    return :in_place(@read_body(keyword, field.owner.inner(field.field_name), position, scope))
   }
 
   name = @read_name("a type")

@@ -9,7 +9,7 @@ test "a record is read with its parameters and fields" {
     record Tagged<A, B> { tag: u16, at: Vec3, value: B, }
     `
   [record] = parse(text) else panic("expected one record")
-  expect record.name == "Tagged" and record.parameter_names == ["A", "B"]
+  expect "{record.name}" == "Tagged" and record.parameter_names.value == ["A", "B"]
   expect record.body == :record([
     Field { name: "tag", type: :known(Shape { size: 2, align: 2 }) },
     Field { name: "at", type: :known(Shape { size: 12, align: 4 }) },
@@ -61,7 +61,7 @@ test "types that nest too deeply are refused" {
 test "bounds on one parameter add up" {
   text = `record R<A, B> where align(B) >= 2, align(B) <= 8, align(B) <= 16, align(B) >= 1, `
     + `align(A) == 4, size(A) % 8 == 0, size(A) % 2 == 0, unpadded(B) {}`
-  expect parse(text)[0].parameters == [
+  expect parse(text)[0].parameters.value == [
     Bounds { min_align: 4, max_align: 4, size_factor: 8 },
     Bounds { min_align: 2, max_align: 8, is_padded: false },
   ]
@@ -84,7 +84,7 @@ test "the smallest limit on a size holds, wherever the bounds on alignment are" 
     "size(T) <= 40, size(T)<=24, align(T) <= 8",
     "align(T) <= 16, size(T) <= 24, size(T) <= 24, align(T) <= 8",
   )
-  expect parse("union U<S, T> where {bounds} \{}")[0].parameters
+  expect parse("union U<S, T> where {bounds} \{}")[0].parameters.value
     == [Bounds {}, Bounds { max_align: 8, size_limit: 24 }]
 }
 
@@ -109,8 +109,8 @@ test "a limit on a size that makes no sense is refused" {
 
 test "a record that's written in place is named after its field" {
   records = parse(`record R<T> where align(T) <= 8 { a: { b: [{ c: T }; 2] }, d: {} }`)
-  expect records.map(record => record.name) == ["R.a.b", "R.a", "R.d", "R"]
-  expect records.all(record => record.parameters == [Bounds { max_align: 8 }])
+  expect records.map(record => "{record.name}") == ["R.a.b", "R.a", "R.d", "R"]
+  expect records.all(record => record.parameters.value == [Bounds { max_align: 8 }])
   expect problem(`record B<T> {} record R { a: B<{}> }`) == "1:32: expected a type"
 }
 
@@ -119,7 +119,7 @@ test "a union shares its names with records, and can be written in place" {
   expect problem(`union U { a: u8, a: u8 }`) == "1:18: there's already a field a"
   expect problem(`union U { a: U }`) == "1:14: no type U is declared above"
   records = parse("union U<T,> \{ a: [union // why\n \{ b: \{ c: T }, }; 2], }")
-  expect records.map(record => (record.name, record.body is :union(_)))
+  expect records.map(record => ("{record.name}", record.body is :union(_)))
     == [("U.a.b", false), ("U.a", true), ("U", true)]
   expect problem(`record B<T> {} record R { a: B<union {}> }`) == "1:32: expected a type"
 }
@@ -137,7 +137,7 @@ test "`union` and `enum` are still names" {
 test "a variant has named fields, numbered ones or none" {
   records =
     parse(`enum E<u8,>: u8 where unpadded(u8) { A, B(), C {}, D(u8, {},), E { a: union {}, }, }`)
-  expect records.map(record => record.name) == ["E.D.1", "E.E.a", "E"]
+  expect records.map(record => "{record.name}") == ["E.D.1", "E.E.a", "E"]
   :enum(enum) = records[2].body else panic("expected an enum")
   expect enum.tag == :u8
   expect enum.variants.map(variant => variant.fields.map(field => field.name).join(" "))
