@@ -60,3 +60,11 @@ expect_ending 0 'record Top|  align = 2|  .s = 0|  .last = 262148000|  size = 26
   echo "record R<$(repeat 10000 'T%d,')> { $(repeat 10000 'a%d: { x: u8 },') }"
 } > in_place
 expect_ending 0 'record Small|  align = 1|  .a = 0|  size = 1' eval in_place Small
+
+# A record that's too long, and has many parameters that it doesn't use.
+{
+  chain 14
+  echo "record Deep<$(repeat 20000 'P%d,') T, U> { x: $(repeat 80 'R14<')T$(repeat 80 ', U>') }"
+} > unused
+too_long='makes the calculations too long: a file may take at most 2,000,000 steps'
+expect_ending 1 "offsets: line 16, column 8: Deep $too_long" derive unused
