@@ -91,6 +91,25 @@ def check_records_in_place():
         )
 
 
+def check_other_parameters():
+    """A step costs nothing for the parameters that it doesn't depend on."""
+    many = repeat(20000, "P#, ")
+    headings = {
+        "before": f"R<{many}T, U>",
+        "between": f"R<T, {many}U>",
+        "after": f"R<T, U, {many}>",
+        "with bounds": f"R<{many}T, U> where {repeat(20000, 'align(P#) == 1, ')}align(U) >= 2",
+    }
+    for form, (where, heading) in itertools.product(FORMS, headings.items()):
+        kind = "Pair<[T; #], Pair<u16, U>>"
+        expect_quick(
+            f"{form} with other parameters {where}",
+            PAIR + declare(form, heading, 10000, kind),
+            [declare(form, heading, 0, ""), PAIR + declare(form, "R<T, U>", 10000, kind)],
+        )
+
+
 check_repeated_uses()
 check_records_in_place()
+check_other_parameters()
 sys.exit("\n".join(failures) or None)
