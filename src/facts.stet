@@ -2,13 +2,13 @@
 // soundness.stet proves that what's concluded here is true.
 part soundness
 
-import bitset { BitSet }
 import ./amounts {
   Alignment, Amount, ByteCount, capped, is_alignment, is_multiple, max_alignment, rounded,
   too_large,
 }
 import ./calculation { Operation, Term, applied, value }
 import ./shapes { Bounds, ExactShape, Shape, are_permitted, exact }
+import ./subsets { Subset }
 
 pub type Facts {
   // The number is in this range. Adding and rounding never give less for larger inputs, so these
@@ -21,7 +21,7 @@ pub type Facts {
   residue: ByteCount,
 
   // The number is a multiple of the alignment of each of these parameters.
-  aligned_to: BitSet,
+  aligned_to: Subset,
 
   // The number is exactly the largest of those alignments and `least`.
   pub readonly is_alignment: Bool,
@@ -55,7 +55,7 @@ pub fn of_constant(n: ByteCount) -> Facts {
     most: n,
     modulus: max_alignment,
     residue: n % max_alignment,
-    aligned_to: BitSet.new(),
+    aligned_to: Subset.empty(),
     is_alignment: n.is_power_of_two(),
   }
 }
@@ -75,7 +75,7 @@ pub fn of_size(at: Size, parameters: [Bounds]) -> Facts {
       bounds.size_factor
     },
     residue: 0,
-    aligned_to: if bounds.is_padded { BitSet.of([at]) } else { BitSet.new() },
+    aligned_to: if bounds.is_padded { Subset.of(at) } else { Subset.empty() },
     is_alignment: false,
   }
 }
@@ -105,7 +105,7 @@ pub fn of_align(at: Size, parameters: [Bounds]) -> Facts {
     most: bounds.max_align,
     modulus: bounds.min_align,
     residue: 0,
-    aligned_to: BitSet.of([at]),
+    aligned_to: Subset.of(at),
     is_alignment: true,
   }
 }
@@ -128,8 +128,7 @@ pub fn of_copies(a: Facts, count: ByteCount) -> Facts {
 
 // Returns these facts, with what other facts about the same number say of its factors.
 pub fn Facts.with_factors(self, other: Facts) -> Facts {
-  var aligned_to = @aligned_to
-  aligned_to.add_all(other.aligned_to)
+  aligned_to = @aligned_to.union(other.aligned_to)
   if other.modulus <= @modulus { return Facts { ..self, aligned_to } }
 
   Facts { ..self, modulus: other.modulus, residue: other.residue, aligned_to }
@@ -161,32 +160,34 @@ fn of_larger(a: Facts, b: Facts, parameters: [Bounds]) -> Facts {
   }
 }
 
-fn shared_alignments(a: Facts, b: Facts, parameters: [Bounds]) -> BitSet {
+// A parameter that neither lists needn't be, since the factor that they share still covers it.
+fn shared_alignments(a: Facts, b: Facts, parameters: [Bounds]) -> Subset {
   claim every p in 0..parameters.size {
     if result.has(p) {
       a.is_aligned_to(p, parameters) and b.is_aligned_to(p, parameters)
     }
   }
 
-  var shared = BitSet.new()
-  for p in 0..parameters.size {
-    if a.is_aligned_to(p, parameters) and b.is_aligned_to(p, parameters) { shared.add(p) }
-  }
+  if a.aligned_to.is_empty() and b.aligned_to.is_empty() { return Subset.empty() }
 
-  shared
+  b.alignments_among(a.aligned_to, parameters).union(a.alignments_among(b.aligned_to, parameters))
+}
+
+// Returns those of the parameters whose alignments are known to divide this number.
+fn Facts.alignments_among(self, others: Subset, parameters: [Bounds]) -> Subset {
+  factor = @factor()
+  others.keep_in_or(@aligned_to, p => parameters[p].max_align <= factor)
 }
 
 // Rounding to one power of two keeps a number a multiple of any other. Rounding an alignment gives
 // the larger of the two, so these are also the facts of a maximum of alignments.
 fn of_rounding(a: Facts, step: Facts) -> Facts {
-  var aligned_to = a.aligned_to
-  aligned_to.add_all(step.aligned_to)
   Facts {
     least: amounts.round(a.least, step.least),
     most: amounts.round(a.most, step.most),
     modulus: max(a.factor(), step.least),
     residue: 0,
-    aligned_to,
+    aligned_to: a.aligned_to.union(step.aligned_to),
     is_alignment: a.is_alignment,
   }
 }
@@ -202,7 +203,9 @@ pub fn Facts.reaches(self, other: Facts) -> Bool { other.most <= @least and othe
 pub fn Facts.is_multiple_of(self, step: Facts, parameters: [Bounds]) -> Bool {
   require step.is_alignment
 
-  step.least <= @factor() and step.aligned_to.list().all(p => @is_aligned_to(p, parameters))
+  factor = @factor()
+  step.least <= factor
+    and step.aligned_to.is_in_or(@aligned_to, p => parameters[p].max_align <= factor)
 }
 
 // Returns how much rounding to the alignment adds to this number, if that's always the same.
@@ -229,12 +232,10 @@ pub fn Facts.common_factors(self, other: Facts, parameters: [Bounds]) -> Facts {
 
 // Returns the facts of a multiple of each alignment that's known to divide either number.
 pub fn Facts.all_factors(self, other: Facts) -> Facts {
-  var aligned_to = @aligned_to
-  aligned_to.add_all(other.aligned_to)
-  of_multiple(max(@factor(), other.factor()), aligned_to)
+  of_multiple(max(@factor(), other.factor()), @aligned_to.union(other.aligned_to))
 }
 
-fn of_multiple(modulus: Alignment, take aligned_to: BitSet) -> Facts {
+fn of_multiple(modulus: Alignment, take aligned_to: Subset) -> Facts {
   Facts { least: 0, most: too_large, modulus, residue: 0, aligned_to, is_alignment: false }
 }
 
@@ -271,7 +272,7 @@ pub spec fn Facts.are_made_of(self, parts: [Term], parameters: [Bounds]) -> Bool
     })
 }
 
-fn Facts.is_aligned_to(self, at: Size, parameters: [Bounds]) -> Bool {
+spec fn Facts.is_aligned_to(self, at: Size, parameters: [Bounds]) -> Bool {
   @aligned_to.has(at) or parameters[at].max_align <= @factor()
 }
 

@@ -1,0 +1,22 @@
+// Some are close enough to share a block, and some are far apart.
+fn spread(drawn: [u8]) -> Set<Size> { Set.of(drawn.map(n => Size(Int(n) + Int(n) / 128 * 20_000))) }
+
+fn subset_of(members: Set<Size>) -> Subset {
+  var subset = Subset.empty()
+  for p in members { subset = subset.union(Subset.of(p)) }
+
+  subset
+}
+
+test "a subset agrees with a plain set" (first: List<u8>, second: List<u8>) {
+  a = spread(first)
+  b = spread(second)
+  left = subset_of(a)
+  right = subset_of(b)
+  kept = a.keys().filter(p => b.has(p) or p % 3 == 0).sorted()
+  expect left.list() == a.keys().sorted()
+  expect left.union(right).list() == a.union(b).keys().sorted()
+  expect left.keep_in_or(right, p => p % 3 == 0).list() == kept
+  expect left.is_in_or(right, p => p % 3 == 0) == (kept.size == a.size)
+  expect left.is_in_or(right.union(left), _ => false)
+}
