@@ -68,3 +68,11 @@ expect_ending 0 'record Small|  align = 1|  .a = 0|  size = 1' eval in_place Sma
 } > unused
 too_long='makes the calculations too long: a file may take at most 2,000,000 steps'
 expect_ending 1 "offsets: line 16, column 8: Deep $too_long" derive unused
+
+# An enum with many parameters, whose variants all share one of them.
+{
+  echo 'enum Result<A, B> { Ok(A), Err(B) }'
+  echo "enum Many<$(repeat 20000 'T%d,')> { $(repeat 20000 'V%d(Result<T%d, T0>),') }"
+  echo "record Last { a: Many<$(repeat 20000 'u32,')> }"
+} > parameters
+expect_ending 0 '  size = 12  // constant' derive parameters
