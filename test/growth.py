@@ -109,7 +109,24 @@ def check_other_parameters():
         )
 
 
+def check_wide_alignments():
+    """A member doesn't pay for each parameter that the alignment so far is the maximum of."""
+    names = repeat(20000, "T#, ")
+    headings = {
+        "no bounds": f"R<{names}>",
+        "bounds": f"R<{names}> where {repeat(20000, 'align(T#) <= 16, ')}align(T0) >= 4",
+    }
+    kinds = ["T#", "Pair<T#, T0>", "Pair<T19999, T#>", "Pair<u32, T#>"]
+    for form, (which, heading), kind in itertools.product(FORMS, headings.items(), kinds):
+        expect_quick(
+            f"{form} of {kind}, with {which}",
+            PAIR + declare(form, heading, 20000, kind),
+            [PAIR + declare(form, heading, 20000, kind.replace("T#", "[T1; #]"))],
+        )
+
+
 check_repeated_uses()
 check_records_in_place()
 check_other_parameters()
+check_wide_alignments()
 sys.exit("\n".join(failures) or None)
