@@ -23,8 +23,12 @@ pub type Facts {
   // The number is a multiple of the alignment of each of these parameters.
   aligned_to: Subset,
 
-  // The number is exactly the largest of those alignments and `least`.
+  // The number is exactly the largest of those alignments and `least`. Then `aligned_to` only has
+  // the ones that can be above `least`.
   pub readonly is_alignment: Bool,
+
+  // This is false if one of those alignments is always at least `least`.
+  needs_least: Bool = true,
 }
   claim @residue < @modulus
 
@@ -43,7 +47,7 @@ spec fn Facts.describe_alignment(self, n: Int, arguments: [ExactShape]) -> Bool 
   is_alignment(n)
     and is_alignment(@least)
     and is_alignment(@most)
-    and (n == @least
+    and (@needs_least and n == @least
       or any p in 0..arguments.size { @aligned_to.has(p) and n == arguments[p].align })
 }
 
@@ -107,6 +111,7 @@ pub fn of_align(at: Size, parameters: [Bounds]) -> Facts {
     residue: 0,
     aligned_to: Subset.of(at),
     is_alignment: true,
+    needs_least: false,
   }
 }
 
@@ -115,8 +120,9 @@ pub fn of_operation(operation: Operation, a: Facts, b: Facts, parameters: [Bound
 
   match operation {
     :add => of_sum(a, b, parameters)
-    :max if not (a.is_alignment and b.is_alignment) => of_larger(a, b, parameters)
-    :max | :round => of_rounding(a, b)
+    :max | :round if a.is_alignment and b.is_alignment => of_larger_alignment(a, b, parameters)
+    :max => of_larger(a, b, parameters)
+    :round => of_rounding(a, b)
   }
 }
 
@@ -179,8 +185,29 @@ fn Facts.alignments_among(self, others: Subset, parameters: [Bounds]) -> Subset 
   others.keep_in_or(@aligned_to, p => parameters[p].max_align <= factor)
 }
 
-// Rounding to one power of two keeps a number a multiple of any other. Rounding an alignment gives
-// the larger of the two, so these are also the facts of a maximum of alignments.
+// Rounding an alignment gives the larger of the two, so these are also the facts of that.
+fn of_larger_alignment(a: Facts, b: Facts, parameters: [Bounds]) -> Facts {
+  least = max(a.least, b.least)
+  Facts {
+    least,
+    most: max(a.most, b.most),
+    modulus: least,
+    residue: 0,
+    aligned_to: a.alignments_above(least, parameters).union(b.alignments_above(least, parameters)),
+    is_alignment: true,
+    needs_least: (a.needs_least or a.least < least) and (b.needs_least or b.least < least),
+  }
+}
+
+// Returns the parameters of this alignment that can be above a number. A maximum of thousands is
+// built a part at a time, so they're only looked at when its least value grows.
+fn Facts.alignments_above(self, least: Amount, parameters: [Bounds]) -> Subset {
+  if least == @least { return @aligned_to }
+
+  @aligned_to.keep_in_or(Subset.empty(), p => parameters[p].max_align > least)
+}
+
+// Rounding to one power of two keeps a number a multiple of any other.
 fn of_rounding(a: Facts, step: Facts) -> Facts {
   Facts {
     least: amounts.round(a.least, step.least),
@@ -188,7 +215,7 @@ fn of_rounding(a: Facts, step: Facts) -> Facts {
     modulus: max(a.factor(), step.least),
     residue: 0,
     aligned_to: a.aligned_to.union(step.aligned_to),
-    is_alignment: a.is_alignment,
+    is_alignment: false,
   }
 }
 
@@ -239,37 +266,42 @@ fn of_multiple(modulus: Alignment, take aligned_to: Subset) -> Facts {
   Facts { least: 0, most: too_large, modulus, residue: 0, aligned_to, is_alignment: false }
 }
 
-// Returns the fewest terms whose maximum is this alignment, with any constant last.
-pub fn Facts.parts(self, parameters: [Bounds]) -> List<Term> {
-  require @is_alignment
-  claim @are_made_of(result, parameters)
+// An alignment's parts are the fewest parameters' alignments and constants that it's the maximum
+// of.
+pub fn Facts.part_count(self) -> Int {
+  @aligned_to.count() + if @constant_part() is none { 0 } else { 1 }
+}
 
-  varying = @aligned_to.list().filter(p => parameters[p].max_align > @least)
-  var parts = varying.map(p => Term.align_of(p))
-  if @least > 1 and varying.all(p => parameters[p].min_align < @least) {
-    parts.push(:constant(@least))
-  }
+// Returns the parts of this alignment that the other doesn't have, with any constant last.
+pub fn Facts.parts_beyond(self, other: Facts) -> List<Term> {
+  require @is_alignment, other.is_alignment
+  claim @are_made_of(result, other)
+
+  var parts = @aligned_to.list_beyond(other.aligned_to).map(p => Term.align_of(p))
+  if @constant_part() is some(n) and other.constant_part() != n { parts.push(:constant(n)) }
 
   parts
 }
 
-// Whether the parts all come from these facts, and leave out only what can't be the largest.
-pub spec fn Facts.are_made_of(self, parts: [Term], parameters: [Bounds]) -> Bool {
+fn Facts.constant_part(self) -> Amount? {
+  if @needs_least and @least > 1 { @least } else { none }
+}
+
+// Whether the parts all come from these facts, and leave out only what the other alignment reaches.
+pub spec fn Facts.are_made_of(self, parts: [Term], other: Facts) -> Bool {
   (every part in parts {
     match part {
-      :align_of(p) => p < parameters.size and @aligned_to.has(p)
+      :align_of(p) => @aligned_to.has(p)
       :constant(n) => n == @least
       :size_of(_) | :step(_) => false
     }
   })
-    and (every p in 0..parameters.size {
-      if @aligned_to.has(p) and parameters[p].max_align > @least {
+    and (every p: Size {
+      if @aligned_to.has(p) and not other.aligned_to.has(p) {
         any part in parts { part is :align_of(at) and at == p }
       }
     })
-    and (@least <= 1 or any part in parts {
-      part is :constant(_) or part is :align_of(p) and parameters[p].min_align >= @least
-    })
+    and (not @needs_least or @least <= other.least or any part in parts { part is :constant(_) })
 }
 
 spec fn Facts.is_aligned_to(self, at: Size, parameters: [Bounds]) -> Bool {

@@ -31,22 +31,19 @@ pub fn Builder.max(edit self, a: Term, b: Term) -> Term {
   both = @plain_max(a, b)
   if both == a or both == b { return both }
 
-  needed = @parts(both)
-  of_a = @parts(a)
-  of_b = @parts(b)
-  if needed.size == of_a.size + of_b.size { return both }
+  if @facts(both).part_count() == @facts(a).part_count() + @facts(b).part_count() { return both }
 
   // Some part is repeated or outgrown, as the 2 is in max(max(x, 2), 4). So start again, from a
   // side whose parts are all needed if there is one.
-  start = if are_among(of_a, needed) {
+  start = if @parts_beyond(a, both).is_empty() {
     a
-  } else if are_among(of_b, needed) {
+  } else if @parts_beyond(b, both).is_empty() {
     b
   } else {
     Term.constant(1)
   }
 
-  @max_with_all(start, needed)
+  @max_with_all(start, @parts_beyond(both, start))
 }
 
 fn Builder.plain_max(edit self, a: Term, b: Term) -> Term {
@@ -70,7 +67,6 @@ fn Builder.max_with_all(edit self, start: Term, parts: [Term]) -> Term {
     }
   }
 
-  included = Set.of(@parts(start))
   var largest = start
   for at, part in parts {
     invariant @extends(old self) and @has(largest)
@@ -80,29 +76,29 @@ fn Builder.max_with_all(edit self, start: Term, parts: [Term]) -> Term {
       }
     }
 
-    if not included.has(part) { largest = @plain_max(largest, part) }
+    largest = @plain_max(largest, part)
   }
 
   largest
 }
 
-// Returns the fewest parameters' alignments and constants whose maximum is this alignment.
-fn Builder.parts(self, alignment: Term) -> List<Term> {
-  require @has(alignment)
+// Returns the parts of an alignment that another doesn't have.
+fn Builder.parts_beyond(self, alignment: Term, other: Term) -> List<Term> {
+  require @has(alignment), @has(other)
   claim every part in result { @has(part) }
   claim every arguments: [ExactShape] {
     if are_permitted(arguments, @parameters) {
-      @is_largest(@value(alignment, arguments), [Term.constant(1)] + result, arguments)
+      larger = max(@value(alignment, arguments), @value(other, arguments))
+      @is_largest(larger, [other] + result, arguments)
     }
   } by {
-    n = @value(alignment, arguments)
-    facts.parts_are_sound(@facts(alignment), result, @parameters, arguments, n)
+    x = @value(alignment, arguments)
+    y = @value(other, arguments)
+    facts.parts_are_sound(@facts(alignment), @facts(other), result, @parameters, arguments, x, y)
   }
 
-  @facts(alignment).parts(@parameters)
+  @facts(alignment).parts_beyond(@facts(other))
 }
-
-fn are_among(parts: [Term], others: [Term]) -> Bool { Set.of(others).has_all(Set.of(parts)) }
 
 spec fn Builder.is_largest(self, n: Int, terms: [Term], arguments: [ExactShape]) -> Bool {
   (every term in terms { @value(term, arguments) <= n })

@@ -146,22 +146,25 @@ pub proof fn multiple_is_sound(
 
 pub proof fn parts_are_sound(
   known: Facts,
+  other: Facts,
   parts: [Term],
   parameters: [Bounds],
   arguments: [ExactShape],
-  n: Int,
+  x: Int,
+  y: Int,
 ) {
-  require are_permitted(arguments, parameters), known.is_alignment, known.describe(n, arguments)
-  require known.are_made_of(parts, parameters)
-  claim every part in parts { value(part, [], arguments) <= n }
-  claim n == 1 or any part in parts { value(part, [], arguments) == n }
+  require are_permitted(arguments, parameters), known.is_alignment, other.is_alignment
+  require known.describe(x, arguments), other.describe(y, arguments)
+  require known.are_made_of(parts, other)
+  claim every part in parts { value(part, [], arguments) <= x }
+  claim x <= y or any part in parts { value(part, [], arguments) == x }
 
   prove every p in 0..arguments.size {
-    if known.aligned_to.has(p) { arguments[p].align <= n }
+    if known.aligned_to.has(p) { arguments[p].align <= x }
   }
 
-  prove if n > known.least {
-    any part in parts { value(part, [], arguments) == n }
+  prove every p in 0..arguments.size {
+    if other.aligned_to.has(p) { arguments[p].align <= y }
   }
 }
 

@@ -28,12 +28,15 @@ fn Subset.blocks(self) -> [Block] {
   if @shared is some(blocks) { blocks.value } else { [] }
 }
 
-// Returns the parameters in ascending order.
-pub fn Subset.list(self) -> List<Size> {
+pub fn Subset.count(self) -> Int { @blocks().sum(block => block.bits.count_ones()) }
+
+// Returns the parameters that aren't in the other set, in ascending order.
+pub fn Subset.list_beyond(self, other: Subset) -> List<Size> {
   var members = List<Size>()
   for block in @blocks() {
-    for bit in 0..block.bits.bit_width() {
-      if (block.bits >> bit) & 1 == 1 { members.push(64 * block.index + bit) }
+    bits = block.bits & ~other.bits_at(block.index)
+    for bit in 0..bits.bit_width() {
+      if (bits >> bit) & 1 == 1 { members.push(64 * block.index + bit) }
     }
   }
 

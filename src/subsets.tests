@@ -14,9 +14,10 @@ test "a subset agrees with a plain set" (first: List<u8>, second: List<u8>) {
   left = subset_of(a)
   right = subset_of(b)
   kept = a.keys().filter(p => b.has(p) or p % 3 == 0).sorted()
-  expect left.list() == a.keys().sorted()
-  expect left.union(right).list() == a.union(b).keys().sorted()
-  expect left.keep_in_or(right, p => p % 3 == 0).list() == kept
+  expect left.count() == a.size and left.is_empty() == a.is_empty()
+  expect left.list_beyond(right) == a.difference(b).keys().sorted()
+  expect left.union(right).list_beyond(Subset.empty()) == a.union(b).keys().sorted()
+  expect left.keep_in_or(right, p => p % 3 == 0).list_beyond(Subset.empty()) == kept
   expect left.is_in_or(right, p => p % 3 == 0) == (kept.size == a.size)
   expect left.is_in_or(right.union(left), _ => false)
 }
