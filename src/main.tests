@@ -448,3 +448,19 @@ test "a limit that isn't a multiple of the largest alignment is a mistake" with 
     )
   })
 }
+
+test "the first mistake is reported, though a later one is quicker to find" with scenarios {
+  command = each("derive", "eval - Small")
+  small = `record Small { a: u8 }`
+  big = `record Big { a: [u64; 2000000000000000000] }`
+  undeclared = `record C { a: nope }`
+  unmet = "record A<T> where align(T) <= 1 \{ a: T }\nrecord B \{ a: A<u64> }"
+  with_tool(() => {
+    expect run_command(command, input: "{unmet}\n{undeclared}\n")
+      == refused(1, "line 2, column 15: A needs align(T) <= 1, which isn't known of this argument")
+    expect run_command(command, input: "{small}\n{big}\nrecord C \{ a: u8\n")
+      == refused(3, "line 2, column 8: overflow: Big always needs more than 2^63 - 1 bytes")
+    expect run_command(command, input: "{undeclared}\n{big}\n")
+      == refused(1, "line 1, column 15: no type nope is declared above")
+  })
+}

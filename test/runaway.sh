@@ -92,3 +92,7 @@ count=$(tr -cd + < formulas | wc -c)
 
 { cat full; echo 'record Last<T> { a: T, b: T }'; } > over
 expect_too_long "line $(grep -c '' over), column 8: Last" derive over
+
+# It's still the first mistake if a later declaration can't be read.
+{ cat over; echo 'record Later { a: nope }'; } > later
+expect_too_long "line $(grep -c '' over), column 8: Last" derive later
