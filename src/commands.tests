@@ -508,3 +508,51 @@ test "a parameter without a limit doesn't meet even the largest" {
   expect list_formulas("{vast} {user}") fails :bad_declaration(message)
     and message.contains("Vast needs size(T) <= {1 << 62}")
 }
+
+// Each @ becomes the number of its line. `found` is the mistake that's reported for it, if any.
+table Declaration      | text: Str                                   | found: Str? {
+  record               | `record R@<T> { a: { b: Tiny<u8> }, c: T }` | none
+  enum                 | `enum R@ { A, B(union { a: u8 }) }`         | none
+  known                | `type R@: size 3, align 2`                  | none
+  stray                | `}`                                         | "expected `record`"
+  bad_type             | `type R@: size 3, align 3`                  | "expected a power of two"
+  repeated             | `union Tiny {}`                             | "already a type Tiny"
+  bad_limit            | `record R@<T> where size(T) <= 3 {}`        | "isn't a multiple"
+  undeclared           | `record R@ { a: nope }`                     | "no type nope"
+  unmet_bound          | `enum R@ { A(Tiny<u16>) }`                  | "Tiny needs"
+  overflow             | `union R@ { a: Huge, b: u16 }`              | "overflow"
+  overflow_in_place    | `record R@ { a: Tiny<u16>, b: { a: Huge, b: u8 } }` | "overflow"
+  unmet_then_unread    | `record R@ { a: { a: Tiny<u16> }, b: nope }` | "no type nope"
+  overflow_then_unread | `record R@ { a: { a: Huge, b: u8 }, a: u8 }` | "already a field a"
+}
+
+fn refusal_of(text: Str, is_eval: Bool) -> Refusal? {
+  _ = (if is_eval { list_layout(text, "Tiny", ["1:1"]) } else { list_formulas(text) }) catch e {
+    return e
+  }
+
+  none
+}
+
+test "nothing after the first wrong declaration changes its refusal" (
+  drawn: List<Declaration>,
+  ending: Text,
+  is_eval: Bool,
+) {
+  var text = "type Huge: size {amounts.max_size}, align 1 record Tiny<T> where align(T) == 1 \{}\n"
+  var first: Refusal? = none
+  for at, declaration in drawn {
+    line = at + 2
+    text.add("{declaration.text.replace("@", "{line}")}\n")
+    if first is none and declaration.found is some(found) {
+      first = refusal_of(text, is_eval)
+      expect first is some(:bad_declaration(message) | :overflow(message))
+        and message.starts_with("line {line}, ")
+        and message.contains(found)
+    }
+
+    expect refusal_of(text, is_eval) == first
+  }
+
+  if first is not none { expect refusal_of(text + ending, is_eval) == first }
+}
