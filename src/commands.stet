@@ -6,15 +6,15 @@ import ./constants
 import ./declarations { Record, all_respect_bounds, can_all_fit, is_first_to_overflow }
 import ./derive
 import ./listing
-import ./parser
+import ./parser { Reading }
 import ./shapes { Shape, are_permitted, exact }
 
 // Each case holds the message for the user.
 pub type Refusal = bad_declaration(Text) | bad_argument(Text) | overflow(Text)
 
 pub fn list_formulas(text: Str) -> Text fails Refusal {
-  claim if parser.parse(text) returns declared {
-    (not succeeds or can_all_fit(declared) and all_respect_bounds(declared))
+  claim if parser.parse(text) returns Reading { records: declared, mistake } {
+    (not succeeds or mistake is none and can_all_fit(declared) and all_respect_bounds(declared))
       and if fails :overflow(message) {
         any at in 0..declared.size {
           is_first_to_overflow(declared, at) and message == overflow_message(declared[at], text)
@@ -43,7 +43,7 @@ fn write_formulas(record: Record, found: Calculation) -> Text {
 // Runs one record's calculation. Each argument is written as SIZE:ALIGN.
 pub fn list_layout(text: Str, name: Str, arguments: [Text]) -> Text fails Refusal {
   claim if succeeds {
-    parser.parse(text) returns declared and all_respect_bounds(declared)
+    parser.parse(text).mistake is none and all_respect_bounds(parser.parse(text).records)
   }
 
   (records, calculations) = load(text)
@@ -120,23 +120,29 @@ fn load(text: Str) -> (List<Record>, List<Calculation>) fails Refusal {
     every found in result.1 { derive.wastes_no_step(found) }
   }
 
-  claim if succeeds { parser.parse(text) returns declared and declared == result.0 }
+  claim if succeeds {
+    parser.parse(text).mistake is none and parser.parse(text).records == result.0
+  }
+
   claim if fails :overflow(message) {
-    parser.parse(text) returns declared and any at in 0..declared.size {
+    declared = parser.parse(text).records
+    any at in 0..declared.size {
       is_first_to_overflow(declared, at) and message == overflow_message(declared[at], text)
     }
   }
 
-  records = parser.parse(text) catch e {
-    fail Refusal.bad_declaration(located(text, e.offset, e.message))
-  }
-
+  // The records come before any declaration that couldn't be read, and so do their own mistakes.
+  Reading { records, mistake } = parser.parse(text)
   calculations = derive.calculate_all(records) catch problem {
     fail match problem {
       derive.TooLarge(large) => Refusal.overflow(overflow_message(records[large.record_at], text))
       derive.TooLong(long) => too_long(records[long.record_at], text)
       derive.UnmetBound(unmet) => misses_bound(records[unmet.record_at], unmet, text)
     }
+  }
+
+  if mistake is some(unread) {
+    fail Refusal.bad_declaration(located(text, unread.offset, unread.message))
   }
 
   (records, calculations)

@@ -1,8 +1,8 @@
 import random
 import ./calculation { Layout }
+import ./helpers { records_in }
 import ./model
 import ./names { Name }
-import ./parser
 import ./shapes { Shape }
 
 fn record_of(types: [Type]) -> Record {
@@ -40,7 +40,7 @@ test "a record is refused only if it overflows for all arguments" {
 
 test "no calculation repeats a step, or has one that nothing uses" (seed: u64) {
   var rng = random.new(seed)
-  for found in calculate_all(parser.parse(model.declare(model.random_valid_samples(edit rng)))) {
+  for found in calculate_all(records_in(model.declare(model.random_valid_samples(edit rng)))) {
     used = Set.of(
       found.offsets
         + [found.size, found.align]
@@ -57,7 +57,7 @@ test "no calculation repeats a step, or has one that nothing uses" (seed: u64) {
 
 test "the limit is on all records together, and counts the steps that are dropped" {
   // These take 2, 0 and 3 steps, though the last keeps none.
-  records = parser.parse(
+  records = records_in(
     `record A<T> { a: T, b: T, c: T } record B { a: A<u8> } record C<T> { a: [[T; 8]; 0] }`
   )
   expect calculate_all(records, step_limit: 5)[2].steps.is_empty()
@@ -67,7 +67,7 @@ test "the limit is on all records together, and counts the steps that are droppe
 
 test "a limit changes no calculation, and stops at the first record that passes it" (seed: u64) {
   var rng = random.new(seed)
-  records = parser.parse(model.declare(model.random_valid_samples(edit rng)))
+  records = records_in(model.declare(model.random_valid_samples(edit rng)))
   whole = calculate_all(records)
   for limit in 0..max_steps {
     found = calculate_all(records, limit) catch TooLong { record_at } {
@@ -92,7 +92,7 @@ test "a nested record that's remembered isn't mistaken for another" {
     record A<T, U> { a: Many<T>, b: Many<U>, c: More<T>, d: Many<T>, e: Many<u8>, f: Many<u16> }
     record B<U, T> { a: [U; 7], b: Many<U>, c: More<u8>, d: Many<u16>, e: Many<[u8; 2]> }
     `
-  [_, _, a, b] = calculate_all(parser.parse(long_records + users)) else panic("expected 4 records")
+  [_, _, a, b] = calculate_all(records_in(long_records + users)) else panic("expected 4 records")
   arguments = [Shape { size: 4, align: 4 }, Shape { size: 8, align: 4 }]
   many: u64 = 1048575
   expect a.run(arguments).shape.size == (4 + 8 + 4 + 4 + 1 + 2) * many + 4 + 3
@@ -101,7 +101,7 @@ test "a nested record that's remembered isn't mistaken for another" {
 
 test "the steps of a known type that's too large count in each record that works them out" {
   user = "\{ a: [Many<[u8; {1 << 62}]>; 0] }"
-  records = parser.parse("{long_records} record A {user} record B {user}")
+  records = records_in("{long_records} record A {user} record B {user}")
   expect calculate_all(records, step_limit: 38 + 39 + 2 * 38) succeeds
   expect calculate_all(records, step_limit: 38 + 39 + 2 * 38 - 1) fails TooLong { record_at: 3 }
 }

@@ -3,8 +3,8 @@ import random
 import ./commands
 import ./constants
 import ./derive
+import ./helpers { records_in }
 import ./model { Measure, Sample }
-import ./parser
 import ./reader { number_steps, read_listing }
 
 // Returns the value of each line but the temporary ones.
@@ -91,7 +91,7 @@ test "the printed steps are the calculation's own, and none is repeated" (seed: 
   var rng = random.new(seed)
   for _ in 0..20 {
     samples = model.random_valid_samples(edit rng)
-    records = parser.parse(model.declare(samples))
+    records = records_in(model.declare(samples))
     calculations = derive.calculate_all(records)
     for at, (_, listed) in listings(samples) {
       found = constants.fold(calculations[at], records[at].parameters) else calculations[at]

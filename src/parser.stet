@@ -54,8 +54,11 @@ data StatedLimit { parameter_at: Size, limit: SizeLimit, position: Size }
 // The field whose type is being read, and the record or the variant that it's in.
 type Place { owner: read Name, field_name: Str }
 
-pub fn parse(text: Str) -> List<Record> fails ParseError {
-  claim if succeeds { share_parameters(result) }
+// The records of each declaration before the first that can't be read, and that one's mistake.
+pub data Reading { records: List<Record>, mistake: ParseError? }
+
+pub fn parse(text: Str) -> Reading {
+  claim share_parameters(result.records)
 
   var parser = Parser {
     input: scan.new(text, scan.Comments { line: "//" }),
@@ -67,18 +70,24 @@ pub fn parse(text: Str) -> List<Record> fails ParseError {
   }
 
   while parser.input.skip_to_token() is not none {
-    if parser.read_keyword() is some(keyword) {
-      parser.read_record(keyword) catch TooDeep(_) {
-        fail parser.input.error("types are nested more than {max_nesting} deep")
-      }
-    } else if parser.eat_keyword("type") {
-      parser.read_known_type()
-    } else {
-      fail parser.input.error("expected `record`, `union`, `enum` or `type`")
+    parser.read_declaration() catch mistake {
+      return Reading { records: take parser.records, mistake }
     }
   }
 
-  take parser.records
+  Reading { records: take parser.records, mistake: none }
+}
+
+fn Parser.read_declaration(edit self) fails ParseError {
+  if @read_keyword() is some(keyword) {
+    @read_record(keyword) catch TooDeep(_) {
+      fail @input.error("types are nested more than {max_nesting} deep")
+    }
+  } else if @eat_keyword("type") {
+    @read_known_type()
+  } else {
+    fail @input.error("expected `record`, `union`, `enum` or `type`")
+  }
 }
 
 fn Parser.read_keyword(edit self) -> Keyword? {

@@ -1,6 +1,8 @@
+import ./helpers { records_in }
+
 fn problem(text: Str) -> Text {
-  _ = parse(text) catch e { return "{e.line}:{e.column}: {e.message}" }
-  "none"
+  e = parse(text).mistake else return "none"
+  "{e.line}:{e.column}: {e.message}"
 }
 
 test "a record is read with its parameters and fields" {
@@ -8,7 +10,7 @@ test "a record is read with its parameters and fields" {
     type Vec3: size 12, align 4  // three floats
     record Tagged<A, B> { tag: u16, at: Vec3, value: B, }
     `
-  [record] = parse(text) else panic("expected one record")
+  [record] = records_in(text) else panic("expected one record")
   expect "{record.name}" == "Tagged" and record.parameter_names.value == ["A", "B"]
   expect record.body == :record([
     Field { name: "tag", type: :known(Shape { size: 2, align: 2 }) },
@@ -17,7 +19,7 @@ test "a record is read with its parameters and fields" {
   ])
 }
 
-test "there needn't be any declarations" { expect parse(" // nothing\n").is_empty() }
+test "there needn't be any declarations" { expect records_in(" // nothing\n").is_empty() }
 
 test "a mistake is reported where it is" {
   expect problem(`struct R {}`) == "1:1: expected `record`, `union`, `enum` or `type`"
@@ -61,7 +63,7 @@ test "types that nest too deeply are refused" {
 test "bounds on one parameter add up" {
   text = `record R<A, B> where align(B) >= 2, align(B) <= 8, align(B) <= 16, align(B) >= 1, `
     + `align(A) == 4, size(A) % 8 == 0, size(A) % 2 == 0, unpadded(B) {}`
-  expect parse(text)[0].parameters.value == [
+  expect records_in(text)[0].parameters.value == [
     Bounds { min_align: 4, max_align: 4, size_factor: 8 },
     Bounds { min_align: 2, max_align: 8, is_padded: false },
   ]
@@ -84,7 +86,7 @@ test "the smallest limit on a size holds, wherever the bounds on alignment are" 
     "size(T) <= 40, size(T)<=24, align(T) <= 8",
     "align(T) <= 16, size(T) <= 24, size(T) <= 24, align(T) <= 8",
   )
-  expect parse("union U<S, T> where {bounds} \{}")[0].parameters.value
+  expect records_in("union U<S, T> where {bounds} \{}")[0].parameters.value
     == [Bounds {}, Bounds { max_align: 8, size_limit: 24 }]
 }
 
@@ -108,7 +110,7 @@ test "a limit on a size that makes no sense is refused" {
 }
 
 test "a record that's written in place is named after its field" {
-  records = parse(`record R<T> where align(T) <= 8 { a: { b: [{ c: T }; 2] }, d: {} }`)
+  records = records_in(`record R<T> where align(T) <= 8 { a: { b: [{ c: T }; 2] }, d: {} }`)
   expect records.map(record => "{record.name}") == ["R.a.b", "R.a", "R.d", "R"]
   expect records.all(record => record.parameters.value == [Bounds { max_align: 8 }])
   expect problem(`record B<T> {} record R { a: B<{}> }`) == "1:32: expected a type"
@@ -118,7 +120,7 @@ test "a union shares its names with records, and can be written in place" {
   expect problem(`record A {} union A {}`) == "1:19: there's already a type A"
   expect problem(`union U { a: u8, a: u8 }`) == "1:18: there's already a field a"
   expect problem(`union U { a: U }`) == "1:14: no type U is declared above"
-  records = parse("union U<T,> \{ a: [union // why\n \{ b: \{ c: T }, }; 2], }")
+  records = records_in("union U<T,> \{ a: [union // why\n \{ b: \{ c: T }, }; 2], }")
   expect records.map(record => ("{record.name}", record.body is :union(_)))
     == [("U.a.b", false), ("U.a", true), ("U", true)]
   expect problem(`record B<T> {} record R { a: B<union {}> }`) == "1:32: expected a type"
@@ -135,8 +137,9 @@ test "`union` and `enum` are still names" {
 }
 
 test "a variant has named fields, numbered ones or none" {
-  records =
-    parse(`enum E<u8,>: u8 where unpadded(u8) { A, B(), C {}, D(u8, {},), E { a: union {}, }, }`)
+  records = records_in(
+    `enum E<u8,>: u8 where unpadded(u8) { A, B(), C {}, D(u8, {},), E { a: union {}, }, }`
+  )
   expect records.map(record => "{record.name}") == ["E.D.1", "E.E.a", "E"]
   :enum(enum) = records[2].body else panic("expected an enum")
   expect enum.tag == :u8
