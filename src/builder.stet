@@ -129,7 +129,7 @@ pub fn Builder.add(edit self, a: Term, b: Term) -> Term {
   claim @extends(old self) and if succeeds { @computes(result, :add, a, b) }
 
   // A sum can be as long as memory allows, so nothing may follow one by recursion.
-  claim never panics except [facts.of_rounding]
+  claim never panics
 
   if a == :constant(0) { return b }
   if b == :constant(0) { return a }
@@ -148,9 +148,21 @@ pub fn Builder.add(edit self, a: Term, b: Term) -> Term {
 // Returns a calculation of the results, with just the steps that they depend on.
 pub fn Builder.finish(take self, take results: Results) -> Calculation {
   claim are_distinct(result.steps) and result.steps.size <= @steps.size
+  claim (old self).are_results_of(old results, result)
 
   Results { offsets, size, align } = take results
   Calculation { steps: @into_steps(), offsets, size, align }.pruned()
+}
+
+// Whether the calculation gives the same numbers as these results.
+pub spec fn Builder.are_results_of(self, results: Results, found: Calculation) -> Bool {
+  found.offsets.size == results.offsets.size and every arguments: [ExactShape] {
+    value(found.size, found.steps, arguments) == @value(results.size, arguments)
+      and value(found.align, found.steps, arguments) == @value(results.align, arguments)
+      and every i in 0..found.offsets.size {
+        value(found.offsets[i], found.steps, arguments) == @value(results.offsets[i], arguments)
+      }
+  }
 }
 
 // Frees the rest of the builder, which is most of a large record's memory.

@@ -8,8 +8,8 @@ import ./calculation {
 import ./declarations {
   Body, Enum, Field, Instance, Record, Type, all_respect_bounds, always_overflows, can_all_fit,
   direct_align, direct_end, direct_enum_offsets, direct_offset, fields_respect_bounds, fits,
-  is_first_to_overflow, members_of, respects_bounds, shape_of, tagged, type_respects_bounds,
-  variant_ends, variant_shapes,
+  is_first_to_overflow, members_of, respects_bounds, shape_of, share_parameters, tagged,
+  type_respects_bounds, variant_ends, variant_shapes,
 }
 import ./instances { Instances, Use }
 import ./members { Member, have_shapes }
@@ -86,7 +86,17 @@ type Earlier { records: [Record], outlines: [Calculation], first_at: Size }
   claim @outlines.size == @records.size
   claim every i in 0..@records.size { gives_shape(@outlines[i], @records[i], @records[..i]) }
 
+// Whether the records that are written in place have these parameters.
+spec fn Earlier.share(self, parameters: [Bounds]) -> Bool {
+  every i in @first_at..@records.size { @records[i].parameters.value == parameters }
+}
+
+spec fn is_ready(work: Builder, seen: Instances, earlier: Earlier) -> Bool {
+  earlier.share(work.parameters) and seen.hold_in(work, earlier.outlines)
+}
+
 pub fn calculate_all(records: [Record], step_limit: Size = max_steps) -> List<Calculation> {
+  proved require share_parameters(records)
   claim if succeeds { are_exact(result, records) and can_all_fit(records) }
   claim if succeeds { all_show_overflow(result, records) }
   claim if succeeds { all_respect_bounds(records) }
@@ -101,6 +111,7 @@ pub fn calculate_all(records: [Record], step_limit: Size = max_steps) -> List<Ca
   var seen = Instances()
   for at, record in records {
     invariant step_count(calculations) + steps_left <= step_limit
+    invariant seen.hold_anywhere(outlines)
 
     // Later records are built from these, so their proofs rest on the earlier ones'.
     invariant every i in 0..at { gives_shape(outlines[i], records[i], records[..i]) }
@@ -123,6 +134,8 @@ fn calculate(
   edit seen: Instances,
   edit steps_left: Size,
 ) -> Calculation {
+  proved require earlier.share(record.parameters), seen.hold_anywhere(earlier.outlines)
+  claim if succeeds { seen.hold_anywhere(earlier.outlines) }
   claim if succeeds { is_exact(result, record, earlier.records) }
   claim if succeeds { respects_bounds(record, earlier.records) }
   claim if succeeds {
@@ -157,7 +170,10 @@ fn calculate(
   prove lays_out(results, record.body, work, earlier.records)
 
   steps_left -= work.steps.size
+  spec built = work
+  spec wanted = results
   found = work.finish(results)
+  proof results_are_exact(found, wanted, built, record, earlier.records)
   proof overflow_is_shown(found, record, earlier.records)
   found
 }
@@ -168,6 +184,8 @@ fn lay_out_record(
   fields: [Field],
   earlier: Earlier,
 ) -> Results {
+  proved require is_ready(work, seen, earlier)
+  claim if succeeds { seen.hold_in(work, earlier.outlines) }
   claim if succeeds {
     work.extends(old work) and lays_out(result, :record(fields), work, earlier.records)
   }
@@ -192,6 +210,8 @@ fn place_in_row(
   earlier: Earlier,
 ) -> Row {
   proved require work.has(start_align), work.is_alignment(start_align)
+  proved require is_ready(work, seen, earlier)
+  claim if succeeds { seen.hold_in(work, earlier.outlines) }
   claim if succeeds {
     fields_respect_bounds(fields, earlier.records, work.parameters)
   }
@@ -222,6 +242,7 @@ fn place_in_row(
   var offsets = List<Term>(), end = Term.constant(0), align = start_align
   for at, field in fields {
     invariant work.extends(old work) and offsets.size == at
+    invariant seen.hold_in(work, earlier.outlines)
     invariant work.has(end) and work.has(align) and every offset in offsets { work.has(offset) }
     invariant every arguments: [ExactShape] {
       if are_permitted(arguments, work.parameters) {
@@ -253,6 +274,8 @@ fn lay_out_union(
   fields: [Field],
   earlier: Earlier,
 ) -> Results {
+  proved require is_ready(work, seen, earlier)
+  claim if succeeds { seen.hold_in(work, earlier.outlines) }
   claim if succeeds {
     work.extends(old work) and lays_out(result, :union(fields), work, earlier.records)
   }
@@ -264,6 +287,7 @@ fn lay_out_union(
   var sizes = List<Term>(), align = Term.constant(1)
   for at, field in fields {
     invariant work.extends(old work) and sizes.size == at
+    invariant seen.hold_in(work, earlier.outlines)
     invariant work.has(align) and every size in sizes { work.has(size) }
     invariant every arguments: [ExactShape] {
       if are_permitted(arguments, work.parameters) {
@@ -284,6 +308,8 @@ fn lay_out_union(
 
 // No variant is padded to its own alignment, since the enum's padding makes up for that.
 fn lay_out_enum(edit work: Builder, edit seen: Instances, enum: Enum, earlier: Earlier) -> Results {
+  proved require is_ready(work, seen, earlier)
+  claim if succeeds { seen.hold_in(work, earlier.outlines) }
   claim if succeeds {
     work.extends(old work) and lays_out(result, :enum(enum), work, earlier.records)
   }
@@ -298,6 +324,7 @@ fn lay_out_enum(edit work: Builder, edit seen: Instances, enum: Enum, earlier: E
   var offsets = List<Term>(), ends = List<Term>(), align = Term.constant(1)
   for at, variant in enum.variants {
     invariant work.extends(old work) and ends.size == at
+    invariant seen.hold_in(work, earlier.outlines)
     invariant work.has(align) and work.is_alignment(align)
     invariant work.has_each(ends) and work.has_each(offsets)
     invariant every arguments: [ExactShape] {
@@ -385,6 +412,18 @@ spec fn lays_out(results: Results, body: Body, work: Builder, earlier: [Record])
   }
 }
 
+proof fn results_are_exact(
+  found: Calculation,
+  results: Results,
+  work: Builder,
+  record: Record,
+  earlier: [Record],
+) {
+  require lays_out(results, record.body, work, earlier), work.parameters == record.parameters
+  require work.are_results_of(results, found)
+  claim is_exact(found, record, earlier)
+}
+
 proof fn overflow_is_shown(found: Calculation, record: Record, earlier: [Record]) {
   require is_exact(found, record, earlier), are_in_order(found.steps), found.uses_every_step()
   require every arguments: [ExactShape] {
@@ -408,6 +447,8 @@ proof fn overflow_is_shown(found: Calculation, record: Record, earlier: [Record]
 }
 
 fn member_for(edit work: Builder, edit seen: Instances, type: Type, earlier: Earlier) -> Member {
+  proved require is_ready(work, seen, earlier)
+  claim if succeeds { seen.hold_in(work, earlier.outlines) }
   claim if succeeds {
     work.extends(old work) and stands_for(result, type, work, earlier.records)
   }
@@ -428,6 +469,7 @@ fn member_for(edit work: Builder, edit seen: Instances, type: Type, earlier: Ear
 
 fn member_in_place(edit work: Builder, record_at: Size, earlier: Earlier) -> Member {
   require earlier.first_at <= record_at < earlier.records.size
+  proved require earlier.share(work.parameters)
   claim if succeeds {
     work.extends(old work) and stands_for(result, :in_place(record_at), work, earlier.records)
   }
@@ -443,6 +485,8 @@ fn member_for_instance(
 ) -> Member {
   require used.record_at < earlier.records.size
   require used.arguments.size == earlier.records[used.record_at].parameters.size
+  proved require is_ready(work, seen, earlier)
+  claim if succeeds { seen.hold_in(work, earlier.outlines) }
   claim if succeeds {
     work.extends(old work) and stands_for(result, :record(used), work, earlier.records)
   }
@@ -455,6 +499,7 @@ fn member_for_instance(
   var given = List<Member>()
   for at, argument in used.arguments {
     invariant work.extends(old work) and given.size == at
+    invariant seen.hold_in(work, earlier.outlines)
     invariant every i in 0..at {
       stands_for(given[i], used.arguments[i], work, earlier.records)
     }

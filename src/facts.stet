@@ -31,6 +31,7 @@ pub type Facts {
   needs_least: Bool = true,
 }
   claim @residue < @modulus
+  claim if @is_alignment { is_alignment(@least) and is_alignment(@most) }
 
 // Whether the facts are true of n, for a record that's given these arguments.
 pub spec fn Facts.describe(self, n: Int, arguments: [ExactShape]) -> Bool {
@@ -45,8 +46,6 @@ pub spec fn Facts.describe(self, n: Int, arguments: [ExactShape]) -> Bool {
 
 spec fn Facts.describe_alignment(self, n: Int, arguments: [ExactShape]) -> Bool {
   is_alignment(n)
-    and is_alignment(@least)
-    and is_alignment(@most)
     and (@needs_least and n == @least
       or any p in 0..arguments.size { @aligned_to.has(p) and n == arguments[p].align })
 }
@@ -181,12 +180,20 @@ fn shared_alignments(a: Facts, b: Facts, parameters: [Bounds]) -> Subset {
 
 // Returns those of the parameters whose alignments are known to divide this number.
 fn Facts.alignments_among(self, others: Subset, parameters: [Bounds]) -> Subset {
+  claim never panics
+  claim terminates
+  claim every p in 0..parameters.size {
+    if result.has(p) { others.has(p) and @is_aligned_to(p, parameters) }
+  }
+
   factor = @factor()
-  others.keep_in_or(@aligned_to, p => parameters[p].max_align <= factor)
+  others.keep_in_or(@aligned_to, p => is_at_most(p, factor, parameters))
 }
 
 // Rounding an alignment gives the larger of the two, so these are also the facts of that.
 fn of_larger_alignment(a: Facts, b: Facts, parameters: [Bounds]) -> Facts {
+  require a.is_alignment, b.is_alignment
+
   least = max(a.least, b.least)
   Facts {
     least,
@@ -202,13 +209,21 @@ fn of_larger_alignment(a: Facts, b: Facts, parameters: [Bounds]) -> Facts {
 // Returns the parameters of this alignment that can be above a number. A maximum of thousands is
 // built a part at a time, so they're only looked at when its least value grows.
 fn Facts.alignments_above(self, least: Amount, parameters: [Bounds]) -> Subset {
+  claim never panics
+  claim terminates
+  claim every p in 0..parameters.size {
+    result.has(p) == (@aligned_to.has(p) and (least == @least or parameters[p].max_align > least))
+  }
+
   if least == @least { return @aligned_to }
 
-  @aligned_to.keep_in_or(Subset.empty(), p => parameters[p].max_align > least)
+  @aligned_to.keep_in_or(Subset.empty(), p => not is_at_most(p, least, parameters))
 }
 
 // Rounding to one power of two keeps a number a multiple of any other.
 fn of_rounding(a: Facts, step: Facts) -> Facts {
+  require step.is_alignment
+
   Facts {
     least: amounts.round(a.least, step.least),
     most: amounts.round(a.most, step.most),
@@ -232,7 +247,7 @@ pub fn Facts.is_multiple_of(self, step: Facts, parameters: [Bounds]) -> Bool {
 
   factor = @factor()
   step.least <= factor
-    and step.aligned_to.is_in_or(@aligned_to, p => parameters[p].max_align <= factor)
+    and step.aligned_to.is_in_or(@aligned_to, p => is_at_most(p, factor, parameters))
 }
 
 // Returns how much rounding to the alignment adds to this number, if that's always the same.
@@ -301,11 +316,18 @@ pub spec fn Facts.are_made_of(self, parts: [Term], other: Facts) -> Bool {
         any part in parts { part is :align_of(at) and at == p }
       }
     })
-    and (not @needs_least or @least <= other.least or any part in parts { part is :constant(_) })
+    and (not @needs_least
+      or @least <= max(other.least, 1)
+      or any part in parts { part is :constant(_) })
 }
 
-spec fn Facts.is_aligned_to(self, at: Size, parameters: [Bounds]) -> Bool {
-  @aligned_to.has(at) or parameters[at].max_align <= @factor()
+spec fn Facts.is_aligned_to(self, at: Int, parameters: [Bounds]) -> Bool {
+  @aligned_to.has(at) or 0 <= at < parameters.size and parameters[at].max_align <= @factor()
+}
+
+// Whether the record has a parameter at this position whose alignment is never above the limit.
+fn is_at_most(at: Int, limit: Amount, parameters: [Bounds]) -> Bool {
+  parameters.get(at) is some(bounds) and bounds.max_align <= limit
 }
 
 // The largest power of two that's known to divide the number.

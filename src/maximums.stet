@@ -58,8 +58,7 @@ fn Builder.plain_max(edit self, a: Term, b: Term) -> Term {
 }
 
 fn Builder.max_with_all(edit self, start: Term, parts: [Term]) -> Term {
-  require @has(start)
-  proved require every part in parts { @has(part) }
+  require @has(start), every part in parts { @has(part) }
   claim @extends(old self) and if succeeds { @has(result) }
   claim every arguments: [ExactShape] {
     if succeeds and are_permitted(arguments, @parameters) {
@@ -85,7 +84,6 @@ fn Builder.max_with_all(edit self, start: Term, parts: [Term]) -> Term {
 // Returns the parts of an alignment that another doesn't have.
 fn Builder.parts_beyond(self, alignment: Term, other: Term) -> List<Term> {
   require @has(alignment), @has(other)
-  claim every part in result { @has(part) }
   claim every arguments: [ExactShape] {
     if are_permitted(arguments, @parameters) {
       larger = max(@value(alignment, arguments), @value(other, arguments))

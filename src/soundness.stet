@@ -17,11 +17,13 @@ pub proof fn operation_is_sound(
 
   if operation == :add {
     sum_is_sound(a, b, parameters, arguments, x, y)
-  } else if operation == :max and not (a.is_alignment and b.is_alignment) {
+  } else if a.is_alignment and b.is_alignment {
+    larger_alignment_is_sound(a, b, parameters, arguments, x, y)
+    amounts.rounded_alignment_is_max(x, y)
+  } else if operation == :max {
     larger_is_sound(a, b, parameters, arguments, x, y)
   } else {
     rounding_is_sound(a, b, parameters, arguments, x, y)
-    if operation == :max { amounts.rounded_alignment_is_max(x, y) }
   }
 }
 
@@ -39,9 +41,7 @@ pub proof fn least_is_exact(
   require a.least == capped(x), b.least == capped(y)
   claim of_operation(operation, a, b, parameters).least == capped(applied(operation, x, y))
 
-  if operation == :max and a.is_alignment and b.is_alignment {
-    amounts.rounded_alignment_is_max(x, y)
-  }
+  if operation == :round and a.is_alignment { amounts.rounded_alignment_is_max(x, y) }
 }
 
 // If both numbers are at their most, then so is the outcome.
@@ -58,9 +58,7 @@ pub proof fn most_is_exact(
   require a.most == capped(x), b.most == capped(y)
   claim of_operation(operation, a, b, parameters).most == capped(applied(operation, x, y))
 
-  if operation == :max and a.is_alignment and b.is_alignment {
-    amounts.rounded_alignment_is_max(x, y)
-  }
+  if operation == :round and a.is_alignment { amounts.rounded_alignment_is_max(x, y) }
 }
 
 pub proof fn least_is_reached(a: Facts, step: Facts, arguments: [ExactShape], x: Int, y: Int) {
@@ -219,6 +217,29 @@ proof fn larger_is_sound(
   amounts.multiple_of_smaller_alignment(y, modulus, b.factor())
 }
 
+proof fn larger_alignment_is_sound(
+  a: Facts,
+  b: Facts,
+  parameters: [Bounds],
+  arguments: [ExactShape],
+  x: Int,
+  y: Int,
+) {
+  require are_permitted(arguments, parameters), a.is_alignment, b.is_alignment
+  require a.describe(x, arguments), b.describe(y, arguments)
+  claim of_larger_alignment(a, b, parameters).describe(max(x, y), arguments)
+
+  both = of_larger_alignment(a, b, parameters)
+  amounts.smaller_alignment_divides(both.least, max(x, y))
+  prove every p in 0..arguments.size {
+    if both.aligned_to.has(p) { is_multiple(max(x, y), arguments[p].align) }
+  } by {
+    if both.aligned_to.has(p) {
+      amounts.smaller_alignment_divides(arguments[p].align, max(x, y))
+    }
+  }
+}
+
 proof fn rounding_is_sound(
   a: Facts,
   step: Facts,
@@ -239,11 +260,5 @@ proof fn rounding_is_sound(
   amounts.multiple_of_smaller_alignment(rounded(x, y), step.least, y)
   prove every p in 0..arguments.size {
     if of_rounding(a, step).aligned_to.has(p) { is_multiple(rounded(x, y), arguments[p].align) }
-  }
-
-  if a.is_alignment {
-    amounts.rounded_alignment_is_max(x, y)
-    amounts.rounded_alignment_is_max(a.least, step.least)
-    amounts.rounded_alignment_is_max(a.most, step.most)
   }
 }
