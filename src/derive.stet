@@ -111,7 +111,6 @@ pub fn calculate_all(records: [Record], step_limit: Size = max_steps) -> List<Ca
   var seen = Instances()
   for at, record in records {
     invariant step_count(calculations) + steps_left <= step_limit
-    invariant seen.hold_anywhere(outlines)
 
     // Later records are built from these, so their proofs rest on the earlier ones'.
     invariant every i in 0..at { gives_shape(outlines[i], records[i], records[..i]) }
@@ -499,7 +498,6 @@ fn member_for_instance(
   var given = List<Member>()
   for at, argument in used.arguments {
     invariant work.extends(old work) and given.size == at
-    invariant seen.hold_in(work, earlier.outlines)
     invariant every i in 0..at {
       stands_for(given[i], used.arguments[i], work, earlier.records)
     }

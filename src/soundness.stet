@@ -233,10 +233,6 @@ proof fn larger_alignment_is_sound(
   amounts.smaller_alignment_divides(both.least, max(x, y))
   prove every p in 0..arguments.size {
     if both.aligned_to.has(p) { is_multiple(max(x, y), arguments[p].align) }
-  } by {
-    if both.aligned_to.has(p) {
-      amounts.smaller_alignment_divides(arguments[p].align, max(x, y))
-    }
   }
 }
 

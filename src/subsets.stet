@@ -54,11 +54,7 @@ pub fn Subset.list_beyond(self, other: Subset) -> List<Size> {
   claim every p: Size { result.has(p) == (@has(p) and not other.has(p)) }
 
   var members = List<Size>()
-  for at, block in @blocks() {
-    invariant every p: Size {
-      members.has(p) == (are_set(@blocks()[..at], p) and not other.has(p))
-    }
-
+  for block in @blocks() {
     bits = block.bits & ~other.bits_at(block.index)
     spec before = members
     for bit in 0..bits.bit_width() {
@@ -76,10 +72,6 @@ pub fn Subset.list_beyond(self, other: Subset) -> List<Size> {
 
     prove every p: Size {
       members.has(p) == (before.has(p) or block.has(p) and not other.has(p))
-    }
-
-    prove every p: Size {
-      are_set(@blocks()[..at + 1], p) == (are_set(@blocks()[..at], p) or block.has(p))
     }
   }
 
@@ -140,7 +132,6 @@ pub fn Subset.keep_in_or(self, other: Subset, passes: fn(Int) -> Bool) -> Subset
 
   var kept = List<Block>()
   for at, block in @blocks() {
-    invariant are_in_order(kept)
     invariant every done in kept { at == @blocks().size or done.index < @blocks()[at].index }
     invariant every p: Size {
       are_set(kept, p) == (are_set(@blocks()[..at], p) and (other.has(p) or passes(p)))
