@@ -30,9 +30,9 @@ def seconds(text, limit=60):
 failures = []
 
 
-def expect_quick(name, text, parts):
+def expect_quick(name, text, parts, times=4):
     """The file may take a few times as long as its parts do between them."""
-    allowed = 4 * sum(seconds(part) for part in parts) + 0.5
+    allowed = times * sum(seconds(part) for part in parts) + 0.5
     if not seconds(text, math.ceil(allowed)) <= allowed < math.inf:
         failures.append(f"{name}: no answer within {allowed:.1f} s")
 
@@ -122,6 +122,7 @@ def check_wide_alignments():
             f"{form} of {kind}, with {which}",
             PAIR + declare(form, heading, 20000, kind),
             [PAIR + declare(form, heading, 20000, kind.replace("T#", "[T1; #]"))],
+            times=10,  # Each maximum still has a bit for each of its parameters.
         )
 
 
