@@ -1,7 +1,7 @@
 # Notes
 
 ## Open questions about the spec
-None.
+- Where does a declaration end if it's cut short, as by a missing `}`? `record` and `type` can be the names of fields, so it's taken to run on into the next, up to the first word that can't belong to it. That word can change the message, though not the exit code. After `record A { a: u8,` a line `record B {}` gives "expected `:`", where the end of the file gives "expected a field's name".
 
 ## Rules that must always hold
 Here and below, what's said of a record also goes for a union, an enum and whatever contains one.
@@ -20,9 +20,11 @@ Here and below, what's said of a record also goes for a union, an enum and whate
 12. An enum's tag can always tell all of its variants apart.
 13. A type that's larger than a parameter's bound is never accepted for it, whether I give it to `eval` or another record passes it in.
 14. For the sizes and alignments that are still permitted, every layout is the same as it is without a bound on a size.
+15. Once a declaration has something wrong, no declaration after it changes the message or the exit code.
 
 ## Other rules that a user would notice
 - The first mistake in a file stops both commands, and so does a record that always overflows, even if `eval` names another. Nothing is printed but the message.
+- Within one declaration, a mistake in reading it comes before a broken bound, an overflow or too many steps. Those are looked for first in its records in place, and then in the record around them.
 - A record that passes the limit on steps is reported as too long, even if it would also always overflow.
 - An argument of a nested record is refused unless it's known to meet that record's bounds for every type that the outer record permits. The size of a record or an array is always known to be a multiple of its alignment.
 - An argument is refused for `size(T) <= N` just when it can be larger than N, even if it's never stored. A parameter without such a bound can be passed a type of any size, even one that overflows, so it never meets one.
@@ -37,5 +39,4 @@ Here and below, what's said of a record also goes for a union, an enum and whate
 - A maximum of sizes leaves out repeats, and constants that another part always reaches.
 - A parameter hides a type of the same name, but not a tag. No other name can be declared twice, though two variants can have fields of the same name.
 - `union` and `enum` can be names. In a type, they only have their other meaning before a `{`.
-- An enum with tens of thousands of variants takes seconds at most.
-- Types can be nested 1,000 deep in one declaration. Deeper ones are refused, so that they can't overflow the stack.
+- An enum with tens of thousands of variants takes seconds at most, within the limits that README.md gives for nested records whose arguments differ and for parameters.
