@@ -509,6 +509,9 @@ test "a parameter without a limit doesn't meet even the largest" {
     and message.contains("Vast needs size(T) <= {1 << 62}")
 }
 
+const huge_and_tiny: Text =
+  "type Huge: size 9223372036854775807, align 1 record Tiny<T> where align(T) == 1 \{}\n"
+
 // Each @ becomes the number of its line. `found` is the mistake that's reported for it, if any.
 table Declaration      | text: Str                                   | found: Str? {
   record               | `record R@<T> { a: { b: Tiny<u8> }, c: T }` | none
@@ -539,7 +542,7 @@ test "nothing after the first wrong declaration changes its refusal" (
   ending: Text,
   is_eval: Bool,
 ) {
-  var text = "type Huge: size {amounts.max_size}, align 1 record Tiny<T> where align(T) == 1 \{}\n"
+  var text = huge_and_tiny
   var first: Refusal? = none
   for at, declaration in drawn {
     line = at + 2
@@ -555,4 +558,18 @@ test "nothing after the first wrong declaration changes its refusal" (
   }
 
   if first is not none { expect refusal_of(text + ending, is_eval) == first }
+}
+
+// A stray `}` is left out, since it isn't a declaration and may complete the one before.
+test "a declaration that's cut short is a mistake, whichever declaration follows it" {
+  whole = each(
+    `type Odd: size 3, align 2`,
+    `record R<T> where align(T) <= 8, size(T) <= 8 { a: [{ b: Huge, c: u8 }; 2], d: Tiny<T> }`,
+    `enum E<T>: u16 where size(T) % 4 == 0 { A, B(T), C { a: union { b: Tiny<u16> } } }`,
+  )
+  next = each(Declaration.all.filter(declaration => declaration != :stray)).text.replace("@", "3")
+  for size in 1..whole.size {
+    expect refusal_of("{huge_and_tiny}{whole[..size]}\n{next}", is_eval: false)
+      is some(:bad_declaration(_))
+  }
 }

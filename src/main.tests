@@ -41,6 +41,8 @@ test "eval runs a record's calculation" with scenarios {
   with_tool(() => {
     expect run_command("eval pair Pair 12:4 8:8") == CommandResult { stdout: layout }
     expect run_command("eval - Pair 12:4 8:8", input: pair) == CommandResult { stdout: layout }
+    expect run_command("eval - Pair 4:4", input: pair)
+      == refused(2, "Pair takes 2 arguments, and got 1")
   })
 }
 
@@ -462,5 +464,143 @@ test "the first mistake is reported, though a later one is quicker to find" with
       == refused(3, "line 2, column 8: overflow: Big always needs more than 2^63 - 1 bytes")
     expect run_command(command, input: "{undeclared}\n{big}\n")
       == refused(1, "line 1, column 15: no type nope is declared above")
+  })
+}
+
+test "README.md's first example is listed as it shows" with scenarios {
+  text = `
+    record Pair<A, B> { first: A, second: B }
+    record Tagged<T> { tag: u8, value: T, backup: T }
+    record Entry<K, V> where align(K) <= 8 { hash: u64, item: Pair<K, K>, value: V }
+    `
+  stdout = """
+    record Pair<A, B>
+      align = max(align(A), align(B))
+      .first = 0  // constant
+      .second = round(size(A), align(B))
+      size = round(.second + size(B), align)
+
+    record Tagged<T>
+      align = align(T)
+      .tag = 0  // constant
+      .value = align(T)
+      .backup = align(T) + size(T)
+      size = .backup + size(T)
+
+    record Entry<K, V> where align(K) <= 8
+      align = max(align(V), 8)
+      .hash = 0  // constant
+      .item = 8  // constant
+      .value = round(size(K) + size(K) + 8, align(V))
+      size = round(.value + size(V), align)
+
+    """
+  with_tool(() => {
+    write_file("types", text)
+    expect run_command("derive types") == CommandResult { stdout }
+  })
+}
+
+test "eval finds a record that's written in place by its field" with scenarios {
+  text = `
+    type Vec3: size 12, align 4
+    record Mesh<T> where align(T) >= 4 {
+      points: [Vec3; 3],
+      extra: { id: u32, value: T },
+    }
+    `
+  stdout = """
+    record Mesh.extra<T> where align(T) >= 4
+      align = 8
+      .id = 0
+      .value = 8
+      size = 32
+
+    """
+  with_tool(
+    () => expect run_command("eval - Mesh.extra 24:8", input: text) == CommandResult { stdout }
+  )
+}
+
+test "empty records, types and arrays take no room, but are aligned" with scenarios {
+  text = `
+    type Gap: size 0, align 16
+    record Empty {}
+    record R<T> { nothing: Empty, items: [T; 5], gap: Gap, last: [u16; 0] }
+    `
+  stdout = """
+    record Empty
+      align = 1  // constant
+      size = 0  // constant
+
+    record R<T>
+      align = max(align(T), 16)
+      .nothing = 0  // constant
+      .items = 0  // constant
+      t1 = size(T) + size(T)
+      .gap = round(t1 + t1 + size(T), 16)
+      .last = .gap
+      size = .gap
+
+    """
+  with_tool(() => expect run_command("derive", input: text) == CommandResult { stdout })
+}
+
+test "each use of a long record is laid out by its own arguments" with scenarios {
+  text = `
+    record Many<T> { a: [T; 1048575] }
+    record First<U, T> { a: Many<U>, b: Many<u16> }
+    record A<T, U> { a: Many<T>, b: Many<U>, c: Many<T>, d: Many<u8>, e: Many<u16> }
+    `
+  stdout = """
+    record A<T, U>
+      align = 8
+      .a = 0
+      .b = 4194304
+      .c = 12582904
+      .d = 16777204
+      .e = 17825780
+      size = 19922936
+
+    """
+  with_tool(() => expect run_command("eval - A 4:4 8:8", input: text) == CommandResult { stdout })
+}
+
+test "a size that's listed as constant can still overflow in another record" with scenarios {
+  text = `
+    union Full<T> where align(T) == 1 { a: T, b: [u8; 9223372036854775807] }
+    record R<T> where align(T) == 1 { a: Full<[T; 2]> }
+    `
+  stdout = """
+    union Full<T> where align(T) <= 1
+      align = 1  // constant
+      .a = 0  // constant
+      .b = 0  // constant
+      size = 9223372036854775807  // constant
+
+    record R<T> where align(T) <= 1
+      align = 1  // constant
+      .a = 0  // constant
+      size = max(size(T) + size(T), 9223372036854775807)
+
+    """
+  with_tool(() => expect run_command("derive", input: text) == CommandResult { stdout })
+}
+
+test "a record in place that always overflows is reported, even in an empty array" with scenarios {
+  text = `record R<T> { a: T, b: [{ big: [u16; 4611686018427387904] }; 0] }`
+  with_tool(() => {
+    expect run_command("derive", input: text)
+      == refused(3, "line 1, column 25: overflow: R.b always needs more than 2^63 - 1 bytes")
+  })
+}
+
+test "a declaration that's cut short runs on into the next" with scenarios {
+  start = `record A { a: u8,`
+  with_tool(() => {
+    expect run_command("derive", input: start)
+      == refused(1, "line 1, column 18: expected a field's name")
+    expect run_command("derive", input: "{start}\nrecord B \{}\n")
+      == refused(1, "line 2, column 8: expected `:`")
   })
 }
