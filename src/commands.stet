@@ -3,6 +3,7 @@ import scan
 import ./amounts { max_size }
 import ./calculation { Calculation, Layout }
 import ./constants
+import ./correctness { all_show_overflow, are_exact, step_count, wastes_no_step }
 import ./declarations { Record, all_respect_bounds, can_all_fit, is_first_to_overflow }
 import ./derive
 import ./listing
@@ -56,7 +57,7 @@ pub fn list_layout(text: Str, name: Str, arguments: [Text]) -> Text fails Refusa
 fn evaluate(records: [Record], calculations: [Calculation], at: Size, arguments: [Shape]) -> Layout
     fails Refusal {
   require at < records.size
-  proved require derive.are_exact(calculations, records)
+  proved require are_exact(calculations, records)
   spec is_permitted = are_permitted(exact(arguments), records[at].parameters)
   spec shape = records[at].body.shape(records[..at], exact(arguments))
   spec offsets = records[at].body.offsets(records[..at], exact(arguments))
@@ -109,15 +110,13 @@ fn check_arguments(record: Record, arguments: [Shape]) fails Refusal {
 }
 
 fn load(text: Str) -> (List<Record>, List<Calculation>) fails Refusal {
-  claim if succeeds {
-    derive.are_exact(result.1, result.0) and can_all_fit(result.0)
-  }
+  claim if succeeds { are_exact(result.1, result.0) and can_all_fit(result.0) }
 
   claim if succeeds { all_respect_bounds(result.0) }
-  claim if succeeds { derive.step_count(result.1) <= derive.max_steps }
-  claim if succeeds { derive.all_show_overflow(result.1, result.0) }
+  claim if succeeds { step_count(result.1) <= derive.max_steps }
+  claim if succeeds { all_show_overflow(result.1, result.0) }
   claim if succeeds {
-    every found in result.1 { derive.wastes_no_step(found) }
+    every found in result.1 { wastes_no_step(found) }
   }
 
   claim if succeeds {

@@ -1,9 +1,11 @@
 // Derives each record's calculation, by laying out its fields with terms in place of numbers.
 import ./absorption
-import ./amounts { highest, is_alignment, max_size, rounded, too_large }
+import ./amounts { highest, is_alignment, rounded, too_large }
 import ./builder { Builder, OutOfSteps, Visits }
-import ./calculation {
-  Calculation, Results, Term, are_distinct, are_in_order, round_to_alignments, value,
+import ./calculation { Calculation, Results, Term }
+import ./correctness {
+  all_show_overflow, are_exact, gives_shape, is_exact, lays_out, shows_overflow, step_count,
+  wastes_no_step,
 }
 import ./declarations {
   Body, Enum, Field, Instance, Record, Type, all_respect_bounds, always_overflows, can_all_fit,
@@ -13,9 +15,7 @@ import ./declarations {
 }
 import ./instances { Instances, Use }
 import ./members { Member, have_shapes }
-import ./shapes {
-  Bounds, Breach, ExactShape, Shape, are_permitted, exact, is_within, largest, smallest,
-}
+import ./shapes { Bounds, Breach, ExactShape, Shape, are_permitted, is_within, largest, smallest }
 import ./shortening
 
 // The most steps that may be worked out for all of a file's records. Those that are dropped later
@@ -30,55 +30,6 @@ pub data TooLarge { record_at: Size }
 
 // An argument isn't known to meet a bound on this parameter of this record.
 pub data UnmetBound { record_at: Size, parameter_at: Size, bound: Breach, position: Size }
-
-pub spec fn are_exact(calculations: [Calculation], records: [Record]) -> Bool {
-  calculations.size == records.size
-    and every i in 0..records.size { is_exact(calculations[i], records[i], records[..i]) }
-}
-
-// Whether the calculation gives the record's direct layout, for all permitted arguments.
-pub spec fn is_exact(found: Calculation, record: Record, earlier: [Record]) -> Bool {
-  gives_shape(found, record, earlier) and every arguments: [ExactShape] {
-    if are_permitted(arguments, record.parameters) {
-      offsets = record.body.offsets(earlier, arguments)
-      found.offsets.size == offsets.size and every i in 0..offsets.size {
-        value(found.offsets[i], found.steps, arguments) == offsets[i]
-          and offsets[i] <= found.shape(arguments).size
-      }
-    }
-  }
-}
-
-pub spec fn all_show_overflow(calculations: [Calculation], records: [Record]) -> Bool {
-  calculations.size == records.size
-    and every i in 0..records.size { shows_overflow(calculations[i], records[i], records[..i]) }
-}
-
-// Whether a step goes above the largest size exactly when the record doesn't fit. Code that checks
-// each step then misses no overflow, and refuses no record that fits.
-pub spec fn shows_overflow(found: Calculation, record: Record, earlier: [Record]) -> Bool {
-  every shapes: [Shape] {
-    if are_permitted(exact(shapes), record.parameters) {
-      found.has_large_step(exact(shapes)) == not fits(record, earlier, exact(shapes))
-    }
-  }
-}
-
-pub spec fn wastes_no_step(found: Calculation) -> Bool {
-  are_distinct(found.steps) and are_in_order(found.steps) and found.uses_every_step()
-}
-
-pub spec fn step_count(calculations: [Calculation]) -> Int {
-  calculations.sum(found => found.steps.size)
-}
-
-pub spec fn gives_shape(found: Calculation, record: Record, earlier: [Record]) -> Bool {
-  every arguments: [ExactShape] {
-    if are_permitted(arguments, record.parameters) {
-      found.shape(arguments) == record.body.shape(earlier, arguments)
-    }
-  }
-}
 
 // The records that a field can use. An outline is a calculation of just the size and the alignment.
 // Those from `first_at` on are written in place in the same declaration.
@@ -172,8 +123,8 @@ fn calculate(
   spec built = work
   spec wanted = results
   found = work.finish(results)
-  proof results_are_exact(found, wanted, built, record, earlier.records)
-  proof overflow_is_shown(found, record, earlier.records)
+  proof correctness.results_are_exact(found, wanted, built, record, earlier.records)
+  proof correctness.overflow_is_shown(found, record, earlier.records)
   found
 }
 
@@ -393,56 +344,6 @@ fn shared_size(edit work: Builder, sizes: [Term], align: Term) -> Term {
   var visits = Visits()
   largest = work.round_largest(sizes, :constant(1), edit visits)
   work.round(largest, align)
-}
-
-// Whether the results are the body's direct layout, for all permitted arguments.
-spec fn lays_out(results: Results, body: Body, work: Builder, earlier: [Record]) -> Bool {
-  work.has_all(results) and work.is_alignment(results.align) and every arguments: [ExactShape] {
-    if are_permitted(arguments, work.parameters) {
-      shape = body.shape(earlier, arguments)
-      offsets = body.offsets(earlier, arguments)
-      work.value(results.size, arguments) == shape.size
-        and work.value(results.align, arguments) == shape.align
-        and results.offsets.size == offsets.size
-        and every i in 0..offsets.size {
-          work.value(results.offsets[i], arguments) == offsets[i] and offsets[i] <= shape.size
-        }
-    }
-  }
-}
-
-proof fn results_are_exact(
-  found: Calculation,
-  results: Results,
-  work: Builder,
-  record: Record,
-  earlier: [Record],
-) {
-  require lays_out(results, record.body, work, earlier), work.parameters == record.parameters
-  require work.are_results_of(results, found)
-  claim is_exact(found, record, earlier)
-}
-
-proof fn overflow_is_shown(found: Calculation, record: Record, earlier: [Record]) {
-  require is_exact(found, record, earlier), are_in_order(found.steps), found.uses_every_step()
-  require every arguments: [ExactShape] {
-    if are_permitted(arguments, record.parameters) {
-      round_to_alignments(found.steps, arguments) and found.shape(arguments).align <= max_size
-    }
-  }
-
-  claim shows_overflow(found, record, earlier)
-
-  // The other way is plain: constants and arguments fit, so a size that doesn't is a step's.
-  prove every arguments: [ExactShape], at: Size {
-    if are_permitted(arguments, record.parameters)
-        and fits(record, earlier, arguments)
-        and at < found.steps.size {
-      value(:step(at), found.steps, arguments) <= max_size
-    }
-  } by {
-    calculation.step_fits(found, arguments, at)
-  }
 }
 
 fn member_for(edit work: Builder, edit seen: Instances, type: Type, earlier: Earlier) -> Member {

@@ -3,7 +3,6 @@
 // a rounding. That's too slow to look for at each step of a long maximum, so it's done at the last.
 import ./builder { Builder, Visits }
 import ./calculation { Results, Step, Term, count_uses }
-import ./shapes { ExactShape, are_permitted }
 
 // Returns equal results.
 pub fn shorten_maximums(edit work: Builder, take results: Results) -> Results {
