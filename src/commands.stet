@@ -1,6 +1,7 @@
 // What each command prints, given the text of the declarations.
 import scan
 import ./amounts { max_size }
+import ./bounds_check { UnmetBound }
 import ./calculation { Calculation, Layout }
 import ./constants
 import ./correctness { all_show_overflow, are_exact, step_count, wastes_no_step }
@@ -136,7 +137,7 @@ fn load(text: Str) -> (List<Record>, List<Calculation>) fails Refusal {
     fail match problem {
       derive.TooLarge(large) => Refusal.overflow(overflow_message(records[large.record_at], text))
       derive.TooLong(long) => too_long(records[long.record_at], text)
-      derive.UnmetBound(unmet) => misses_bound(records[unmet.record_at], unmet, text)
+      UnmetBound(unmet) => misses_bound(records[unmet.record_at], unmet, text)
     }
   }
 
@@ -157,7 +158,7 @@ fn too_long(record: Record, text: Str) -> Refusal {
   :bad_declaration(located(text, record.position, message))
 }
 
-fn misses_bound(record: Record, unmet: derive.UnmetBound, text: Str) -> Refusal {
+fn misses_bound(record: Record, unmet: UnmetBound, text: Str) -> Refusal {
   bound = listing.write_bound(record, unmet.parameter_at, unmet.bound)
   message = "{record.name} needs {bound}, which isn't known of this argument"
   :bad_declaration(located(text, unmet.position, message))

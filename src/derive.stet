@@ -1,6 +1,7 @@
 // Derives each record's calculation, by laying out its fields with terms in place of numbers.
 import ./absorption
 import ./amounts { highest, is_alignment, rounded, too_large }
+import ./bounds_check { UnmetBound, unmet_bound }
 import ./builder { Builder, OutOfSteps, Visits }
 import ./calculation { Calculation, Results, Term }
 import ./correctness {
@@ -15,7 +16,7 @@ import ./declarations {
 }
 import ./instances { Instances, Use }
 import ./members { Member, have_shapes }
-import ./shapes { Bounds, Breach, ExactShape, Shape, are_permitted, is_within, largest, smallest }
+import ./shapes { Bounds, ExactShape, Shape, are_permitted, is_within, largest, smallest }
 import ./shortening
 
 // The most steps that may be worked out for all of a file's records. Those that are dropped later
@@ -27,9 +28,6 @@ pub data TooLong { record_at: Size }
 
 // The record overflows, whatever its arguments are.
 pub data TooLarge { record_at: Size }
-
-// An argument isn't known to meet a bound on this parameter of this record.
-pub data UnmetBound { record_at: Size, parameter_at: Size, bound: Breach, position: Size }
 
 // The records that a field can use. An outline is a calculation of just the size and the alignment.
 // Those from `first_at` on are written in place in the same declaration.
@@ -350,7 +348,7 @@ fn member_for(edit work: Builder, edit seen: Instances, type: Type, earlier: Ear
   proved require is_ready(work, seen, earlier)
   claim if succeeds { seen.hold_in(work, earlier.outlines) }
   claim if succeeds {
-    work.extends(old work) and stands_for(result, type, work, earlier.records)
+    work.extends(old work) and result.stands_for(type, work, earlier.records)
   }
 
   claim if succeeds { type_respects_bounds(type, earlier.records, work.parameters) }
@@ -371,7 +369,7 @@ fn member_in_place(edit work: Builder, record_at: Size, earlier: Earlier) -> Mem
   require earlier.first_at <= record_at < earlier.records.size
   proved require earlier.share(work.parameters)
   claim if succeeds {
-    work.extends(old work) and stands_for(result, :in_place(record_at), work, earlier.records)
+    work.extends(old work) and result.stands_for(:in_place(record_at), work, earlier.records)
   }
 
   members.of_instance(edit work, earlier.outlines[record_at], none)
@@ -388,7 +386,7 @@ fn member_for_instance(
   proved require is_ready(work, seen, earlier)
   claim if succeeds { seen.hold_in(work, earlier.outlines) }
   claim if succeeds {
-    work.extends(old work) and stands_for(result, :record(used), work, earlier.records)
+    work.extends(old work) and result.stands_for(:record(used), work, earlier.records)
   }
 
   claim if succeeds {
@@ -400,7 +398,7 @@ fn member_for_instance(
   for at, argument in used.arguments {
     invariant work.extends(old work) and given.size == at
     invariant every i in 0..at {
-      stands_for(given[i], used.arguments[i], work, earlier.records)
+      given[i].stands_for(used.arguments[i], work, earlier.records)
     }
 
     invariant every arguments: [ExactShape] {
@@ -413,7 +411,7 @@ fn member_for_instance(
 
     // The inner calculation was simplified by trusting its bounds, so they have to hold.
     member = member_for(edit work, edit seen, argument, earlier)
-    if unmet_bound(member, argument, parameters[at], work, earlier) is some(bound) {
+    if unmet_bound(member, argument, parameters[at], work, earlier.records) is some(bound) {
       fail UnmetBound {
         record_at: used.record_at,
         parameter_at: at,
@@ -435,57 +433,4 @@ fn member_for_instance(
   }
 
   seen.member_for(edit work, earlier.outlines, Use { record_at: used.record_at, given })
-}
-
-fn unmet_bound(
-  member: Member,
-  type: Type,
-  bounds: Bounds,
-  work: Builder,
-  earlier: Earlier,
-) -> Breach? {
-  proved require stands_for(member, type, work, earlier.records)
-  claim every arguments: [ExactShape] {
-    if result is none and are_permitted(arguments, work.parameters) {
-      is_within(shape_of(type, earlier.records, arguments), bounds)
-    }
-  } by {
-    declarations.padding_is_certain(type, earlier.records, arguments)
-    shape = member.shape(work, arguments)
-    if result is none
-        and are_permitted(arguments, work.parameters)
-        and type.is_always_padded()
-        and bounds.size_factor <= shape.align {
-      amounts.multiple_of_smaller_alignment(shape.size, bounds.size_factor, shape.align)
-    }
-  }
-
-  // A record or an array is only refused for its size if it's asked for more than padding gives.
-  claim if type.is_always_padded() and result is some(:size_factor | :padding) {
-    shape_of(type, earlier.records, smallest(work.parameters)).align < bounds.size_factor
-  }
-
-  // An argument is only refused as too large if it is, for some arguments that are permitted.
-  claim if result is some(:size_limit) {
-    bounds.size_limit is some(limit)
-      and shape_of(type, earlier.records, largest(work.parameters)).size > limit
-  }
-
-  if not type.is_always_padded() { return member.breach(work, bounds) }
-
-  // Its size is a multiple of its alignment, and so of any smaller power of two.
-  is_covered = bounds.size_factor <= work.facts(member.align).least
-  member.breach(work, Bounds {
-    ..bounds,
-    size_factor: if is_covered { 1 } else { bounds.size_factor },
-    is_padded: false,
-  })
-}
-
-spec fn stands_for(member: Member, type: Type, work: Builder, earlier: [Record]) -> Bool {
-  member.is_in(work) and every arguments: [ExactShape] {
-    if are_permitted(arguments, work.parameters) {
-      member.shape(work, arguments) == shape_of(type, earlier, arguments)
-    }
-  }
 }

@@ -2,8 +2,8 @@
 import ./amounts { ByteCount }
 import ./builder { Builder }
 import ./calculation { Calculation, Term, value }
-import ./declarations { direct_array }
-import ./shapes { Bounds, Breach, ExactShape, are_permitted, is_within, largest }
+import ./declarations { Record, Type, direct_array, shape_of }
+import ./shapes { ExactShape, are_permitted }
 
 pub data Member { size: Term, align: Term }
 
@@ -15,6 +15,15 @@ pub spec fn Member.shape(self, work: Builder, arguments: [ExactShape]) -> ExactS
   ExactShape { size: work.value(@size, arguments), align: work.value(@align, arguments) }
 }
 
+// Whether the member has the type's shape, for all permitted arguments.
+pub spec fn Member.stands_for(self, type: Type, work: Builder, earlier: [Record]) -> Bool {
+  @is_in(work) and every arguments: [ExactShape] {
+    if are_permitted(arguments, work.parameters) {
+      @shape(work, arguments) == shape_of(type, earlier, arguments)
+    }
+  }
+}
+
 // Whether the members have these shapes.
 pub spec fn have_shapes(
   members: [Member],
@@ -24,27 +33,6 @@ pub spec fn have_shapes(
 ) -> Bool {
   members.size == shapes.size
     and every i in 0..members.size { members[i].shape(work, arguments) == shapes[i] }
-}
-
-// Returns a bound that the member can't be shown to meet, if there is one.
-pub fn Member.breach(self, work: Builder, bounds: Bounds) -> Breach? {
-  require @is_in(work)
-  claim every arguments: [ExactShape] {
-    if result is none and are_permitted(arguments, work.parameters) {
-      is_within(@shape(work, arguments), bounds)
-    }
-  }
-
-  claim if result is some(:size_limit) {
-    bounds.size_limit is some(limit) and @shape(work, largest(work.parameters)).size > limit
-  }
-
-  if not work.is_multiple(@align, :constant(bounds.min_align)) { return :min_align }
-  if not work.is_multiple(:constant(bounds.max_align), @align) { return :max_align }
-  if bounds.size_limit is some(limit) and work.facts(@size).most > limit { return :size_limit }
-  if not work.is_multiple(@size, :constant(bounds.size_factor)) { return :size_factor }
-  if bounds.is_padded and not work.is_multiple(@size, @align) { return :padding }
-  none
 }
 
 pub fn of_parameter(work: Builder, at: Size) -> Member {
