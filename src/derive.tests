@@ -1,9 +1,10 @@
 import random
 import ./calculation { Layout }
+import ./declarations { Field, Type }
 import ./helpers { records_in }
 import ./model
 import ./names { Name }
-import ./shapes { Shape }
+import ./shapes { Bounds, Shape }
 
 fn record_of(types: [Type]) -> Record {
   Record {

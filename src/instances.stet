@@ -18,7 +18,16 @@ pub type Instances {
 
 // Whether everything that's remembered is what the earlier record's calculation gives.
 pub spec fn Instances.hold_in(self, work: Builder, outlines: [Calculation]) -> Bool {
+  opaque
   @hold_anywhere(outlines) and every use, member in @own { use.gives(member, work, outlines) }
+}
+
+// New steps don't change what the old terms mean, so nothing that's remembered goes out of date.
+pub proof fn stay_true(seen: Instances, before: Builder, after: Builder, outlines: [Calculation]) {
+  about seen.hold_in(before, outlines), after.extends(before)
+  claim if seen.hold_in(before, outlines) and after.extends(before) {
+    seen.hold_in(after, outlines)
+  }
 }
 
 pub spec fn Instances.hold_anywhere(self, outlines: [Calculation]) -> Bool {
@@ -68,7 +77,7 @@ pub fn Instances.member_for(
   take use: Use,
 ) -> Member {
   proved require @hold_in(work, outlines), use.is_in(work, outlines)
-  claim if succeeds { work.extends(old work) and @hold_in(work, outlines) }
+  claim work.extends(old work) and @hold_in(work, outlines)
   claim if succeeds { (old use).gives(result, work, outlines) }
 
   outline = outlines[use.record_at]
