@@ -12,8 +12,9 @@ import ./declarations {
   Record, all_respect_bounds, always_overflows, can_all_fit, fits, is_first_to_overflow,
   respects_bounds, share_parameters,
 }
-import ./drafts { Earlier }
+import ./drafts { Context }
 import ./instances { Instances }
+import ./members { Member, stand_for_parameters }
 import ./shapes { smallest }
 import ./shortening
 
@@ -40,15 +41,20 @@ pub fn calculate_all(records: [Record], step_limit: Size = max_steps) -> List<Ca
   claim if fails TooLarge(large) { is_first_to_overflow(records, large.record_at) }
 
   var calculations = List<Calculation>(), outlines = List<Calculation>(), steps_left = step_limit
-  var seen = Instances()
+  var seen = Instances(), parameters = List<Member>()
   for at, record in records {
     invariant step_count(calculations) + steps_left <= step_limit
+    invariant if at > 0 { stand_for_parameters(parameters, records[at - 1].parameters) }
 
     // Later records are built from these, so their proofs rest on the earlier ones'.
     invariant every i in 0..at { gives_shape(outlines[i], records[i], records[..i]) }
 
-    earlier = Earlier { records: records[..at], outlines, first_at: record.first_at }
-    found = calculate(record, earlier, edit seen, edit steps_left) catch OutOfSteps {
+    // A declaration can have thousands of both parameters and records in place, so those share
+    // them.
+    if at <= record.first_at { parameters = members.of_parameters(record.parameters) }
+
+    context = Context { parameters, earlier: records[..at], outlines, first_at: record.first_at }
+    found = calculate(record, context, edit seen, edit steps_left) catch OutOfSteps {
       fail TooLong { record_at: at }
     }
 
@@ -61,43 +67,43 @@ pub fn calculate_all(records: [Record], step_limit: Size = max_steps) -> List<Ca
 
 fn calculate(
   record: Record,
-  earlier: Earlier,
+  context: Context,
   edit seen: Instances,
   edit steps_left: Size,
 ) -> Calculation {
-  proved require earlier.suit(record.parameters), seen.hold_anywhere(earlier.outlines)
-  claim if succeeds { seen.hold_anywhere(earlier.outlines) }
-  claim if succeeds { is_exact(result, record, earlier.records) }
-  claim if succeeds { respects_bounds(record, earlier.records) }
+  proved require context.suits(record.parameters), seen.hold_anywhere(context.outlines)
+  claim if succeeds { seen.hold_anywhere(context.outlines) }
+  claim if succeeds { is_exact(result, record, context.earlier) }
+  claim if succeeds { respects_bounds(record, context.earlier) }
   claim if succeeds {
-    shows_overflow(result, record, earlier.records) and wastes_no_step(result)
+    shows_overflow(result, record, context.earlier) and wastes_no_step(result)
   }
 
   claim if succeeds { result.steps.size + steps_left <= old steps_left }
-  claim if succeeds { not always_overflows(record, earlier.records) }
+  claim if succeeds { not always_overflows(record, context.earlier) }
   claim if fails TooLarge(large) {
-    large.record_at == earlier.records.size and always_overflows(record, earlier.records)
+    large.record_at == context.earlier.size and always_overflows(record, context.earlier)
   }
 
-  var (work, direct) = drafts.lay_out(record, earlier, edit seen, steps_left)
+  var (work, direct) = drafts.lay_out(record, context, edit seen, steps_left)
   if work.facts(direct.size).least == too_large {
-    fail TooLarge { record_at: earlier.records.size }
+    fail TooLarge { record_at: context.earlier.size }
   }
 
   // `least` is the size for the smallest arguments, so the record fits for those.
-  prove fits(record, earlier.records, smallest(record.parameters))
+  prove fits(record, context.earlier, smallest(record.parameters))
 
   absorbed = absorption.simplify(edit work, direct)
   results = shortening.shorten_maximums(edit work, absorbed)
 
   // Without this step, the proof needs a long search.
-  prove lays_out(results, record.body, work, earlier.records)
+  prove lays_out(results, record.body, work, context.earlier)
 
   steps_left -= work.steps.size
   spec built = work
   spec wanted = results
   found = work.finish(results)
-  proof correctness.results_are_exact(found, wanted, built, record, earlier.records)
-  proof correctness.overflow_is_shown(found, record, earlier.records)
+  proof correctness.results_are_exact(found, wanted, built, record, context.earlier)
+  proof correctness.overflow_is_shown(found, record, context.earlier)
   found
 }

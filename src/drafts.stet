@@ -13,46 +13,51 @@ import ./declarations {
   type_respects_bounds, variant_ends, variant_shapes,
 }
 import ./instances { Instances, Use }
-import ./members { Member, have_shapes }
+import ./members { Member, have_shapes, stand_for_parameters }
 import ./shapes { Bounds, ExactShape, Shape, are_permitted, is_within }
 
-// The records that a field can use. An outline is a calculation of just the size and the alignment.
-// Those from `first_at` on are written in place in the same declaration.
-pub data Earlier { records: [Record], outlines: [Calculation], first_at: Size }
-
-// Whether each outline is right, and the records that are written in place have these parameters.
-pub spec fn Earlier.suit(self, parameters: [Bounds]) -> Bool {
-  @outlines.size == @records.size
-    and (every i in 0..@records.size { gives_shape(@outlines[i], @records[i], @records[..i]) })
-    and every i in @first_at..@records.size { @records[i].parameters.value == parameters }
+// What the type of a field can name.
+pub data Context {
+  parameters: [Member],
+  earlier: [Record],
+  outlines: [Calculation],  // of just the size and the alignment, for each earlier record
+  first_at: Size,  // Earlier records from here on are written in place in the same declaration.
 }
 
-type Draft { work: Builder, seen: Instances, earlier: Earlier }
-  claim @earlier.suit(@work.parameters)
-  claim @seen.hold_in(@work, @earlier.outlines)
-  claim every method { @work.extends(old @work) and @earlier == old @earlier }
+// Whether all of it is true for a record with these parameters.
+pub spec fn Context.suits(self, parameters: [Bounds]) -> Bool {
+  stand_for_parameters(@parameters, parameters)
+    and @outlines.size == @earlier.size
+    and (every i in 0..@earlier.size { gives_shape(@outlines[i], @earlier[i], @earlier[..i]) })
+    and every i in @first_at..@earlier.size { @earlier[i].parameters.value == parameters }
+}
+
+type Draft { work: Builder, seen: Instances, context: Context }
+  claim @context.suits(@work.parameters)
+  claim @seen.hold_in(@work, @context.outlines)
+  claim every method { @work.extends(old @work) and @context == old @context }
 
 // Returns the steps of the record's layout, and which of them are its results.
 pub fn lay_out(
   record: Record,
-  earlier: Earlier,
+  context: Context,
   edit seen: Instances,
   step_limit: Size,
 ) -> (Builder, Results) {
-  proved require earlier.suit(record.parameters), seen.hold_anywhere(earlier.outlines)
-  claim if succeeds { seen.hold_anywhere(earlier.outlines) }
+  proved require context.suits(record.parameters), seen.hold_anywhere(context.outlines)
+  claim if succeeds { seen.hold_anywhere(context.outlines) }
   claim if succeeds {
     result.0.parameters == record.parameters and result.0.step_limit == step_limit
   }
 
-  claim if succeeds { lays_out(result.1, record.body, result.0, earlier.records) }
-  claim if succeeds { respects_bounds(record, earlier.records) }
+  claim if succeeds { lays_out(result.1, record.body, result.0, context.earlier) }
+  claim if succeeds { respects_bounds(record, context.earlier) }
 
   seen.start_record()
   var draft = Draft {
     work: Builder.new(record.parameters, step_limit),
     seen: replace(edit seen, Instances()),
-    earlier,
+    context,
   }
 
   results = match record.body {
@@ -67,14 +72,14 @@ pub fn lay_out(
 }
 
 fn Draft.member_for(edit self, type: Type) -> Member {
-  claim if succeeds { result.stands_for(type, @work, @earlier.records) }
+  claim if succeeds { result.stands_for(type, @work, @context.earlier) }
   claim if succeeds {
-    type_respects_bounds(type, @earlier.records, @work.parameters)
+    type_respects_bounds(type, @context.earlier, @work.parameters)
   }
 
   match type {
     :known(shape) => Member { size: :constant(shape.size), align: :constant(shape.align) }
-    :parameter(at) => members.of_parameter(@work, at)
+    :parameter(at) => @context.parameters[at]
     :record(used) => @member_for_instance(used)
     :in_place(at) => @member_in_place(at)
     :array(element, count) => {
@@ -85,41 +90,41 @@ fn Draft.member_for(edit self, type: Type) -> Member {
 }
 
 fn Draft.member_in_place(edit self, record_at: Size) -> Member {
-  require @earlier.first_at <= record_at < @earlier.records.size
+  require @context.first_at <= record_at < @context.earlier.size
   claim if succeeds {
-    result.stands_for(:in_place(record_at), @work, @earlier.records)
+    result.stands_for(:in_place(record_at), @work, @context.earlier)
   }
 
-  members.of_instance(edit @work, @earlier.outlines[record_at], none)
+  members.of_nested(edit @work, @context.outlines[record_at], @context.parameters)
 }
 
 fn Draft.member_for_instance(edit self, used: Instance) -> Member {
-  require used.record_at < @earlier.records.size
-  require used.arguments.size == @earlier.records[used.record_at].parameters.size
-  claim if succeeds { result.stands_for(:record(used), @work, @earlier.records) }
+  require used.record_at < @context.earlier.size
+  require used.arguments.size == @context.earlier[used.record_at].parameters.size
+  claim if succeeds { result.stands_for(:record(used), @work, @context.earlier) }
   claim if succeeds {
-    type_respects_bounds(:record(used), @earlier.records, @work.parameters)
+    type_respects_bounds(:record(used), @context.earlier, @work.parameters)
   }
 
-  parameters = @earlier.records[used.record_at].parameters
+  parameters = @context.earlier[used.record_at].parameters
   var given = List<Member>()
   for at, argument in used.arguments {
     invariant @work.extends(old @work) and given.size == at
     invariant every i in 0..at {
-      given[i].stands_for(used.arguments[i], @work, @earlier.records)
+      given[i].stands_for(used.arguments[i], @work, @context.earlier)
     }
 
     invariant every arguments: [ExactShape] {
       if are_permitted(arguments, @work.parameters) {
         every i in 0..at {
-          is_within(shape_of(used.arguments[i], @earlier.records, arguments), parameters[i])
+          is_within(shape_of(used.arguments[i], @context.earlier, arguments), parameters[i])
         }
       }
     }
 
     // The inner calculation was simplified by trusting its bounds, so they have to hold.
     member = @member_for(argument)
-    if unmet_bound(member, argument, parameters[at], @work, @earlier.records) is some(bound) {
+    if unmet_bound(member, argument, parameters[at], @work, @context.earlier) is some(bound) {
       fail UnmetBound {
         record_at: used.record_at,
         parameter_at: at,
@@ -133,12 +138,12 @@ fn Draft.member_for_instance(edit self, used: Instance) -> Member {
 
   prove every arguments: [ExactShape] {
     if are_permitted(arguments, @work.parameters) {
-      inner = declarations.shapes_of(used.arguments, @earlier.records, arguments)
+      inner = declarations.shapes_of(used.arguments, @context.earlier, arguments)
       have_shapes(given, inner, @work, arguments) and are_permitted(inner, parameters)
     }
   } by {
-    declarations.shapes_are_in_order(used.arguments, @earlier.records, arguments)
+    declarations.shapes_are_in_order(used.arguments, @context.earlier, arguments)
   }
 
-  @seen.member_for(edit @work, @earlier.outlines, Use { record_at: used.record_at, given })
+  @seen.member_for(edit @work, @context.outlines, Use { record_at: used.record_at, given })
 }

@@ -81,10 +81,10 @@ pub fn Instances.member_for(
   claim if succeeds { (old use).gives(result, work, outlines) }
 
   outline = outlines[use.record_at]
-  if outline.steps.size < min_steps { return members.of_instance(edit work, outline, use.given) }
+  if outline.steps.size < min_steps { return members.of_nested(edit work, outline, use.given) }
   if (@own.get(use) else @fixed.get(use)) is some(member) { return member }
 
-  member = members.of_instance(edit work, outline, use.given)
+  member = members.of_nested(edit work, outline, use.given)
   if member.is_constant() and use.given.all(given => given.is_constant()) {
     prove use.always_gives(member, outlines) by {
       prove are_permitted(smallest(work.parameters), work.parameters)

@@ -2,9 +2,9 @@
 part of drafts
 
 fn Draft.lay_out_record(edit self, fields: [Field]) -> Results {
-  claim if succeeds { lays_out(result, :record(fields), @work, @earlier.records) }
+  claim if succeeds { lays_out(result, :record(fields), @work, @context.earlier) }
   claim if succeeds {
-    fields_respect_bounds(fields, @earlier.records, @work.parameters)
+    fields_respect_bounds(fields, @context.earlier, @work.parameters)
   }
 
   Row { offsets, end, align } = @place_in_row(fields, :constant(1))
@@ -18,7 +18,7 @@ data Row { offsets: List<Term>, end: Term, align: Term }
 fn Draft.place_in_row(edit self, fields: [Field], start_align: Term) -> Row {
   proved require @work.has(start_align), @work.is_alignment(start_align)
   claim if succeeds {
-    fields_respect_bounds(fields, @earlier.records, @work.parameters)
+    fields_respect_bounds(fields, @context.earlier, @work.parameters)
   }
 
   claim if succeeds {
@@ -31,7 +31,7 @@ fn Draft.place_in_row(edit self, fields: [Field], start_align: Term) -> Row {
 
   claim every arguments: [ExactShape] {
     if succeeds and are_permitted(arguments, @work.parameters) {
-      shapes = members_of(fields, @earlier.records, arguments)
+      shapes = members_of(fields, @context.earlier, arguments)
       @work.value(result.end, arguments) == direct_end(shapes)
         and is_alignment(direct_align(shapes))
         and @work.value(result.align, arguments)
@@ -49,7 +49,7 @@ fn Draft.place_in_row(edit self, fields: [Field], start_align: Term) -> Row {
     invariant @work.has(end) and @work.has(align) and every offset in offsets { @work.has(offset) }
     invariant every arguments: [ExactShape] {
       if are_permitted(arguments, @work.parameters) {
-        shapes = members_of(fields, @earlier.records, arguments)
+        shapes = members_of(fields, @context.earlier, arguments)
         @work.value(end, arguments) == direct_end(shapes[..at])
           and is_alignment(direct_align(shapes[..at]))
           and @work.value(align, arguments)
@@ -72,9 +72,9 @@ fn Draft.place_in_row(edit self, fields: [Field], start_align: Term) -> Row {
 }
 
 fn Draft.lay_out_union(edit self, fields: [Field]) -> Results {
-  claim if succeeds { lays_out(result, :union(fields), @work, @earlier.records) }
+  claim if succeeds { lays_out(result, :union(fields), @work, @context.earlier) }
   claim if succeeds {
-    fields_respect_bounds(fields, @earlier.records, @work.parameters)
+    fields_respect_bounds(fields, @context.earlier, @work.parameters)
   }
 
   var sizes = List<Term>(), align = Term.constant(1)
@@ -83,7 +83,7 @@ fn Draft.lay_out_union(edit self, fields: [Field]) -> Results {
     invariant @work.has(align) and every size in sizes { @work.has(size) }
     invariant every arguments: [ExactShape] {
       if are_permitted(arguments, @work.parameters) {
-        shapes = members_of(fields, @earlier.records, arguments)
+        shapes = members_of(fields, @context.earlier, arguments)
         @work.value(align, arguments) == direct_align(shapes[..at])
           and @work.values(sizes, arguments) == shapes[..at].map(shape => shape.size)
       }
@@ -100,10 +100,10 @@ fn Draft.lay_out_union(edit self, fields: [Field]) -> Results {
 
 // No variant is padded to its own alignment, since the enum's padding makes up for that.
 fn Draft.lay_out_enum(edit self, enum: Enum) -> Results {
-  claim if succeeds { lays_out(result, :enum(enum), @work, @earlier.records) }
+  claim if succeeds { lays_out(result, :enum(enum), @work, @context.earlier) }
   claim if succeeds {
     every variant in enum.variants {
-      fields_respect_bounds(variant.fields, @earlier.records, @work.parameters)
+      fields_respect_bounds(variant.fields, @context.earlier, @work.parameters)
     }
   }
 
@@ -115,7 +115,7 @@ fn Draft.lay_out_enum(edit self, enum: Enum) -> Results {
     invariant @work.has_each(ends) and @work.has_each(offsets)
     invariant every arguments: [ExactShape] {
       if are_permitted(arguments, @work.parameters) {
-        variants = enum.members(@earlier.records, arguments)
+        variants = enum.members(@context.earlier, arguments)
         records = variant_shapes(enum.tag, variants)
         @work.value(align, arguments) == direct_align(records[..at]) and every i in 0..at {
           is_alignment(records[i].align)
@@ -126,14 +126,14 @@ fn Draft.lay_out_enum(edit self, enum: Enum) -> Results {
 
     invariant every arguments: [ExactShape] {
       if are_permitted(arguments, @work.parameters) {
-        variants = enum.members(@earlier.records, arguments)
+        variants = enum.members(@context.earlier, arguments)
         @work.values(offsets, arguments) == direct_enum_offsets(enum.tag, variants[..at])
       }
     }
 
     invariant every arguments: [ExactShape] {
       if are_permitted(arguments, @work.parameters) {
-        variants = enum.members(@earlier.records, arguments)
+        variants = enum.members(@context.earlier, arguments)
         every offset in offsets {
           @work.value(offset, arguments) <= highest(variant_ends(enum.tag, variants))
         }
@@ -142,8 +142,8 @@ fn Draft.lay_out_enum(edit self, enum: Enum) -> Results {
 
     fields = [Field { name: "tag", type: :known(tag) }] + variant.fields
     prove every arguments: [ExactShape] {
-      members_of(fields, @earlier.records, arguments)
-        == tagged(enum.tag, enum.members(@earlier.records, arguments)[at])
+      members_of(fields, @context.earlier, arguments)
+        == tagged(enum.tag, enum.members(@context.earlier, arguments)[at])
     }
 
     row = @place_in_row(fields, align)
@@ -154,11 +154,11 @@ fn Draft.lay_out_enum(edit self, enum: Enum) -> Results {
 
   prove every arguments: [ExactShape] {
     if are_permitted(arguments, @work.parameters) {
-      Body.enum(enum).shape(@earlier.records, arguments).size
+      Body.enum(enum).shape(@context.earlier, arguments).size
         == rounded(highest(@work.values(ends, arguments)), @work.value(align, arguments))
     }
   } by {
-    variants = enum.members(@earlier.records, arguments)
+    variants = enum.members(@context.earlier, arguments)
     prove @work.values(ends, arguments) == variant_ends(enum.tag, variants)
     declarations.variants_need_no_padding(enum.tag, variants)
   }

@@ -3,7 +3,7 @@ import ./amounts { ByteCount }
 import ./builder { Builder }
 import ./calculation { Calculation, Term, value }
 import ./declarations { Record, Type, direct_array, shape_of }
-import ./shapes { ExactShape, are_permitted }
+import ./shapes { Bounds, ExactShape, are_permitted }
 
 pub data Member { size: Term, align: Term }
 
@@ -35,14 +35,26 @@ pub spec fn have_shapes(
     and every i in 0..members.size { members[i].shape(work, arguments) == shapes[i] }
 }
 
-pub fn of_parameter(work: Builder, at: Size) -> Member {
-  require at < work.parameters.size
-  claim result.is_in(work)
-  claim every arguments: [ExactShape] {
-    if are_permitted(arguments, work.parameters) { result.shape(work, arguments) == arguments[at] }
-  }
+pub fn of_parameters(parameters: [Bounds]) -> List<Member> {
+  claim stand_for_parameters(result, parameters)
 
-  bounds = work.parameters[at]
+  List.filled_by(parameters.size, at => of_parameter(at, parameters[at]))
+}
+
+// Whether the members have the shapes of a record's arguments, whatever steps it has.
+pub spec fn stand_for_parameters(members: [Member], parameters: [Bounds]) -> Bool {
+  members.size == parameters.size and every work: Builder {
+    if work.parameters.value == parameters {
+      every at, member in members {
+        member.is_in(work) and every arguments: [ExactShape] {
+          if are_permitted(arguments, parameters) { member.shape(work, arguments) == arguments[at] }
+        }
+      }
+    }
+  }
+}
+
+fn of_parameter(at: Size, bounds: Bounds) -> Member {
   is_fixed = bounds.min_align == bounds.max_align
   Member {
     size: if bounds.largest_size() == 0 { :constant(0) } else { :size_of(at) },
@@ -50,18 +62,15 @@ pub fn of_parameter(work: Builder, at: Size) -> Member {
   }
 }
 
-// Takes the steps of another record's calculation, with `given` in place of its parameters, or with
-// this record's own if it's none. They're simplified again, since more may be known here.
-pub fn of_instance(edit work: Builder, inner: Calculation, given: [Member]?) -> Member {
-  proved require if given is some(listed) {
-    every member in listed { member.is_in(work) }
-  }
-
+// Takes the steps of another record's calculation, with `given` in place of its parameters. They're
+// simplified again, since more may be known here.
+pub fn of_nested(edit work: Builder, inner: Calculation, given: [Member]) -> Member {
+  proved require every member in given { member.is_in(work) }
   claim work.extends(old work) and if succeeds { result.is_in(work) }
   claim every arguments: [ExactShape], shapes: [ExactShape] {
     if succeeds
         and are_permitted(arguments, work.parameters)
-        and are_given(given, shapes, old work, arguments) {
+        and have_shapes(given, shapes, old work, arguments) {
       result.shape(work, arguments) == inner.shape(shapes)
     }
   }
@@ -72,48 +81,30 @@ pub fn of_instance(edit work: Builder, inner: Calculation, given: [Member]?) -> 
     invariant every term in results { work.has(term) }
     invariant every arguments: [ExactShape], shapes: [ExactShape] {
       if are_permitted(arguments, work.parameters)
-          and are_given(given, shapes, old work, arguments) {
+          and have_shapes(given, shapes, old work, arguments) {
         every i in 0..at {
           work.value(results[i], arguments) == value(:step(i), inner.steps, shapes)
         }
       }
     }
 
-    left = substitute(step.left, given, results, work)
-    right = substitute(step.right, given, results, work)
+    left = substitute(step.left, given, results)
+    right = substitute(step.right, given, results)
     results.push(work.apply(step.operation, left, right))
   }
 
   Member {
-    size: substitute(inner.size, given, results, work),
-    align: substitute(inner.align, given, results, work),
+    size: substitute(inner.size, given, results),
+    align: substitute(inner.align, given, results),
   }
 }
 
-fn substitute(term: Term, given: [Member]?, results: [Term], work: Builder) -> Term {
+fn substitute(term: Term, given: [Member], results: [Term]) -> Term {
   match term {
     :constant(_) => term
-    :size_of(at) => argument(at, given, work).size
-    :align_of(at) => argument(at, given, work).align
+    :size_of(at) => given[at].size
+    :align_of(at) => given[at].align
     :step(at) => results[at]
-  }
-}
-
-fn argument(at: Size, given: [Member]?, work: Builder) -> Member {
-  if given is some(listed) { listed[at] } else { of_parameter(work, at) }
-}
-
-// Whether the other record's parameters have these shapes.
-spec fn are_given(
-  given: [Member]?,
-  shapes: [ExactShape],
-  work: Builder,
-  arguments: [ExactShape],
-) -> Bool {
-  if given is some(listed) {
-    have_shapes(listed, shapes, work, arguments)
-  } else {
-    shapes == arguments
   }
 }
 
