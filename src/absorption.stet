@@ -37,18 +37,14 @@ pub fn simplify(edit work: Builder, take results: Results) -> Results {
     }
   }
 
-  other = Results {
-    offsets: results.offsets.map(offset => rewritten(offset, forms)),
-    size: rewritten(results.size, forms),
-    align: rewritten(results.align, forms),
-  }
+  other = results.map(term => rewritten(term, forms))
 
   // Putting a rounding off can stop other work from being shared.
   if cost(other, work) < cost(results, work) { other } else { results }
 }
 
 fn cost(results: Results, work: Builder) -> Int {
-  count_uses(work.steps, results.offsets, results.size, results.align).count(uses => uses > 0)
+  count_uses(work.steps, results).count(uses => uses > 0)
 }
 
 // Returns a form for each step, which equals it whatever the plans are.

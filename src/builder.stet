@@ -150,17 +150,17 @@ pub fn Builder.finish(take self, take results: Results) -> Calculation {
   claim are_distinct(result.steps) and result.steps.size <= @steps.size
   claim (old self).are_results_of(old results, result)
 
-  Results { offsets, size, align } = take results
-  Calculation { steps: @into_steps(), offsets, size, align }.pruned()
+  Calculation { steps: @into_steps(), results }.pruned()
 }
 
 // Whether the calculation gives the same numbers as these results.
 pub spec fn Builder.are_results_of(self, results: Results, found: Calculation) -> Bool {
-  found.offsets.size == results.offsets.size and every arguments: [ExactShape] {
-    value(found.size, found.steps, arguments) == @value(results.size, arguments)
-      and value(found.align, found.steps, arguments) == @value(results.align, arguments)
-      and every i in 0..found.offsets.size {
-        value(found.offsets[i], found.steps, arguments) == @value(results.offsets[i], arguments)
+  found.results.offsets.size == results.offsets.size and every arguments: [ExactShape] {
+    value(found.results.size, found.steps, arguments) == @value(results.size, arguments)
+      and value(found.results.align, found.steps, arguments) == @value(results.align, arguments)
+      and every i in 0..found.results.offsets.size {
+        value(found.results.offsets[i], found.steps, arguments)
+          == @value(results.offsets[i], arguments)
       }
   }
 }

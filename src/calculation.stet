@@ -12,10 +12,10 @@ pub type Operation = add | max | round
 
 pub data Step { operation: Operation, left: Term, right: Term }
 
-pub data Calculation { steps: List<Step>, offsets: List<Term>, size: Term, align: Term }
-
-// A calculation's results, while its steps are still being built.
+// The terms that give a record's layout. They only have a meaning beside a list of steps.
 pub data Results { offsets: List<Term>, size: Term, align: Term }
+
+pub data Calculation { steps: List<Step>, results: Results }
 
 pub data Layout { offsets: List<ByteCount>, shape: Shape }
 
@@ -48,7 +48,10 @@ pub spec fn value(term: Term, steps: [Step], arguments: [ExactShape]) -> Int {
 }
 
 pub spec fn Calculation.shape(self, arguments: [ExactShape]) -> ExactShape {
-  ExactShape { size: value(@size, @steps, arguments), align: value(@align, @steps, arguments) }
+  ExactShape {
+    size: value(@results.size, @steps, arguments),
+    align: value(@results.align, @steps, arguments),
+  }
 }
 
 pub spec fn Calculation.has_large_step(self, arguments: [ExactShape]) -> Bool {
@@ -63,9 +66,10 @@ pub spec fn Calculation.has_same_results(
   arguments: [ExactShape],
 ) -> Bool {
   @shape(arguments) == other.shape(arguments)
-    and @offsets.size == other.offsets.size
-    and every i in 0..@offsets.size {
-      value(@offsets[i], @steps, arguments) == value(other.offsets[i], other.steps, arguments)
+    and @results.offsets.size == other.results.offsets.size
+    and every i in 0..@results.offsets.size {
+      value(@results.offsets[i], @steps, arguments)
+        == value(other.results.offsets[i], other.steps, arguments)
     }
 }
 
@@ -93,6 +97,15 @@ pub fn Term.is_defined(self, step_count: Int, parameter_count: Int) -> Bool {
   }
 }
 
+// Returns the results with each of their terms replaced.
+pub fn Results.map(self, replacement: fn(Term) -> Term) -> Results {
+  Results {
+    offsets: @offsets.map(offset => replacement(offset)),
+    size: replacement(@size),
+    align: replacement(@align),
+  }
+}
+
 fn Operation.apply(self, left: Amount, right: Amount) -> Amount {
   match self {
     :add => amounts.add(left, right)
@@ -104,41 +117,41 @@ fn Operation.apply(self, left: Amount, right: Amount) -> Amount {
 pub fn Calculation.run(self, arguments: [Shape]) -> Layout fails Overflow {
   // It gives the exact numbers if they fit, and reports an overflow if they don't.
   claim fails
-    == (value(@size, @steps, exact(arguments)) > max_size
-      or any offset in @offsets { value(offset, @steps, exact(arguments)) > max_size })
+    == (value(@results.size, @steps, exact(arguments)) > max_size
+      or any offset in @results.offsets { value(offset, @steps, exact(arguments)) > max_size })
   claim if succeeds {
-    result.shape.size == value(@size, @steps, exact(arguments))
-      and result.shape.align == value(@align, @steps, exact(arguments))
-      and result.offsets.size == @offsets.size
-      and every i in 0..@offsets.size {
-        result.offsets[i] == value(@offsets[i], @steps, exact(arguments))
+    result.shape.size == value(@results.size, @steps, exact(arguments))
+      and result.shape.align == value(@results.align, @steps, exact(arguments))
+      and result.offsets.size == @results.offsets.size
+      and every i in 0..@results.offsets.size {
+        result.offsets[i] == value(@results.offsets[i], @steps, exact(arguments))
       }
   }
 
-  var results = List<Amount>()
+  var values = List<Amount>()
   for at, step in @steps {
-    invariant results.size == at
+    invariant values.size == at
     invariant every i in 0..at {
-      results[i] == capped(value(:step(i), @steps, exact(arguments)))
+      values[i] == capped(value(:step(i), @steps, exact(arguments)))
     }
 
-    left = look_up(step.left, results, arguments)
-    right = look_up(step.right, results, arguments)
-    results.push(step.operation.apply(left, right))
+    left = look_up(step.left, values, arguments)
+    right = look_up(step.right, values, arguments)
+    values.push(step.operation.apply(left, right))
   }
 
-  size = fitting(look_up(@size, results, arguments))
-  align = Alignment.of(look_up(@align, results, arguments)) else panic("not an alignment")
-  offsets = @offsets.map(offset => fitting(look_up(offset, results, arguments)))
+  size = fitting(look_up(@results.size, values, arguments))
+  align = Alignment.of(look_up(@results.align, values, arguments)) else panic("not an alignment")
+  offsets = @results.offsets.map(offset => fitting(look_up(offset, values, arguments)))
   Layout { offsets, shape: Shape { size, align } }
 }
 
-fn look_up(term: Term, results: [Amount], arguments: [Shape]) -> Amount {
+fn look_up(term: Term, values: [Amount], arguments: [Shape]) -> Amount {
   match term {
     :constant(n) => n
     :size_of(at) => arguments[at].size
     :align_of(at) => arguments[at].align
-    :step(at) => results[at]
+    :step(at) => values[at]
   }
 }
 

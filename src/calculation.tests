@@ -7,9 +7,7 @@ fn pair() -> Calculation {
       Step { operation: :max, left: :align_of(0), right: :align_of(1) },
       Step { operation: :round, left: :step(1), right: :step(2) },
     ],
-    offsets: [:constant(0), :step(0)],
-    size: :step(3),
-    align: :step(2),
+    results: Results { offsets: [:constant(0), :step(0)], size: :step(3), align: :step(2) },
   }
 }
 
@@ -30,12 +28,10 @@ test "padding alone can overflow" {
 }
 
 test "pruning drops the steps that no result needs, and renumbers the rest" {
-  only_align = Calculation { ..pair(), offsets: [], size: :constant(0) }
-  expect only_align.pruned() == Calculation {
+  only_align = Results { ..pair().results, offsets: [], size: :constant(0) }
+  expect Calculation { ..pair(), results: only_align }.pruned() == Calculation {
     steps: [Step { operation: :max, left: :align_of(0), right: :align_of(1) }],
-    offsets: [],
-    size: :constant(0),
-    align: :step(0),
+    results: Results { offsets: [], size: :constant(0), align: :step(0) },
   }
 
   expect pair().pruned() == pair()
@@ -43,5 +39,5 @@ test "pruning drops the steps that no result needs, and renumbers the rest" {
 
 test "a step's uses are counted only where they matter" {
   expect pair().use_counts() == [2, 1, 2, 1]
-  expect Calculation { ..pair(), size: :constant(0) }.use_counts() == [1, 0, 1, 0]
+  expect count_uses(pair().steps, Results { ..pair().results, size: :constant(0) }) == [1, 0, 1, 0]
 }

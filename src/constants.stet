@@ -74,11 +74,8 @@ pub fn fold(found: Calculation, parameters: [Bounds]) -> Calculation? {
     known.push(outcome)
   }
 
-  Calculation {
-    ..found,
-    offsets: found.offsets.map(offset => fold_term(offset, known, parameters)),
-    size: fold_term(found.size, known, parameters),
-  }.pruned()
+  results = found.results.map(term => fold_term(term, known, parameters))
+  Calculation { ..found, results }.pruned()
 }
 
 fn fold_term(term: Term, known: [Facts], parameters: [Bounds]) -> Term {

@@ -17,8 +17,8 @@ pub spec fn is_exact(found: Calculation, record: Record, earlier: [Record]) -> B
   gives_shape(found, record, earlier) and every arguments: [ExactShape] {
     if are_permitted(arguments, record.parameters) {
       offsets = record.body.offsets(earlier, arguments)
-      found.offsets.size == offsets.size and every i in 0..offsets.size {
-        value(found.offsets[i], found.steps, arguments) == offsets[i]
+      found.results.offsets.size == offsets.size and every i in 0..offsets.size {
+        value(found.results.offsets[i], found.steps, arguments) == offsets[i]
           and offsets[i] <= found.shape(arguments).size
       }
     }

@@ -58,7 +58,7 @@ pub fn calculate_all(records: [Record], step_limit: Size = max_steps) -> List<Ca
       fail TooLong { record_at: at }
     }
 
-    outlines.push(Calculation { ..found, offsets: [] }.pruned())
+    outlines.push(found.outline())
     calculations.push(found)
   }
 

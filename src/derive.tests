@@ -1,5 +1,5 @@
 import random
-import ./calculation { Layout }
+import ./calculation { Layout, Results }
 import ./declarations { Field, Type }
 import ./helpers { records_in }
 import ./model
@@ -23,14 +23,14 @@ const byte = Type.known(Shape { size: 1, align: 1 })
 
 test "a record's calculation lays out its fields" {
   found = calculate_one([byte, :parameter(0), byte])
-  expect found.offsets[0] == :constant(0)
+  expect found.results.offsets[0] == :constant(0)
   expect found.run([Shape { size: 12, align: 4 }])
     == Layout { offsets: [0, 4, 16], shape: Shape { size: 20, align: 4 } }
 }
 
 test "an empty record has no size" {
-  expect calculate_one([])
-    == Calculation { steps: [], offsets: [], size: :constant(0), align: :constant(1) }
+  results = Results { offsets: [], size: :constant(0), align: :constant(1) }
+  expect calculate_one([]) == Calculation { steps: [], results }
 }
 
 test "a record is refused only if it overflows for all arguments" {
@@ -43,8 +43,8 @@ test "no calculation repeats a step, or has one that nothing uses" (seed: u64) {
   var rng = random.new(seed)
   for found in calculate_all(records_in(model.declare(model.random_valid_samples(edit rng)))) {
     used = Set.of(
-      found.offsets
-        + [found.size, found.align]
+      found.results.offsets
+        + [found.results.size, found.results.align]
         + found.steps.flat_map(step => [step.left, step.right])
     )
     for at, step in found.steps {

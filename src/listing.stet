@@ -28,9 +28,9 @@ pub fn write(record: Record, found: Calculation) -> Text {
     output: "{heading(record)}\n",
   }
 
-  writer.define("align", found.align)
-  for at, label in labels(record.body) { writer.define(label, found.offsets[at]) }
-  writer.define("size", found.size)
+  writer.define("align", found.results.align)
+  for at, label in labels(record.body) { writer.define(label, found.results.offsets[at]) }
+  writer.define("size", found.results.size)
   take writer.output
 }
 

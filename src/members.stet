@@ -75,36 +75,36 @@ pub fn of_nested(edit work: Builder, inner: Calculation, given: [Member]) -> Mem
     }
   }
 
-  var results = List<Term>()
+  var terms = List<Term>()
   for at, step in inner.steps {
-    invariant work.extends(old work) and results.size == at
-    invariant every term in results { work.has(term) }
+    invariant work.extends(old work) and terms.size == at
+    invariant every term in terms { work.has(term) }
     invariant every arguments: [ExactShape], shapes: [ExactShape] {
       if are_permitted(arguments, work.parameters)
           and have_shapes(given, shapes, old work, arguments) {
         every i in 0..at {
-          work.value(results[i], arguments) == value(:step(i), inner.steps, shapes)
+          work.value(terms[i], arguments) == value(:step(i), inner.steps, shapes)
         }
       }
     }
 
-    left = substitute(step.left, given, results)
-    right = substitute(step.right, given, results)
-    results.push(work.apply(step.operation, left, right))
+    left = substitute(step.left, given, terms)
+    right = substitute(step.right, given, terms)
+    terms.push(work.apply(step.operation, left, right))
   }
 
   Member {
-    size: substitute(inner.size, given, results),
-    align: substitute(inner.align, given, results),
+    size: substitute(inner.results.size, given, terms),
+    align: substitute(inner.results.align, given, terms),
   }
 }
 
-fn substitute(term: Term, given: [Member], results: [Term]) -> Term {
+fn substitute(term: Term, given: [Member], terms: [Term]) -> Term {
   match term {
     :constant(_) => term
     :size_of(at) => given[at].size
     :align_of(at) => given[at].align
-    :step(at) => results[at]
+    :step(at) => terms[at]
   }
 }
 

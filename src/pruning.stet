@@ -4,12 +4,14 @@ part of calculation
 
 // Returns the same calculation, without the steps that no result depends on.
 pub fn Calculation.pruned(self) -> Calculation {
-  claim result.offsets.size == @offsets.size and result.steps.size <= @steps.size
+  claim result.results.offsets.size == @results.offsets.size and result.steps.size <= @steps.size
   claim every arguments: [ExactShape] {
-    value(result.size, result.steps, arguments) == value(@size, @steps, arguments)
-      and value(result.align, result.steps, arguments) == value(@align, @steps, arguments)
-      and every i in 0..@offsets.size {
-        value(result.offsets[i], result.steps, arguments) == value(@offsets[i], @steps, arguments)
+    value(result.results.size, result.steps, arguments) == value(@results.size, @steps, arguments)
+      and value(result.results.align, result.steps, arguments)
+        == value(@results.align, @steps, arguments)
+      and every i in 0..@results.offsets.size {
+        value(result.results.offsets[i], result.steps, arguments)
+          == value(@results.offsets[i], @steps, arguments)
       }
   }
 
@@ -54,31 +56,31 @@ pub fn Calculation.pruned(self) -> Calculation {
     steps.push(moved)
   }
 
-  Calculation {
-    steps,
-    offsets: @offsets.map(offset => offset.moved(moved_to)),
-    size: @size.moved(moved_to),
-    align: @align.moved(moved_to),
-  }
+  Calculation { steps, results: @results.map(term => term.moved(moved_to)) }
 }
 
-pub fn Calculation.use_counts(self) -> List<Int> { count_uses(@steps, @offsets, @size, @align) }
+// Returns a calculation of just the size and the alignment, which is all that another record needs.
+pub fn Calculation.outline(self) -> Calculation {
+  Calculation { ..self, results: Results { ..@results, offsets: [] } }.pruned()
+}
+
+pub fn Calculation.use_counts(self) -> List<Int> { count_uses(@steps, @results) }
 
 // Counts how often each step is used, as a result or by a step that a result depends on.
-pub fn count_uses(steps: [Step], offsets: [Term], size: Term, align: Term) -> List<Int> {
+pub fn count_uses(steps: [Step], results: Results) -> List<Int> {
   claim result.size == steps.size
   claim every at, count in result {
     count == 0
       or count > 0
-        and (is_result(at, offsets, size, align)
+        and (results.has_step(at)
           or any user in 0..steps.size { result[user] > 0 and steps[user].uses(at) })
   }
 
   var uses = List.filled(steps.size, 0)
-  for offset in offsets { count_use(edit uses, offset) }
+  for offset in results.offsets { count_use(edit uses, offset) }
 
-  count_use(edit uses, size)
-  count_use(edit uses, align)
+  count_use(edit uses, results.size)
+  count_use(edit uses, results.align)
   for at, step in reverse steps {
     if uses[at] == 0 { continue }
     count_use(edit uses, step.left)
@@ -112,14 +114,14 @@ spec fn Term.is_step(self, at: Int) -> Bool { self is :step(i) and i == at }
 
 spec fn Step.uses(self, at: Int) -> Bool { @left.is_step(at) or @right.is_step(at) }
 
-spec fn is_result(at: Int, offsets: [Term], size: Term, align: Term) -> Bool {
-  size.is_step(at) or align.is_step(at) or any offset in offsets { offset.is_step(at) }
+spec fn Results.has_step(self, at: Int) -> Bool {
+  @size.is_step(at) or @align.is_step(at) or any offset in @offsets { offset.is_step(at) }
 }
 
 // Whether each step is a result, or is used by another.
 pub spec fn Calculation.uses_every_step(self) -> Bool {
   every at in 0..@steps.size {
-    is_result(at, @offsets, @size, @align) or any user in @steps { user.uses(at) }
+    @results.has_step(at) or any user in @steps { user.uses(at) }
   }
 }
 
@@ -142,9 +144,12 @@ pub spec fn round_to_alignments(steps: [Step], arguments: [ExactShape]) -> Bool 
 pub proof fn step_fits(found: Calculation, arguments: [ExactShape], at: Size) {
   require are_in_order(found.steps), found.uses_every_step()
   require round_to_alignments(found.steps, arguments), at < found.steps.size
-  require value(found.size, found.steps, arguments) <= max_size
-  require value(found.align, found.steps, arguments) <= max_size
-  require every offset in found.offsets { value(offset, found.steps, arguments) <= max_size }
+  require value(found.results.size, found.steps, arguments) <= max_size
+  require value(found.results.align, found.steps, arguments) <= max_size
+  require every offset in found.results.offsets {
+    value(offset, found.steps, arguments) <= max_size
+  }
+
   claim value(:step(at), found.steps, arguments) <= max_size
   decreases found.steps.size - at
 
@@ -162,8 +167,8 @@ pub proof fn large_step_reaches_result(found: Calculation, arguments: [ExactShap
 
   spec all_fit = found.shape(arguments).size <= max_size
     and found.shape(arguments).align <= max_size
-    and every i in 0..found.offsets.size {
-      value(found.offsets[i], found.steps, arguments) <= max_size
+    and every i in 0..found.results.offsets.size {
+      value(found.results.offsets[i], found.steps, arguments) <= max_size
     }
 
   claim found.has_large_step(arguments) == not all_fit

@@ -1,6 +1,6 @@
 // Reads printed formulas back as a user would, from left to right, and works them out.
 import scan
-import ./calculation { Calculation, Operation, Step, Term }
+import ./calculation { Calculation, Operation, Results, Step, Term }
 import ./model { Measure }
 
 const name_bytes = ascii_set_where(c => c is 'a'..='z' | 'T' | '0'..='9' | '.')
@@ -23,9 +23,7 @@ pub fn read_listing(listed: Str) -> Calculation {
 
   Calculation {
     steps: reader.steps,
-    offsets,
-    size: reader.names["size"],
-    align: reader.names["align"],
+    results: Results { offsets, size: reader.names["size"], align: reader.names["align"] },
   }
 }
 
@@ -118,7 +116,7 @@ pub fn is_max_of_alignments(found: Calculation, at: Size) -> Bool {
 }
 
 pub fn result_terms(found: Calculation) -> List<Term> {
-  [found.align] + found.offsets + [found.size]
+  [found.results.align] + found.results.offsets + [found.results.size]
 }
 
 fn value_of(term: Term, values: [i128], arguments: [Measure]) -> i128 {

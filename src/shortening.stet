@@ -12,7 +12,7 @@ pub fn shorten_maximums(edit work: Builder, take results: Results) -> Results {
   count = work.steps.size
   if not any at in 0..count { work.is_max_of_sizes(:step(at)) } { return results }
 
-  uses = count_uses(work.steps, results.offsets, results.size, results.align)
+  uses = count_uses(work.steps, results)
   whole = needed_whole(work.steps, uses, results)
   var forms = List<Term>(), visits = Visits()
   for at in 0..count {
@@ -34,11 +34,7 @@ pub fn shorten_maximums(edit work: Builder, take results: Results) -> Results {
     forms.push(form)
   }
 
-  Results {
-    offsets: results.offsets.map(offset => form_of(offset, forms)),
-    size: form_of(results.size, forms),
-    align: form_of(results.align, forms),
-  }
+  results.map(term => form_of(term, forms))
 }
 
 // Says of each step whether it's a result, or is added to something. Any other maximum is shortened
