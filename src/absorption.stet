@@ -15,17 +15,7 @@ data Deferred { base: Term, owed: Term = :constant(1) }
 // Returns equal results, which never take more steps.
 pub fn simplify(edit work: Builder, take results: Results) -> Results {
   proved require work.has_all(results)
-  claim work.extends(old work) and if succeeds { work.has_all(result) }
-  claim if succeeds { result.offsets.size == results.offsets.size }
-  claim every arguments: [ExactShape] {
-    if succeeds and are_permitted(arguments, work.parameters) {
-      work.value(result.size, arguments) == work.value(results.size, arguments)
-        and work.value(result.align, arguments) == work.value(results.align, arguments)
-        and every i, offset in results.offsets {
-          work.value(result.offsets[i], arguments) == work.value(offset, arguments)
-        }
-    }
-  }
+  claim work.extends(old work) and if succeeds { work.are_equal(result, results) }
 
   plans = slack.plan(work, results)
   if not plans.any(plan => plan is :defer_left | :defer_right) { return results }

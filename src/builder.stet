@@ -72,6 +72,19 @@ pub spec fn Builder.extends(self, earlier: Builder) -> Bool {
     }
 }
 
+// So the results that it had stand for the same numbers too.
+pub proof fn layout_is_kept(
+  results: Results,
+  before: Builder,
+  after: Builder,
+  arguments: [ExactShape],
+) {
+  about after.extends(before), results.layout(before.steps, arguments)
+  claim if after.extends(before) and before.has_all(results) {
+    results.layout(after.steps, arguments) == results.layout(before.steps, arguments)
+  }
+}
+
 // Whether two terms are the same number, for all permitted arguments.
 pub spec fn Builder.equals(self, a: Term, b: Term) -> Bool {
   @has(a) and @has(b) and every arguments: [ExactShape] {
@@ -79,11 +92,13 @@ pub spec fn Builder.equals(self, a: Term, b: Term) -> Bool {
   }
 }
 
+// Whether two sets of results are the same numbers, for all permitted arguments.
 pub spec fn Builder.are_equal(self, a: Results, b: Results) -> Bool {
-  @equals(a.size, b.size)
-    and @equals(a.align, b.align)
-    and a.offsets.size == b.offsets.size
-    and every i in 0..a.offsets.size { @equals(a.offsets[i], b.offsets[i]) }
+  @has_all(a) and @has_all(b) and every arguments: [ExactShape] {
+    if are_permitted(arguments, @parameters) {
+      a.layout(@steps, arguments) == b.layout(@steps, arguments)
+    }
+  }
 }
 
 // Whether `term` equals the operation on `left` and `right`, for all permitted arguments.
@@ -148,21 +163,11 @@ pub fn Builder.add(edit self, a: Term, b: Term) -> Term {
 // Returns a calculation of the results, with just the steps that they depend on.
 pub fn Builder.finish(take self, take results: Results) -> Calculation {
   claim are_distinct(result.steps) and result.steps.size <= @steps.size
-  claim (old self).are_results_of(old results, result)
+  claim every arguments: [ExactShape] {
+    result.layout(arguments) == (old results).layout(old @steps, arguments)
+  }
 
   Calculation { steps: @into_steps(), results }.pruned()
-}
-
-// Whether the calculation gives the same numbers as these results.
-pub spec fn Builder.are_results_of(self, results: Results, found: Calculation) -> Bool {
-  found.results.offsets.size == results.offsets.size and every arguments: [ExactShape] {
-    value(found.results.size, found.steps, arguments) == @value(results.size, arguments)
-      and value(found.results.align, found.steps, arguments) == @value(results.align, arguments)
-      and every i in 0..found.results.offsets.size {
-        value(found.results.offsets[i], found.steps, arguments)
-          == @value(results.offsets[i], arguments)
-      }
-  }
 }
 
 // Frees the rest of the builder, which is most of a large record's memory.

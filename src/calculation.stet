@@ -19,6 +19,9 @@ pub data Calculation { steps: List<Step>, results: Results }
 
 pub data Layout { offsets: List<ByteCount>, shape: Shape }
 
+// A Layout whose numbers have no limit, so that claims can speak of one that overflows.
+pub spec data ExactLayout { offsets: [Int], shape: ExactShape }
+
 pub data Overflow {}
 
 pub spec fn applied(operation: Operation, left: Int, right: Int) -> Int {
@@ -47,30 +50,29 @@ pub spec fn value(term: Term, steps: [Step], arguments: [ExactShape]) -> Int {
   }
 }
 
-pub spec fn Calculation.shape(self, arguments: [ExactShape]) -> ExactShape {
-  ExactShape {
-    size: value(@results.size, @steps, arguments),
-    align: value(@results.align, @steps, arguments),
+// The numbers that the results stand for. Claims compare results by comparing these.
+pub spec fn Results.layout(self, steps: [Step], arguments: [ExactShape]) -> ExactLayout {
+  ExactLayout {
+    offsets: @offsets.map(offset => value(offset, steps, arguments)),
+    shape: ExactShape {
+      size: value(@size, steps, arguments),
+      align: value(@align, steps, arguments),
+    },
   }
+}
+
+pub spec fn Calculation.layout(self, arguments: [ExactShape]) -> ExactLayout {
+  @results.layout(@steps, arguments)
+}
+
+pub spec fn Calculation.shape(self, arguments: [ExactShape]) -> ExactShape {
+  @layout(arguments).shape
 }
 
 pub spec fn Calculation.has_large_step(self, arguments: [ExactShape]) -> Bool {
   any term: Term {
     term is :step(at) and at < @steps.size and value(term, @steps, arguments) > max_size
   }
-}
-
-pub spec fn Calculation.has_same_results(
-  self,
-  other: Calculation,
-  arguments: [ExactShape],
-) -> Bool {
-  @shape(arguments) == other.shape(arguments)
-    and @results.offsets.size == other.results.offsets.size
-    and every i in 0..@results.offsets.size {
-      value(@results.offsets[i], @steps, arguments)
-        == value(other.results.offsets[i], other.steps, arguments)
-    }
 }
 
 // Whether two steps do the same work. A sum or a maximum is the same with its terms swapped.

@@ -17,7 +17,7 @@ pub fn fold(found: Calculation, parameters: [Bounds]) -> Calculation? {
 
   claim every shapes: [Shape] {
     if result is some(folded) and are_permitted(exact(shapes), parameters) {
-      folded.has_same_results(found, exact(shapes))
+      folded.layout(exact(shapes)) == found.layout(exact(shapes))
     }
   }
 

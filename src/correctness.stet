@@ -2,7 +2,7 @@
 import ./amounts { max_size }
 import ./builder { Builder }
 import ./calculation {
-  Calculation, Results, are_distinct, are_in_order, round_to_alignments, value,
+  Calculation, ExactLayout, Results, are_distinct, are_in_order, round_to_alignments, value,
 }
 import ./declarations { Body, Record, fits }
 import ./shapes { ExactShape, Shape, are_permitted, exact }
@@ -14,17 +14,14 @@ pub spec fn are_exact(calculations: [Calculation], records: [Record]) -> Bool {
 
 // Whether the calculation gives the record's direct layout, for all permitted arguments.
 pub spec fn is_exact(found: Calculation, record: Record, earlier: [Record]) -> Bool {
-  gives_shape(found, record, earlier) and every arguments: [ExactShape] {
+  every arguments: [ExactShape] {
     if are_permitted(arguments, record.parameters) {
-      offsets = record.body.offsets(earlier, arguments)
-      found.results.offsets.size == offsets.size and every i in 0..offsets.size {
-        value(found.results.offsets[i], found.steps, arguments) == offsets[i]
-          and offsets[i] <= found.shape(arguments).size
-      }
+      is_direct(found.layout(arguments), record.body, earlier, arguments)
     }
   }
 }
 
+// The same, for just the size and the alignment.
 pub spec fn gives_shape(found: Calculation, record: Record, earlier: [Record]) -> Bool {
   every arguments: [ExactShape] {
     if are_permitted(arguments, record.parameters) {
@@ -33,20 +30,28 @@ pub spec fn gives_shape(found: Calculation, record: Record, earlier: [Record]) -
   }
 }
 
-// Whether the results are the body's direct layout, for all permitted arguments.
+// The same as `is_exact`, for results whose steps are still being built.
 pub spec fn lays_out(results: Results, body: Body, work: Builder, earlier: [Record]) -> Bool {
   work.has_all(results) and work.is_alignment(results.align) and every arguments: [ExactShape] {
     if are_permitted(arguments, work.parameters) {
-      shape = body.shape(earlier, arguments)
-      offsets = body.offsets(earlier, arguments)
-      work.value(results.size, arguments) == shape.size
-        and work.value(results.align, arguments) == shape.align
-        and results.offsets.size == offsets.size
-        and every i in 0..offsets.size {
-          work.value(results.offsets[i], arguments) == offsets[i] and offsets[i] <= shape.size
-        }
+      is_direct(results.layout(work.steps, arguments), body, earlier, arguments)
     }
   }
+}
+
+// Whether these are the numbers of the body's direct layout, with no offset past its end.
+pub spec fn is_direct(
+  layout: ExactLayout,
+  body: Body,
+  earlier: [Record],
+  arguments: [ExactShape],
+) -> Bool {
+  offsets = body.offsets(earlier, arguments)
+  layout.shape == body.shape(earlier, arguments)
+    and layout.offsets.size == offsets.size
+    and every i in 0..offsets.size {
+      layout.offsets[i] == offsets[i] and offsets[i] <= layout.shape.size
+    }
 }
 
 pub spec fn all_show_overflow(calculations: [Calculation], records: [Record]) -> Bool {
@@ -80,7 +85,10 @@ pub proof fn results_are_exact(
   earlier: [Record],
 ) {
   require lays_out(results, record.body, work, earlier), work.parameters == record.parameters
-  require work.are_results_of(results, found)
+  require every arguments: [ExactShape] {
+    found.layout(arguments) == results.layout(work.steps, arguments)
+  }
+
   claim is_exact(found, record, earlier)
 }
 

@@ -94,9 +94,10 @@ fn calculate(
   prove fits(record, context.earlier, smallest(record.parameters))
 
   absorbed = absorption.simplify(edit work, direct)
-  results = shortening.shorten_maximums(edit work, absorbed)
 
-  // Without this step, the proof needs a long search.
+  // Without a step after each of these passes, the proof needs a long search.
+  prove lays_out(absorbed, record.body, work, context.earlier)
+  results = shortening.shorten_maximums(edit work, absorbed)
   prove lays_out(results, record.body, work, context.earlier)
 
   steps_left -= work.steps.size

@@ -4,17 +4,8 @@ part of calculation
 
 // Returns the same calculation, without the steps that no result depends on.
 pub fn Calculation.pruned(self) -> Calculation {
-  claim result.results.offsets.size == @results.offsets.size and result.steps.size <= @steps.size
-  claim every arguments: [ExactShape] {
-    value(result.results.size, result.steps, arguments) == value(@results.size, @steps, arguments)
-      and value(result.results.align, result.steps, arguments)
-        == value(@results.align, @steps, arguments)
-      and every i in 0..@results.offsets.size {
-        value(result.results.offsets[i], result.steps, arguments)
-          == value(@results.offsets[i], @steps, arguments)
-      }
-  }
-
+  claim every arguments: [ExactShape] { result.layout(arguments) == @layout(arguments) }
+  claim result.steps.size <= @steps.size
   claim are_in_order(result.steps) and result.uses_every_step()
   claim if are_distinct(@steps) { are_distinct(result.steps) }
   claim every arguments: [ExactShape] {
