@@ -79,7 +79,7 @@ fn rewrite_step(
   if work.is_max_of_sizes(:step(at)) {
     first = settle(edit work, left)
     second = settle(edit work, right)
-    return Deferred { base: work.larger(first, second) }
+    return Deferred { base: work.max(first, second) }
   }
 
   prove every arguments: [ExactShape] {
@@ -148,7 +148,7 @@ fn defer(edit work: Builder, n: Deferred, alignment: Term) -> Deferred {
     )
   }
 
-  Deferred { ..n, owed: work.max(n.owed, alignment) }
+  Deferred { ..n, owed: work.max_of_alignments(n.owed, alignment) }
 }
 
 fn add(edit work: Builder, a: Deferred, b: Deferred) -> Deferred {
@@ -217,7 +217,7 @@ fn round(edit work: Builder, n: Deferred, alignment: Deferred) -> Deferred {
   }
 
   base = work.round(n.base, alignment.base)
-  owed = work.max(n.owed, alignment.owed)
+  owed = work.max_of_alignments(n.owed, alignment.owed)
   if work.is_multiple(base, owed) { Deferred { base } } else { Deferred { base, owed } }
 }
 

@@ -134,7 +134,7 @@ pub fn Builder.apply(edit self, operation: Operation, left: Term, right: Term) -
 
   match operation {
     :add => @add(left, right)
-    :max => @larger(left, right)
+    :max => @max(left, right)
     :round => @round(left, right)
   }
 }

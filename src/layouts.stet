@@ -65,7 +65,7 @@ fn Draft.place_in_row(edit self, fields: [Field], start_align: Term) -> Row {
     offset = @work.round(end, member.align)
     offsets.push(offset)
     end = @work.add(offset, member.size)
-    align = @work.max(align, member.align)
+    align = @work.max_of_alignments(align, member.align)
   }
 
   Row { offsets, end, align }
@@ -91,7 +91,7 @@ fn Draft.lay_out_union(edit self, fields: [Field]) -> Results {
 
     member = @member_for(field.type)
     sizes.push(member.size)
-    align = @work.max(align, member.align)
+    align = @work.max_of_alignments(align, member.align)
   }
 
   offsets = List.filled(fields.size, Term.constant(0))

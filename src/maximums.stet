@@ -1,12 +1,13 @@
-// Takes maximums. One of alignments keeps no part that can never be the largest.
+// Takes maximums. The parts of a maximum are the terms that it's the largest of, and one of
+// alignments keeps no part that can never be the largest.
 part of builder
 
 // Returns the larger of any two numbers.
-pub fn Builder.larger(edit self, a: Term, b: Term) -> Term {
+pub fn Builder.max(edit self, a: Term, b: Term) -> Term {
   require @has(a), @has(b)
   claim @extends(old self) and if succeeds { @computes(result, :max, a, b) }
 
-  if @facts(a).is_alignment and @facts(b).is_alignment { return @max(a, b) }
+  if @facts(a).is_alignment and @facts(b).is_alignment { return @max_of_alignments(a, b) }
   if a == b or @facts(a).reaches(@facts(b)) { return a }
   if @facts(b).reaches(@facts(a)) { return b }
 
@@ -23,12 +24,12 @@ pub fn Builder.is_max_of_sizes(self, term: Term) -> Bool {
 }
 
 // Returns the larger of two alignments.
-pub fn Builder.max(edit self, a: Term, b: Term) -> Term {
+pub fn Builder.max_of_alignments(edit self, a: Term, b: Term) -> Term {
   require @has(a), @has(b)
   claim @extends(old self) and if succeeds { @computes(result, :max, a, b) }
   claim @is_alignment(a) and @is_alignment(b)
 
-  both = @plain_max(a, b)
+  both = @join_alignments(a, b)
   if both == a or both == b { return both }
 
   if @facts(both).part_count() == @facts(a).part_count() + @facts(b).part_count() { return both }
@@ -43,10 +44,11 @@ pub fn Builder.max(edit self, a: Term, b: Term) -> Term {
     Term.constant(1)
   }
 
-  @max_with_all(start, @parts_beyond(both, start))
+  @join_all_alignments(start, @parts_beyond(both, start))
 }
 
-fn Builder.plain_max(edit self, a: Term, b: Term) -> Term {
+// The same, without looking for parts that the result has no need of.
+fn Builder.join_alignments(edit self, a: Term, b: Term) -> Term {
   require @has(a), @has(b)
   claim @extends(old self) and if succeeds { @computes(result, :max, a, b) }
 
@@ -57,7 +59,8 @@ fn Builder.plain_max(edit self, a: Term, b: Term) -> Term {
   }
 }
 
-fn Builder.max_with_all(edit self, start: Term, parts: [Term]) -> Term {
+// Returns the largest of the alignments, taking the parts one at a time.
+fn Builder.join_all_alignments(edit self, start: Term, parts: [Term]) -> Term {
   require @has(start), every part in parts { @has(part) }
   claim @extends(old self) and if succeeds { @has(result) }
   claim every arguments: [ExactShape] {
@@ -75,7 +78,7 @@ fn Builder.max_with_all(edit self, start: Term, parts: [Term]) -> Term {
       }
     }
 
-    largest = @plain_max(largest, part)
+    largest = @join_alignments(largest, part)
   }
 
   largest

@@ -86,7 +86,7 @@ fn Builder.largest(edit self, parts: [Term]) -> Term {
       }
     }
 
-    largest = @larger(largest, part)
+    largest = @max(largest, part)
   }
 
   largest
@@ -111,7 +111,7 @@ fn Builder.round_at_least(edit self, n: Term, floor: ByteCount, alignment: Term)
 
   if @least_rounded(n, alignment) >= floor { return @round(n, alignment) }
 
-  both = @larger(n, :constant(floor))
+  both = @max(n, :constant(floor))
   @round(both, alignment)
 }
 

@@ -25,7 +25,7 @@ pub fn Builder.round(edit self, n: Term, alignment: Term) -> Term {
       )
     }
 
-    both = @max(right, alignment)
+    both = @max_of_alignments(right, alignment)
     return @round(left, both)
   }
 
@@ -47,7 +47,7 @@ fn Builder.shortcut(edit self, n: Term, alignment: Term) -> Term? {
   if @padding(n, alignment) is some(padding) { return @add(n, :constant(padding)) }
 
   // Rounding one power of two to another gives the larger, so round(8, a) is max(a, 8).
-  if @as_alignment(n, alignment) is some(power) { return @max(power, alignment) }
+  if @as_alignment(n, alignment) is some(power) { return @max_of_alignments(power, alignment) }
 
   :step(try @positions.get(Step { operation: :round, left: n, right: alignment }))
 }
