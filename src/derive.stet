@@ -3,6 +3,7 @@
 import ./absorption
 import ./amounts { too_large }
 import ./builder { OutOfSteps }
+import ./caches { Cache }
 import ./calculation { Calculation }
 import ./correctness {
   all_show_overflow, are_exact, gives_shape, is_exact, lays_out, shows_overflow, step_count,
@@ -13,7 +14,6 @@ import ./declarations {
   respects_bounds, share_parameters,
 }
 import ./drafts { Context }
-import ./instances { Instances }
 import ./members { Member, stand_for_parameters }
 import ./shapes { smallest }
 import ./shortening
@@ -41,7 +41,7 @@ pub fn calculate_all(records: [Record], step_limit: Size = max_steps) -> List<Ca
   claim if fails TooLarge(large) { is_first_to_overflow(records, large.record_at) }
 
   var calculations = List<Calculation>(), outlines = List<Calculation>(), steps_left = step_limit
-  var seen = Instances(), parameters = List<Member>()
+  var cache = Cache(), parameters = List<Member>()
   for at, record in records {
     invariant step_count(calculations) + steps_left <= step_limit
     invariant if at > 0 { stand_for_parameters(parameters, records[at - 1].parameters) }
@@ -54,7 +54,7 @@ pub fn calculate_all(records: [Record], step_limit: Size = max_steps) -> List<Ca
     if at <= record.first_at { parameters = members.of_parameters(record.parameters) }
 
     context = Context { parameters, earlier: records[..at], outlines, first_at: record.first_at }
-    found = calculate(record, context, edit seen, edit steps_left) catch OutOfSteps {
+    found = calculate(record, context, edit cache, edit steps_left) catch OutOfSteps {
       fail TooLong { record_at: at }
     }
 
@@ -68,11 +68,11 @@ pub fn calculate_all(records: [Record], step_limit: Size = max_steps) -> List<Ca
 fn calculate(
   record: Record,
   context: Context,
-  edit seen: Instances,
+  edit cache: Cache,
   edit steps_left: Size,
 ) -> Calculation {
-  proved require context.suits(record.parameters), seen.hold_anywhere(context.outlines)
-  claim if succeeds { seen.hold_anywhere(context.outlines) }
+  proved require context.suits(record.parameters), cache.holds_anywhere(context.outlines)
+  claim if succeeds { cache.holds_anywhere(context.outlines) }
   claim if succeeds { is_exact(result, record, context.earlier) }
   claim if succeeds { respects_bounds(record, context.earlier) }
   claim if succeeds {
@@ -85,7 +85,7 @@ fn calculate(
     large.record_at == context.earlier.size and always_overflows(record, context.earlier)
   }
 
-  var (work, direct) = drafts.lay_out(record, context, edit seen, steps_left)
+  var (work, direct) = drafts.lay_out(record, context, edit cache, steps_left)
   if work.facts(direct.size).least == too_large {
     fail TooLarge { record_at: context.earlier.size }
   }

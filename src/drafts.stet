@@ -5,6 +5,7 @@ part layouts
 import ./amounts { highest, is_alignment, rounded }
 import ./bounds_check { UnmetBound, unmet_bound }
 import ./builder { Builder, Visits }
+import ./caches { Cache, CacheKey }
 import ./calculation { Calculation, Results, Term }
 import ./correctness { gives_shape, lays_out }
 import ./declarations {
@@ -12,7 +13,6 @@ import ./declarations {
   direct_offset, fields_respect_bounds, members_of, respects_bounds, shape_of, tagged,
   type_respects_bounds, variant_ends, variant_shapes,
 }
-import ./instances { Instances, Use }
 import ./members { Member, have_shapes, stand_for_parameters }
 import ./shapes { Bounds, ExactShape, Shape, are_permitted, is_within }
 
@@ -32,20 +32,20 @@ pub spec fn Context.suits(self, parameters: [Bounds]) -> Bool {
     and every i in @first_at..@earlier.size { @earlier[i].parameters.value == parameters }
 }
 
-type Draft { work: Builder, seen: Instances, context: Context }
+type Draft { work: Builder, cache: Cache, context: Context }
   claim @context.suits(@work.parameters)
-  claim @seen.hold_in(@work, @context.outlines)
+  claim @cache.holds_in(@work, @context.outlines)
   claim every method { @work.extends(old @work) and @context == old @context }
 
 // Returns the steps of the record's layout, and which of them are its results.
 pub fn lay_out(
   record: Record,
   context: Context,
-  edit seen: Instances,
+  edit cache: Cache,
   step_limit: Size,
 ) -> (Builder, Results) {
-  proved require context.suits(record.parameters), seen.hold_anywhere(context.outlines)
-  claim if succeeds { seen.hold_anywhere(context.outlines) }
+  proved require context.suits(record.parameters), cache.holds_anywhere(context.outlines)
+  claim if succeeds { cache.holds_anywhere(context.outlines) }
   claim if succeeds {
     result.0.parameters == record.parameters and result.0.step_limit == step_limit
   }
@@ -53,10 +53,10 @@ pub fn lay_out(
   claim if succeeds { lays_out(result.1, record.body, result.0, context.earlier) }
   claim if succeeds { respects_bounds(record, context.earlier) }
 
-  seen.start_record()
+  cache.start_record()
   var draft = Draft {
     work: Builder.new(record.parameters, step_limit),
-    seen: replace(edit seen, Instances()),
+    cache: replace(edit cache, Cache()),
     context,
   }
 
@@ -66,8 +66,8 @@ pub fn lay_out(
     :enum(enum) => draft.lay_out_enum(enum)
   }
 
-  Draft { work, seen: remembered, .. } = take draft
-  seen = remembered
+  Draft { work, cache: remembered, .. } = take draft
+  cache = remembered
   (work, results)
 }
 
@@ -145,5 +145,8 @@ fn Draft.member_for_instance(edit self, used: Instance) -> Member {
     declarations.shapes_are_in_order(used.arguments, @context.earlier, arguments)
   }
 
-  @seen.member_for(edit @work, @context.outlines, Use { record_at: used.record_at, given })
+  @cache.get_or_work_out(edit @work, @context.outlines, CacheKey {
+    record_at: used.record_at,
+    given,
+  })
 }
