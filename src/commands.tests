@@ -219,7 +219,7 @@ test "a power of two is rounded by a maximum, which the alignment may share" {
   expect formulas(`record R<T> { a: [u8; 3], item: T }`)[2] == ".item = round(3, align(T))"
 }
 
-test "only the part of a sum that isn't aligned is rounded" {
+test "only the term of a sum that isn't aligned is rounded" {
   expect formulas(`record R<T> { a: T, flag: u8, b: T }`)[3..]
     == [".b = align(T) + size(T)", "size = .b + size(T)"]
   expect formulas(`record R<T> { a: T, n: u32 }`)[2..]

@@ -321,7 +321,7 @@ pub spec fn Instance.is_permitted(self, earlier: [Record], parameters: [Bounds])
 
 // A type that names something undeclared has no shape. The parser refuses those.
 pub spec fn shape_of(type: Type, earlier: [Record], arguments: [ExactShape]) -> ExactShape {
-  decreases (earlier.size, 0, 2 * part_count(type))
+  decreases (earlier.size, 0, 2 * node_count(type))
 
   match type {
     :known(shape) => ExactShape { size: shape.size, align: shape.align }
@@ -338,7 +338,7 @@ pub spec fn shape_of(type: Type, earlier: [Record], arguments: [ExactShape]) -> 
 
 pub spec fn shapes_of(types: [Type], earlier: [Record], arguments: [ExactShape]) -> [ExactShape] {
   claim result.size == types.size
-  decreases (earlier.size, 0, 2 * types.sum(type => part_count(type)) + 1)
+  decreases (earlier.size, 0, 2 * types.sum(type => node_count(type)) + 1)
 
   last = types.last() else return []
   shapes_of(types[..types.size - 1], earlier, arguments) + [shape_of(last, earlier, arguments)]
@@ -361,13 +361,13 @@ pub proof fn padding_is_certain(type: Type, earlier: [Record], arguments: [Exact
   }
 }
 
-// Shows that the recursion above ends.
-spec fn part_count(type: Type) -> Int {
+// The size of the type as a tree, which shows that the recursion above ends.
+spec fn node_count(type: Type) -> Int {
   claim result >= 1
 
   match type {
     :known(_) | :parameter(_) | :in_place(_) => 1
-    :array(element, _) => 1 + part_count(element)
-    :record(used) => 1 + used.arguments.sum(argument => part_count(argument))
+    :array(element, _) => 1 + node_count(element)
+    :record(used) => 1 + used.arguments.sum(argument => node_count(argument))
   }
 }

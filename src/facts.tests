@@ -22,7 +22,7 @@ test "bounds on an alignment tell what it divides, and what divides it" {
   expect divides(align(0), of_constant(0))
 }
 
-test "a sum keeps what both of its parts are multiples of" {
+test "a sum keeps what both of its terms are multiples of" {
   expect divides(align(1), plus(size(1), 8)) and not divides(align(1), plus(size(1), 4))
   expect not divides(of_constant(4), plus(size(2), 1))
   expect divides(of_constant(4), plus(plus(size(2), 1), 3))

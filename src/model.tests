@@ -176,7 +176,7 @@ pub fn random_samples(
   samples
 }
 
-// Returns records that `derive` has to accept. One time in four, they may have huge parts, and one
+// Returns records that `derive` has to accept. One time in four, they may have huge types, and one
 // time in three, limits on sizes.
 pub fn random_valid_samples(edit rng: random.Rng) -> List<Sample> {
   has_huge = rng.below(4) == 0
@@ -311,8 +311,8 @@ fn every_type(limits: Limits) -> List<Measure> {
   types
 }
 
-// Returns a record whose parts are all aligned to 1, so that where they end is a plain sum of their
-// sizes. Its last field is empty, and has a larger alignment.
+// Returns a record whose fields are all aligned to 1, so that where they end is a plain sum of
+// their sizes. Its last field is empty, and has a larger alignment.
 pub fn random_sum(edit rng: random.Rng) -> Sample {
   parameters = List.filled_by(1 + rng.below(3), _ => Limits {
     min_align: 1,

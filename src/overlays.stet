@@ -9,15 +9,18 @@ const max_terms_under = 32
 pub type Visits { counts: Map<Term, Int> }
 
 // A long maximum may be a part of thousands of others, each longer than the last. Taking them all
-// apart would take hours, so past this many parts, a step is only taken apart this many times.
-const max_visits = 32
+// apart would take hours. So each maximum may take this many steps apart without counting visits.
+const free_steps_per_maximum = 32
+
+// Beyond those, one step may be taken apart this many times in a record, and is then kept whole.
+const max_visits_per_step = 32
 
 pub fn Visits.new() -> Visits { Visits { counts: Map() } }
 
 // Counts a visit, and returns false if there have been too many.
 fn Visits.allow(edit self, term: Term) -> Bool {
   edit count = @counts.get_or_insert(term, 0)
-  if count == max_visits { return false }
+  if count == max_visits_per_step { return false }
 
   count += 1
   true
@@ -172,7 +175,7 @@ fn Builder.parts_above(
     if outgrown.has(term) or @facts(term).most <= floor { continue }
 
     if @inner_parts(term, alignment) is some((first, second))
-        and (opened < max_visits or visits.allow(term)) {
+        and (opened < free_steps_per_maximum or visits.allow(term)) {
       opened += 1
       push_term(edit waiting, first)
       push_term(edit waiting, second)

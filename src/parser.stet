@@ -38,12 +38,12 @@ type Parser {
   input: scan.Scanner,
   types: Map<Text, Meaning>,
   records: List<Record>,
-  parts: List<Part> = [],  // of the declaration that's being read
+  pending: List<PendingRecord> = [],  // of the declaration that's being read
 }
   claim share_parameters(@records)
 
 // A record that's been read, and gets its parameters when the whole declaration has been.
-data Part { name: Name, body: Body, position: Size }
+data PendingRecord { name: Name, body: Body, position: Size }
 
 // The parameters of the record that's being read, with the position of each in their list.
 type Scope { positions: Map<Text, Size>, bounds: List<Bounds> }
@@ -121,12 +121,12 @@ fn Parser.read_record(edit self, keyword: Keyword) {
   @add_records(scope)
 }
 
-// Makes a record of each part of the declaration.
+// Gives the declaration's parameters to each of its records, and adds them to the list.
 fn Parser.add_records(edit self, take scope: Scope) {
   first_at = @records.size
   parameter_names = Frozen.of(scope.positions.keys())
   parameters = Frozen.of(take scope.bounds)
-  for Part { name, body, position } in replace(edit @parts, []) {
+  for PendingRecord { name, body, position } in replace(edit @pending, []) {
     @records.push(Record { name, parameter_names, parameters, body, position, first_at })
   }
 }
@@ -150,8 +150,8 @@ fn Parser.read_body(
     }
   }
 
-  @parts.push(Part { name, body, position })
-  @records.size + @parts.size - 1
+  @pending.push(PendingRecord { name, body, position })
+  @records.size + @pending.size - 1
 }
 
 fn Parser.read_parameters(edit self) -> Scope {
