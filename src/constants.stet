@@ -38,11 +38,13 @@ pub fn fold(found: Calculation, parameters: [Bounds]) -> Calculation? {
     }
   }
 
-  // A size without a limit can be 2^62 or more, so only a number that's as large can hide one.
   least = found.run(parameters.map(bounds => Shape { size: 0, align: bounds.min_align })) catch _ {
     panic("a record that always overflows isn't listed")
   }
 
+  // A size with a limit gives nothing new to find. The builder knew that limit, which is at most
+  // 2^62, and has already made a constant of each result that it fixes. A size without one can be
+  // 2^62 or more, so only a record that's always as large can have a result that hides it.
   if least.shape.size < max_alignment { return none }
 
   var known = List<Facts>()

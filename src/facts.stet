@@ -217,7 +217,7 @@ fn Facts.alignments_above(self, least: Amount, parameters: [Bounds]) -> Subset {
 
   if least == @least { return @aligned_to }
 
-  @aligned_to.keep_in_or(Subset.empty(), p => not is_at_most(p, least, parameters))
+  @aligned_to.filter(p => not is_at_most(p, least, parameters))
 }
 
 // Rounding to one power of two keeps a number a multiple of any other.

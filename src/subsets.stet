@@ -7,7 +7,9 @@ data Block { index: Size, bits: u64 }
 pub type Subset { shared: Frozen<List<Block>>? }
   claim if @shared is some(blocks) { are_in_order(blocks.value) }
 
-pub spec fn Subset.has(self, p: Int) -> Bool { 0 <= p <= 1 << 56 and are_set(@blocks(), p) }
+// A parameter's position is a Size, and the claims below only speak of those. So no other number
+// counts as being in a set, whatever its blocks hold.
+pub spec fn Subset.has(self, p: Int) -> Bool { 0 <= p <= Size.largest() and are_set(@blocks(), p) }
 
 spec fn are_set(blocks: [Block], p: Int) -> Bool {
   opaque
@@ -81,8 +83,8 @@ pub fn Subset.list_beyond(self, other: Subset) -> List<Size> {
 pub fn Subset.union(self, other: Subset) -> Subset {
   claim every p: Size { result.has(p) == (@has(p) or other.has(p)) }
 
-  if other.is_in_or(self, _ => false) { return self }
-  if @is_in_or(other, _ => false) { return other }
+  if other.is_in(self) { return self }
+  if @is_in(other) { return other }
 
   left = @blocks()
   right = other.blocks()
@@ -115,13 +117,31 @@ pub fn Subset.union(self, other: Subset) -> Subset {
   of_blocks(both)
 }
 
-// Returns true if each parameter is in the other set, or else passes the test.
+// Returns true if each parameter is in the other set.
+pub fn Subset.is_in(self, other: Subset) -> Bool {
+  claim every p: Size {
+    if result and @has(p) { other.has(p) }
+  }
+
+  @blocks().all(block => block.bits & other.bits_at(block.index) == block.bits)
+}
+
+// Returns true if each parameter is in the other set, or else passes the test. The other set is
+// compared a block at a time, which is far quicker than a test of each parameter.
 pub fn Subset.is_in_or(self, other: Subset, passes: fn(Int) -> Bool) -> Bool {
   claim every p: Size {
     if result and @has(p) { other.has(p) or passes(p) }
   }
 
   @blocks().all(block => block.kept(other, passes) == block.bits)
+}
+
+// Returns the parameters that pass the test.
+pub fn Subset.filter(self, passes: fn(Int) -> Bool) -> Subset {
+  claim every p: Size { result.has(p) == (@has(p) and passes(p)) }
+
+  // No parameter is in the empty set, so the test decides for each.
+  @keep_in_or(Subset.empty(), passes)
 }
 
 // Returns the parameters that are in the other set, or else pass the test.

@@ -20,4 +20,7 @@ test "a subset agrees with a plain set" (first: List<u8>, second: List<u8>) {
   expect left.keep_in_or(right, p => p % 3 == 0).list_beyond(Subset.empty()) == kept
   expect left.is_in_or(right, p => p % 3 == 0) == (kept.size == a.size)
   expect left.is_in_or(right.union(left), _ => false)
+  expect left.is_in(right) == b.has_all(a) and left.is_in(right.union(left))
+  expect left.filter(p => p % 3 == 0).list_beyond(Subset.empty())
+    == a.keys().filter(p => p % 3 == 0).sorted()
 }
