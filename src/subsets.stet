@@ -123,7 +123,9 @@ pub fn Subset.is_in(self, other: Subset) -> Bool {
     if result and @has(p) { other.has(p) }
   }
 
-  @blocks().all(block => block.bits & other.bits_at(block.index) == block.bits)
+  // No parameter passes this test, so the other set decides for each. A loop of its own would be
+  // vectorized, which is slower for the few blocks that most sets have.
+  @is_in_or(other, _ => false)
 }
 
 // Returns true if each parameter is in the other set, or else passes the test. The other set is
