@@ -64,7 +64,7 @@ def check_many_parameters():
 
 
 def check_unions_and_enums():
-    expect_size("as many variants as a u16 can number", f"enum R<T> {{ {repeat(65536, 'V#,')} }}", 2)
+    expect_size("all the variants that fit a u16", f"enum R<T> {{ {repeat(65536, 'V#,')} }}", 2)
     expect_size("one variant more", f"enum R<T> {{ {repeat(65537, 'V#,')} }}", 4)
 
     variants = f"enum R<T> {{ {repeat(60_000, 'V#([u8; #], T),')} }}"

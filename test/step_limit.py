@@ -11,7 +11,7 @@ def expect_too_long(name, text, place, command="derive types"):
 
 
 def check_nesting():
-    expect_too_long("forty records", chain(40), r"line \d+, column 8: R\d+", "eval types R0 1:1 1:1")
+    expect_too_long("a long chain", chain(40), r"line \d+, column 8: R\d+", "eval types R0 1:1 1:1")
 
     nest = "R14<" * 900 + "T" + ", U>" * 900
     deep = chain(14) + f"record Deep<T, U> {{ x: {nest} }}"

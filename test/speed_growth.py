@@ -1,38 +1,26 @@
 #!/usr/bin/env python3
-"""Checks that the time of the built program, $PROGRAM, doesn't go by the product of two things in a
-file. Each file is compared with smaller ones, so the speed of the machine doesn't matter."""
+"""Checks that the time doesn't go by the product of two things in a file. Each file is compared
+with smaller ones, so the speed of the machine doesn't matter. Add a whole kind of file here. One
+particular file, with its answer, belongs in speed_deadlines.py."""
 import itertools
 import math
-import os
-import resource
-import subprocess
 import sys
 
-
-def repeat(count, pattern):
-    return "".join(pattern.replace("#", str(i)) for i in range(count))
+from harness import PAIR, repeat, run
 
 
 def seconds(text, limit=60):
     """Returns the processor's time for a file, which is all worked out but isn't listed."""
-    with open("types", "w") as file:
-        file.write(text + "\nrecord Small { a: u8 }")
-
-    run = subprocess.Popen(
-        [os.environ["PROGRAM"], "eval", "types", "Small"],
-        stdout=subprocess.DEVNULL,
-        preexec_fn=lambda: resource.setrlimit(resource.RLIMIT_CPU, (limit, limit)),
-    )
-    _, status, usage = os.wait4(run.pid, 0)
-    return usage.ru_utime + usage.ru_stime if status == 0 else math.inf
+    outcome = run("eval types Small", text + "\nrecord Small { a: u8 }", cpu_limit=limit)
+    return outcome.cpu_seconds if outcome.code == 0 else math.inf
 
 
 failures = []
 
 
-def expect_quick(name, text, parts, times=4):
-    """The file may take a few times as long as its parts do between them."""
-    allowed = times * sum(seconds(part) for part in parts) + 0.5
+def compare_times(name, text, smaller, times=4):
+    """The file may take a few times as long as the smaller ones do between them."""
+    allowed = times * sum(seconds(other) for other in smaller) + 0.5
     if not seconds(text, math.ceil(allowed)) <= allowed < math.inf:
         failures.append(f"{name}: no answer within {allowed:.1f} s")
 
@@ -44,7 +32,6 @@ def declare(form, heading, count, kind):
 
 
 FORMS = ["record", "union", "enum"]
-PAIR = "record Pair<A, B> { a: A, b: B }\n"
 
 
 def check_repeated_uses():
@@ -54,7 +41,7 @@ def check_repeated_uses():
         long = PAIR + declare(inner, "Long<T>", 5000, "Pair<[u8; #], T>")
         for outer, argument in itertools.product(FORMS, ["T", "u32", "Pair<T, [u16; 3]>"]):
             kind = next(places).replace("@", f"Long<{argument}>")
-            expect_quick(
+            compare_times(
                 f"{outer} of {inner} {kind}",
                 long + declare(outer, "R<T>", 5000, kind),
                 [long + declare(outer, "R<T>", 1, kind), declare(outer, "R<T>", 5000, "T")],
@@ -62,7 +49,7 @@ def check_repeated_uses():
 
         # Arguments that are all known are the same in every record.
         for spread in ["record R# { a: Long<u32> }", "enum R#<T> { A(T, { a: Long<[u8; 3]> }) }"]:
-            expect_quick(
+            compare_times(
                 f"{inner} in each {spread}",
                 long + repeat(5000, spread),
                 [long, "record Long<T> { a: T }" + repeat(5000, spread)],
@@ -84,7 +71,7 @@ def check_records_in_place():
     }
     fields = repeat(3000, "a#: { x: u8 }, b#: [union { x: T, y: { z: T } }; 2], c#: {},")
     for what, start in starts.items():
-        expect_quick(
+        compare_times(
             f"records in place, with {what}",
             start.replace("@", fields),
             [start.replace("@", ""), f"record R<T> {{ {fields} }}"],
@@ -102,7 +89,7 @@ def check_other_parameters():
     }
     for form, (where, heading) in itertools.product(FORMS, headings.items()):
         kind = "Pair<[T; #], Pair<u16, U>>"
-        expect_quick(
+        compare_times(
             f"{form} with other parameters {where}",
             PAIR + declare(form, heading, 10000, kind),
             [declare(form, heading, 0, ""), PAIR + declare(form, "R<T, U>", 10000, kind)],
@@ -118,7 +105,7 @@ def check_wide_alignments():
     }
     kinds = ["T#", "Pair<T#, T0>", "Pair<T19999, T#>", "Pair<u32, T#>"]
     for form, (which, heading), kind in itertools.product(FORMS, headings.items(), kinds):
-        expect_quick(
+        compare_times(
             f"{form} of {kind}, with {which}",
             PAIR + declare(form, heading, 20000, kind),
             [PAIR + declare(form, heading, 20000, kind.replace("T#", "[T1; #]"))],
