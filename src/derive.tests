@@ -103,6 +103,12 @@ test "a nested record that's remembered isn't mistaken for another" {
 test "the steps of a known type that's too large count in each record that works them out" {
   user = "\{ a: [Many<[u8; {1 << 62}]>; 0] }"
   records = records_in("{long_records} record A {user} record B {user}")
-  expect calculate_all(records, step_limit: 38 + 39 + 2 * 38) succeeds
-  expect calculate_all(records, step_limit: 38 + 39 + 2 * 38 - 1) fails TooLong { record_at: 3 }
+
+  // Many's count is twenty 1 bits, and each after the first takes a doubling and an addition. More
+  // adds one field to that. A and B each work Many out again, since no sum fits in a constant.
+  many_steps = 2 * 19
+  more_steps = many_steps + 1
+  total = many_steps + more_steps + 2 * many_steps
+  expect calculate_all(records, step_limit: total) succeeds
+  expect calculate_all(records, step_limit: total - 1) fails TooLong { record_at: 3 }
 }
