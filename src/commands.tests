@@ -1,9 +1,23 @@
+// Examples of the formulas and refusals that the commands give, grouped by subject. main.tests has
+// examples of the whole program's output, and the random_*.tests files compare it with a model.
+
 // The lines of the last record's calculation, without its heading or their indentation.
 fn formulas(text: Str) -> List<Text> {
   listed = list_formulas(text)
   last = listed.split_text("\n\n").last() else panic("there's no record")
   last.lines()[1..].map(line => "{line.trim()}")
 }
+
+// The last record's size.
+fn size_formula(text: Str) -> Text {
+  (formulas(text).last() else panic("there's no size")).trim_prefix("size = ")
+}
+
+const pair = `record Pair<A, B> { first: A, second: B }`
+
+const bytes = "where align(T) == 1, align(U) == 1"
+
+// ---- Records and arrays ----
 
 test "a record without parameters is all constants" {
   expect formulas(`record R { a: u8, b: u64, c: u16 }`) == [
@@ -33,16 +47,6 @@ test "each built-in type has its size, and is aligned to it" {
   }
 }
 
-test "fields of one type need no rounding" {
-  expect formulas(`record R<T> { a: T, b: T, c: T }`) == [
-    "align = align(T)",
-    ".a = 0  // constant",
-    ".b = size(T)",
-    ".c = size(T) + size(T)",
-    "size = .c + size(T)",
-  ]
-}
-
 test "an empty type takes no room, but is still aligned" {
   expect formulas(`type Gap: size 0, align 16 record R<T> { a: Gap, b: T, c: Gap, d: Gap }`) == [
     "align = max(align(T), 16)",
@@ -54,93 +58,6 @@ test "an empty type takes no room, but is still aligned" {
   ]
 }
 
-test "a long formula is split over lines" {
-  expect formulas(`record R<A, B, C, D, E> { a: A, b: B, c: C, d: D, e: E }`)[..2]
-    == ["t1 = max(max(max(align(A), align(B)), align(C)), align(D))", "align = max(t1, align(E))"]
-}
-
-test "a maximum keeps only the parts that can be the largest" {
-  expect formulas(`record R<T> { a: T, b: u16, c: u32, d: u64, e: u128 }`)[0]
-    == "align = max(align(T), 16)"
-  expect formulas(`record R<T, U> where align(T) <= 8 { a: T, b: U, c: u64 }`)[0]
-    == "align = max(align(U), 8)"
-  expect formulas(`record R<T, U> where align(U) >= 4 { a: T, b: u32, c: U }`)[0]
-    == "align = max(align(T), align(U))"
-  expect formulas(
-    `record R<A, B, C> { a: { a: [A; 0], b: [B; 0] }, b: { b: [B; 0], c: [C; 0] } }`
-  )[0] == "align = max(max(align(A), align(B)), align(C))"
-}
-
-const pair = `record Pair<A, B> { first: A, second: B }`
-
-test "a nested record is simplified by what's known of its arguments" {
-  expect formulas("{pair} record R<T> \{ a: Pair<T, T>, b: T }")
-    == ["align = align(T)", ".a = 0  // constant", ".b = size(T) + size(T)", "size = .b + size(T)"]
-  expect formulas("{pair} record R<T> \{ a: Pair<u8, Pair<u32, u8>>, b: T }")[2]
-    == ".b = round(12, align(T))"
-}
-
-test "a nested record that's used twice is worked out once" {
-  expect formulas("{pair} record R<T, U> \{ a: Pair<T, U>, b: Pair<T, U> }") == [
-    "align = max(align(T), align(U))",
-    ".a = 0  // constant",
-    ".b = round(size(T) + size(U), align)",
-    "size = .b + .b",
-  ]
-}
-
-test "an argument that a record ignores costs no steps" {
-  expect formulas("{pair} record Tag<T> \{} record R<T, U> \{ a: Tag<Pair<T, U>>, b: u8 }") == [
-    "align = 1  // constant",
-    ".a = 0  // constant",
-    ".b = 0  // constant",
-    "size = 1  // constant",
-  ]
-}
-
-test "an argument has to meet its parameter's bounds" {
-  expect list_formulas(
-    "{pair}\ntype Odd: size 3, align 2\nrecord R \{ a: Pair<u8, Odd> }"
-  ) fails :bad_declaration(
-    "line 3, column 15: Pair needs size(B) % align(B) == 0, which isn't known of this argument"
-  )
-}
-
-test "an upper bound on an alignment can make an offset constant" {
-  expect formulas(`record R<T> where align(T) <= 8 { count: u64, item: T }`) == [
-    "align = 8  // constant",
-    ".count = 0  // constant",
-    ".item = 8  // constant",
-    "size = round(size(T) + 8, 8)",
-  ]
-}
-
-test "a bound that makes a size a multiple removes a rounding" {
-  bound = each("align(T) >= 4", "size(T) % 4 == 0")
-  expect formulas("record R<T> where {bound} \{ a: T, b: u32 }")[2] == ".b = size(T)"
-}
-
-test "an unpadded type is rounded, even to its own alignment" {
-  expect formulas(`record R<T> where unpadded(T) { a: T, b: T }`)[2]
-    == ".b = round(size(T), align(T))"
-}
-
-test "a listing repeats the bounds that it depends on" {
-  heading = "record R<A, B> where align(A) >= 2, align(A) <= 8, size(B) % 4 == 0, unpadded(B)"
-  expect list_formulas("{heading} \{}").lines()[0] == heading
-}
-
-test "bounds are passed on, and checked for every argument" {
-  small = `record Small<T> where align(T) <= 8 { a: T }`
-  expect list_formulas("{small} record R<T> where align(T) <= 4 \{ a: Small<Small<T>> }") succeeds
-  expect list_formulas("{small}\nrecord R<T> \{ a: Small<T> }") fails :bad_declaration(
-    "line 2, column 18: Small needs align(T) <= 8, which isn't known of this argument"
-  )
-  expect list_layout(small, "Small", ["16:16"]) fails :bad_argument(
-    "16:16: Small needs align(T) <= 8"
-  )
-}
-
 test "an array's size is found by doubling" {
   expect formulas(`record R<T> { a: [T; 5], b: T }`) == [
     "align = align(T)",
@@ -149,6 +66,35 @@ test "an array's size is found by doubling" {
     ".b = t1 + t1 + size(T)",
     "size = .b + size(T)",
   ]
+}
+
+test "an array of nothing is empty, and keeps its element's alignment" {
+  expect formulas(`record R<T> { a: [T; 0] }`)
+    == ["align = align(T)", ".a = 0  // constant", "size = 0  // constant"]
+}
+
+test "an array pads each of its elements" {
+  expect formulas(`type Odd: size 3, align 2 record R { a: [Odd; 3], b: u8 }`)[2]
+    == ".b = 12  // constant"
+}
+
+test "a record that's written in place has a calculation of its own" {
+  text = `record R<T> where unpadded(T) { head: u64, rest: { item: T, flag: u8 }, tail: u8 }`
+  expect list_layout(text, "R.rest", ["3:2"]).lines()[1..]
+    == ["  align = 2", "  .item = 0", "  .flag = 3", "  size = 4"]
+  expect list_layout(text, "R", ["3:2"]).lines()[1..]
+    == ["  align = 8", "  .head = 0", "  .rest = 8", "  .tail = 12", "  size = 16"]
+}
+
+test "a parameter hides a type of the same name" {
+  expect formulas(`record R<u8> { a: u8 }`).last() == "size = size(u8)"
+}
+
+// ---- How formulas are written ----
+
+test "a long formula is split over lines" {
+  expect formulas(`record R<A, B, C, D, E> { a: A, b: B, c: C, d: D, e: E }`)[..2]
+    == ["t1 = max(max(max(align(A), align(B)), align(C)), align(D))", "align = max(t1, align(E))"]
 }
 
 test "a sum is printed so that reading it from the left repeats no step" {
@@ -164,35 +110,33 @@ test "of two sums that are added, the second gets a name" {
   expect formulas(text)[2..] == ["t1 = size(U) + size(U)", "size = size(T) + size(T) + t1"]
 }
 
-test "an array of nothing is empty, and keeps its element's alignment" {
-  expect formulas(`record R<T> { a: [T; 0] }`)
-    == ["align = align(T)", ".a = 0  // constant", "size = 0  // constant"]
+test "a listing repeats the bounds that it depends on" {
+  heading = "record R<A, B> where align(A) >= 2, align(A) <= 8, size(B) % 4 == 0, unpadded(B)"
+  expect list_formulas("{heading} \{}").lines()[0] == heading
 }
 
-test "an array pads each of its elements" {
-  expect formulas(`type Odd: size 3, align 2 record R { a: [Odd; 3], b: u8 }`)[2]
-    == ".b = 12  // constant"
+// ---- Steps that are left out of records ----
+
+test "fields of one type need no rounding" {
+  expect formulas(`record R<T> { a: T, b: T, c: T }`) == [
+    "align = align(T)",
+    ".a = 0  // constant",
+    ".b = size(T)",
+    ".c = size(T) + size(T)",
+    "size = .c + size(T)",
+  ]
 }
 
-test "the longest array fits only if its elements are small enough" {
-  text = `record R<T> { a: [T; 9223372036854775807] }`
-  expect list_layout(text, "R", ["0:8"]).ends_with("size = 0\n")
-  expect list_layout(text, "R", ["1:1"]).ends_with("size = 9223372036854775807\n")
-  expect list_layout(text, "R", ["2:1"]) fails :overflow(_)
-  expect list_formulas(`record R { a: [[u8; 4294967296]; 4294967296] }`) fails :overflow(_)
-}
-
-test "a record that's written in place has a calculation of its own" {
-  text = `record R<T> where unpadded(T) { head: u64, rest: { item: T, flag: u8 }, tail: u8 }`
-  expect list_layout(text, "R.rest", ["3:2"]).lines()[1..]
-    == ["  align = 2", "  .item = 0", "  .flag = 3", "  size = 4"]
-  expect list_layout(text, "R", ["3:2"]).lines()[1..]
-    == ["  align = 8", "  .head = 0", "  .rest = 8", "  .tail = 12", "  size = 16"]
-}
-
-test "an alignment that its bounds fix is a constant" {
-  expect formulas(`record R<T> where align(T) == 8 { a: T }`)
-    == ["align = 8  // constant", ".a = 0  // constant", "size = size(T)"]
+test "a maximum keeps only the parts that can be the largest" {
+  expect formulas(`record R<T> { a: T, b: u16, c: u32, d: u64, e: u128 }`)[0]
+    == "align = max(align(T), 16)"
+  expect formulas(`record R<T, U> where align(T) <= 8 { a: T, b: U, c: u64 }`)[0]
+    == "align = max(align(U), 8)"
+  expect formulas(`record R<T, U> where align(U) >= 4 { a: T, b: u32, c: U }`)[0]
+    == "align = max(align(T), align(U))"
+  expect formulas(
+    `record R<A, B, C> { a: { a: [A; 0], b: [B; 0] }, b: { b: [B; 0], c: [C; 0] } }`
+  )[0] == "align = max(max(align(A), align(B)), align(C))"
 }
 
 test "padding that's always the same is added, and constants are gathered" {
@@ -202,12 +146,6 @@ test "padding that's always the same is added, and constants are gathered" {
     ".d = size(T) + 4",
     "size = size(T) + 8",
   ]
-}
-
-test "twice a size is even" {
-  expect formulas(`record R<T> { a: T, b: T, c: u16 }`)[3] == ".c = size(T) + size(T)"
-  expect formulas(`record R<T> { a: [T; 4], b: u32 }`)[3] == ".b = t1 + t1"
-  expect formulas(`record R<T> { a: [T; 4], b: u64 }`)[3] == ".b = round(t1 + t1, 8)"
 }
 
 test "a power of two is rounded by a maximum, which the alignment may share" {
@@ -247,6 +185,12 @@ test "a rounding stays if it's an offset, or what's added next isn't aligned" {
     == "size = round(round(size(T), 4) + 4 + size(U), align)"
 }
 
+test "twice a size is even" {
+  expect formulas(`record R<T> { a: T, b: T, c: u16 }`)[3] == ".c = size(T) + size(T)"
+  expect formulas(`record R<T> { a: [T; 4], b: u32 }`)[3] == ".b = t1 + t1"
+  expect formulas(`record R<T> { a: [T; 4], b: u64 }`)[3] == ".b = round(t1 + t1, 8)"
+}
+
 test "a run of fields of one type is known to be a multiple of its length" {
   expect formulas(`record R<T> { x: T, y: T, z: T, w: T, n: u32 }`)[5] == ".n = .w + size(T)"
   expect formulas(`record R<T> { x: T, y: T, z: T, n: u16 }`)[4] == ".n = round(.z + size(T), 2)"
@@ -269,71 +213,32 @@ test "copies are still counted after more different sizes than a tally holds" {
     .contains("round")
 }
 
-test "a record counts as padded, even if its simplified formula doesn't show it" {
-  text = `
-    record A<T> { a: u16, b: u16, c: T, d: T }
-    record B<T> { a: u32, b: A<A<T>> }
-    record C<T> { a: A<u16>, b: u32, c: A<A<T>>, d: T }
-    record Needs<T, U> { a: T, b: U }
-    record R<T> where align(T) <= 2 { a: Needs<B<T>, C<T>> }
-    `
-  expect list_formulas(text) succeeds
+test "a nested record is simplified by what's known of its arguments" {
+  expect formulas("{pair} record R<T> \{ a: Pair<T, T>, b: T }")
+    == ["align = align(T)", ".a = 0  // constant", ".b = size(T) + size(T)", "size = .b + size(T)"]
+  expect formulas("{pair} record R<T> \{ a: Pair<u8, Pair<u32, u8>>, b: T }")[2]
+    == ".b = round(12, align(T))"
 }
 
-test "a record's size counts as a multiple of its least alignment" {
-  text = `
-    record Inner<T> { a: u16, b: T, c: u32 }
-    record Outer<T> { a: u64, b: Inner<T>, c: Inner<T> }
-    record Words<T> where size(T) % 8 == 0 { a: T }
-    record R<T> where align(T) <= 4 { a: Words<Outer<T>> }
-    `
-  expect list_formulas(text) succeeds
+test "a nested record that's used twice is worked out once" {
+  expect formulas("{pair} record R<T, U> \{ a: Pair<T, U>, b: Pair<T, U> }") == [
+    "align = max(align(T), align(U))",
+    ".a = 0  // constant",
+    ".b = round(size(T) + size(U), align)",
+    "size = .b + .b",
+  ]
 }
 
-const every_feature = `
-  type Odd: size 3, align 2  // unpadded
-  record Pair<A, B> where unpadded(B) { first: A, second: B }
-  record R<T> where align(T) <= 8, size(T) % 4 == 0 { a: [Pair<T, Odd>; 12], b: { c: T, d: u16 } }
-  union Slot<T> { value: R<u32>, next: union { a: T, b: ptr } }
-  enum Message<K>: u16 where align(K) <= 8 { Quit, Put { key: Slot<K> }, Get(K, u32) }
-  record Inline<T> where size(T) <= 24, align(T) <= 8 { a: T } record Held { a: Inline<ptr> }
-  `
-
-test "damaged input is listed or refused, and never crashes" (edits: List<(u16, u8?)>) {
-  var input = copy every_feature.bytes
-  for (position, new_byte) in edits.first_items(3) {
-    at = Int(position) % input.size
-    if new_byte is some(byte) { input[at] = byte } else { _ = input.remove(at) }
-  }
-
-  _ = list_formulas(input.utf8_lossy()) catch _ { "" }
-  _ = list_layout(input.utf8_lossy(), "R", ["8:4"]) catch _ { "" }
+test "an argument that a record ignores costs no steps" {
+  expect formulas("{pair} record Tag<T> \{} record R<T, U> \{ a: Tag<Pair<T, U>>, b: u8 }") == [
+    "align = 1  // constant",
+    ".a = 0  // constant",
+    ".b = 0  // constant",
+    "size = 1  // constant",
+  ]
 }
 
-test "a type that's too large does no harm where it isn't stored" {
-  huge = "[u64; 9223372036854775807]"
-  expect formulas("record Tag<T> \{} record R \{ a: [{huge}; 0], b: Tag<{huge}> }").last()
-    == "size = 0  // constant"
-}
-
-test "the record that's named for an overflow is the first, even one that's written in place" {
-  text = "record Fits \{}\nrecord R<T> \{ a: \{ a: T, b: [u16; 4611686018427387904] } }"
-  expect list_formulas(text) fails :overflow(
-    "line 2, column 18: overflow: R.a always needs more than 2^63 - 1 bytes"
-  )
-}
-
-test "a record whose least alignment makes it too large always overflows" {
-  fields = "\{ a: u8, b: T, c: [u8; 1] }"
-  expect list_formulas("record R<T> where align(T) >= 2305843009213693952 {fields}") succeeds
-  expect list_formulas(
-    "record R<T> where align(T) >= 4611686018427387904 {fields}"
-  ) fails :overflow(_)
-}
-
-test "a parameter hides a type of the same name" {
-  expect formulas(`record R<u8> { a: u8 }`).last() == "size = size(u8)"
-}
+// ---- Unions and enums ----
 
 test "a union's fields are all at 0, and its size is the largest, rounded up" {
   text = `union Slot<T> { value: T, next: ptr }`
@@ -349,22 +254,16 @@ test "a union's fields are all at 0, and its size is the largest, rounded up" {
   expect formulas(`union Nothing {}`) == ["align = 1  // constant", "size = 0  // constant"]
 }
 
-test "only a union's whole size can overflow" {
-  text = `union Either<A, B> { a: A, b: B }`
-  expect list_layout(text, "Either", ["4611686018427387904:8", "4611686018427387904:1"])
-    .ends_with("size = 4611686018427387904\n")
-  expect list_layout(text, "Either", ["9223372036854775807:1", "2:2"]) fails :overflow(_)
-  expect list_formulas(`union U { a: [u8; 9223372036854775807], b: u16 }`) fails :overflow(
-    "line 1, column 7: overflow: U always needs more than 2^63 - 1 bytes"
-  )
+test "variants share their work" {
+  expect formulas(`enum R<T, U> { A(T, U), B { t: T, u: U } }`) == [
+    "align = max(align(T), align(U))",
+    ".A.0 = align(T)",
+    ".A.1 = round(align(T) + size(T), align(U))",
+    ".B.t = align(T)",
+    ".B.u = .A.1",
+    "size = round(.A.1 + size(U), align)",
+  ]
 }
-
-// The last record's size.
-fn size_formula(text: Str) -> Text {
-  (formulas(text).last() else panic("there's no size")).trim_prefix("size = ")
-}
-
-const bytes = "where align(T) == 1, align(U) == 1"
 
 test "a maximum of sizes leaves out repeats" {
   expect size_formula("union R<T, U> {bytes} \{ a: T, b: U, c: T, d: U }")
@@ -399,17 +298,6 @@ test "a member isn't rounded if the union's own rounding makes up for it" {
   expect size_formula("{pair} union R<T, U> \{ a: Pair<T, U>, b: u64 }")
     == "round(max(size(T) + size(U), 8), align)"
   expect size_formula(`union R<T> where align(T) == 4 { a: T, b: [u8; 5] }`) == "max(size(T), 8)"
-}
-
-test "variants share their work" {
-  expect formulas(`enum R<T, U> { A(T, U), B { t: T, u: U } }`) == [
-    "align = max(align(T), align(U))",
-    ".A.0 = align(T)",
-    ".A.1 = round(align(T) + size(T), align(U))",
-    ".B.t = align(T)",
-    ".B.u = .A.1",
-    "size = round(.A.1 + size(U), align)",
-  ]
 }
 
 const three = `union Three<A, B, C> { a: A, b: B, c: C }`
@@ -450,14 +338,30 @@ test "a size is constant if no type that can be given is larger than another mem
     == ".b = {most}  // constant"
 }
 
-test "a union whose size is constant still overflows with an argument that's too large" {
-  text = `
-    union Full<T> where align(T) == 1 { a: T, b: [u8; 9223372036854775807] }
-    record R<T> where align(T) == 1 { a: Full<[T; 2]> }
-    `
-  expect size_formula(text) == "max(size(T) + size(T), 9223372036854775807)"
-  expect list_layout(text, "R", ["4611686018427387903:1"]) succeeds
-  expect list_layout(text, "R", ["4611686018427387904:1"]) fails :overflow(_)
+// ---- Formulas that bounds change ----
+
+test "an upper bound on an alignment can make an offset constant" {
+  expect formulas(`record R<T> where align(T) <= 8 { count: u64, item: T }`) == [
+    "align = 8  // constant",
+    ".count = 0  // constant",
+    ".item = 8  // constant",
+    "size = round(size(T) + 8, 8)",
+  ]
+}
+
+test "an alignment that its bounds fix is a constant" {
+  expect formulas(`record R<T> where align(T) == 8 { a: T }`)
+    == ["align = 8  // constant", ".a = 0  // constant", "size = size(T)"]
+}
+
+test "a bound that makes a size a multiple removes a rounding" {
+  bound = each("align(T) >= 4", "size(T) % 4 == 0")
+  expect formulas("record R<T> where {bound} \{ a: T, b: u32 }")[2] == ".b = size(T)"
+}
+
+test "an unpadded type is rounded, even to its own alignment" {
+  expect formulas(`record R<T> where unpadded(T) { a: T, b: T }`)[2]
+    == ".b = round(size(T), align(T))"
 }
 
 test "a result that a limit on a size fixes is constant" {
@@ -474,6 +378,48 @@ test "a size that can only be 0 is constant" {
   bounds = each("size(T) <= 0", "align(T) <= 8, size(T) <= 8, size(T) % 16 == 0, unpadded(T)")
   expect formulas("record R<T> where {bounds} \{ a: T, b: T }")
     == ["align = align(T)", ".a = 0  // constant", ".b = 0  // constant", "size = 0  // constant"]
+}
+
+// ---- Arguments that have to meet bounds ----
+
+test "an argument has to meet its parameter's bounds" {
+  expect list_formulas(
+    "{pair}\ntype Odd: size 3, align 2\nrecord R \{ a: Pair<u8, Odd> }"
+  ) fails :bad_declaration(
+    "line 3, column 15: Pair needs size(B) % align(B) == 0, which isn't known of this argument"
+  )
+}
+
+test "bounds are passed on, and checked for every argument" {
+  small = `record Small<T> where align(T) <= 8 { a: T }`
+  expect list_formulas("{small} record R<T> where align(T) <= 4 \{ a: Small<Small<T>> }") succeeds
+  expect list_formulas("{small}\nrecord R<T> \{ a: Small<T> }") fails :bad_declaration(
+    "line 2, column 18: Small needs align(T) <= 8, which isn't known of this argument"
+  )
+  expect list_layout(small, "Small", ["16:16"]) fails :bad_argument(
+    "16:16: Small needs align(T) <= 8"
+  )
+}
+
+test "a record counts as padded, even if its simplified formula doesn't show it" {
+  text = `
+    record A<T> { a: u16, b: u16, c: T, d: T }
+    record B<T> { a: u32, b: A<A<T>> }
+    record C<T> { a: A<u16>, b: u32, c: A<A<T>>, d: T }
+    record Needs<T, U> { a: T, b: U }
+    record R<T> where align(T) <= 2 { a: Needs<B<T>, C<T>> }
+    `
+  expect list_formulas(text) succeeds
+}
+
+test "a record's size counts as a multiple of its least alignment" {
+  text = `
+    record Inner<T> { a: u16, b: T, c: u32 }
+    record Outer<T> { a: u64, b: Inner<T>, c: Inner<T> }
+    record Words<T> where size(T) % 8 == 0 { a: T }
+    record R<T> where align(T) <= 4 { a: Words<Outer<T>> }
+    `
+  expect list_formulas(text) succeeds
 }
 
 const slot = `record Slot<T> where align(T) <= 8, size(T) <= 24 { a: T }`
@@ -507,6 +453,79 @@ test "a parameter without a limit doesn't meet even the largest" {
   )
   expect list_formulas("{vast} {user}") fails :bad_declaration(message)
     and message.contains("Vast needs size(T) <= {1 << 62}")
+}
+
+// ---- Overflow ----
+
+test "the longest array fits only if its elements are small enough" {
+  text = `record R<T> { a: [T; 9223372036854775807] }`
+  expect list_layout(text, "R", ["0:8"]).ends_with("size = 0\n")
+  expect list_layout(text, "R", ["1:1"]).ends_with("size = 9223372036854775807\n")
+  expect list_layout(text, "R", ["2:1"]) fails :overflow(_)
+  expect list_formulas(`record R { a: [[u8; 4294967296]; 4294967296] }`) fails :overflow(_)
+}
+
+test "a type that's too large does no harm where it isn't stored" {
+  huge = "[u64; 9223372036854775807]"
+  expect formulas("record Tag<T> \{} record R \{ a: [{huge}; 0], b: Tag<{huge}> }").last()
+    == "size = 0  // constant"
+}
+
+test "the record that's named for an overflow is the first, even one that's written in place" {
+  text = "record Fits \{}\nrecord R<T> \{ a: \{ a: T, b: [u16; 4611686018427387904] } }"
+  expect list_formulas(text) fails :overflow(
+    "line 2, column 18: overflow: R.a always needs more than 2^63 - 1 bytes"
+  )
+}
+
+test "a record whose least alignment makes it too large always overflows" {
+  fields = "\{ a: u8, b: T, c: [u8; 1] }"
+  expect list_formulas("record R<T> where align(T) >= 2305843009213693952 {fields}") succeeds
+  expect list_formulas(
+    "record R<T> where align(T) >= 4611686018427387904 {fields}"
+  ) fails :overflow(_)
+}
+
+test "only a union's whole size can overflow" {
+  text = `union Either<A, B> { a: A, b: B }`
+  expect list_layout(text, "Either", ["4611686018427387904:8", "4611686018427387904:1"])
+    .ends_with("size = 4611686018427387904\n")
+  expect list_layout(text, "Either", ["9223372036854775807:1", "2:2"]) fails :overflow(_)
+  expect list_formulas(`union U { a: [u8; 9223372036854775807], b: u16 }`) fails :overflow(
+    "line 1, column 7: overflow: U always needs more than 2^63 - 1 bytes"
+  )
+}
+
+test "a union whose size is constant still overflows with an argument that's too large" {
+  text = `
+    union Full<T> where align(T) == 1 { a: T, b: [u8; 9223372036854775807] }
+    record R<T> where align(T) == 1 { a: Full<[T; 2]> }
+    `
+  expect size_formula(text) == "max(size(T) + size(T), 9223372036854775807)"
+  expect list_layout(text, "R", ["4611686018427387903:1"]) succeeds
+  expect list_layout(text, "R", ["4611686018427387904:1"]) fails :overflow(_)
+}
+
+// ---- Mistakes ----
+
+const every_feature = `
+  type Odd: size 3, align 2  // unpadded
+  record Pair<A, B> where unpadded(B) { first: A, second: B }
+  record R<T> where align(T) <= 8, size(T) % 4 == 0 { a: [Pair<T, Odd>; 12], b: { c: T, d: u16 } }
+  union Slot<T> { value: R<u32>, next: union { a: T, b: ptr } }
+  enum Message<K>: u16 where align(K) <= 8 { Quit, Put { key: Slot<K> }, Get(K, u32) }
+  record Inline<T> where size(T) <= 24, align(T) <= 8 { a: T } record Held { a: Inline<ptr> }
+  `
+
+test "damaged input is listed or refused, and never crashes" (edits: List<(u16, u8?)>) {
+  var input = copy every_feature.bytes
+  for (position, new_byte) in edits.first_items(3) {
+    at = Int(position) % input.size
+    if new_byte is some(byte) { input[at] = byte } else { _ = input.remove(at) }
+  }
+
+  _ = list_formulas(input.utf8_lossy()) catch _ { "" }
+  _ = list_layout(input.utf8_lossy(), "R", ["8:4"]) catch _ { "" }
 }
 
 const huge_and_tiny: Text =
