@@ -1,4 +1,4 @@
-// These tests run the real main on a simulated machine.
+// These tests run the real main on a simulated machine. They're grouped by subject.
 import server/scenarios { CommandResult, run_command, start_command, write_file }
 
 const pair = `record Pair<A, B> { first: A, second: B }`
@@ -18,6 +18,42 @@ fn with_tool(scene: fn()) {
 
 fn refused(exit_code: u8, message: Str) -> CommandResult {
   CommandResult { exit_code, stderr: "offsets: {message}\n" }
+}
+
+// ---- Commands and exit codes ----
+
+test "README.md's first example is listed as it shows" with scenarios {
+  text = `
+    record Pair<A, B> { first: A, second: B }
+    record Tagged<T> { tag: u8, value: T, backup: T }
+    record Entry<K, V> where align(K) <= 8 { hash: u64, item: Pair<K, K>, value: V }
+    `
+  stdout = """
+    record Pair<A, B>
+      align = max(align(A), align(B))
+      .first = 0  // constant
+      .second = round(size(A), align(B))
+      size = round(.second + size(B), align)
+
+    record Tagged<T>
+      align = align(T)
+      .tag = 0  // constant
+      .value = align(T)
+      .backup = align(T) + size(T)
+      size = .backup + size(T)
+
+    record Entry<K, V> where align(K) <= 8
+      align = max(align(V), 8)
+      .hash = 0  // constant
+      .item = 8  // constant
+      .value = round(size(K) + size(K) + 8, align(V))
+      size = round(.value + size(V), align)
+
+    """
+  with_tool(() => {
+    write_file("types", text)
+    expect run_command("derive types") == CommandResult { stdout }
+  })
 }
 
 test "derive reads a file or standard input" with scenarios {
@@ -46,13 +82,25 @@ test "eval runs a record's calculation" with scenarios {
   })
 }
 
-test "eval reports an overflow, and only then" with scenarios {
-  with_tool(() => {
-    expect run_command("eval pair Pair 9223372036854775806:1 1:1").stdout
-      .ends_with("size = 9223372036854775807\n")
-    expect run_command("eval pair Pair 9223372036854775807:1 {each("1:1", "0:2")}")
-      == refused(3, "overflow: Pair would need more than 2^63 - 1 bytes")
-  })
+test "eval finds a record that's written in place by its field" with scenarios {
+  text = `
+    type Vec3: size 12, align 4
+    record Mesh<T> where align(T) >= 4 {
+      points: [Vec3; 3],
+      extra: { id: u32, value: T },
+    }
+    `
+  stdout = """
+    record Mesh.extra<T> where align(T) >= 4
+      align = 8
+      .id = 0
+      .value = 8
+      size = 32
+
+    """
+  with_tool(
+    () => expect run_command("eval - Mesh.extra 24:8", input: text) == CommandResult { stdout }
+  )
 }
 
 table BadEval | arguments: Str                   | message: Str {
@@ -89,104 +137,53 @@ test "output that's lost is reported, whatever printed it" with scenarios {
   })
 }
 
-test "a carriage return ends a comment, and counts as a line" with scenarios {
-  layout = "record R<T>\n  align = 8\n  .a = 0\n  .b = 8\n  .c = 16\n  size = 24\n"
-  formulas = """
-    record Head
-      align = 4  // constant
-      .tag = 0  // constant
-      .length = 4  // constant
-      size = 8  // constant
+// ---- Records and arrays ----
+
+test "empty records, types and arrays take no room, but are aligned" with scenarios {
+  text = `
+    type Gap: size 0, align 16
+    record Empty {}
+    record R<T> { nothing: Empty, items: [T; 5], gap: Gap, last: [u16; 0] }
+    `
+  stdout = """
+    record Empty
+      align = 1  // constant
+      size = 0  // constant
+
+    record R<T>
+      align = max(align(T), 16)
+      .nothing = 0  // constant
+      .items = 0  // constant
+      t1 = size(T) + size(T)
+      .gap = round(t1 + t1 + size(T), 16)
+      .last = .gap
+      size = .gap
 
     """
-  with_tool(() => {
-    expect run_command("eval - R 4:4", input: "record R<T> \{ a: u8, // tag\r b: u64,\n c: T }\n")
-      == CommandResult { stdout: layout }
-    write_file("types", "// Headers\rrecord Head \{\r  tag: u8, // kind\r  length: u32,\r}\r")
-    expect run_command("derive types") == CommandResult { stdout: formulas }
-    expect run_command("derive", input: "// one\r\n// two\rrecord R \{\n  a: u8,\r  b: Q }\n")
-      == refused(1, "line 5, column 6: no type Q is declared above")
-  })
+  with_tool(() => expect run_command("derive", input: text) == CommandResult { stdout })
 }
 
-table Ending | text: Str {
-  lf         | "\n"
-  cr         | "\r"
-  cr_lf      | "\r\n"
+test "each use of a long record is laid out by its own arguments" with scenarios {
+  text = `
+    record Many<T> { a: [T; 1048575] }
+    record First<U, T> { a: Many<U>, b: Many<u16> }
+    record A<T, U> { a: Many<T>, b: Many<U>, c: Many<T>, d: Many<u8>, e: Many<u16> }
+    `
+  stdout = """
+    record A<T, U>
+      align = 8
+      .a = 0
+      .b = 4194304
+      .c = 12582904
+      .d = 16777204
+      .e = 17825780
+      size = 19922936
+
+    """
+  with_tool(() => expect run_command("eval - A 4:4 8:8", input: text) == CommandResult { stdout })
 }
 
-data Line { has_record: Bool, has_comment: Bool, ending: Ending }
-
-// Each of these is found at a different stage.
-table Mistake | text: Str                                    | exit_code: u8    | column: Int {
-  cut_short   | `record`                                     | 1                | 7
-  undeclared  | `record Z { a: Q }`                          | 1                | 15
-  unmet_bound | `record Y<T> where align(T) == 1 {} record Z { a: Y<u16> }` | 1 | 50
-  overflow    | `record Z { a: [u16; 4611686018427387904] }` | 3                | 8
-}
-
-test "every line is read and counted, however the file was saved" (
-  has_mark: Bool,
-  lines: List<Line>,
-  mistake: Mistake,
-) with scenarios {
-  var text = if has_mark { "\u{feff}" } else { "" }, listings = List<Text>()
-  for at, line in lines {
-    if line.has_record {
-      text.add("record R{at} \{}")
-      listings.push("record R{at}\n  align = 1  // constant\n  size = 0  // constant\n")
-    }
-
-    if line.has_comment { text.add("// record Hidden \{}") }
-
-    // With nothing between them, these two endings would be one.
-    if text.ends_with("\r") and line.ending == :lf { text.add(" ") }
-    text.add(line.ending.text)
-  }
-
-  with_tool(() => {
-    expect run_command("derive", input: text) == CommandResult { stdout: listings.join("\n") }
-
-    write_file("types", text + mistake.text)
-    for command in ["derive types", "eval types Z"] {
-      outcome = run_command(command)
-      expect outcome.exit_code == mistake.exit_code and outcome.stdout == ""
-      expect outcome.stderr.starts_with("offsets: line {lines.size + 1}, column {mistake.column}: ")
-    }
-  })
-}
-
-test "no other character ends a line" with scenarios {
-  other = each("\u{0}", "\u{b}", "\u{c}", "\u{1e}", "\u{85}", "\u{2028}", "\u{2029}")
-  with_tool(() => {
-    expect run_command("derive", input: "// {other} hidden\nrecord")
-      == refused(1, "line 2, column 7: expected a name")
-  })
-}
-
-test "a byte-order mark at the start is ignored, and isn't a column" with scenarios {
-  text = "\u{feff}record Pair<A, B> \{\r\n  first: A, // left\r\n  second: B,\r\n}\r\n"
-  layout = "record Pair<A, B>\n  align = 8\n  .first = 0\n  .second = 16\n  size = 24\n"
-  with_tool(() => {
-    write_file("types", text)
-    expect run_command("eval types Pair 12:4 8:8") == CommandResult { stdout: layout }
-    expect run_command("derive", input: "\u{feff}record R \{ a: Q }\n")
-      == refused(1, "line 1, column 15: no type Q is declared above")
-  })
-}
-
-test "a byte-order mark anywhere else is a mistake, except in a comment" with scenarios {
-  with_tool(() => {
-    expect run_command("derive", input: "\u{feff}\u{feff}{pair}")
-      == refused(1, "line 1, column 1: expected `record`, `union`, `enum` or `type`")
-    expect run_command("derive", input: "{each("\n", "\r")}\u{feff}{pair}")
-      == refused(1, "line 2, column 1: expected `record`, `union`, `enum` or `type`")
-    expect run_command("derive", input: "record \u{feff}R \{}")
-      == refused(1, "line 1, column 8: expected a name")
-    expect run_command("derive", input: "// \u{feff}\n{pair}")
-      == CommandResult { stdout: pair_formulas }
-  })
-}
+// ---- Unions and enums ----
 
 test "unions and enums are listed among the records, with their constants marked" with scenarios {
   text = `
@@ -343,23 +340,7 @@ test "a u8 serves up to 256 variants" with scenarios {
   })
 }
 
-test "members that share space overflow only if the whole does" with scenarios {
-  stdout = """
-    enum Result<T, E>: u8
-      align = 8
-      .Ok.0 = 8
-      .Err.0 = 1
-      size = 4611686018427387912
-
-    """
-  with_tool(() => {
-    write_file("types", `enum Result<T, E> { Ok(T), Err(E) } union Either<A, B> { a: A, b: B }`)
-    expect run_command("eval types Result 4611686018427387904:8 4611686018427387904:1")
-      == CommandResult { stdout }
-    expect run_command("eval types Either 9223372036854775807:1 2:2")
-      == refused(3, "overflow: Either would need more than 2^63 - 1 bytes")
-  })
-}
+// ---- Bounds ----
 
 const inline_slot = `record Inline<T> where align(T) <= 8, size(T) <= 24 { vtable: ptr, value: T }`
 
@@ -386,6 +367,19 @@ test "a heading shows the smallest limit on a size, after the bounds on alignmen
   with_tool(
     () => expect run_command("derive", input: inline_slot + small) == CommandResult { stdout }
   )
+}
+
+test "a limit that isn't a multiple of the largest alignment is a mistake" with scenarios {
+  odd = `record Odd<T> where size(T) <= 20, align(T) <= 8 { value: T }`
+  loose = `record Loose<T> where size(T) <= 24 { value: T }`
+  with_tool(() => {
+    expect run_command("derive", input: odd)
+      == refused(1, "line 1, column 32: 20 isn't a multiple of 8, the largest alignment of T")
+    expect run_command("derive", input: loose) == refused(
+      1,
+      "line 1, column 34: 24 isn't a multiple of {1 << 62}, the largest alignment of T",
+    )
+  })
 }
 
 test "eval takes a size up to its limit, and no more" with scenarios {
@@ -438,132 +432,33 @@ test "an argument that can be larger than a limit is a mistake" with scenarios {
   })
 }
 
-test "a limit that isn't a multiple of the largest alignment is a mistake" with scenarios {
-  odd = `record Odd<T> where size(T) <= 20, align(T) <= 8 { value: T }`
-  loose = `record Loose<T> where size(T) <= 24 { value: T }`
+// ---- Overflow ----
+
+test "eval reports an overflow, and only then" with scenarios {
   with_tool(() => {
-    expect run_command("derive", input: odd)
-      == refused(1, "line 1, column 32: 20 isn't a multiple of 8, the largest alignment of T")
-    expect run_command("derive", input: loose) == refused(
-      1,
-      "line 1, column 34: 24 isn't a multiple of {1 << 62}, the largest alignment of T",
-    )
+    expect run_command("eval pair Pair 9223372036854775806:1 1:1").stdout
+      .ends_with("size = 9223372036854775807\n")
+    expect run_command("eval pair Pair 9223372036854775807:1 {each("1:1", "0:2")}")
+      == refused(3, "overflow: Pair would need more than 2^63 - 1 bytes")
   })
 }
 
-test "the first mistake is reported, though a later one is quicker to find" with scenarios {
-  command = each("derive", "eval - Small")
-  small = `record Small { a: u8 }`
-  big = `record Big { a: [u64; 2000000000000000000] }`
-  undeclared = `record C { a: nope }`
-  unmet = "record A<T> where align(T) <= 1 \{ a: T }\nrecord B \{ a: A<u64> }"
-  with_tool(() => {
-    expect run_command(command, input: "{unmet}\n{undeclared}\n")
-      == refused(1, "line 2, column 15: A needs align(T) <= 1, which isn't known of this argument")
-    expect run_command(command, input: "{small}\n{big}\nrecord C \{ a: u8\n")
-      == refused(3, "line 2, column 8: overflow: Big always needs more than 2^63 - 1 bytes")
-    expect run_command(command, input: "{undeclared}\n{big}\n")
-      == refused(1, "line 1, column 15: no type nope is declared above")
-  })
-}
-
-test "README.md's first example is listed as it shows" with scenarios {
-  text = `
-    record Pair<A, B> { first: A, second: B }
-    record Tagged<T> { tag: u8, value: T, backup: T }
-    record Entry<K, V> where align(K) <= 8 { hash: u64, item: Pair<K, K>, value: V }
-    `
+test "members that share space overflow only if the whole does" with scenarios {
   stdout = """
-    record Pair<A, B>
-      align = max(align(A), align(B))
-      .first = 0  // constant
-      .second = round(size(A), align(B))
-      size = round(.second + size(B), align)
-
-    record Tagged<T>
-      align = align(T)
-      .tag = 0  // constant
-      .value = align(T)
-      .backup = align(T) + size(T)
-      size = .backup + size(T)
-
-    record Entry<K, V> where align(K) <= 8
-      align = max(align(V), 8)
-      .hash = 0  // constant
-      .item = 8  // constant
-      .value = round(size(K) + size(K) + 8, align(V))
-      size = round(.value + size(V), align)
-
-    """
-  with_tool(() => {
-    write_file("types", text)
-    expect run_command("derive types") == CommandResult { stdout }
-  })
-}
-
-test "eval finds a record that's written in place by its field" with scenarios {
-  text = `
-    type Vec3: size 12, align 4
-    record Mesh<T> where align(T) >= 4 {
-      points: [Vec3; 3],
-      extra: { id: u32, value: T },
-    }
-    `
-  stdout = """
-    record Mesh.extra<T> where align(T) >= 4
+    enum Result<T, E>: u8
       align = 8
-      .id = 0
-      .value = 8
-      size = 32
+      .Ok.0 = 8
+      .Err.0 = 1
+      size = 4611686018427387912
 
     """
-  with_tool(
-    () => expect run_command("eval - Mesh.extra 24:8", input: text) == CommandResult { stdout }
-  )
-}
-
-test "empty records, types and arrays take no room, but are aligned" with scenarios {
-  text = `
-    type Gap: size 0, align 16
-    record Empty {}
-    record R<T> { nothing: Empty, items: [T; 5], gap: Gap, last: [u16; 0] }
-    `
-  stdout = """
-    record Empty
-      align = 1  // constant
-      size = 0  // constant
-
-    record R<T>
-      align = max(align(T), 16)
-      .nothing = 0  // constant
-      .items = 0  // constant
-      t1 = size(T) + size(T)
-      .gap = round(t1 + t1 + size(T), 16)
-      .last = .gap
-      size = .gap
-
-    """
-  with_tool(() => expect run_command("derive", input: text) == CommandResult { stdout })
-}
-
-test "each use of a long record is laid out by its own arguments" with scenarios {
-  text = `
-    record Many<T> { a: [T; 1048575] }
-    record First<U, T> { a: Many<U>, b: Many<u16> }
-    record A<T, U> { a: Many<T>, b: Many<U>, c: Many<T>, d: Many<u8>, e: Many<u16> }
-    `
-  stdout = """
-    record A<T, U>
-      align = 8
-      .a = 0
-      .b = 4194304
-      .c = 12582904
-      .d = 16777204
-      .e = 17825780
-      size = 19922936
-
-    """
-  with_tool(() => expect run_command("eval - A 4:4 8:8", input: text) == CommandResult { stdout })
+  with_tool(() => {
+    write_file("types", `enum Result<T, E> { Ok(T), Err(E) } union Either<A, B> { a: A, b: B }`)
+    expect run_command("eval types Result 4611686018427387904:8 4611686018427387904:1")
+      == CommandResult { stdout }
+    expect run_command("eval types Either 9223372036854775807:1 2:2")
+      == refused(3, "overflow: Either would need more than 2^63 - 1 bytes")
+  })
 }
 
 test "a size that's listed as constant can still overflow in another record" with scenarios {
@@ -595,6 +490,24 @@ test "a record in place that always overflows is reported, even in an empty arra
   })
 }
 
+// ---- Mistakes ----
+
+test "the first mistake is reported, though a later one is quicker to find" with scenarios {
+  command = each("derive", "eval - Small")
+  small = `record Small { a: u8 }`
+  big = `record Big { a: [u64; 2000000000000000000] }`
+  undeclared = `record C { a: nope }`
+  unmet = "record A<T> where align(T) <= 1 \{ a: T }\nrecord B \{ a: A<u64> }"
+  with_tool(() => {
+    expect run_command(command, input: "{unmet}\n{undeclared}\n")
+      == refused(1, "line 2, column 15: A needs align(T) <= 1, which isn't known of this argument")
+    expect run_command(command, input: "{small}\n{big}\nrecord C \{ a: u8\n")
+      == refused(3, "line 2, column 8: overflow: Big always needs more than 2^63 - 1 bytes")
+    expect run_command(command, input: "{undeclared}\n{big}\n")
+      == refused(1, "line 1, column 15: no type nope is declared above")
+  })
+}
+
 test "a declaration that's cut short runs on into the next" with scenarios {
   start = `record A { a: u8,`
   with_tool(() => {
@@ -602,5 +515,106 @@ test "a declaration that's cut short runs on into the next" with scenarios {
       == refused(1, "line 1, column 18: expected a field's name")
     expect run_command("derive", input: "{start}\nrecord B \{}\n")
       == refused(1, "line 2, column 8: expected `:`")
+  })
+}
+
+// ---- Line endings and the byte-order mark ----
+
+test "a carriage return ends a comment, and counts as a line" with scenarios {
+  layout = "record R<T>\n  align = 8\n  .a = 0\n  .b = 8\n  .c = 16\n  size = 24\n"
+  formulas = """
+    record Head
+      align = 4  // constant
+      .tag = 0  // constant
+      .length = 4  // constant
+      size = 8  // constant
+
+    """
+  with_tool(() => {
+    expect run_command("eval - R 4:4", input: "record R<T> \{ a: u8, // tag\r b: u64,\n c: T }\n")
+      == CommandResult { stdout: layout }
+    write_file("types", "// Headers\rrecord Head \{\r  tag: u8, // kind\r  length: u32,\r}\r")
+    expect run_command("derive types") == CommandResult { stdout: formulas }
+    expect run_command("derive", input: "// one\r\n// two\rrecord R \{\n  a: u8,\r  b: Q }\n")
+      == refused(1, "line 5, column 6: no type Q is declared above")
+  })
+}
+
+table Ending | text: Str {
+  lf         | "\n"
+  cr         | "\r"
+  cr_lf      | "\r\n"
+}
+
+data Line { has_record: Bool, has_comment: Bool, ending: Ending }
+
+// Each of these is found at a different stage.
+table Mistake | text: Str                                    | exit_code: u8    | column: Int {
+  cut_short   | `record`                                     | 1                | 7
+  undeclared  | `record Z { a: Q }`                          | 1                | 15
+  unmet_bound | `record Y<T> where align(T) == 1 {} record Z { a: Y<u16> }` | 1 | 50
+  overflow    | `record Z { a: [u16; 4611686018427387904] }` | 3                | 8
+}
+
+test "every line is read and counted, however the file was saved" (
+  has_mark: Bool,
+  lines: List<Line>,
+  mistake: Mistake,
+) with scenarios {
+  var text = if has_mark { "\u{feff}" } else { "" }, listings = List<Text>()
+  for at, line in lines {
+    if line.has_record {
+      text.add("record R{at} \{}")
+      listings.push("record R{at}\n  align = 1  // constant\n  size = 0  // constant\n")
+    }
+
+    if line.has_comment { text.add("// record Hidden \{}") }
+
+    // With nothing between them, these two endings would be one.
+    if text.ends_with("\r") and line.ending == :lf { text.add(" ") }
+    text.add(line.ending.text)
+  }
+
+  with_tool(() => {
+    expect run_command("derive", input: text) == CommandResult { stdout: listings.join("\n") }
+
+    write_file("types", text + mistake.text)
+    for command in ["derive types", "eval types Z"] {
+      outcome = run_command(command)
+      expect outcome.exit_code == mistake.exit_code and outcome.stdout == ""
+      expect outcome.stderr.starts_with("offsets: line {lines.size + 1}, column {mistake.column}: ")
+    }
+  })
+}
+
+test "no other character ends a line" with scenarios {
+  other = each("\u{0}", "\u{b}", "\u{c}", "\u{1e}", "\u{85}", "\u{2028}", "\u{2029}")
+  with_tool(() => {
+    expect run_command("derive", input: "// {other} hidden\nrecord")
+      == refused(1, "line 2, column 7: expected a name")
+  })
+}
+
+test "a byte-order mark at the start is ignored, and isn't a column" with scenarios {
+  text = "\u{feff}record Pair<A, B> \{\r\n  first: A, // left\r\n  second: B,\r\n}\r\n"
+  layout = "record Pair<A, B>\n  align = 8\n  .first = 0\n  .second = 16\n  size = 24\n"
+  with_tool(() => {
+    write_file("types", text)
+    expect run_command("eval types Pair 12:4 8:8") == CommandResult { stdout: layout }
+    expect run_command("derive", input: "\u{feff}record R \{ a: Q }\n")
+      == refused(1, "line 1, column 15: no type Q is declared above")
+  })
+}
+
+test "a byte-order mark anywhere else is a mistake, except in a comment" with scenarios {
+  with_tool(() => {
+    expect run_command("derive", input: "\u{feff}\u{feff}{pair}")
+      == refused(1, "line 1, column 1: expected `record`, `union`, `enum` or `type`")
+    expect run_command("derive", input: "{each("\n", "\r")}\u{feff}{pair}")
+      == refused(1, "line 2, column 1: expected `record`, `union`, `enum` or `type`")
+    expect run_command("derive", input: "record \u{feff}R \{}")
+      == refused(1, "line 1, column 8: expected a name")
+    expect run_command("derive", input: "// \u{feff}\n{pair}")
+      == CommandResult { stdout: pair_formulas }
   })
 }
