@@ -49,8 +49,8 @@ pub fn calculate_all(records: [Record], step_limit: Size = max_steps) -> List<Ca
     // Later records are built from these, so their proofs rest on the earlier ones'.
     invariant every i in 0..at { gives_shape(outlines[i], records[i], records[..i]) }
 
-    // A declaration can have thousands of both parameters and records in place, so those share
-    // them.
+    // The parameters are listed once for each declaration, since thousands of records in place may
+    // share thousands of them.
     if at <= record.first_at { parameters = members.of_parameters(record.parameters) }
 
     context = Context { parameters, earlier: records[..at], outlines, first_at: record.first_at }

@@ -24,7 +24,7 @@ pub data Context {
   first_at: Size,  // Earlier records from here on are written in place in the same declaration.
 }
 
-// Whether all of it is true for a record with these parameters.
+// Whether the members and the outlines are right, and the records in place have these parameters.
 pub spec fn Context.suits(self, parameters: [Bounds]) -> Bool {
   stand_for_parameters(@parameters, parameters)
     and @outlines.size == @earlier.size
@@ -53,6 +53,7 @@ pub fn lay_out(
   claim if succeeds { lays_out(result.1, record.body, result.0, context.earlier) }
   claim if succeeds { respects_bounds(record, context.earlier) }
 
+  // The draft holds the cache until the record has been laid out, and then gives it back.
   cache.start_record()
   var draft = Draft {
     work: Builder.new(record.parameters, step_limit),
@@ -71,6 +72,7 @@ pub fn lay_out(
   (work, results)
 }
 
+// Returns the size and the alignment of a type, and adds the steps that they need.
 fn Draft.member_for(edit self, type: Type) -> Member {
   claim if succeeds { result.stands_for(type, @work, @context.earlier) }
   claim if succeeds {

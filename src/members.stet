@@ -35,6 +35,7 @@ pub spec fn have_shapes(
     and every i in 0..members.size { members[i].shape(work, arguments) == shapes[i] }
 }
 
+// Returns a member for each parameter. A size or an alignment that its bounds fix is a constant.
 pub fn of_parameters(parameters: [Bounds]) -> List<Member> {
   claim stand_for_parameters(result, parameters)
 
