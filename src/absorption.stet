@@ -95,6 +95,8 @@ fn rewrite_step(
       work.value(step.left, arguments),
       work.value(step.right, arguments),
     )
+
+    // The same holds with the terms swapped.
     amounts.rounded_alignment_is_max(
       work.value(step.right, arguments),
       work.value(step.left, arguments),

@@ -162,6 +162,6 @@ pub proof fn roundings_commute(n: Int, first: Int, second: Int, third: Int) {
 
   // Each side is one rounding, to the largest of the three.
   rounded_alignment_is_max(second, third)
-  roundings_merge(n, first, max(second, third))
-  roundings_merge(n, second, max(first, third))
+  roundings_merge(n, first, max(second, third))  // the left side
+  roundings_merge(n, second, max(first, third))  // the right side
 }

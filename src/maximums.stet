@@ -71,7 +71,6 @@ fn Builder.join_all_alignments(edit self, start: Term, parts: [Term]) -> Term {
 
   var largest = start
   for at, part in parts {
-    invariant @extends(old self) and @has(largest)
     invariant every arguments: [ExactShape] {
       if are_permitted(arguments, @parameters) {
         @is_largest(@value(largest, arguments), [start] + parts[..at], arguments)

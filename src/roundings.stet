@@ -69,13 +69,13 @@ fn Builder.shortcut_past(edit self, base: Term, rest: Term, alignment: Term) -> 
 
   if not @is_multiple(base, alignment) { return none }
 
-  // The search only sometimes finds this lemma by itself.
   prove every arguments: [ExactShape] {
     if are_permitted(arguments, @parameters) {
       rounded(@value(base, arguments) + @value(rest, arguments), @value(alignment, arguments))
         == @value(base, arguments) + rounded(@value(rest, arguments), @value(alignment, arguments))
     }
   } by {
+    // The search only sometimes finds this lemma by itself.
     amounts.rounding_skips_multiples(
       @value(base, arguments),
       @value(rest, arguments),

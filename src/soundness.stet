@@ -80,9 +80,6 @@ pub proof fn copies_are_sound(
 
   factor_is_sound(a, parameters, arguments, x)
   amounts.factors_multiply(x, a.factor(), count, of_copies(a, count).modulus)
-  prove every p in 0..arguments.size {
-    if a.aligned_to.has(p) { is_multiple(count * x, arguments[p].align) }
-  }
 }
 
 pub proof fn factors_are_sound(a: Facts, b: Facts, arguments: [ExactShape], n: Int) {
@@ -187,9 +184,12 @@ proof fn sum_is_sound(
   require are_permitted(arguments, parameters), a.describe(x, arguments), b.describe(y, arguments)
   claim of_sum(a, b, parameters).describe(x + y, arguments)
 
-  // The smaller modulus divides the larger, so both residues hold for it.
   modulus = min(a.modulus, b.modulus)
+
+  // The smaller modulus divides the larger, so the first residue holds for it.
   amounts.multiple_of_smaller_alignment(x - a.residue, modulus, a.modulus)
+
+  // So does the second.
   amounts.multiple_of_smaller_alignment(y - b.residue, modulus, b.modulus)
   amounts.residues_add(x, a.residue, y, b.residue, modulus)
   factor_is_sound(a, parameters, arguments, x)
@@ -254,7 +254,4 @@ proof fn rounding_is_sound(
   factor_is_sound(a, parameters, arguments, x)
   amounts.rounding_keeps_multiples(x, y, a.factor())
   amounts.multiple_of_smaller_alignment(rounded(x, y), step.least, y)
-  prove every p in 0..arguments.size {
-    if of_rounding(a, step).aligned_to.has(p) { is_multiple(rounded(x, y), arguments[p].align) }
-  }
 }

@@ -72,6 +72,7 @@ pub fn Subset.list_beyond(self, other: Subset) -> List<Size> {
       has_bit(bits, p - 64 * block.index) == (block.has(p) and not other.has(p))
     }
 
+    // Without this step, the proof needs a long search.
     prove every p: Size {
       members.has(p) == (before.has(p) or block.has(p) and not other.has(p))
     }
